@@ -1,0 +1,90 @@
+// One night's runs, and the counts that they add up to.
+import time
+import ./attempts { Attempt, has_each_run_once }
+import ./catalog { Catalog, Hit, Point }
+
+// A run `is_missing` if it has, or may yet have, counts that the night lacks.
+pub table Outcome | label: Str       | is_missing: Bool {
+  accepted        | "accepted"       | false
+  failed          | "failed"         | false
+  unfinished      | "unfinished"     | true
+  late            | "upload late"    | true
+  partial         | "upload partial" | true
+  damaged         | "upload damaged" | true
+  no_model        | "model missing"  | true
+}
+
+// What came from the results server for one attempt.
+pub type Download = complete(List<Hit>) | absent | partial | damaged(reason: Text) | no_model
+
+pub type Run {
+  pub readonly attempt: Attempt,
+  pub readonly outcome: Outcome,
+  pub readonly hits: List<Hit> = [],
+  pub readonly damage: Text? = none,
+}
+  // Only a run that passed has anything to add.
+  claim if @outcome is :accepted { @attempt.status is :passed } else { @hits.is_empty() }
+
+pub fn Run.new(take attempt: Attempt, take download: Download) -> Run {
+  claim result.attempt == old attempt
+  claim (result.outcome is :accepted)
+    == (old attempt.status is :passed and old download is :complete(_))
+  claim if result.outcome is :accepted { old download is :complete(hits) and result.hits == hits }
+
+  match attempt.status {
+    :queued | :running => Run { attempt, outcome: :unfinished }
+    :failed => Run { attempt, outcome: :failed }
+    :passed => match take download {
+      :complete(hits) => Run { attempt, outcome: :accepted, hits }
+      :absent => Run { attempt, outcome: :late }
+      :partial => Run { attempt, outcome: :partial }
+      :damaged(reason) => Run { attempt, outcome: :damaged, damage: reason }
+      :no_model => Run { attempt, outcome: :no_model }
+    }
+  }
+}
+
+pub type Night {
+  pub readonly date: time.Date,
+  pub readonly catalog: Catalog,
+  pub readonly missing_models: List<Text>,
+  pub readonly runs: List<Run>,
+  pub readonly totals: List<i128>,  // By point number. One run's count can fill a u64.
+}
+  claim has_each_run_once(@runs.map(run => run.attempt))
+  claim @totals.size == @catalog.points.size
+
+spec fn count_in(hits: [Hit], point: Int) -> Int {
+  hits.sum(hit => if hit.point == point { hit.count } else { 0 })
+}
+
+spec fn passed_total(runs: [Run], point: Int) -> Int {
+  runs.sum(run => if run.attempt.status is :passed { count_in(run.hits, point) } else { 0 })
+}
+
+pub fn merge(
+  date: time.Date,
+  take catalog: Catalog,
+  take missing_models: List<Text>,
+  take runs: List<Run>,
+) -> Night {
+  proved require has_each_run_once(runs.map(run => run.attempt))
+
+  // A point's total is exactly what the runs that passed counted for that point.
+  claim every point, total in result.totals { total == passed_total(old runs, point) }
+
+  var totals = List.filled(catalog.points.size, i128(0))
+  for run in runs {
+    for hit in run.hits { totals[hit.point] += hit.count }
+  }
+
+  Night { date, catalog, missing_models, runs, totals }
+}
+
+// Returns none if no model of this night has the point.
+pub fn Night.total(self, point: Point) -> i128? { @totals[try @catalog.number_of(point)] }
+
+pub fn Night.is_complete(self) -> Bool {
+  @missing_models.is_empty() and not @runs.any(run => run.outcome.is_missing)
+}
