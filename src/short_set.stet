@@ -1,0 +1,117 @@
+// Chooses a few runs that reach every point that a night reached. Finding the very fewest is
+// NP-hard, so this picks greedily, and then drops the picks that later ones made needless.
+import ./catalog { Hit }
+import ./nights { Run }
+
+// `gain` is at least the number of points that the run would add, since that only ever falls.
+data Candidate { run: Size, gain: Int }
+
+// `fresh` has the run's points that no earlier pick reaches.
+data Pick { run: Size, fresh: List<Hit> }
+
+spec fn reaches(hits: [Hit], point: Int) -> Bool {
+  any hit in hits { hit.point == point }
+}
+
+spec fn is_covered(runs: [Run], chosen: [Size], point: Int) -> Bool {
+  any position in chosen { position < runs.size and reaches(runs[position].hits, point) }
+}
+
+spec fn is_picked(picks: [Pick], point: Int) -> Bool {
+  any pick in picks { reaches(pick.fresh, point) }
+}
+
+spec fn is_waiting(candidates: [Candidate], run: Int) -> Bool {
+  any candidate in candidates { candidate.run == run }
+}
+
+spec fn are_marked(is_reached: [Bool], hits: [Hit]) -> Bool {
+  every hit in hits { hit.point < is_reached.size and is_reached[hit.point] }
+}
+
+// Returns positions in `runs`, with the run that adds most first.
+pub fn choose(runs: [Run], point_count: Size) -> List<Size> {
+  // Whatever any run reached, one of the chosen runs reaches.
+  claim every run in runs {
+    every hit in run.hits { is_covered(runs, result, hit.point) }
+  }
+
+  // Nobody is told to rely on a run that failed, or whose counts were never seen.
+  claim every chosen in result { chosen < runs.size and runs[chosen].outcome is :accepted }
+
+  drop_needless(runs, point_count, pick_greedily(runs, point_count))
+}
+
+fn is_better(a: Candidate, b: Candidate) -> Bool {
+  a.gain > b.gain or (a.gain == b.gain and a.run < b.run)
+}
+
+fn pick_greedily(runs: [Run], point_count: Size) -> List<Pick> {
+  claim every pick in result {
+    pick.run < runs.size and every hit in pick.fresh { runs[pick.run].hits.has(hit) }
+  }
+
+  claim every run in runs {
+    every hit in run.hits { is_picked(result, hit.point) }
+  }
+
+  candidates = List.filled_by(runs.size, run => Candidate { run, gain: runs[run].hits.size })
+  var waiting = Heap.of(candidates, is_better)
+  var is_reached = List.filled(point_count, false), picks = List<Pick>()
+  while waiting.pop(is_better) is some(best) {
+    invariant every point, is_marked in is_reached {
+      if is_marked { is_picked(picks, point) }
+    }
+
+    invariant every position, run in runs {
+      is_waiting(waiting.items(), position) or are_marked(is_reached, run.hits)
+    }
+
+    fresh = runs[best.run].hits.filter(hit => not is_reached[hit.point])
+    if fresh.is_empty() { continue }
+    if fresh.size < best.gain {
+      waiting.push(Candidate { run: best.run, gain: fresh.size }, is_better)
+    } else {
+      mark_reached(edit is_reached, fresh)
+      picks.push(Pick { run: best.run, fresh })
+    }
+  }
+
+  picks
+}
+
+fn drop_needless(runs: [Run], point_count: Size, picks: [Pick]) -> List<Size> {
+  proved require every pick in picks {
+    pick.run < runs.size and every hit in pick.fresh { runs[pick.run].hits.has(hit) }
+  }
+
+  claim every chosen in result { chosen < runs.size and not runs[chosen].hits.is_empty() }
+  claim every pick in picks {
+    every hit in pick.fresh { is_covered(runs, result, hit.point) }
+  }
+
+  var is_reached = List.filled(point_count, false), kept = List<Size>()
+  for at, pick in reverse picks {
+    invariant every point, is_marked in is_reached {
+      if is_marked { is_covered(runs, kept, point) }
+    }
+
+    invariant every later in at..picks.size { are_marked(is_reached, picks[later].fresh) }
+
+    if pick.fresh.all(hit => is_reached[hit.point]) { continue }
+    mark_reached(edit is_reached, runs[pick.run].hits)
+    kept.push(pick.run)
+  }
+
+  kept.reversed()
+}
+
+fn mark_reached(edit is_reached: [Bool], hits: [Hit]) {
+  claim every point, is_marked in is_reached {
+    is_marked == ((old is_reached)[point] or reaches(hits, point))
+  }
+
+  claim every hit in hits { hit.point < is_reached.size }
+
+  for hit in hits { is_reached[hit.point] = true }
+}
