@@ -1,0 +1,102 @@
+// The calls to the farm's two servers. README.md describes their API.
+import error
+import json { Json }
+import settings
+import system
+import time
+import web
+import ./attempts { Attempt }
+
+pub data Farm { scheduler: web.Client, results: web.Client }
+
+pub type Checksum = Text
+  where it.size == 64 and it.bytes.all(digit => digit is '0'..='9' | 'a'..='f'),
+    "must be 64 lower-case hex digits"
+
+// `sha256` is only there once the upload is complete.
+pub data Upload { run: Text, attempt: u32, sha256: Checksum? = none }
+
+pub Upload is Json
+
+data Page<T> { items: List<T>, next: Text? = none }
+
+Page<T: Json> is Json
+
+// A server didn't answer, or its answer broke the API. This says nothing about any run.
+pub data Unavailable { message: Text }
+
+pub fn from_settings() -> Farm {
+  scheduler_url = settings.url("SCHEDULER_URL") else fail error.other("SCHEDULER_URL isn't set")
+  results_url = settings.url("RESULTS_URL") else fail error.other("RESULTS_URL isn't set")
+  var scheduler = client_for(scheduler_url), results = client_for(results_url)
+  if settings.has("SCHEDULER_TOKEN") {
+    scheduler.auth = web.bearer_from_env("SCHEDULER_TOKEN", scheduler_url)
+  }
+
+  if settings.has("RESULTS_TOKEN") {
+    results.auth = web.bearer_from_env("RESULTS_TOKEN", results_url)
+  }
+
+  Farm { scheduler, results }
+}
+
+// Every call only reads, so any of them can be made again.
+fn client_for(url: Url) -> web.Client {
+  retry = web.Retry {
+    max_attempts: 5,
+    statuses: [408, 429, 500, 502, 503, 504],
+    first_delay: 500ms,
+  }
+
+  web.Client { site: web.site(url), timeout: 60s, retry }
+}
+
+pub fn Farm.attempts(self, night: time.Date) -> List<Attempt> {
+  all_pages<Attempt>(@scheduler, "/nights/{night}/attempts") catch e {
+    fail unavailable("the runs of {night} from the scheduler", e)
+  }
+}
+
+pub fn Farm.uploads(self, night: time.Date) -> List<Upload> {
+  all_pages<Upload>(@results, "/nights/{night}/uploads") catch e {
+    fail unavailable("the uploads of {night} from the results server", e)
+  }
+}
+
+// Returns none if the server doesn't have the model.
+pub fn Farm.model(self, id: Str) -> List<u8>? {
+  body_if_present(@results, "/models/{id}") catch e {
+    fail unavailable("model {id} from the results server", e)
+  }
+}
+
+// Returns none if the server doesn't have the counts.
+pub fn Farm.counts(self, attempt: Attempt) -> List<u8>? {
+  body_if_present(@results, "/runs/{attempt.run}/attempts/{attempt.number}/counts") catch e {
+    fail unavailable("the counts of run {attempt.run} from the results server", e)
+  }
+}
+
+fn unavailable(wanted: Str, failure: error.Error) -> Unavailable {
+  Unavailable { message: "can't get {wanted}: {failure.operator_message()}" }
+}
+
+fn get(server: web.Client, path: Url) -> web.Response {
+  server.request(path, web.Request { max_body: system.no_limit, decompress: true })
+}
+
+fn body_if_present(server: web.Client, path: Url) -> List<u8>? {
+  response = get(server, path) catch error.Error { cause: :missing, .. } { return none }
+  response.body
+}
+
+fn all_pages<T: Json + Owned + Copy>(server: web.Client, path: Url) -> List<T> {
+  var items = List<T>(), tokens = Set<Text>(), address = path
+  loop {
+    page = get(server, address).parse_json<Page<T>>()
+    items.append(page.items)
+    token = page.next else return items
+    if not tokens.add(token) { fail error.other("its pages go round in a circle") }
+    address = "{path}?page={token}"
+  }
+}

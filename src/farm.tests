@@ -1,0 +1,48 @@
+import ./samples { january }
+
+const attempt_json =
+  `{"run": "r 1", "attempt": 2, "test": "smoke", "model": "m", "status": "passed"}`
+
+const attempt = Attempt { run: "r 1", number: 2, test_name: "smoke", model: "m", status: :passed }
+
+fn example_farm() -> Farm {
+  Farm { scheduler: client_for("https://s.example"), results: client_for("https://r.example/v1") }
+}
+
+fn page(next: Str) -> web.SendResult {
+  web.reply(200, `{"items": [` + attempt_json + `], "next": ` + next + "}")
+}
+
+test "every page of a list is read, and one that fails is asked for again" {
+  var http = web.FakeHttp { replies: [page(`"a&b"`), web.reply(500), page("null")] }
+  with Http = edit http {
+    expect example_farm().attempts(january(7)) == [attempt, attempt]
+  }
+
+  expect http.sent[2].url == "https://s.example/nights/2027-01-07/attempts?page=a%26b"
+}
+
+test "pages that never end are refused" {
+  with Http = web.FakeHttp { replies: [page(`"a"`), page(`"b"`), page(`"a"`)] } {
+    expect example_farm().attempts(january(7)) fails Unavailable {
+      message: "can't get the runs of 2027-01-07 from the scheduler: its pages go round in a circle",
+    }
+  }
+}
+
+test "a list that's missing or malformed isn't taken for an empty one" {
+  reply = each(web.reply(404), web.reply(200, `{}`), web.reply(200, `{"items": [`))
+  with Http = web.FakeHttp { replies: [reply] } {
+    expect example_farm().uploads(january(7)) fails Unavailable { .. }
+  }
+}
+
+test "only a 404 means that counts aren't there" {
+  var http = web.FakeHttp { replies: [web.reply(404), web.reply(403)] }
+  with Http = edit http {
+    expect example_farm().counts(attempt) is none
+    expect example_farm().counts(attempt) fails Unavailable { .. }
+  }
+
+  expect http.sent[0].url == "https://r.example/v1/runs/r%201/attempts/2/counts"
+}
