@@ -4,14 +4,14 @@ import ./attempts { Attempt, has_each_run_once }
 import ./catalog { Catalog, Hit, Point }
 
 // A run `is_missing` if it has, or may yet have, counts that the night lacks.
-pub table Outcome | label: Str       | is_missing: Bool {
-  accepted        | "accepted"       | false
-  failed          | "failed"         | false
-  unfinished      | "unfinished"     | true
-  late            | "upload late"    | true
-  partial         | "upload partial" | true
-  damaged         | "upload damaged" | true
-  no_model        | "model missing"  | true
+pub table Outcome | label: Str        | is_missing: Bool {
+  accepted        | "accepted"        | false
+  failed          | "failed"          | false
+  unfinished      | "unfinished"      | true
+  late            | "late"            | true
+  partial         | "partial"         | true
+  damaged         | "damaged"         | true
+  no_model        | "without a model" | true
 }
 
 // What came from the results server for one attempt.
@@ -45,10 +45,12 @@ pub fn Run.new(take attempt: Attempt, take download: Download) -> Run {
   }
 }
 
+pub data MissingModel { model: Text, reason: Text }
+
 pub type Night {
   pub readonly date: time.Date,
   pub readonly catalog: Catalog,
-  pub readonly missing_models: List<Text>,
+  pub readonly missing_models: List<MissingModel>,
   pub readonly runs: List<Run>,
   pub readonly totals: List<i128>,  // By point number. One run's count can fill a u64.
 }
@@ -66,7 +68,7 @@ spec fn passed_total(runs: [Run], point: Int) -> Int {
 pub fn merge(
   date: time.Date,
   take catalog: Catalog,
-  take missing_models: List<Text>,
+  take missing_models: List<MissingModel>,
   take runs: List<Run>,
 ) -> Night {
   proved require has_each_run_once(runs.map(run => run.attempt))

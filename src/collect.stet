@@ -1,0 +1,88 @@
+// Gathers a night from the farm, and downloads only the counts that can be accepted.
+import codec
+import json
+import sha256
+import tasks
+import time
+import ./attempts { Attempt, last_attempts }
+import ./catalog { Catalog, Model, Numbering }
+import ./farm { Farm, Upload }
+import ./nights { Download, MissingModel, Night, Run }
+
+pub data Collector { farm: Farm, max_calls: Int }
+
+// What each run uploads. It names its model, so that it can't be read by another's definitions.
+data Counts { model: Text, counts: Map<Text, u64> }
+
+Counts is json.Json
+
+data Models {
+  catalog: Catalog = Catalog.new(),
+  numberings: Map<Text, Numbering> = Map(),
+  missing: List<MissingModel> = [],
+}
+
+pub fn Collector.night(self, date: time.Date) -> Night {
+  latest = last_attempts(@farm.attempts(date))
+  uploads = Map.of(@farm.uploads(date), upload => ((upload.run, upload.attempt), upload))
+  models = @models(latest)
+  downloads = tasks.map(latest, max_tasks: @max_calls, attempt => {
+    @download(attempt, uploads, models.numberings)
+  })
+
+  var runs = List<Run>()
+  for position, download in take downloads { runs.push(Run.new(latest[position], download)) }
+  nights.merge(date, models.catalog, models.missing, runs)
+}
+
+// This includes the models of runs that failed, since their points still have to be reached.
+fn Collector.models(self, latest: [Attempt]) -> Models {
+  ids = Set.of(latest.map(attempt => attempt.model)).keys()
+  bodies = tasks.map(ids, max_tasks: @max_calls, id => @farm.model(id))
+  var models = Models {}
+  for position, id in ids {
+    body = bodies[position] else {
+      models.missing.push(MissingModel { model: id, reason: "it hasn't been uploaded" })
+      continue
+    }
+
+    model = json.decode<Model>(body) catch e {
+      models.missing.push(MissingModel { model: id, reason: "it can't be read: {e}" })
+      continue
+    }
+
+    models.numberings[id] = models.catalog.add_model(model)
+  }
+
+  models
+}
+
+fn Collector.download(
+  self,
+  attempt: Attempt,
+  uploads: Map<(Text, u32), Upload>,
+  numberings: Map<Text, Numbering>,
+) -> Download {
+  claim if attempt.status is not :passed { Farm.counts never called }
+
+  if attempt.status is not :passed { return :absent }
+  upload = uploads.get((attempt.run, attempt.number)) else return :absent
+  checksum = upload.sha256 else return :partial
+  numbering = numberings.get(attempt.model) else return :no_model
+  body = @farm.counts(attempt) else return :absent
+  if codec.hex(sha256.sha256(body)) != checksum { return :damaged("it doesn't match its checksum") }
+  read_counts(body, attempt.model, numbering)
+}
+
+fn read_counts(body: [u8], model: Str, numbering: Numbering) -> Download {
+  uploaded = json.decode<Counts>(body) catch e { return :damaged("it can't be read: {e}") }
+  if uploaded.model != model {
+    return :damaged("it's for model {uploaded.model}, not {model}")
+  }
+
+  hits = numbering.hits(uploaded.counts) catch unknown {
+    return :damaged("it counts {unknown.name}, which isn't in model {model}")
+  }
+
+  :complete(hits)
+}

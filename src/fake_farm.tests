@@ -1,0 +1,98 @@
+// A scheduler and a results server, for the tests that run main.
+import codec
+import json
+import sha256
+import server/scenarios { FakeResponse, PeerRequest, Peers }
+import ./attempts { Status }
+
+// A `torn` upload is listed as complete and served cut short. A `vanished` one is only listed.
+pub type Delivery = complete | late | partial | torn | vanished
+
+// `counts` is the members of a JSON object, and `day` is a day of February 2027.
+pub data Entry {
+  day: Int = 28,
+  run: Text,
+  attempt: Int = 1,
+  name: Text = "smoke",
+  seed: Int? = none,
+  model: Text = "cpu",
+  status: Status = :passed,
+  delivery: Delivery = :complete,
+  counts: Text = "",
+  uploaded_model: Text? = none,
+}
+
+fn Entry.body(self) -> Text {
+  json.object().put("model", @uploaded_model else @model).finish().trim_suffix("}")
+    + `,"counts":{`
+    + @counts
+    + "}}"
+}
+
+fn Entry.as_attempt(self) -> Text {
+  json.object()
+    .put("run", @run)
+    .put("attempt", @attempt)
+    .put("test", @name)
+    .put("seed", @seed)
+    .put("model", @model)
+    .put("status", @status.name)
+    .finish()
+}
+
+fn Entry.as_upload(self) -> Text? {
+  if @delivery is :late { return none }
+  checksum: Text? = if @delivery is :partial { none } else { codec.hex(sha256.sha256(@body())) }
+  json.object().put("run", @run).put("attempt", @attempt).put("sha256", checksum).finish()
+}
+
+// Each of `models` is the members of a JSON object.
+pub shared data FakeFarm { entries: List<Entry> = [], models: Map<Text, Text> = Map() }
+
+pub fn FakeFarm.add(edit self, entries: [Entry]) { @entries.extend(entries) }
+pub fn FakeFarm.define(edit self, model: Str, points: Str) { @models[model] = points }
+
+pub FakeFarm is Peers {
+  fn respond(edit self, request: PeerRequest) -> FakeResponse {
+    is_scheduler = request.peer == "scheduler"
+    match request.route {
+      ["GET", "nights", night, "attempts"] if is_scheduler =>
+        page(of_night(@entries, night).map(entry => entry.as_attempt()), request)
+      ["GET", "nights", night, "uploads"] if not is_scheduler =>
+        page(of_night(@entries, night).filter_map(entry => entry.as_upload()), request)
+      ["GET", "models", model] if not is_scheduler and @models.has(model) => FakeResponse {
+        body: `{"points": {` + @models[model] + "}}",
+      }
+      ["GET", "runs", run, "attempts", number, "counts"] if not is_scheduler =>
+        counts_response(@entries.filter(entry => entry.run == run), number)
+      else => FakeResponse { status: 404 }
+    }
+  }
+}
+
+fn of_night(entries: [Entry], night: Str) -> List<Entry> {
+  entries.filter(entry => "2027-02-{entry.day}" == night)
+}
+
+fn page(items: [Text], request: PeerRequest) -> FakeResponse {
+  start = (request.query.get("page") else "0").to_int() else return FakeResponse { status: 400 }
+  end = min(start + 3, items.size)
+  next: Text? = if end < items.size { "{end}" } else { none }
+  FakeResponse {
+    body: json.object().raw_list("items", items[start..end]).put("next", next).finish(),
+  }
+}
+
+fn counts_response(run: [Entry], number: Str) -> FakeResponse {
+  last = run.max_by(entry => entry.attempt) else panic("nobody listed this run")
+
+  // Nothing is downloaded that couldn't be accepted.
+  expect "{last.attempt}" == number and last.status is :passed
+  expect last.delivery is not :late | :partial
+
+  match last.delivery {
+    :vanished => FakeResponse { status: 404 }
+    :torn => FakeResponse { body: last.body().first_bytes(20) }
+    else => FakeResponse { body: last.body() }
+  }
+}
