@@ -1,19 +1,24 @@
-// coverage [--night DATE]
+// coverage [--night DATE] [--plan FILE]
 //
 // Merges a night's coverage from a regression farm. SCHEDULER_URL and RESULTS_URL say where the
 // farm's servers are.
 import cli
 import io
+import json
 import system
 import time
 import zone
 import ./collect { Collector }
 import ./farm
+import ./plans { Plan }
+import ./reports { Report }
 import ./text_report
 
 // Merges a night's coverage counts, and reports what was lost since the night before.
 data Options {
   night: time.Date?,   // the date on which the night began (default: yesterday)
+  plan: cli.File?,     // a JSON file of weights and exemptions
+  depth: Size = 2,     // show the scores of N levels of groups
   jobs: Positive = 8,  // make up to N calls at once
 }
 
@@ -42,18 +47,26 @@ fn today() -> time.Date {
   local.to_local(Clock.now()).date
 }
 
+fn read_plan(file: cli.File) -> Plan {
+  json.decode_strict<Plan>(io.read(file.path())) catch e {
+    fail bad_usage("can't read the plan: {e}")
+  }
+}
+
 fn run(options: Options) -> Exit {
   date = options.night else day_before(today())
+  plan = if options.plan is some(file) { read_plan(file) } else { Plan {} }
   servers = farm.from_settings() catch e { fail bad_usage("{e}") }
 
   collector = Collector { farm: servers, max_calls: options.jobs }
   now = collector.night(date) catch e { fail no_report(e.message) }
 
-  io.write_stdout(text_report.runs_section(now)) catch e {
+  report = Report.new(now, plan)
+  io.write_stdout(text_report.render(report, options.depth)) catch e {
     fail no_report("the report is incomplete: {e}")
   }
 
-  if now.is_complete() { :nothing_lost } else { :incomplete }
+  if report.now.is_complete() { :nothing_lost } else { :incomplete }
 }
 
 fn main() -> u8 {

@@ -1,5 +1,5 @@
 // These tests run the real main against a fake farm. Each begins on 2027-03-01 at 09:00 UTC.
-import server/scenarios { Peers, checkpoint, peer_address, run_command, set_peer }
+import server/scenarios { Peers, checkpoint, peer_address, run_command, set_peer, write_file }
 import ./fake_farm { Entry, FakeFarm }
 
 with scenarios
@@ -83,5 +83,60 @@ test "yesterday is by the local clock" {
   with_farm(["TZ=HST10"], () => {
     Peers.add([Entry { day: 27, run: "a" }])
     expect run_command("").stdout.starts_with("Night of 2027-02-27: 1 run, 1 accepted\n")
+  })
+}
+
+test "the plan shapes the scores, and failed or retried attempts add nothing" {
+  with_farm(() => {
+    Peers.add([
+      Entry { run: "a", attempt: 2, seed: 5, counts: `"alu/add": 1` },
+      Entry { run: "a", attempt: 1, seed: 5, counts: `"alu/carry": 1` },
+      Entry { run: "b", status: :failed, counts: `"alu/carry": 1` },
+    ])
+    write_file(
+      "plan.json",
+      `
+        {"weights": {"alu/add": 3, "lau": 2}, "exemptions": [
+          {"path": "fpu", "until": "2027-02-28", "reason": "not built"},
+          {"path": "alu/carry", "until": "2027-02-01", "reason": "bug 12"}
+        ]}
+        `,
+    )
+    expect run_command("--plan plan.json").stdout.contains("""
+      Scores
+        group   score  reached  holes  exempt
+        (all)  75.00%        1      1       1
+        alu    75.00%        1      1       0
+        fpu         -        0      0       1
+
+      Expired exemptions (1)
+        alu/carry  until 2027-02-01  bug 12
+
+      Paths in the plan that match no point (1)
+        lau
+
+      Short set that reaches every point reached (1)
+        smoke  seed 5  model cpu  run a
+      """)
+    expect not run_command("--plan plan.json --depth 0").stdout.contains("fpu")
+  })
+}
+
+test "a block whose runs all failed still counts against the score" {
+  with_farm(() => {
+    Peers.define("dma", `"dma/burst": "v1"`)
+    Peers.add([
+      Entry { run: "a", status: :failed },
+      Entry { run: "b", model: "dma", counts: `"dma/burst": 1` },
+    ])
+    expect run_command("").stdout.contains("(all)   33.33%")
+  })
+}
+
+test "a plan that's missing or misspelled is refused" {
+  with_farm(() => {
+    write_file("misspelled.json", `{"exemption": []}`)
+    result = run_command("--plan {each("missing", "misspelled")}.json")
+    expect result.exit_code == 2 and result.stderr.starts_with("coverage: can't read the plan: ")
   })
 }

@@ -1,7 +1,7 @@
 // The team's own file, which says how much each part of the hierarchy weighs and what's exempt.
 import json { Json }
 import time
-import ./catalog { PointPath }
+import ./catalog { Point, PointPath }
 
 pub type Weight = u32
 
@@ -29,4 +29,11 @@ pub fn Plan.is_exempt(self, name: Str, night: time.Date) -> Bool {
   claim if every exemption in @exemptions { exemption.until < night } { not result }
 
   @exemptions.any(exemption => is_within(name, exemption.path) and not exemption.has_expired(night))
+}
+
+// Returns the paths that have no effect, which are likely to be misspelled or out of date.
+pub fn Plan.unmatched_paths(self, points: [Point]) -> List<Text> {
+  var paths = Set.of(@weights.keys())
+  for exemption in @exemptions { paths.add(exemption.path) }
+  paths.keys().filter(path => not points.any(point => is_within(point.name, path)))
 }

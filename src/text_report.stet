@@ -1,6 +1,18 @@
 // The report for people. Text from the servers only appears in tables, which make it safe to print.
 import unicode
+import ./attempts { Attempt }
 import ./nights { Night, Outcome }
+import ./reports { Report }
+import ./scores { Group, Percent }
+
+// Shows the scores of groups down to `depth` levels below the root.
+pub fn render(report: Report, depth: Int) -> Text {
+  "Night of {summary(report.now)}\n"
+    + scores_section(report.groups, depth)
+    + plan_sections(report)
+    + missing_sections(report.now)
+    + short_set_section(report.short_set)
+}
 
 // Returns a heading and an indented table, or nothing if there are no rows.
 fn section(title: Str, rows: [List<Text>]) -> Text {
@@ -10,10 +22,6 @@ fn section(title: Str, rows: [List<Text>]) -> Text {
 
 fn indented_table(rows: [List<Text>], alignments: [unicode.Align] = []) -> Text {
   unicode.format_table(rows, alignments).lines().map(line => "  {line.trim_end()}\n").join("")
-}
-
-pub fn runs_section(night: Night) -> Text {
-  "Night of {summary(night)}\n" + missing_sections(night)
 }
 
 fn summary(night: Night) -> Text {
@@ -37,4 +45,45 @@ fn missing_sections(night: Night) -> Text {
   for missing in night.missing_models { models.push([missing.model, missing.reason]) }
   section("Runs missing from {night.date}", runs)
     + section("Models missing from {night.date}", models)
+}
+
+fn scores_section(groups: [Group], depth: Int) -> Text {
+  var rows: List<List<Text>> = [["group", "score", "reached", "holes", "exempt"]]
+  for group in groups {
+    if group.depth() > depth { continue }
+    rows.push([
+      if group.path.is_empty() { "(all)" } else { group.path },
+      percent_text(group.score),
+      group.reached.with_commas(),
+      group.holes.with_commas(),
+      group.exempt.with_commas(),
+    ])
+  }
+
+  "\nScores\n" + indented_table(rows, [:left, :right, :right, :right, :right])
+}
+
+fn percent_text(score: Percent?) -> Text { score.map(percent => "{percent}%") else "-" }
+
+fn plan_sections(report: Report) -> Text {
+  var expired = List<List<Text>>(), unmatched = List<List<Text>>()
+  for exemption in report.plan.exemptions {
+    if exemption.has_expired(report.now.date) {
+      expired.push([exemption.path, "until {exemption.until}", exemption.reason])
+    }
+  }
+
+  for path in report.plan.unmatched_paths(report.now.catalog.points) { unmatched.push([path]) }
+  section("Expired exemptions", expired)
+    + section("Paths in the plan that match no point", unmatched)
+}
+
+fn short_set_section(chosen: [Attempt]) -> Text {
+  var rows = List<List<Text>>()
+  for attempt in chosen {
+    seed = attempt.seed.map(number => "seed {number}") else "no seed"
+    rows.push([attempt.test_name, seed, "model {attempt.model}", "run {attempt.run}"])
+  }
+
+  section("Short set that reaches every point reached", rows)
 }
