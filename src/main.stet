@@ -1,4 +1,4 @@
-// coverage [--night DATE] [--plan FILE]
+// coverage [--night DATE] [--since DATE] [--plan FILE]
 //
 // Merges a night's coverage from a regression farm. SCHEDULER_URL and RESULTS_URL say where the
 // farm's servers are.
@@ -17,20 +17,22 @@ import ./text_report
 // Merges a night's coverage counts, and reports what was lost since the night before.
 data Options {
   night: time.Date?,   // the date on which the night began (default: yesterday)
+  since: time.Date?,   // the night to compare with (default: the one before)
   plan: cli.File?,     // a JSON file of weights and exemptions
   depth: Size = 2,     // show the scores of N levels of groups
   jobs: Positive = 8,  // make up to N calls at once
 }
 
-Options is cli.Cli { night as "--night DATE" }
+Options is cli.Cli { night as "--night DATE", since as "--since DATE" }
 
 type Positive = Int where it >= 1, "must be at least 1"
 
-table Exit     | code: u8 {
-  nothing_lost | 0
-  bad_usage    | 2
-  incomplete   | 3
-  no_report    | 4
+table Exit       | code: u8 {
+  nothing_lost   | 0
+  something_lost | 1
+  bad_usage      | 2
+  incomplete     | 3
+  no_report      | 4
 }
 
 data Failure { exit: Exit, message: Text }
@@ -55,18 +57,23 @@ fn read_plan(file: cli.File) -> Plan {
 
 fn run(options: Options) -> Exit {
   date = options.night else day_before(today())
+  since = options.since else day_before(date)
+  if since >= date { fail bad_usage("--since has to be before {date}") }
   plan = if options.plan is some(file) { read_plan(file) } else { Plan {} }
   servers = farm.from_settings() catch e { fail bad_usage("{e}") }
 
   collector = Collector { farm: servers, max_calls: options.jobs }
   now = collector.night(date) catch e { fail no_report(e.message) }
+  if now.runs.is_empty() { fail no_report("the scheduler has no runs for {date}") }
+  before = collector.night(since) catch e { fail no_report(e.message) }
 
-  report = Report.new(now, plan)
+  report = Report.new(before, now, plan)
   io.write_stdout(text_report.render(report, options.depth)) catch e {
     fail no_report("the report is incomplete: {e}")
   }
 
-  if report.now.is_complete() { :nothing_lost } else { :incomplete }
+  if not report.findings.is_empty() { return :something_lost }
+  if report.is_complete() { :nothing_lost } else { :incomplete }
 }
 
 fn main() -> u8 {

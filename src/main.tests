@@ -1,5 +1,7 @@
 // These tests run the real main against a fake farm. Each begins on 2027-03-01 at 09:00 UTC.
-import server/scenarios { Peers, checkpoint, peer_address, run_command, set_peer, write_file }
+import server/scenarios {
+  CommandResult, Peers, checkpoint, peer_address, run_command, set_peer, write_file,
+}
 import ./fake_farm { Entry, FakeFarm }
 
 with scenarios
@@ -14,10 +16,107 @@ fn with_farm(extra_settings: [Str] = [], scene: fn()) {
   scenarios.run(main, autostart: false, settings: variables, scene)
 }
 
+fn add_two_nights() {
+  Peers.define("cpu2", `"alu/add": "v1", "alu/carry": "v1", "fpu/nan": "v2", "fpu/inf": "v1"`)
+  Peers.define("dma", `"dma/burst": "v1", "dma/abort": "v1", "dma/idle": "v1"`)
+  Peers.define("usb", `"usb/reset": "v1"`)
+  Peers.add([
+    Entry { day: 27, run: "r1", counts: `"alu/add": 4, "fpu/nan": 1` },
+    Entry { day: 27, run: "r2", name: "alu_random", seed: 7, counts: `"alu/carry": 2` },
+    Entry { day: 27, run: "r3", name: "dma_mix", seed: 8, model: "dma", counts: `"dma/abort": 1` },
+    Entry { day: 27, run: "r4", name: "dma_stop", model: "dma", counts: `"dma/abort": 9` },
+    Entry { day: 27, run: "r5", name: "usb_smoke", model: "usb", counts: `"usb/reset": 1` },
+    Entry { run: "r6", model: "cpu2", counts: `"alu/add": 5` },
+    Entry { run: "r7", name: "alu_random", seed: 9, model: "cpu2", status: :failed },
+    Entry { run: "r8", name: "dma_mix", seed: 3, model: "dma", counts: `"dma/burst": 6` },
+    Entry { run: "r9", name: "dma_stop", model: "dma", delivery: :late, counts: `"dma/abort": 9` },
+  ])
+}
+
+const report_of_two_nights = """
+  Night of 2027-02-28: 4 runs, 2 accepted, 1 failed, 1 late
+  Compared with 2027-02-27: 5 runs, 5 accepted
+  Score 27.78%, was 83.33%.
+  Some results are missing, so this may change.
+
+  New holes that lost their only test (1)
+    alu/carry  v1  alu_random failed
+
+  Other new holes (3)
+    dma/abort  v1  dma_mix passed with other seeds, so it may be chance; dma_stop couldn't be counted (late)
+    fpu/inf    v1  it's a new point
+    fpu/nan    v2  its definition is new
+
+  Reached before, and in no model now (1)
+    usb/reset  v1  usb_smoke had no run scheduled
+
+  Scores
+    group   score  reached  holes  exempt
+    (all)  27.78%        2      5       0
+    alu    50.00%        1      1       0
+    dma    33.33%        1      2       0
+    fpu     0.00%        0      2       0
+
+  Runs missing from 2027-02-28 (1)
+    r9  dma_stop  late
+
+  Short set that reaches every point reached (2)
+    smoke    no seed  model cpu2  run r6
+    dma_mix  seed 3   model dma   run r8
+
+  """
+
+test "the report names each new hole and its likely cause" {
+  with_farm(() => {
+    add_two_nights()
+    expect run_command("") == CommandResult { exit_code: 1, stdout: report_of_two_nights }
+  })
+}
+
+test "whichever calls fail, the report is right or there's none" {
+  with_farm(() => {
+    add_two_nights()
+    set_peer(each("scheduler", "results"), :flaky(40))
+    result = simulate(only: [], () => run_command(""))
+    expect (result.exit_code == 1 and result.stdout == report_of_two_nights)
+      or (result.exit_code == 4 and result.stdout == "")
+  })
+}
+
+test "a night that lost nothing exits with 0, unless the earlier one has a gap" {
+  with_farm(() => {
+    Peers.add([
+      Entry { day: 25, run: "a", counts: `"alu/add": 1` },
+      Entry { day: 25, run: "b", status: :failed, counts: `"alu/carry": 1` },
+      Entry { day: 26, run: "c", delivery: :partial },
+      Entry { day: 27, run: "d", counts: `"alu/add": 1` },
+    ])
+    result = run_command("--night 2027-02-27 --since 2027-02-25")
+    expect result.exit_code == 0
+    expect result.stdout.contains("Score 25.00%, was 25.00%. No new holes.\n\n")
+
+    with_gap = run_command("--night 2027-02-27")
+    expect with_gap.exit_code == 3 and with_gap.stdout.contains("Runs missing from 2027-02-26 (1)")
+  })
+}
+
+test "there's no report on a night with no runs, or on nights in the wrong order" {
+  with_farm(() => {
+    expect run_command("") == CommandResult {
+      exit_code: 4,
+      stderr: "coverage: the scheduler has no runs for 2027-02-28\n",
+    }
+
+    expect run_command("--since 2027-02-28")
+      == CommandResult { exit_code: 2, stderr: "coverage: --since has to be before 2027-02-28\n" }
+  })
+}
+
 test "each run that can't be counted is listed with the reason" {
   with_farm(() => {
     Peers.define("cut", `"a": `)
     Peers.add([
+      Entry { day: 27, run: "old" },
       Entry { run: "a", counts: `"alu/add": 1` },
       Entry { run: "b", status: :failed },
       Entry { run: "c", status: :running },

@@ -1,16 +1,21 @@
 // The report for people. Text from the servers only appears in tables, which make it safe to print.
 import unicode
 import ./attempts { Attempt }
+import ./causes { Cause, Fate }
 import ./nights { Night, Outcome }
-import ./reports { Report }
+import ./reports { Finding, Report }
 import ./scores { Group, Percent }
 
 // Shows the scores of groups down to `depth` levels below the root.
 pub fn render(report: Report, depth: Int) -> Text {
   "Night of {summary(report.now)}\n"
+    + "Compared with {summary(report.before)}\n"
+    + verdict(report)
+    + findings_sections(report.findings)
     + scores_section(report.groups, depth)
     + plan_sections(report)
     + missing_sections(report.now)
+    + missing_sections(report.before)
     + short_set_section(report.short_set)
 }
 
@@ -32,6 +37,61 @@ fn summary(night: Night) -> Text {
   }
 
   text
+}
+
+fn verdict(report: Report) -> Text {
+  var text = "Score {percent_text(report.groups[0].score)}"
+  if report.score_before is some(before) { text.add(", was {before}%") }
+  text.add(if report.findings.is_empty() { ". No new holes.\n" } else { ".\n" })
+  if not report.is_complete() { text.add("Some results are missing, so this may change.\n") }
+  text
+}
+
+fn findings_sections(findings: [Finding]) -> Text {
+  var only = List<List<Text>>(), holes = List<List<Text>>(), dropped = List<List<Text>>()
+  for finding in findings {
+    row: List<Text> = [finding.point.name, finding.point.definition, likely_cause(finding)]
+    if finding.kind is :dropped {
+      dropped.push(row)
+    } else if finding.explanation.only_test is not none {
+      only.push(row)
+    } else {
+      holes.push(row)
+    }
+  }
+
+  section("New holes that lost their only test", only)
+    + section(if only.is_empty() { "New holes" } else { "Other new holes" }, holes)
+    + section("Reached before, and in no model now", dropped)
+}
+
+fn likely_cause(finding: Finding) -> Text {
+  match finding.kind {
+    :lost | :dropped => finding.explanation.causes.map(cause_text).join("; ")
+    :redefined => "its definition is new"
+    :added => "it's a new point"
+    :exemption_expired => "its exemption expired"
+  }
+}
+
+fn cause_text(cause: Cause) -> Text {
+  others = if cause.test_count > 1 {
+    " and {(cause.test_count - 1).with_commas()} more"
+  } else {
+    ""
+  }
+
+  "{cause.first_test}{others} {fate_text(cause.fate)}"
+}
+
+fn fate_text(fate: Fate) -> Text {
+  match fate {
+    :not_scheduled => "had no run scheduled"
+    :left_out(:failed) => "failed"
+    :left_out(outcome) => "couldn't be counted ({outcome.label})"
+    :passed_again => "passed as before, so the test or the design has probably changed"
+    :passed_with_other_seeds => "passed with other seeds, so it may be chance"
+  }
 }
 
 fn missing_sections(night: Night) -> Text {
