@@ -10,6 +10,7 @@ import time
 import zone
 import ./collect { Collector }
 import ./farm
+import ./json_report
 import ./plans { Plan }
 import ./reports { Report }
 import ./text_report
@@ -20,10 +21,13 @@ data Options {
   since: time.Date?,   // the night to compare with (default: the one before)
   plan: cli.File?,     // a JSON file of weights and exemptions
   depth: Size = 2,     // show the scores of N levels of groups
+  as_json: Bool,       // print JSON, with every point's merged count
   jobs: Positive = 8,  // make up to N calls at once
 }
 
-Options is cli.Cli { night as "--night DATE", since as "--since DATE" }
+Options is cli.Cli {
+  night as "--night DATE", since as "--since DATE", as_json as "--json"
+}
 
 type Positive = Int where it >= 1, "must be at least 1"
 
@@ -68,9 +72,13 @@ fn run(options: Options) -> Exit {
   before = collector.night(since) catch e { fail no_report(e.message) }
 
   report = Report.new(before, now, plan)
-  io.write_stdout(text_report.render(report, options.depth)) catch e {
-    fail no_report("the report is incomplete: {e}")
+  output = if options.as_json {
+    json_report.render(report)
+  } else {
+    text_report.render(report, options.depth)
   }
+
+  io.write_stdout(output) catch e { fail no_report("the report is incomplete: {e}") }
 
   if not report.findings.is_empty() { return :something_lost }
   if report.is_complete() { :nothing_lost } else { :incomplete }

@@ -2,7 +2,8 @@
 import server/scenarios {
   CommandResult, Peers, checkpoint, peer_address, run_command, set_peer, write_file,
 }
-import ./fake_farm { Entry, FakeFarm }
+import ./attempts { Status }
+import ./fake_farm { Delivery, Entry, FakeFarm }
 
 with scenarios
 with Peers = FakeFarm {}
@@ -237,5 +238,121 @@ test "a plan that's missing or misspelled is refused" {
     write_file("misspelled.json", `{"exemption": []}`)
     result = run_command("--plan {each("missing", "misspelled")}.json")
     expect result.exit_code == 2 and result.stderr.starts_with("coverage: can't read the plan: ")
+  })
+}
+
+test "the JSON report has the findings, the runs left out and the short set" {
+  with_farm(() => {
+    add_two_nights()
+    result = run_command("--json")
+    expect result.exit_code == 1
+    report = json.parse(result.stdout)
+    expect not report.at("is_complete").bool()
+    expect report.at("night").json()
+      == `{"date":"2027-02-28","score":27.78,"accepted":2,"left_out":[`
+        + `{"run":"r7","outcome":"failed"},{"run":"r9","outcome":"late"}],"missing_models":[]}`
+    expect report.at("findings").item(0).json()
+      == `{"name":"alu/carry","definition":"v1","kind":"lost","only_test":"alu_random",`
+        + `"causes":[{"cause":"failed","first_test":"alu_random","test_count":1}]}`
+    expect report.at("short_set").item(1).json()
+      == `{"run":"r8","attempt":1,"test":"dma_mix","seed":3,"model":"dma","status":"passed"}`
+    expect report.at("groups").item(1).json()
+      == `{"path":"alu","score":50.00,"reached":1,"holes":1,"exempt":0}`
+  })
+}
+
+// ## A plain model of the spec
+
+// Both builds define "same" alike, and each has its own definition of "differs".
+type Build = first | second
+type Slot = a | b | c
+
+// `trouble` is optional so that plenty of attempts are sound, and there are counts to add.
+data Drawn {
+  is_last_night: Bool,
+  slot: Slot,
+  build: Build,
+  trouble: (Status, Delivery)?,
+  same: u8,
+  differs: u8,
+}
+
+type Schedule = List<Drawn> where it.size <= 10
+
+fn Drawn.condition(self) -> (Status, Delivery) { @trouble else (:passed, :complete) }
+
+fn Drawn.run(self) -> Text { "{@slot.name}-{@is_last_night}" }
+
+fn Drawn.counts(self) -> List<(Text, Int)> {
+  [("same v1", @same), ("differs {@build.name}", @differs)]
+}
+
+// Has a key for each point of the night. An attempt that's drawn later is a retry.
+fn model_totals(schedule: [Drawn], is_last_night: Bool) -> Map<Text, Int> {
+  var totals = Map<Text, Int>()
+  for at, drawn in schedule {
+    was_retried = schedule[at + 1..].any(later => later.run() == drawn.run())
+    if drawn.is_last_night != is_last_night or was_retried { continue }
+    for (point, count) in drawn.counts() {
+      totals.get_or_insert(point, 0) += if drawn.condition() is (:passed, :complete) {
+        count
+      } else {
+        0
+      }
+    }
+  }
+
+  totals
+}
+
+fn reached(totals: Map<Text, Int>) -> Set<Text> {
+  Set.of(totals.filter((_, total) => total > 0).keys())
+}
+
+fn point_key(entry: json.Node) -> Text {
+  "{entry.at("name").text()} {entry.at("definition").text()}"
+}
+
+fn add_schedule(schedule: [Drawn]) {
+  Peers.define("first", `"same": "v1", "differs": "first"`)
+  Peers.define("second", `"differs": "second", "same": "v1"`)
+  for at, drawn in schedule {
+    (status, delivery) = drawn.condition()
+    Peers.add([
+      Entry {
+        day: if drawn.is_last_night { 28 } else { 27 },
+        run: drawn.run(),
+        attempt: at,
+        model: drawn.build.name,
+        status,
+        delivery,
+        counts: "\"same\": {drawn.same}, \"differs\": {drawn.differs}",
+      },
+    ])
+  }
+}
+
+test "counts, losses and the short set match a plain model" (earlier: Schedule, last: Drawn) {
+  schedule = earlier + [Drawn { ..last, is_last_night: true }]
+  totals = model_totals(schedule, true)
+  with_farm(() => {
+    add_schedule(schedule)
+    report = json.parse(run_command("--json").stdout)
+
+    var counts = Map<Text, Int>(), lost = Set<Text>(), chosen = Set<Text>()
+    for point in report.at("points").items() {
+      counts[point_key(point)] = point.at("count").text().to_int() else panic("it's a number")
+    }
+
+    for finding in report.at("findings").items() {
+      if finding.at("kind").text() == "lost" { lost.add(point_key(finding)) }
+    }
+
+    for attempt in report.at("short_set").items() { chosen.add(attempt.at("run").text()) }
+
+    expect counts == totals
+    expect lost == reached(model_totals(schedule, false)).filter(point => totals.get(point) == 0)
+    expect reached(model_totals(schedule.filter(drawn => chosen.has(drawn.run())), true))
+      == reached(totals)
   })
 }

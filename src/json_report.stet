@@ -1,0 +1,98 @@
+// The report for other programs. It also has every point's merged count.
+import json { Json }
+import time
+import ./attempts { Attempt }
+import ./causes { Fate }
+import ./changes { Kind }
+import ./nights { MissingModel, Night, Outcome }
+import ./reports { Finding, Report }
+import ./scores { Group, Percent, State }
+
+data Document {
+  is_complete: Bool,
+  night: NightEntry,
+  since: NightEntry,
+  findings: List<FindingEntry>,
+  short_set: List<Attempt>,
+  groups: List<Group>,
+  points: List<PointEntry>,
+}
+
+Document is Json
+
+data NightEntry {
+  date: time.Date,
+  score: Percent?,
+  accepted: Int,
+  left_out: List<LeftOutEntry>,
+  missing_models: List<MissingModel>,
+}
+
+data LeftOutEntry { run: Text, outcome: Outcome, damage: Text? }
+
+data FindingEntry {
+  name: Text,
+  definition: Text,
+  kind: Kind,
+  only_test: Text?,
+  causes: List<CauseEntry>,
+}
+
+data CauseEntry { cause: Text, first_test: Text, test_count: Int }
+data PointEntry { name: Text, definition: Text, count: i128, state: State }
+
+pub fn render(report: Report) -> Text {
+  document = Document {
+    is_complete: report.is_complete(),
+    night: night_entry(report.now, report.groups[0].score),
+    since: night_entry(report.before, report.score_before),
+    findings: report.findings.map(finding_entry),
+    short_set: report.short_set,
+    groups: report.groups,
+    points: List.filled_by(report.now.totals.size, number => point_entry(report, number)),
+  }
+
+  json.encode(document) + "\n"
+}
+
+fn night_entry(night: Night, score: Percent?) -> NightEntry {
+  left_out = night.runs.filter(run => run.outcome is not :accepted).map(run => {
+    LeftOutEntry { run: run.attempt.run, outcome: run.outcome, damage: run.damage }
+  })
+
+  accepted = night.runs.size - left_out.size
+  NightEntry { date: night.date, score, accepted, left_out, missing_models: night.missing_models }
+}
+
+fn finding_entry(finding: Finding) -> FindingEntry {
+  FindingEntry {
+    name: finding.point.name,
+    definition: finding.point.definition,
+    kind: finding.kind,
+    only_test: finding.explanation.only_test,
+    causes: finding.explanation.causes.map(cause => CauseEntry {
+      cause: fate_name(cause.fate),
+      first_test: cause.first_test,
+      test_count: cause.test_count,
+    }),
+  }
+}
+
+fn fate_name(fate: Fate) -> Str {
+  match fate {
+    :not_scheduled => "not_scheduled"
+    :left_out(outcome) => outcome.name
+    :passed_again => "passed_again"
+    :passed_with_other_seeds => "passed_with_other_seeds"
+  }
+}
+
+fn point_entry(report: Report, number: Size) -> PointEntry {
+  point = report.now.catalog.points[number]
+  PointEntry {
+    name: point.name,
+    definition: point.definition,
+    count: report.now.totals[number],
+    state: scores.state_of(report.now, report.plan, number),
+  }
+}
