@@ -9,6 +9,8 @@ import ./catalog { Catalog, Model, Numbering }
 import ./farm { Farm, Upload }
 import ./nights { Download, MissingModel, Night, Run }
 
+const poll_interval: Duration = 30s
+
 pub data Collector { farm: Farm, max_calls: Int }
 
 // What each run uploads. It names its model, so that it can't be read by another's definitions.
@@ -16,15 +18,25 @@ data Counts { model: Text, counts: Map<Text, u64> }
 
 Counts is json.Json
 
+data Listing { latest: List<Attempt>, uploads: Map<(Text, u32), Upload> }
+
+fn Listing.awaits(self, attempt: Attempt) -> Bool {
+  match attempt.status {
+    :queued | :running => true
+    :passed => @uploads.get((attempt.run, attempt.number))?.sha256 is none
+    :failed => false
+  }
+}
+
 data Models {
   catalog: Catalog = Catalog.new(),
   numberings: Map<Text, Numbering> = Map(),
   missing: List<MissingModel> = [],
 }
 
-pub fn Collector.night(self, date: time.Date) -> Night {
-  latest = last_attempts(@farm.attempts(date))
-  uploads = Map.of(@farm.uploads(date), upload => ((upload.run, upload.attempt), upload))
+// Gives unfinished runs and uploads as long as `patience` to finish.
+pub fn Collector.night(self, date: time.Date, patience: Duration = 0s) -> Night {
+  Listing { latest, uploads } = @settled_listing(date, patience)
   models = @models(latest)
   downloads = tasks.map(latest, max_tasks: @max_calls, attempt => {
     @download(attempt, uploads, models.numberings)
@@ -33,6 +45,20 @@ pub fn Collector.night(self, date: time.Date) -> Night {
   var runs = List<Run>()
   for position, download in take downloads { runs.push(Run.new(latest[position], download)) }
   nights.merge(date, models.catalog, models.missing, runs)
+}
+
+fn Collector.settled_listing(self, date: time.Date, patience: Duration) -> Listing {
+  started = Clock.monotonic()
+  loop {
+    listing = Listing {
+      latest: last_attempts(@farm.attempts(date)),
+      uploads: Map.of(@farm.uploads(date), upload => ((upload.run, upload.attempt), upload)),
+    }
+
+    left = patience - (Clock.monotonic() - started)
+    if left <= 0s or not listing.latest.any(attempt => listing.awaits(attempt)) { return listing }
+    if tasks.sleep(min(left, poll_interval)) is not :woke { return listing }
+  }
 }
 
 // This includes the models of runs that failed, since their points still have to be reached.

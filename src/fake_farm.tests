@@ -52,6 +52,15 @@ pub shared data FakeFarm { entries: List<Entry> = [], models: Map<Text, Text> = 
 pub fn FakeFarm.add(edit self, entries: [Entry]) { @entries.extend(entries) }
 pub fn FakeFarm.define(edit self, model: Str, points: Str) { @models[model] = points }
 
+pub fn FakeFarm.finish_everything(edit self) {
+  for edit entry in @entries {
+    if entry.status is not :failed {
+      entry.status = :passed
+      entry.delivery = :complete
+    }
+  }
+}
+
 pub FakeFarm is Peers {
   fn respond(edit self, request: PeerRequest) -> FakeResponse {
     is_scheduler = request.peer == "scheduler"

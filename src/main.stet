@@ -17,12 +17,13 @@ import ./text_report
 
 // Merges a night's coverage counts, and reports what was lost since the night before.
 data Options {
-  night: time.Date?,   // the date on which the night began (default: yesterday)
-  since: time.Date?,   // the night to compare with (default: the one before)
-  plan: cli.File?,     // a JSON file of weights and exemptions
-  depth: Size = 2,     // show the scores of N levels of groups
-  as_json: Bool,       // print JSON, with every point's merged count
-  jobs: Positive = 8,  // make up to N calls at once
+  night: time.Date?,    // the date on which the night began (default: yesterday)
+  since: time.Date?,    // the night to compare with (default: the one before)
+  plan: cli.File?,      // a JSON file of weights and exemptions
+  depth: Size = 2,      // show the scores of N levels of groups
+  as_json: Bool,        // print JSON, with every point's merged count
+  wait: Duration = 0s,  // wait this long for runs and uploads to finish
+  jobs: Positive = 8,   // make up to N calls at once
 }
 
 Options is cli.Cli {
@@ -67,7 +68,7 @@ fn run(options: Options) -> Exit {
   servers = farm.from_settings() catch e { fail bad_usage("{e}") }
 
   collector = Collector { farm: servers, max_calls: options.jobs }
-  now = collector.night(date) catch e { fail no_report(e.message) }
+  now = collector.night(date, options.wait) catch e { fail no_report(e.message) }
   if now.runs.is_empty() { fail no_report("the scheduler has no runs for {date}") }
   before = collector.night(since) catch e { fail no_report(e.message) }
 

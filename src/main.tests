@@ -1,6 +1,7 @@
 // These tests run the real main against a fake farm. Each begins on 2027-03-01 at 09:00 UTC.
+import tasks
 import server/scenarios {
-  CommandResult, Peers, checkpoint, peer_address, run_command, set_peer, write_file,
+  CommandResult, Peers, checkpoint, peer_address, run_command, set_peer, wait, write_file,
 }
 import ./attempts { Status }
 import ./fake_farm { Delivery, Entry, FakeFarm }
@@ -258,6 +259,35 @@ test "the JSON report has the findings, the runs left out and the short set" {
       == `{"run":"r8","attempt":1,"test":"dma_mix","seed":3,"model":"dma","status":"passed"}`
     expect report.at("groups").item(1).json()
       == `{"path":"alu","score":50.00,"reached":1,"holes":1,"exempt":0}`
+  })
+}
+
+test "--wait ends once the stragglers have arrived, and doesn't wait for a run that failed" {
+  with_farm(() => {
+    late = Entry { run: "b", counts: `"alu/add": 1`, delivery: :late }
+    Peers.add([
+      Entry { day: 27, run: "a", counts: `"alu/add": 1` },
+      each(late, Entry { ..late, delivery: :partial }, Entry { ..late, status: :queued }),
+      Entry { run: "c", status: :failed, delivery: :late },
+    ])
+    started = Clock.monotonic()
+    (result, _) = tasks.all(
+      () => run_command("--wait 1h"),
+      () => {
+        wait(100s)
+        Peers.finish_everything()
+      },
+    )
+    expect result.exit_code == 0 and Clock.monotonic() - started < 131s
+  })
+}
+
+test "--wait reports what there is when the time is up" {
+  with_farm(() => {
+    add_two_nights()
+    started = Clock.monotonic()
+    expect run_command("--wait 40s").stdout == report_of_two_nights
+    expect 40s <= Clock.monotonic() - started < 41s
   })
 }
 
