@@ -1,17 +1,16 @@
 // Gathers a night from the farm, and downloads only the counts that can be accepted.
-import codec
 import json
-import sha256
 import tasks
 import time
 import ./attempts { Attempt, last_attempts }
+import ./cache { Cache }
 import ./catalog { Catalog, Model, Numbering }
 import ./farm { Farm, Upload }
 import ./nights { Download, MissingModel, Night, Run }
 
 const poll_interval: Duration = 30s
 
-pub data Collector { farm: Farm, max_calls: Int }
+pub data Collector { farm: Farm, max_calls: Int, cache_folder: Path? }
 
 // What each run uploads. It names its model, so that it can't be read by another's definitions.
 data Counts { model: Text, counts: Map<Text, u64> }
@@ -35,11 +34,12 @@ data Models {
 }
 
 // Gives unfinished runs and uploads as long as `patience` to finish.
-pub fn Collector.night(self, date: time.Date, patience: Duration = 0s) -> Night {
+pub fn Collector.night(self, date: time.Date, patience: Duration) -> Night {
   Listing { latest, uploads } = @settled_listing(date, patience)
   models = @models(latest)
+  saved = Cache.open(@cache_folder, date)
   downloads = tasks.map(latest, max_tasks: @max_calls, attempt => {
-    @download(attempt, uploads, models.numberings)
+    @download(attempt, uploads, models.numberings, saved)
   })
 
   var runs = List<Run>()
@@ -88,6 +88,7 @@ fn Collector.download(
   attempt: Attempt,
   uploads: Map<(Text, u32), Upload>,
   numberings: Map<Text, Numbering>,
+  saved: Cache,
 ) -> Download {
   claim if attempt.status is not :passed { Farm.counts never called }
 
@@ -95,8 +96,11 @@ fn Collector.download(
   upload = uploads.get((attempt.run, attempt.number)) else return :absent
   checksum = upload.sha256 else return :partial
   numbering = numberings.get(attempt.model) else return :no_model
+  if saved.get(checksum) is some(kept) { return read_counts(kept, attempt.model, numbering) }
+
   body = @farm.counts(attempt) else return :absent
-  if codec.hex(sha256.sha256(body)) != checksum { return :damaged("it doesn't match its checksum") }
+  if not cache.matches(body, checksum) { return :damaged("it doesn't match its checksum") }
+  saved.put(checksum, body)
   read_counts(body, attempt.model, numbering)
 }
 

@@ -29,6 +29,8 @@ fn Entry.body(self) -> Text {
     + "}}"
 }
 
+pub fn Entry.checksum(self) -> Text { codec.hex(sha256.sha256(@body())) }
+
 fn Entry.as_attempt(self) -> Text {
   json.object()
     .put("run", @run)
@@ -42,7 +44,7 @@ fn Entry.as_attempt(self) -> Text {
 
 fn Entry.as_upload(self) -> Text? {
   if @delivery is :late { return none }
-  checksum: Text? = if @delivery is :partial { none } else { codec.hex(sha256.sha256(@body())) }
+  checksum: Text? = if @delivery is :partial { none } else { @checksum() }
   json.object().put("run", @run).put("attempt", @attempt).put("sha256", checksum).finish()
 }
 

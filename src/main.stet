@@ -11,6 +11,7 @@ import zone
 import ./collect { Collector }
 import ./farm
 import ./json_report
+import ./nights { Night }
 import ./plans { Plan }
 import ./reports { Report }
 import ./text_report
@@ -23,11 +24,12 @@ data Options {
   depth: Size = 2,      // show the scores of N levels of groups
   as_json: Bool,        // print JSON, with every point's merged count
   wait: Duration = 0s,  // wait this long for runs and uploads to finish
+  cache: cli.File?,     // keep downloaded counts in this folder, and reuse them
   jobs: Positive = 8,   // make up to N calls at once
 }
 
 Options is cli.Cli {
-  night as "--night DATE", since as "--since DATE", as_json as "--json"
+  night as "--night DATE", since as "--since DATE", as_json as "--json", cache as "--cache FOLDER"
 }
 
 type Positive = Int where it >= 1, "must be at least 1"
@@ -60,6 +62,15 @@ fn read_plan(file: cli.File) -> Plan {
   }
 }
 
+fn collect_night(collector: Collector, date: time.Date, patience: Duration) -> Night {
+  collector.night(date, patience) catch e {
+    match e {
+      farm.Unavailable(outage) => fail no_report(outage.message)
+      io.Error(problem) => fail no_report("can't use the cache: {problem}")
+    }
+  }
+}
+
 fn run(options: Options) -> Exit {
   date = options.night else day_before(today())
   since = options.since else day_before(date)
@@ -67,10 +78,15 @@ fn run(options: Options) -> Exit {
   plan = if options.plan is some(file) { read_plan(file) } else { Plan {} }
   servers = farm.from_settings() catch e { fail bad_usage("{e}") }
 
-  collector = Collector { farm: servers, max_calls: options.jobs }
-  now = collector.night(date, options.wait) catch e { fail no_report(e.message) }
+  collector = Collector {
+    farm: servers,
+    max_calls: options.jobs,
+    cache_folder: options.cache?.path(),
+  }
+
+  now = collect_night(collector, date, options.wait)
   if now.runs.is_empty() { fail no_report("the scheduler has no runs for {date}") }
-  before = collector.night(since) catch e { fail no_report(e.message) }
+  before = collect_night(collector, since, 0s)
 
   report = Report.new(before, now, plan)
   output = if options.as_json {
