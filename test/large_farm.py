@@ -1,0 +1,148 @@
+#!/usr/bin/env python3
+# Runs the built program, $PROGRAM, against a made-up farm on $PORT, and checks its report against
+# answers that are worked out here. For another size, pass RUNS and POINTS_PER_RUN.
+import collections
+import fractions
+import hashlib
+import http.server
+import json
+import os
+import random
+import subprocess
+import sys
+import threading
+import time
+
+RUNS, POINTS_PER_RUN = map(int, sys.argv[1:] or (3000, 200))
+BEFORE, NIGHT = "2027-01-06", "2027-01-07"
+PAGE_SIZE = 500
+NAMES = [f"block{i % 12}/unit{i % 120}/group{i % 2400}/bin{i}" for i in range(50_000)]
+MODELS = {
+    "plain": {name: "v1" for name in NAMES},
+    "wide": {name: "v2" if i % 7 == 0 else "v1" for i, name in enumerate(NAMES)},
+}
+WEIGHTS = {"block1": 5, "block2": 0, "block3/unit3": 9}
+EXEMPT = "block1/unit1"
+
+rng = random.Random(1)
+bodies = {f"/models/{name}": json.dumps({"points": MODELS[name]}).encode() for name in MODELS}
+
+
+def add_list(path, items):
+    for start in range(0, len(items), PAGE_SIZE):
+        end = start + PAGE_SIZE
+        page = {"items": items[start:end], "next": str(end) if end < len(items) else None}
+        bodies[f"{path}?page={start}" if start else path] = json.dumps(page).encode()
+
+
+def add_night(night):
+    """Returns each run that should be accepted, with its test and its counts by point."""
+    attempts, uploads, accepted = [], [], {}
+    for index in range(RUNS):
+        run, test, model = f"{night}.{index}", f"test{index // 5}", rng.choice(list(MODELS))
+        for number in range(1, rng.choice([1] * 9 + [2]) + 1):
+            status = rng.choice(["passed"] * 15 + ["failed"])
+            delivery = rng.choice(["complete"] * 98 + ["late", "partial"])
+            # A few points are easy to reach, and most are rare.
+            counts = {
+                NAMES[int(len(NAMES) * rng.random() ** 3 * rng.random())]: rng.randrange(1, 1000)
+                for _ in range(POINTS_PER_RUN)
+            }
+            body = json.dumps({"model": model, "counts": counts}).encode()
+            bodies[f"/runs/{run}/attempts/{number}/counts"] = body
+            key = {"run": run, "attempt": number}
+            attempts.append({**key, "test": test, "seed": index, "model": model, "status": status})
+            if delivery != "late":
+                checksum = hashlib.sha256(body).hexdigest() if delivery == "complete" else None
+                uploads.append({**key, "sha256": checksum})
+        if status == "passed" and delivery == "complete":
+            accepted[run] = test, {(name, MODELS[model][name]): n for name, n in counts.items()}
+
+    rng.shuffle(attempts)
+    add_list(f"/nights/{night}/attempts", attempts)
+    add_list(f"/nights/{night}/uploads", uploads)
+    return accepted
+
+
+class Farm(http.server.BaseHTTPRequestHandler):
+    protocol_version = "HTTP/1.1"
+    disable_nagle_algorithm = True
+    downloads = []
+
+    def do_GET(self):
+        if self.path.endswith("/counts"):
+            self.downloads.append(self.path)
+        self.send_response(200)
+        self.send_header("Content-Length", str(len(bodies[self.path])))
+        self.end_headers()
+        self.wfile.write(bodies[self.path])
+
+    def log_message(self, *_):
+        pass
+
+
+def run_program():
+    url = f"http://127.0.0.1:{os.environ['PORT']}"
+    started = time.monotonic()
+    result = subprocess.run(
+        [os.environ["PROGRAM"], "--night", NIGHT, "--plan", "plan.json", "--cache", "kept", "--json"],
+        env={**os.environ, "SCHEDULER_URL": url, "RESULTS_URL": url},
+        stdout=subprocess.PIPE,
+        timeout=300,
+    )
+    print(f"the program took {time.monotonic() - started:.1f} s")
+    assert result.returncode == 1, result.returncode
+    return json.loads(result.stdout)
+
+
+def exact_scores(path, points):
+    """Returns one score for a group, or one for each definition of a point. Each of `points` is
+    the names that lead to it from `path`, and whether it was reached."""
+    if not points[0][0]:
+        return [fractions.Fraction(is_reached) for _, is_reached in points]
+    children = collections.defaultdict(list)
+    for names, is_reached in points:
+        children[names[0]].append((names[1:], is_reached))
+    scores = [
+        (WEIGHTS.get("/".join(path + [name]), 1), score)
+        for name, inside in children.items()
+        for score in exact_scores(path + [name], inside)
+    ]
+    return [sum(weight * score for weight, score in scores) / sum(weight for weight, _ in scores)]
+
+
+def point_of(entry):
+    return entry["name"], entry["definition"]
+
+
+before, now = add_night(BEFORE), add_night(NIGHT)
+with open("plan.json", "w") as plan:
+    json.dump({"weights": WEIGHTS, "exemptions": [{"path": EXEMPT, "until": NIGHT, "reason": "r"}]}, plan)
+
+server = http.server.ThreadingHTTPServer(("127.0.0.1", int(os.environ["PORT"])), Farm)
+threading.Thread(target=server.serve_forever, daemon=True).start()
+report = run_program()
+assert run_program() == report
+assert len(Farm.downloads) == len(before) + len(now)
+
+totals = {point: 0 for model in MODELS.values() for point in model.items()}
+for _, counts in now.values():
+    for point, count in counts.items():
+        totals[point] += count
+assert {point_of(entry): int(entry["count"]) for entry in report["points"]} == totals
+
+holes = {point for point, total in totals.items() if not total and not point[0].startswith(EXEMPT + "/")}
+lost = collections.defaultdict(set)
+for test, counts in before.values():
+    for point in holes.intersection(counts):
+        lost[point].add(test)
+assert {point_of(entry): entry.get("only_test") for entry in report["findings"]} == {
+    point: min(tests) if len(tests) == 1 else None for point, tests in lost.items()
+}
+
+reached = {point for point, total in totals.items() if total}
+assert {point for entry in report["short_set"] for point in now[entry["run"]][1]} == reached
+
+[score] = exact_scores([], [(point[0].split("/"), point in reached) for point in reached | holes])
+assert report["night"]["score"] == float(round(score * 100, 2))
+print(f"{len(lost)} points were lost, and {len(report['short_set'])} of {len(now)} runs reach the rest")
