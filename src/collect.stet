@@ -2,7 +2,7 @@
 import json
 import tasks
 import time
-import ./attempts { Attempt, last_attempts }
+import ./attempts { Attempt, has_each_run_once, last_attempts }
 import ./cache { Cache }
 import ./catalog { Catalog, Model, Numbering }
 import ./farm { Farm, Upload }
@@ -17,7 +17,8 @@ data Counts { model: Text, counts: Map<Text, u64> }
 
 Counts is json.Json
 
-data Listing { latest: List<Attempt>, uploads: Map<(Text, u32), Upload> }
+type Listing { latest: List<Attempt>, uploads: Map<(Text, u32), Upload> }
+  claim has_each_run_once(@latest)
 
 fn Listing.awaits(self, attempt: Attempt) -> Bool {
   match attempt.status {
@@ -43,7 +44,12 @@ pub fn Collector.night(self, date: time.Date, patience: Duration) -> Night {
   })
 
   var runs = List<Run>()
-  for position, download in take downloads { runs.push(Run.new(latest[position], download)) }
+  for position, download in take downloads {
+    invariant runs.size == position and every at, run in runs { run.attempt == latest[at] }
+
+    runs.push(Run.new(latest[position], download))
+  }
+
   nights.merge(date, models.catalog, models.missing, runs)
 }
 
