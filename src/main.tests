@@ -102,6 +102,14 @@ test "a night that lost nothing exits with 0, unless the earlier one has a gap" 
   })
 }
 
+test "an earlier night with no runs isn't taken as a sign that nothing was lost" {
+  with_farm(() => {
+    Peers.add([Entry { run: "a", counts: `"alu/add": 1, "alu/carry": 1, "fpu/nan": 1` }])
+    result = run_command("")
+    expect result.exit_code == 3 and result.stdout.contains("The earlier night had no runs")
+  })
+}
+
 test "there's no report on a night with no runs, or on nights in the wrong order" {
   with_farm(() => {
     expect run_command("") == CommandResult {

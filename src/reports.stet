@@ -38,4 +38,6 @@ fn findings_of(before: Night, now: Night, plan: Plan) -> List<Finding> {
 }
 
 // A gap in the earlier night matters too, since it can hide a loss.
-pub fn Report.is_complete(self) -> Bool { @before.is_complete() and @now.is_complete() }
+pub fn Report.is_complete(self) -> Bool {
+  not @before.runs.is_empty() and @before.is_complete() and @now.is_complete()
+}

@@ -43,7 +43,12 @@ fn verdict(report: Report) -> Text {
   var text = "Score {percent_text(report.groups[0].score)}"
   if report.score_before is some(before) { text.add(", was {before}%") }
   text.add(if report.findings.is_empty() { ". No new holes.\n" } else { ".\n" })
-  if not report.is_complete() { text.add("Some results are missing, so this may change.\n") }
+  if report.before.runs.is_empty() {
+    text.add("The earlier night had no runs, so every hole looks new. Choose another by --since.\n")
+  } else if not report.is_complete() {
+    text.add("Some results are missing, so this may change.\n")
+  }
+
   text
 }
 
