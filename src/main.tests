@@ -188,6 +188,19 @@ test "each token goes only to its own server" {
   })
 }
 
+test "a server's text can't send control characters to the terminal" {
+  with_farm(() => {
+    name = "clear{Char(u8(27))}[2J"
+    Peers.add([
+      Entry { day: 27, run: "a", name, counts: `"alu/add": 1` },
+      Entry { run: "b", name, counts: `"alu/carry": 1` },
+      Entry { run: "c", name, counts: `"\u001b[2J": 1` },
+    ])
+    report = run_command("").stdout
+    expect report.count("[2J") == 4 and not report.bytes.has(27)
+  })
+}
+
 test "yesterday is by the local clock" {
   with_farm(["TZ=HST10"], () => {
     Peers.add([Entry { day: 27, run: "a" }])
