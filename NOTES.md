@@ -15,3 +15,20 @@
 5. A late, partial or damaged upload is never counted, and the report says that it's missing. A server that's down never looks like lost coverage.
 6. A point that was reached on the previous night and isn't now is reported, unless it's exempt or a new definition has replaced it.
 7. An exemption hides nothing after its last night.
+
+## Other rules
+- Both nights are read from the servers each time and judged by the same plan, each on its own date. So an expired exemption makes new holes, and one that's deleted from the plan doesn't.
+- A night's points are those of the models that its runs' last attempts name. A model that's absent or unreadable is listed as missing, and its points aren't scored.
+- One bad count, or a name that isn't in the run's model, makes the whole upload damaged.
+- If one attempt is listed with two statuses, a result beats no result, and a failure beats a pass.
+- A 404 for counts or a model means that it's late. A 404 for a list, or any other failed call, means no report. A call that may succeed later gets up to five tries of 60 s each.
+- A hole is new if it was reached on the earlier night, wasn't defined then, or was exempt then.
+- A cause is what became of a run that used to reach the point. It's matched with the later runs of its test and seed, or failing that of its test, and their commonest outcome is given.
+- If the earlier night has no runs, the report says so, and the exit code isn't 0.
+- An exempt point that's reached anyway counts as reached.
+- A weight is a whole number from 0 to 4,294,967,295. A weight of 0 affects only the score, and its holes are still reported.
+- Scores are rounded to a hundredth of a percent, and one that would round up to 100% is shown as 99.99%.
+- `--wait` asks every 30 s. It waits for the later night's runs and counts, and not for models.
+- "Yesterday" is by the local time zone.
+- The cache has a folder for each night. Nothing is removed from it, and any night's folder can be deleted between runs.
+- In the JSON report a merged count is a string of digits, since it can exceed 64 bits. A field with no value is left out.
