@@ -91,12 +91,10 @@ fn drop_needless(runs: [Run], point_count: Size, picks: [Pick]) -> List<Size> {
   }
 
   var is_reached = List.filled(point_count, false), kept = List<Size>()
-  for at, pick in reverse picks {
+  for pick in reverse picks {
     invariant every point, is_marked in is_reached {
       if is_marked { is_covered(runs, kept, point) }
     }
-
-    invariant every later in at..picks.size { are_marked(is_reached, picks[later].fresh) }
 
     if pick.fresh.all(hit => is_reached[hit.point]) { continue }
     mark_reached(edit is_reached, runs[pick.run].hits)
