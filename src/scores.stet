@@ -1,7 +1,7 @@
 // Rolls scores up the hierarchy. A point scores all or nothing, and a group scores the weighted
 // mean of the points and groups directly inside it.
 import ./nights { Night }
-import ./plans { Plan, Weight }
+import ./plans { Plan, Weight, is_excused }
 
 const full = 1_000_000_000
 
@@ -20,6 +20,11 @@ pub fn Group.depth(self) -> Int {
 
 // An exemption only excuses a hole. A point that was reached anyway counts as reached.
 pub fn state_of(night: Night, plan: Plan, point: Size) -> State {
+  claim (result is :reached) == (night.totals[point] > 0)
+  claim if result is not :reached {
+    (result is :exempt) == is_excused(plan, night.catalog.points[point].name, night.date)
+  }
+
   if night.totals[point] > 0 { return :reached }
   if plan.is_exempt(night.catalog.points[point].name, night.date) { :exempt } else { :hole }
 }
