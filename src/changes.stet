@@ -1,7 +1,7 @@
 // Finds the points that are worse off than they were on an earlier night.
 import ./catalog { Point }
-import ./nights { Night }
-import ./plans { Plan }
+import ./nights { Night, is_reached }
+import ./plans { Plan, is_excused }
 
 pub type Kind =
   | lost               // It was reached, and is now a hole.
@@ -12,8 +12,16 @@ pub type Kind =
 
 pub data Change { point: Point, kind: Kind }
 
-spec fn is_reached(night: Night, point: Point) -> Bool {
-  night.total(point) is some(total) and total > 0
+spec fn is_defined(night: Night, point: Point) -> Bool { night.total(point) is not none }
+
+spec fn has_name(night: Night, name: Str) -> Bool {
+  any point in night.catalog.points { point.name == name }
+}
+
+spec fn is_hole(night: Night, plan: Plan, point: Point) -> Bool {
+  is_defined(night, point)
+    and not is_reached(night, point)
+    and not is_excused(plan, point.name, night.date)
 }
 
 spec fn is_replaced(before: Night, now: Night, point: Point) -> Bool {
@@ -21,15 +29,45 @@ spec fn is_replaced(before: Night, now: Night, point: Point) -> Bool {
     and any other in now.catalog.points { other.name == point.name and before.total(other) is none }
 }
 
+spec fn is_dropped(before: Night, now: Night, point: Point) -> Bool {
+  is_reached(before, point) and not is_defined(now, point) and not is_replaced(before, now, point)
+}
+
 spec fn is_listed(found: [Change], point: Point) -> Bool {
   any change in found { change.point == point }
+}
+
+// Whether this is what happened to the point, leaving aside the later night's exemptions.
+spec fn happened(before: Night, now: Night, plan: Plan, point: Point, kind: Kind) -> Bool {
+  is_unreached = is_defined(now, point) and not is_reached(now, point)
+  match kind {
+    :lost => is_unreached and is_reached(before, point)
+    :dropped => is_dropped(before, now, point)
+    :redefined => is_unreached and not is_defined(before, point) and has_name(before, point.name)
+    :added => is_unreached and not has_name(before, point.name)
+    :exemption_expired => is_unreached
+      and is_defined(before, point)
+      and not is_reached(before, point)
+      and is_excused(plan, point.name, before.date)
+  }
+}
+
+// Whether the point is a new hole, or has been lost with no exemption or new definition to excuse
+// it.
+pub spec fn is_worse(before: Night, now: Night, plan: Plan, point: Point) -> Bool {
+  is_new_hole = is_hole(now, plan, point) and not is_hole(before, plan, point)
+  is_loss = is_reached(before, point)
+    and not is_reached(now, point)
+    and not is_excused(plan, point.name, now.date)
+    and not is_replaced(before, now, point)
+  is_new_hole or is_loss
 }
 
 pub fn compare(before: Night, now: Night, plan: Plan) -> List<Change> {
   // No loss goes unreported.
   claim every point in before.catalog.points {
     if is_reached(before, point) and not is_reached(now, point) {
-      plan.is_exempt(point.name, now.date)
+      is_excused(plan, point.name, now.date)
         or is_replaced(before, now, point)
         or is_listed(result, point)
     }
@@ -37,8 +75,17 @@ pub fn compare(before: Night, now: Night, plan: Plan) -> List<Change> {
 
   // Nobody is sent after a point that was reached or is exempt.
   claim every change in result {
-    not is_reached(now, change.point) and not plan.is_exempt(change.point.name, now.date)
+    not is_reached(now, change.point) and not is_excused(plan, change.point.name, now.date)
   }
+
+  // Every new hole is listed, and an old one never is.
+  claim every point: Point {
+    is_listed(result, point) == is_worse(before, now, plan, point)
+  }
+
+  // Each is listed once, with the right kind.
+  claim every change in result { happened(before, now, plan, change.point, change.kind) }
+  claim result.all_distinct(change => change.point)
 
   var found = new_holes(before, now, plan) + dropped_points(before, now)
   found.retain(change => not plan.is_exempt(change.point.name, now.date))
@@ -47,10 +94,14 @@ pub fn compare(before: Night, now: Night, plan: Plan) -> List<Change> {
 
 fn new_holes(before: Night, now: Night, plan: Plan) -> List<Change> {
   claim every number, point in now.catalog.points {
-    if is_reached(before, point) and now.totals[number] <= 0 { is_listed(result, point) }
+    if now.totals[number] <= 0 and not is_hole(before, plan, point) { is_listed(result, point) }
   }
 
-  claim every change in result { not is_reached(now, change.point) }
+  claim every change in result {
+    change.kind is not :dropped and happened(before, now, plan, change.point, change.kind)
+  }
+
+  claim result.all_distinct(change => change.point)
 
   old_names = Set.of(before.catalog.points.map(point => point.name))
   var found = List<Change>()
@@ -77,7 +128,11 @@ fn dropped_points(before: Night, now: Night) -> List<Change> {
     }
   }
 
-  claim every change in result { not is_reached(now, change.point) }
+  claim every change in result {
+    change.kind is :dropped and is_dropped(before, now, change.point)
+  }
+
+  claim result.all_distinct(change => change.point)
 
   new_points = now.catalog.points.filter(point => before.total(point) is none)
   newly_defined = Set.of(new_points.map(point => point.name))

@@ -85,7 +85,18 @@ pub fn merge(
 }
 
 // Returns none if no model of this night has the point.
-pub fn Night.total(self, point: Point) -> i128? { @totals[try @catalog.number_of(point)] }
+pub fn Night.total(self, point: Point) -> i128? {
+  claim (result is none) == not @catalog.points.has(point)
+  claim every number, known in @catalog.points {
+    if known == point { result == @totals[number] }
+  }
+
+  @totals[try @catalog.number_of(point)]
+}
+
+pub spec fn is_reached(night: Night, point: Point) -> Bool {
+  night.total(point) is some(total) and total > 0
+}
 
 pub fn Night.is_complete(self) -> Bool {
   @missing_models.is_empty() and not @runs.any(run => run.outcome.is_missing)
