@@ -5,8 +5,9 @@ import time
 import ./attempts { Attempt, has_each_run_once, last_attempts }
 import ./cache { Cache }
 import ./catalog { Catalog, Model, Numbering }
-import ./farm { Farm, Upload }
+import ./farm { Farm }
 import ./nights { Download, MissingModel, Night, Run }
+import ./uploads { Uploads }
 
 const poll_interval: Duration = 30s
 
@@ -17,13 +18,13 @@ data Counts { model: Text, counts: Map<Text, u64> }
 
 Counts is json.Json
 
-type Listing { latest: List<Attempt>, uploads: Map<(Text, u32), Upload> }
+type Listing { latest: List<Attempt>, uploads: Uploads }
   claim has_each_run_once(@latest)
 
 fn Listing.awaits(self, attempt: Attempt) -> Bool {
   match attempt.status {
     :queued | :running => true
-    :passed => @uploads.get((attempt.run, attempt.number))?.sha256 is none
+    :passed => @uploads.state_of(attempt) is :absent | :partial
     :failed => false
   }
 }
@@ -58,7 +59,7 @@ fn Collector.settled_listing(self, date: time.Date, patience: Duration) -> Listi
   loop {
     listing = Listing {
       latest: last_attempts(@farm.attempts(date)),
-      uploads: Map.of(@farm.uploads(date), upload => ((upload.run, upload.attempt), upload)),
+      uploads: Uploads.of(@farm.uploads(date)),
     }
 
     left = patience - (Clock.monotonic() - started)
@@ -92,15 +93,20 @@ fn Collector.models(self, latest: [Attempt]) -> Models {
 fn Collector.download(
   self,
   attempt: Attempt,
-  uploads: Map<(Text, u32), Upload>,
+  uploads: Uploads,
   numberings: Map<Text, Numbering>,
   saved: Cache,
 ) -> Download {
   claim if attempt.status is not :passed { Farm.counts never called }
 
   if attempt.status is not :passed { return :absent }
-  upload = uploads.get((attempt.run, attempt.number)) else return :absent
-  checksum = upload.sha256 else return :partial
+  checksum = match uploads.state_of(attempt) {
+    :absent => return :absent
+    :partial => return :partial
+    :conflicting => return :damaged("it's listed with different checksums")
+    :complete(only) => only
+  }
+
   numbering = numberings.get(attempt.model) else return :no_model
   if saved.get(checksum) is some(kept) { return read_counts(kept, attempt.model, numbering) }
 

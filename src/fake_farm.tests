@@ -20,6 +20,7 @@ pub data Entry {
   delivery: Delivery = :complete,
   counts: Text = "",
   uploaded_model: Text? = none,
+  listed_checksums: List<Text?>? = none,  // For an upload that's listed several times.
 }
 
 fn Entry.body(self) -> Text {
@@ -42,10 +43,13 @@ fn Entry.as_attempt(self) -> Text {
     .finish()
 }
 
-fn Entry.as_upload(self) -> Text? {
-  if @delivery is :late { return none }
-  checksum: Text? = if @delivery is :partial { none } else { @checksum() }
-  json.object().put("run", @run).put("attempt", @attempt).put("sha256", checksum).finish()
+fn Entry.as_uploads(self) -> List<Text> {
+  if @delivery is :late { return [] }
+  usual: Text? = if @delivery is :partial { none } else { @checksum() }
+  checksums = @listed_checksums else [usual]
+  checksums.map(checksum => {
+    json.object().put("run", @run).put("attempt", @attempt).put("sha256", checksum).finish()
+  })
 }
 
 // Each of `models` is the members of a JSON object.
@@ -70,7 +74,7 @@ pub FakeFarm is Peers {
       ["GET", "nights", night, "attempts"] if is_scheduler =>
         page(of_night(@entries, night).map(entry => entry.as_attempt()), request)
       ["GET", "nights", night, "uploads"] if not is_scheduler =>
-        page(of_night(@entries, night).filter_map(entry => entry.as_upload()), request)
+        page(of_night(@entries, night).flat_map(entry => entry.as_uploads()), request)
       ["GET", "models", model] if not is_scheduler and @models.has(model) => FakeResponse {
         body: `{"points": {` + @models[model] + "}}",
       }

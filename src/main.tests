@@ -165,6 +165,32 @@ test "each run that can't be counted is listed with the reason" {
   })
 }
 
+test "an upload that's listed as partial and as complete is counted, in either order" {
+  with_farm(() => {
+    entry = Entry { run: "b", counts: `"alu/add": 1` }
+    var checksums: List<Text?> = [none, entry.checksum()]
+    if each(false, true) { checksums.reverse() }
+    Peers.add([
+      Entry { ..entry, day: 27, run: "a" },
+      Entry { ..entry, listed_checksums: checksums },
+    ])
+    started = Clock.monotonic()
+    expect run_command("--wait 1h").exit_code == 0 and Clock.monotonic() - started < 30s
+  })
+}
+
+test "an upload that's listed with two checksums is damaged, in either order" {
+  with_farm(() => {
+    entry = Entry { run: "b", counts: `"alu/add": 1` }
+    var checksums: List<Text?> = ["0".repeat(64), entry.checksum()]
+    if each(false, true) { checksums.reverse() }
+    Peers.add([Entry { day: 27, run: "a" }, Entry { ..entry, listed_checksums: checksums }])
+    result = run_command("")
+    expect result.exit_code == 3
+    expect result.stdout.contains("b  smoke  damaged: it's listed with different checksums\n")
+  })
+}
+
 test "a server that's down gives no report" {
   with_farm(() => {
     Peers.add([Entry { run: "a" }])
