@@ -29,28 +29,54 @@ pub type Catalog { pub readonly points: List<Point>, numbers: Map<Point, Size> }
   claim every number, point in @points { @numbers.get(point) == number }
 
 // The number of each of one model's points, by name.
-pub data Numbering { numbers: Map<Text, Size> }
+pub type Numbering { pub readonly numbers: Map<Text, Size>, pub readonly model: ProofOnly<Model> }
+  claim every name: Text { @numbers.has(name) == @model.points.has(name) }
+
+pub spec fn defines(model: Model, point: Point) -> Bool {
+  model.points.get(point.name) == point.definition
+}
+
+// Whether each name leads to the model's own definition of it in this catalog.
+pub spec fn Numbering.fits(self, catalog: Catalog) -> Bool {
+  every name, number in @numbers {
+    number < catalog.points.size
+      and catalog.points[number].name == name
+      and defines(@model, catalog.points[number])
+  }
+}
+
+pub spec fn count_in(hits: [Hit], point: Int) -> Int {
+  hits.sum(hit => if hit.point == point { hit.count } else { 0 })
+}
+
+// Whether the hits give each of the model's points its count, and give any other point nothing.
+pub spec fn are_counts_of(
+  hits: [Hit],
+  counts: Map<Text, u64>,
+  model: Model,
+  catalog: Catalog,
+) -> Bool {
+  every number, point in catalog.points {
+    count_in(hits, number) == if defines(model, point) { counts.get(point.name) else 0 } else { 0 }
+  }
+}
 
 pub fn Catalog.new() -> Catalog { Catalog { points: [], numbers: Map() } }
 
 pub fn Catalog.number_of(self, point: Point) -> Size? { @numbers.get(point) }
 
 pub fn Catalog.add_model(edit self, model: Model) -> Numbering {
-  // Each name leads to this model's own definition of it.
-  claim every name, number in result.numbers {
-    number < @points.size
-      and @points[number].name == name
-      and model.points.get(name) == @points[number].definition
-  }
+  claim identical(result.model, model) and result.fits(self)
 
-  claim every name, _ in model.points { result.numbers.has(name) }
+  // It adds no point but the model's.
+  claim every point in @points { (old @points).has(point) or defines(model, point) }
 
   // The numbers that earlier models got keep their meaning.
   claim every number, point in old @points { @points.get(number) == point }
 
   var numbers = Map<Text, Size>()
   for name, definition in model.points { numbers[name] = @add_point(Point { name, definition }) }
-  Numbering { numbers }
+  Numbering { numbers, model: proof_only(model) }
 }
 
 fn Catalog.add_point(edit self, point: Point) -> Size {
@@ -75,9 +101,25 @@ pub fn Numbering.hits(self, counts: Map<Text, u64>) -> List<Hit> {
     }
   }
 
+  // No count is added twice, or to another definition of its name.
+  claim every catalog: Catalog {
+    if succeeds and @fits(catalog) { are_counts_of(result, counts, @model, catalog) }
+  }
+
+  claim succeeds == every name, _ in counts { @model.points.has(name) }
+
   var hits = List<Hit>()
   hits.reserve(counts.count((_, count) => count > 0))
   for name, count in counts {
+    invariant every catalog: Catalog {
+      if @fits(catalog) {
+        every number, point in catalog.points {
+          is_added = defines(@model, point) and not _rest.has(point.name)
+          count_in(hits, number) == if is_added { counts.get(point.name) else 0 } else { 0 }
+        }
+      }
+    }
+
     point = @numbers.get(name) else fail UnknownPoint { name }
     if count > 0 { hits.push(Hit { point, count }) }
   }

@@ -1,7 +1,7 @@
 // One night's runs, and the counts that they add up to.
 import time
 import ./attempts { Attempt, has_each_run_once }
-import ./catalog { Catalog, Hit, Point }
+import ./catalog { Catalog, Hit, Point, count_in }
 
 // A run `is_missing` if it has, or may yet have, counts that the night lacks.
 pub table Outcome | label: Str        | is_missing: Bool {
@@ -56,10 +56,8 @@ pub type Night {
 }
   claim has_each_run_once(@runs.map(run => run.attempt))
   claim @totals.size == @catalog.points.size
-
-spec fn count_in(hits: [Hit], point: Int) -> Int {
-  hits.sum(hit => if hit.point == point { hit.count } else { 0 })
-}
+  // A point's total is exactly what the runs that passed counted for that point.
+  claim every point, total in @totals { total == passed_total(@runs, point) }
 
 spec fn passed_total(runs: [Run], point: Int) -> Int {
   runs.sum(run => if run.attempt.status is :passed { count_in(run.hits, point) } else { 0 })
@@ -73,8 +71,8 @@ pub fn merge(
 ) -> Night {
   proved require has_each_run_once(runs.map(run => run.attempt))
 
-  // A point's total is exactly what the runs that passed counted for that point.
-  claim every point, total in result.totals { total == passed_total(old runs, point) }
+  claim result.date == date and identical(result.catalog, old catalog)
+  claim result.missing_models == old missing_models and result.runs == old runs
 
   var totals = List.filled(catalog.points.size, i128(0))
   for run in runs {
