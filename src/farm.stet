@@ -85,8 +85,13 @@ fn get(server: web.Client, path: Url) -> web.Response {
   server.request(path, web.Request { max_body: system.no_limit, decompress: true })
 }
 
+// This looks at the status, since the cause :missing also covers 410, which isn't merely late.
 fn body_if_present(server: web.Client, path: Url) -> List<u8>? {
-  response = get(server, path) catch error.Error { cause: :missing, .. } { return none }
+  response = get(server, path) catch e {
+    if e.code == "404" { return none }
+    fail e
+  }
+
   response.body
 }
 

@@ -46,3 +46,12 @@ test "only a 404 means that counts aren't there" {
 
   expect http.sent[0].url == "https://r.example/v1/runs/r%201/attempts/2/counts"
 }
+
+test "no other failure passes for counts or a model that aren't there" {
+  status: u16 = each(400, 401, 408, 410, 429, 500, 502, 503, 504)
+  reply = each(web.reply(status), :timed_out, :truncated(200, :ended_early), :not_sent(:denied))
+  with Http = web.FakeHttp { replies: List.filled(10, reply) } {
+    expect example_farm().counts(attempt) fails Unavailable { .. }
+    expect example_farm().model("m") fails Unavailable { .. }
+  }
+}
