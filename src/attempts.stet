@@ -37,28 +37,48 @@ pub spec fn has_each_run_once(attempts: [Attempt]) -> Bool {
   }
 }
 
-// Returns each run's last attempt, in the order in which the runs were first listed.
-pub fn last_attempts(listed: [Attempt]) -> List<Attempt> {
-  // A retried run appears once, and no attempt is made up.
-  claim has_each_run_once(result)
-  claim every kept in result { listed.has(kept) }
-
-  // No run is lost, and none is represented by an attempt that was retried.
-  claim every attempt in listed {
-    any kept in result { kept.run == attempt.run and kept.number >= attempt.number }
+// No run is lost, and none is represented by an attempt that was retried.
+spec fn has_every_run(kept: [Attempt], listed: [Attempt]) -> Bool {
+  every attempt in listed {
+    any chosen in kept {
+      chosen.run == attempt.run and chosen.number >= attempt.number
+    }
   }
+}
 
-  // An attempt that was ever listed as failed isn't taken for anything else.
-  claim every attempt in listed {
-    every kept in result {
-      if kept.run == attempt.run and kept.number == attempt.number and attempt.status is :failed {
-        kept.status is :failed
+// An attempt that was ever listed as failed isn't taken for anything else, and one that was listed
+// as passed isn't taken for unfinished.
+spec fn keeps_results(kept: [Attempt], listed: [Attempt]) -> Bool {
+  every attempt in listed {
+    every chosen in kept {
+      if chosen.run == attempt.run and chosen.number == attempt.number {
+        match attempt.status {
+          :failed => chosen.status is :failed
+          :passed => chosen.status is :passed | :failed
+          :queued | :running => true
+        }
       }
     }
   }
+}
+
+pub spec fn are_last_attempts(kept: [Attempt], listed: [Attempt]) -> Bool {
+  none_is_made_up = every chosen in kept { listed.has(chosen) }
+  none_is_made_up and has_every_run(kept, listed) and keeps_results(kept, listed)
+}
+
+// Returns each run's last attempt, in the order in which the runs were first listed.
+pub fn last_attempts(listed: [Attempt]) -> List<Attempt> {
+  claim has_each_run_once(result)
+  claim are_last_attempts(result, listed)
 
   var by_run = Map<Text, Attempt>()
-  for attempt in listed {
+  for at, attempt in listed {
+    invariant every run, kept in by_run { kept.run == run and listed.has(kept) }
+    invariant every seen in listed[..at] {
+      by_run.get(seen.run) is some(kept) and not seen.supersedes(kept)
+    }
+
     if by_run.get(attempt.run) is some(kept) and not attempt.supersedes(kept) { continue }
     by_run[attempt.run] = attempt
   }

@@ -4,10 +4,10 @@ import json
 import sha256
 import tasks
 import time
-import ./attempts { Attempt, has_each_run_once, last_attempts }
+import ./attempts { Attempt, are_last_attempts, has_each_run_once, last_attempts }
 import ./cache { Cache }
-import ./catalog { Catalog, Hit, Model, Numbering, are_counts_of }
-import ./farm { Checksum, Farm }
+import ./catalog { Catalog, Hit, Model, Numbering, are_counts_of, defines }
+import ./farm { Checksum, Farm, Upload }
 import ./nights { Download, MissingModel, Night, Run }
 import ./uploads { Uploads, has_only_checksum }
 
@@ -49,6 +49,20 @@ spec fn are_in(hits: [Hit], body: [u8], id: Str, model: Model, catalog: Catalog)
   }
 }
 
+spec fn was_served(id: Str, model: Model) -> Bool {
+  any Farm.model(_, asked) returned some(body) { asked == id and is_json_of(body, model) }
+}
+
+spec fn adds_its_own_counts(run: Run, uploads: [Upload], catalog: Catalog) -> Bool {
+  any checksum: Checksum {
+    any model: Model {
+      has_only_checksum(uploads, run.attempt.run, run.attempt.number, checksum)
+        and was_served(run.attempt.model, model)
+        and come_from(run.hits, checksum, run.attempt.model, model, catalog)
+    }
+  }
+}
+
 type Listing { latest: List<Attempt>, uploads: Uploads }
   claim has_each_run_once(@latest)
 
@@ -60,14 +74,38 @@ fn Listing.awaits(self, attempt: Attempt) -> Bool {
   }
 }
 
-data Models {
+type Models {
   catalog: Catalog = Catalog.new(),
   numberings: Map<Text, Numbering> = Map(),
   missing: List<MissingModel> = [],
 }
+  claim every _, numbering in @numberings { numbering.fits(@catalog) }
+
+// Whether the hits come from this attempt's complete upload, read by this attempt's model.
+spec fn belong_to(hits: [Hit], attempt: Attempt, uploads: Uploads, models: Models) -> Bool {
+  models.numberings.get(attempt.model) is some(numbering)
+    and uploads.state_of(attempt) is :complete(checksum)
+    and come_from(hits, checksum, attempt.model, numbering.model, models.catalog)
+}
 
 // Gives unfinished runs and uploads as long as `patience` to finish.
 pub fn Collector.night(self, date: time.Date, patience: Duration) -> Night {
+  // Its runs are the last attempts in the scheduler's latest list for this date.
+  claim if succeeds {
+    result.date == date
+      and last Farm.attempts(_, night) returned listed
+      and night == date
+      and are_last_attempts(result.runs.map(run => run.attempt), listed)
+  }
+
+  // An accepted run adds the counts of that very attempt's complete upload, each to the point that
+  // its own model defines in this night's catalog.
+  claim if succeeds {
+    last Farm.uploads(_, night) returned listed and night == date and every run in result.runs {
+      if run.outcome is :accepted { adds_its_own_counts(run, listed, result.catalog) }
+    }
+  }
+
   // A server that's down never passes for a missing run, upload or model.
   claim if succeeds {
     Farm.attempts never failed
@@ -78,23 +116,53 @@ pub fn Collector.night(self, date: time.Date, patience: Duration) -> Night {
 
   Listing { latest, uploads } = @settled_listing(date, patience)
   models = @models(latest)
-  saved = Cache.open(@cache_folder, date)
-  downloads = tasks.map(latest, max_tasks: @max_calls, attempt => {
-    @download(attempt, uploads, models.numberings, saved)
-  })
+  runs = @runs(latest, uploads, models, Cache.open(@cache_folder, date))
 
-  var runs = List<Run>()
-  for position, download in take downloads {
-    invariant runs.size == position and every at, run in runs { run.attempt == latest[at] }
+  // This shows that each proof-only model is one that code could hold, as `any model` needs.
+  prove every _, numbering in models.numberings {
+    any model: Model { identical(model, numbering.model) }
+  }
 
-    runs.push(Run.new(latest[position], download))
+  prove every run in runs {
+    if run.outcome is :accepted { adds_its_own_counts(run, uploads.listed, models.catalog) }
   }
 
   nights.merge(date, models.catalog, models.missing, runs)
 }
 
+fn Collector.runs(
+  self,
+  latest: [Attempt],
+  uploads: Uploads,
+  models: Models,
+  saved: Cache,
+) -> List<Run> {
+  claim if succeeds { Farm.counts never failed }
+  claim if succeeds { result.map(run => run.attempt) == latest }
+  claim if succeeds {
+    every run in result {
+      if run.outcome is :accepted { belong_to(run.hits, run.attempt, uploads, models) }
+    }
+  }
+
+  tasks.map(latest, max_tasks: @max_calls, attempt => {
+    Run.new(attempt, @download(attempt, uploads, models, saved))
+  })
+}
+
 fn Collector.settled_listing(self, date: time.Date, patience: Duration) -> Listing {
   claim if succeeds { Farm.attempts never failed and Farm.uploads never failed }
+  claim if succeeds {
+    last Farm.attempts(_, night) returned listed
+      and night == date
+      and are_last_attempts(result.latest, listed)
+  }
+
+  claim if succeeds {
+    last Farm.uploads(_, night) returned listed
+      and night == date
+      and result.uploads.listed == listed
+  }
 
   started = Clock.monotonic()
   loop {
@@ -112,9 +180,28 @@ fn Collector.settled_listing(self, date: time.Date, patience: Duration) -> Listi
 // This includes the models of runs that failed, since their points still have to be reached.
 fn Collector.models(self, latest: [Attempt]) -> Models {
   claim if succeeds { Farm.model never failed }
+  claim if succeeds {
+    every id, numbering in result.numberings { was_served(id, numbering.model) }
+  }
 
   ids = Set.of(latest.map(attempt => attempt.model)).keys()
   bodies = tasks.map(ids, max_tasks: @max_calls, id => @farm.model(id))
+  prove every at, id in ids {
+    any Farm.model(_, asked) returned answer { asked == id and answer == bodies[at] }
+  }
+
+  read_models(ids, bodies)
+}
+
+fn read_models(ids: [Text], bodies: [List<u8>?]) -> Models {
+  require ids.size == bodies.size
+
+  claim every id, numbering in result.numberings {
+    any at, known in ids {
+      known == id and bodies[at] is some(body) and is_json_of(body, numbering.model)
+    }
+  }
+
   var models = Models {}
   for position, id in ids {
     body = bodies[position] else {
@@ -137,27 +224,20 @@ fn Collector.download(
   self,
   attempt: Attempt,
   uploads: Uploads,
-  numberings: Map<Text, Numbering>,
+  models: Models,
   saved: Cache,
 ) -> Download {
   claim if attempt.status is not :passed { Farm.counts never called }
   claim if succeeds { Farm.counts never failed }
 
   // Counts are only taken from this attempt's complete upload, and only if they match its checksum.
-  claim every catalog: Catalog {
-    if succeeds and result is :complete(hits) {
-      numberings.get(attempt.model) is some(numbering)
-        and uploads.state_of(attempt) is :complete(checksum)
-        and (not numbering.fits(catalog)
-          or come_from(hits, checksum, attempt.model, numbering.model, catalog))
-    }
-  }
+  claim if succeeds and result is :complete(hits) { belong_to(hits, attempt, uploads, models) }
 
   // Counts that can be accepted are fetched, and are read if they match.
   claim if succeeds
       and attempt.status is :passed
       and uploads.state_of(attempt) is :complete(checksum)
-      and numberings.get(attempt.model) is some(numbering) {
+      and models.numberings.get(attempt.model) is some(numbering) {
     Cache.get returned some(_)
       or any Farm.counts(_, asked) returned answer {
         asked == attempt and match answer {
@@ -176,7 +256,7 @@ fn Collector.download(
     :complete(only) => only
   }
 
-  numbering = numberings.get(attempt.model) else return :no_model
+  numbering = models.numberings.get(attempt.model) else return :no_model
   if saved.get(checksum) is some(kept) { return read_counts(kept, attempt.model, numbering) }
 
   body = @farm.counts(attempt) else return :absent
