@@ -25,7 +25,7 @@ spec fn is_json_of<T: json.Json + Owned>(body: [u8], value: T) -> Bool {
 }
 
 spec fn has_checksum(body: [u8], checksum: Checksum) -> Bool {
-  codec.hex(sha256.sha256(body)) == checksum
+  codec.hex_of(sha256.sha256_of(body)) == checksum
 }
 
 // Whether the hits are the counts in a body with this checksum, read by the model that it names.
@@ -61,6 +61,16 @@ spec fn adds_its_own_counts(run: Run, uploads: [Upload], catalog: Catalog) -> Bo
         and come_from(run.hits, checksum, run.attempt.model, model, catalog)
     }
   }
+}
+
+spec fn has_points_of(catalog: Catalog, model: Model) -> Bool {
+  every name, definition in model.points {
+    any point in catalog.points { point.name == name and point.definition == definition }
+  }
+}
+
+spec fn is_missing(id: Str, missing: [MissingModel]) -> Bool {
+  any entry in missing { entry.model == id }
 }
 
 type Listing { latest: List<Attempt>, uploads: Uploads }
@@ -106,6 +116,15 @@ pub fn Collector.night(self, date: time.Date, patience: Duration) -> Night {
     }
   }
 
+  // Each run's model is either listed as missing, or has all of its points in the catalog.
+  claim if succeeds {
+    every run in result.runs {
+      is_missing(run.attempt.model, result.missing_models) or any model: Model {
+        was_served(run.attempt.model, model) and has_points_of(result.catalog, model)
+      }
+    }
+  }
+
   // A server that's down never passes for a missing run, upload or model.
   claim if succeeds {
     Farm.attempts never failed
@@ -123,8 +142,17 @@ pub fn Collector.night(self, date: time.Date, patience: Duration) -> Night {
     any model: Model { identical(model, numbering.model) }
   }
 
+  prove every _, numbering in models.numberings { has_points_of(models.catalog, numbering.model) }
   prove every run in runs {
     if run.outcome is :accepted { adds_its_own_counts(run, uploads.listed, models.catalog) }
+  } by {
+    prove if run.outcome is :accepted {
+      models.numberings.get(run.attempt.model) is some(numbering)
+        and uploads.state_of(run.attempt) is :complete(checksum)
+        and has_only_checksum(uploads.listed, run.attempt.run, run.attempt.number, checksum)
+        and was_served(run.attempt.model, numbering.model)
+        and come_from(run.hits, checksum, run.attempt.model, numbering.model, models.catalog)
+    }
   }
 
   nights.merge(date, models.catalog, models.missing, runs)
@@ -184,6 +212,12 @@ fn Collector.models(self, latest: [Attempt]) -> Models {
     every id, numbering in result.numberings { was_served(id, numbering.model) }
   }
 
+  claim if succeeds {
+    every attempt in latest {
+      result.numberings.has(attempt.model) or is_missing(attempt.model, result.missing)
+    }
+  }
+
   ids = Set.of(latest.map(attempt => attempt.model)).keys()
   bodies = tasks.map(ids, max_tasks: @max_calls, id => @farm.model(id))
   prove every at, id in ids {
@@ -196,6 +230,7 @@ fn Collector.models(self, latest: [Attempt]) -> Models {
 fn read_models(ids: [Text], bodies: [List<u8>?]) -> Models {
   require ids.size == bodies.size
 
+  claim every id in ids { result.numberings.has(id) or is_missing(id, result.missing) }
   claim every id, numbering in result.numberings {
     any at, known in ids {
       known == id and bodies[at] is some(body) and is_json_of(body, numbering.model)
