@@ -38,7 +38,7 @@ spec fn is_listed(found: [Change], point: Point) -> Bool {
 }
 
 // Whether this is what happened to the point, leaving aside the later night's exemptions.
-spec fn happened(before: Night, now: Night, plan: Plan, point: Point, kind: Kind) -> Bool {
+pub spec fn happened(before: Night, now: Night, plan: Plan, point: Point, kind: Kind) -> Bool {
   is_unreached = is_defined(now, point) and not is_reached(now, point)
   match kind {
     :lost => is_unreached and is_reached(before, point)

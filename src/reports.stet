@@ -1,8 +1,8 @@
 // Everything that the command has to say about a night, before it's put in any format.
 import ./attempts { Attempt }
-import ./catalog { Point }
+import ./catalog { Point, count_in }
 import ./causes { Explanation }
-import ./changes { Kind }
+import ./changes { Kind, happened, is_worse }
 import ./nights { Night }
 import ./plans { Plan }
 import ./scores { Group, Percent }
@@ -10,25 +10,60 @@ import ./short_set
 
 pub data Finding { point: Point, kind: Kind, explanation: Explanation }
 
-pub data Report {
-  before: Night,
-  now: Night,
-  plan: Plan,
-  findings: List<Finding>,
-  score_before: Percent?,
-  groups: List<Group>,
-  short_set: List<Attempt>,
+pub type Report {
+  pub readonly before: Night,
+  pub readonly now: Night,
+  pub readonly plan: Plan,
+  pub readonly findings: List<Finding>,
+  pub readonly score_before: Percent?,
+  pub readonly groups: List<Group>,
+  pub readonly short_set: List<Attempt>,
+}
+  claim are_findings_of(@findings, @before, @now, @plan)
+  claim is_short_set_of(@short_set, @now)
+
+// Whether they're just the points that got worse, each once and with the right kind.
+spec fn are_findings_of(findings: [Finding], before: Night, now: Night, plan: Plan) -> Bool {
+  has_all = every point: Point {
+    is_worse(before, now, plan, point) == any finding in findings { finding.point == point }
+  }
+
+  are_right = every finding in findings { happened(before, now, plan, finding.point, finding.kind) }
+  has_all and are_right and findings.all_distinct(finding => finding.point)
+}
+
+// Whether they're accepted runs, which between them reach every point whose total is above 0.
+spec fn is_short_set_of(chosen: [Attempt], night: Night) -> Bool {
+  are_accepted = every attempt in chosen {
+    any run in night.runs { run.attempt == attempt and run.outcome is :accepted }
+  }
+
+  are_accepted and every point, total in night.totals {
+    total <= 0
+      or any run in night.runs { chosen.has(run.attempt) and count_in(run.hits, point) > 0 }
+  }
 }
 
 pub fn Report.new(take before: Night, take now: Night, take plan: Plan) -> Report {
+  claim identical(result.before, old before) and identical(result.now, old now)
+  claim identical(result.plan, old plan)
+
   findings = findings_of(before, now, plan)
   score_before = scores.roll_up(before, plan)[0].score
   groups = scores.roll_up(now, plan)
-  chosen = short_set.choose(now.runs, now.totals.size).map(position => now.runs[position].attempt)
+  chosen = short_set_of(now)
   Report { before, now, plan, findings, score_before, groups, short_set: chosen }
 }
 
+fn short_set_of(night: Night) -> List<Attempt> {
+  claim is_short_set_of(result, night)
+
+  short_set.choose(night.runs, night.totals.size).map(position => night.runs[position].attempt)
+}
+
 fn findings_of(before: Night, now: Night, plan: Plan) -> List<Finding> {
+  claim are_findings_of(result, before, now, plan)
+
   found = changes.compare(before, now, plan)
     .sorted_by(change => (change.point.name[..], change.point.definition[..]))
   explanations = causes.explain(found.map(change => change.point), before, now)
