@@ -8,10 +8,12 @@ import json
 import system
 import time
 import zone
+import ./catalog { Point }
+import ./changes { is_worse }
 import ./collect { Collector }
 import ./farm
 import ./json_report
-import ./nights { Night }
+import ./nights { Night, lacks_nothing }
 import ./plans { Plan }
 import ./reports { Report }
 import ./text_report
@@ -71,7 +73,60 @@ fn collect_night(collector: Collector, date: time.Date, patience: Duration) -> N
   }
 }
 
+spec fn is_right_code(code: u8, before: Night, now: Night, plan: Plan) -> Bool {
+  has_loss = any point: Point { is_worse(before, now, plan, point) }
+  has_gap = before.runs.is_empty() or not lacks_nothing(before) or not lacks_nothing(now)
+  code == if has_loss { 1 } else if has_gap { 3 } else { 0 }
+}
+
+fn exit_for(report: Report) -> Exit {
+  claim is_right_code(result.code, report.before, report.now, report.plan)
+
+  if not report.findings.is_empty() { return :something_lost }
+  if report.is_complete() { :nothing_lost } else { :incomplete }
+}
+
+// Whether the code is right for a report that has been printed.
+spec fn sums_up_printed_report(code: u8) -> Bool {
+  any Report.new(_, _, _) returned report {
+    is_printed = any io.write_stdout(output) returned _ {
+      any json_report.render(shown) returned text { identical(shown, report) and text == output }
+        or any text_report.render(shown, _) returned text {
+          identical(shown, report) and text == output
+        }
+    }
+
+    is_printed and is_right_code(code, report.before, report.now, report.plan)
+  }
+}
+
+spec fn was_collected(night: Night) -> Bool {
+  any Collector.night(_, _, _) returned collected { identical(collected, night) }
+}
+
 fn run(options: Options) -> Exit {
+  claim if succeeds { sums_up_printed_report(result.code) }
+  claim if fails Failure(failure) { failure.exit is :bad_usage | :no_report }
+
+  // The nights are those that were collected, in the right order, and those that were asked for.
+  claim before Report.new(before, now, _) {
+    was_collected(before)
+      and was_collected(now)
+      and before.date < now.date
+      and not now.runs.is_empty()
+      and (options.night is none or options.night == now.date)
+      and (options.since is none or options.since == before.date)
+  }
+
+  // Nothing is exempt but by the user's plan.
+  claim before Report.new(_, _, plan) {
+    if options.plan is none {
+      plan.exemptions.is_empty()
+    } else {
+      any read_plan(_) returned given { identical(given, plan) }
+    }
+  }
+
   date = options.night else day_before(today())
   since = options.since else day_before(date)
   if since >= date { fail bad_usage("--since has to be before {date}") }
@@ -96,12 +151,13 @@ fn run(options: Options) -> Exit {
   }
 
   io.write_stdout(output) catch e { fail no_report("the report is incomplete: {e}") }
-
-  if not report.findings.is_empty() { return :something_lost }
-  if report.is_complete() { :nothing_lost } else { :incomplete }
+  exit_for(report)
 }
 
 fn main() -> u8 {
+  // Once the options have been read, any code but 2 and 4 is the verdict of a printed report.
+  claim cli.read failed _ or result is 2 | 4 or sums_up_printed_report(result)
+
   options = cli.read<Options>("coverage") catch e { return cli.report(e) }
   exit = run(options) catch failure {
     return io.report(failure.exit.code, "coverage: {system.unquoted_line(failure.message)}")

@@ -25,6 +25,8 @@ pub type Run {
 }
   // Only a run that passed has anything to add.
   claim if @outcome is :accepted { @attempt.status is :passed } else { @hits.is_empty() }
+  // No other trouble passes for a failure, which would keep it from being reported as missing.
+  claim (@outcome is :failed) == (@attempt.status is :failed)
 
 pub fn Run.new(take attempt: Attempt, take download: Download) -> Run {
   claim result.attempt == old attempt
@@ -96,6 +98,13 @@ pub spec fn is_reached(night: Night, point: Point) -> Bool {
   night.total(point) is some(total) and total > 0
 }
 
+// Whether every run has either failed or been counted, and every model was read.
+pub spec fn lacks_nothing(night: Night) -> Bool {
+  night.missing_models.is_empty() and every run in night.runs { run.outcome is :accepted | :failed }
+}
+
 pub fn Night.is_complete(self) -> Bool {
+  claim result == lacks_nothing(self)
+
   @missing_models.is_empty() and not @runs.any(run => run.outcome.is_missing)
 }
