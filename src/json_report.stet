@@ -4,7 +4,7 @@ import time
 import ./attempts { Attempt }
 import ./causes { Fate }
 import ./changes { Kind }
-import ./nights { MissingModel, Night, Outcome }
+import ./nights { MissingModel, Night, Outcome, lacks_nothing }
 import ./reports { Finding, Report }
 import ./scores { Group, Percent, State }
 
@@ -41,8 +41,48 @@ data FindingEntry {
 data CauseEntry { cause: Text, first_test: Text, test_count: Int }
 data PointEntry { name: Text, definition: Text, count: i128, state: State }
 
+spec fn describes(entry: NightEntry, night: Night) -> Bool {
+  has_runs_left_out = every run in night.runs {
+    run.outcome is :accepted
+      or any left in entry.left_out { left.run == run.attempt.run and left.outcome == run.outcome }
+  }
+
+  entry.date == night.date
+    and entry.accepted == night.runs.count(run => run.outcome is :accepted)
+    and has_runs_left_out
+    and entry.missing_models == night.missing_models
+}
+
 pub fn render(report: Report) -> Text {
-  document = Document {
+  claim json.means(result, document_of(report))
+
+  json.encode(document_of(report)) + "\n"
+}
+
+fn document_of(report: Report) -> Document {
+  claim result.findings.size == report.findings.size and every at, finding in report.findings {
+    entry = result.findings[at]
+    entry.name == finding.point.name
+      and entry.definition == finding.point.definition
+      and entry.kind == finding.kind
+  }
+
+  claim result.short_set == report.short_set
+
+  // Each count is beside its own point.
+  claim result.points.size == report.now.catalog.points.size
+    and every at, point in report.now.catalog.points {
+      entry = result.points[at]
+      entry.name == point.name
+        and entry.definition == point.definition
+        and entry.count == report.now.totals[at]
+    }
+
+  // Whatever is missing is named.
+  claim describes(result.night, report.now) and describes(result.since, report.before)
+  claim if result.is_complete { lacks_nothing(report.now) and lacks_nothing(report.before) }
+
+  Document {
     is_complete: report.is_complete(),
     night: night_entry(report.now, report.groups[0].score),
     since: night_entry(report.before, report.score_before),
@@ -51,11 +91,11 @@ pub fn render(report: Report) -> Text {
     groups: report.groups,
     points: List.filled_by(report.now.totals.size, number => point_entry(report, number)),
   }
-
-  json.encode(document) + "\n"
 }
 
 fn night_entry(night: Night, score: Percent?) -> NightEntry {
+  claim describes(result, night)
+
   left_out = night.runs.filter(run => run.outcome is not :accepted).map(run => {
     LeftOutEntry { run: run.attempt.run, outcome: run.outcome, damage: run.damage }
   })
