@@ -2,12 +2,52 @@
 import unicode
 import ./attempts { Attempt }
 import ./causes { Cause, Fate }
-import ./nights { Night, Outcome }
+import ./nights { MissingModel, Night, Outcome, Run }
 import ./reports { Finding, Report }
 import ./scores { Group, Percent }
 
+spec fn is_among(rows: [List<Text>], first: Str, second: Str) -> Bool {
+  any row in rows { row.size >= 2 and row[0] == first and row[1] == second }
+}
+
+// Whether the output has a section with a row that begins with these two cells.
+spec fn has_row(output: Str, first: Str, second: Str) -> Bool {
+  any section(_, rows) returned text { output.contains(text) and is_among(rows, first, second) }
+}
+
+spec fn shows_findings(output: Str, findings: [Finding]) -> Bool {
+  every finding in findings {
+    has_row(output, finding.point.name, finding.point.definition)
+  }
+}
+
+spec fn shows_missing(output: Str, night: Night) -> Bool {
+  shows_runs = every run in night.runs {
+    run.outcome is :accepted | :failed or has_row(output, run.attempt.run, run.attempt.test_name)
+  }
+
+  shows_runs
+    and every missing in night.missing_models { has_row(output, missing.model, missing.reason) }
+}
+
+spec fn shows_short_set(output: Str, chosen: [Attempt]) -> Bool {
+  any section(_, rows) returned text {
+    output.contains(text) and rows.size == chosen.size and every at, attempt in chosen {
+      rows[at] is [test_name, seed, model, run]
+        and test_name == attempt.test_name
+        and model == "model {attempt.model}"
+        and run == "run {attempt.run}"
+        and (attempt.seed is not some(number) or seed == "seed {number}")
+    }
+  }
+}
+
 // Shows the scores of groups down to `depth` levels below the root.
 pub fn render(report: Report, depth: Int) -> Text {
+  claim shows_findings(result, report.findings)
+  claim shows_missing(result, report.now) and shows_missing(result, report.before)
+  claim shows_short_set(result, report.short_set)
+
   "Night of {summary(report.now)}\n"
     + "Compared with {summary(report.before)}\n"
     + verdict(report)
@@ -53,8 +93,16 @@ fn verdict(report: Report) -> Text {
 }
 
 fn findings_sections(findings: [Finding]) -> Text {
+  claim shows_findings(result, findings)
+
   var only = List<List<Text>>(), holes = List<List<Text>>(), dropped = List<List<Text>>()
-  for finding in findings {
+  for at, finding in findings {
+    invariant every done in findings[..at] {
+      is_among(only, done.point.name, done.point.definition)
+        or is_among(holes, done.point.name, done.point.definition)
+        or is_among(dropped, done.point.name, done.point.definition)
+    }
+
     row: List<Text> = [finding.point.name, finding.point.definition, likely_cause(finding)]
     if finding.kind is :dropped {
       dropped.push(row)
@@ -100,17 +148,25 @@ fn fate_text(fate: Fate) -> Text {
 }
 
 fn missing_sections(night: Night) -> Text {
-  var runs = List<List<Text>>(), models = List<List<Text>>()
-  for run in night.runs {
-    if not run.outcome.is_missing { continue }
-    detail = if run.damage is some(reason) { ": {reason}" } else { "" }
-    runs.push([run.attempt.run, run.attempt.test_name, run.outcome.label + detail])
+  claim shows_missing(result, night)
+
+  runs = night.runs.filter(run => run.outcome.is_missing).map(missing_run_row)
+  models = night.missing_models.map(missing_model_row)
+  prove every run in night.runs {
+    run.outcome is :accepted | :failed or is_among(runs, run.attempt.run, run.attempt.test_name)
   }
 
-  for missing in night.missing_models { models.push([missing.model, missing.reason]) }
+  prove every missing in night.missing_models { is_among(models, missing.model, missing.reason) }
   section("Runs missing from {night.date}", runs)
     + section("Models missing from {night.date}", models)
 }
+
+fn missing_run_row(run: Run) -> List<Text> {
+  detail = if run.damage is some(reason) { ": {reason}" } else { "" }
+  [run.attempt.run, run.attempt.test_name, run.outcome.label + detail]
+}
+
+fn missing_model_row(missing: MissingModel) -> List<Text> { [missing.model, missing.reason] }
 
 fn scores_section(groups: [Group], depth: Int) -> Text {
   var rows: List<List<Text>> = [["group", "score", "reached", "holes", "exempt"]]
@@ -144,6 +200,8 @@ fn plan_sections(report: Report) -> Text {
 }
 
 fn short_set_section(chosen: [Attempt]) -> Text {
+  claim shows_short_set(result, chosen)
+
   var rows = List<List<Text>>()
   for attempt in chosen {
     seed = attempt.seed.map(number => "seed {number}") else "no seed"
