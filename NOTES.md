@@ -18,7 +18,7 @@
 
 ## Other rules
 - Both nights are read from the servers each time and judged by the same plan, each on its own date. So an expired exemption makes new holes, and one that's deleted from the plan doesn't.
-- A night's points are those of the models that its runs' last attempts name. A model that's absent or unreadable is listed as missing, and its points aren't scored.
+- A night's points are those of the models that its runs' last attempts name. A model that's absent or unreadable is listed as missing, and its points aren't scored. One with half of a surrogate pair counts as unreadable.
 - One bad count, or a name that isn't in the run's model, makes the whole upload damaged.
 - If one attempt is listed with two statuses, a result beats no result, and a failure beats a pass.
 - If one upload is listed several times, complete beats partial, and two different checksums make it damaged. The order never matters.

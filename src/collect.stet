@@ -249,6 +249,12 @@ fn read_models(ids: [Text], bodies: [List<u8>?]) -> Models {
       continue
     }
 
+    // Every such half is read as U+FFFD, so two different definitions could look the same.
+    if json.has_lone_surrogate(body) {
+      models.missing.push(MissingModel { model: id, reason: "it has half of a surrogate pair" })
+      continue
+    }
+
     models.numberings[id] = models.catalog.add_model(model)
   }
 

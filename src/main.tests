@@ -270,6 +270,60 @@ test "the plan shapes the scores, and failed or retried attempts add nothing" {
   })
 }
 
+test "a hole is reported on the first night after its exemption, and on no other" {
+  with_farm(() => {
+    for day in 25..=28 {
+      Peers.add([Entry { day, run: "r{day}", counts: `"alu/add": 1, "alu/carry": 1` }])
+    }
+
+    write_file(
+      "plan.json",
+      `{"exemptions": [{"path": "fpu", "until": "2027-02-26", "reason": "r"}]}`,
+    )
+    expect run_command("--plan plan.json --night 2027-02-{each(26, 28)}").exit_code == 0
+    result = run_command("--plan plan.json --night 2027-02-27")
+    expect result.exit_code == 1
+    expect result.stdout.contains("New holes (1)\n  fpu/nan  v1  its exemption expired\n")
+  })
+}
+
+test "a loss is put down to a change if its tests passed as before" {
+  with_farm(() => {
+    for name in ["x", "y", "z"] {
+      Peers.add([
+        Entry { day: 27, run: "old {name}", name, counts: `"alu/add": 1` },
+        Entry { run: "new {name}", name },
+      ])
+    }
+
+    expect run_command("").stdout.contains(
+      "  alu/add  v1  x and 2 more passed as before, so the test or the design has probably changed\n"
+    )
+  })
+}
+
+test "an upload that counts one name twice is damaged" {
+  with_farm(() => {
+    Peers.add([Entry { run: "a", counts: `"alu/add": 1, "alu/add": 2` }])
+    expect run_command("").stdout.starts_with("Night of 2027-02-28: 1 run, 1 damaged\n")
+  })
+}
+
+test "definitions that differ in half of a surrogate pair aren't added together" {
+  with_farm(() => {
+    Peers.define("first", `"a": "\udce8"`)
+    Peers.define("second", `"a": "\udce9"`)
+    Peers.define("whole", `"a": "\ud83d\ude00 \\udce9"`)
+    for model in ["first", "second", "whole"] {
+      Peers.add([Entry { run: model, model, counts: `"a": 1` }])
+    }
+
+    report = run_command("").stdout
+    expect report.starts_with("Night of 2027-02-28: 3 runs, 1 accepted, 2 without a model\n")
+    expect report.contains("second  it has half of a surrogate pair\n")
+  })
+}
+
 test "a block whose runs all failed still counts against the score" {
   with_farm(() => {
     Peers.define("dma", `"dma/burst": "v1"`)
