@@ -106,6 +106,11 @@ fn new_holes(before: Night, now: Night, plan: Plan) -> List<Change> {
   old_names = Set.of(before.catalog.points.map(point => point.name))
   var found = List<Change>()
   for number, point in now.catalog.points {
+    // What's been found comes earlier in the catalog, so no point is found twice.
+    invariant found.all_distinct(change => change.point) and every change in found {
+      now.catalog.number_of(change.point) is some(earlier) and earlier < number
+    }
+
     if now.totals[number] > 0 { continue }
     kind: Kind = match before.total(point) {
       none => if old_names.has(point.name) { :redefined } else { :added }

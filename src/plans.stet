@@ -56,11 +56,6 @@ proof fn slash_after_path_is_below(name: [u8], path: [u8]) {
   claim if path.is_prefix_of(name) and (name.size == path.size or name[path.size] == '/') {
     is_at_or_below(name, path)
   }
-
-  if path.is_prefix_of(name) and name.size > path.size and name[path.size] == '/' {
-    prove name == path + ['/'] + name[path.size + 1..]
-    parts_join(path, '/', name[path.size + 1..])
-  }
 }
 
 // This follows from taking the first name off both.

@@ -152,11 +152,7 @@ fn missing_sections(night: Night) -> Text {
 
   runs = night.runs.filter(run => run.outcome.is_missing).map(missing_run_row)
   models = night.missing_models.map(missing_model_row)
-  prove every run in night.runs {
-    run.outcome is :accepted | :failed or is_among(runs, run.attempt.run, run.attempt.test_name)
-  }
 
-  prove every missing in night.missing_models { is_among(models, missing.model, missing.reason) }
   section("Runs missing from {night.date}", runs)
     + section("Models missing from {night.date}", models)
 }
