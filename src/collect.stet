@@ -244,7 +244,11 @@ fn Collector.download(
       and attempt.status is :passed
       and uploads.state_of(attempt) is :complete(checksum)
       and models.numberings.get(attempt.model) is some(numbering) {
-    Cache.get returned some(_)
+    is_from_cache = any Cache.get(_, _) returned some(kept) {
+      result == read_counts(kept, attempt.model, numbering)
+    }
+
+    is_from_cache
       or any Farm.counts(_, asked) returned answer {
         asked == attempt and match answer {
           none => result is :absent
