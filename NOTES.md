@@ -5,6 +5,7 @@
 - Does a run count if it passed, was retried and then failed? Here it doesn't: the last attempt alone decides.
 - "Failed runs contribute nothing" is taken to be about counts. The points of a failed run's model still have to be reached, since otherwise a block whose tests all failed would raise the score.
 - Which definitions are compatible? Here only those with the same name and exactly the same definition text. A name with two definitions is two points, and both are scored.
+- Does a model's id always stand for the same definitions? Here it has to, since an upload names only the id. If the farm changed a model in place, older counts would be read by the new definitions.
 - Is a "test" a name, or a name and a seed? A point's "only test" is a name, however many of its seeds reached the point. The short set lists names with seeds, since another seed may reach other points.
 
 ## Rules that always hold
@@ -20,8 +21,8 @@
 - Both nights are read from the servers each time and judged by the same plan, each on its own date. So an expired exemption makes new holes, and one that's deleted from the plan doesn't.
 - A night's points are those of the models that its runs' last attempts name. A model that's absent or unreadable is listed as missing, and its points aren't scored. One with half of a surrogate pair counts as unreadable.
 - One bad count, or a name that isn't in the run's model, makes the whole upload damaged.
-- If one attempt is listed with two statuses, a result beats no result, and a failure beats a pass.
-- If one upload is listed several times, complete beats partial, and two different checksums make it damaged. The order never matters.
+- If one attempt is listed with two statuses, a result beats no result, and a failure beats a pass. Of two rows with the same status, the first gives the test, the seed and the model.
+- If one upload is listed several times, complete beats partial, and two different checksums make it damaged. The order never matters, and `--wait` doesn't wait for a damaged upload.
 - A 404 for counts or a model means that it's late. A 404 for a list, or any other failed call, means no report. A call that may succeed later gets up to five tries of 60 s each.
 - A hole is new if it was reached on the earlier night, wasn't defined then, or was exempt then.
 - A cause is what became of a run that used to reach the point. It's matched with the later runs of its test and seed, or failing that of its test, and their commonest outcome is given.

@@ -51,14 +51,24 @@ A retry has the same `run` and a higher `attempt`. A status is queued, running, 
 A run is *accepted* if its last attempt passed, and that attempt's upload is complete, matches its checksum and fits its model. Counts are downloaded only for runs that could be accepted.
 
 ## What's proved and what's tested
-Proved, for every input:
-- A night has each run once, and the attempt that's picked for a run is its last.
-- A point's total is exactly the sum of its counts in the accepted runs, and only a run that passed is accepted.
-- Two models share a point exactly when its name and definition match, and counts that are read by a model go to that model's own points.
-- The short set reaches every point that the accepted runs reached, and has only accepted runs.
-- The comparison finds every point that was reached before and isn't now, unless it's exempt or a new definition has replaced it. It never lists a point that's reached or exempt.
-- An exemption has no effect after its last night.
+Proved, whatever the servers list and serve:
+- **Runs.** A night has each listed run once, by its last attempt, and only a run that passed is accepted.
+- **Uploads.** A run is accepted only if that attempt's upload is listed as complete, with just one checksum, and the counts match that checksum and name the run's model. That holds for cached counts too, and for any order of the list.
+- **Counts.** An accepted run adds exactly the counts in its upload, each to the point with that name and its own model's definition, and adds nothing to any other point. A point's total is exactly the sum of those.
+- **Models.** Each run's model is listed as missing, or else all of its points are among the night's.
+- **Findings.** The report lists every new hole, and every point that was reached and is in no model now, unless it's exempt or a new definition has replaced it. It lists nothing else, and has each once, with the right kind.
+- **Exemptions.** One covers just the points at or below its path, by whole names, and has no effect after its last night.
+- **The short set** has only accepted runs, and they reach every point whose total is above 0.
+- **Printing.** Both formats have every finding, the short set, and each run or model that either night lacks. The JSON also has each point's total.
+- **Exit codes.** Once the options have been read, 0, 1 and 3 mean that a report on the two collected nights was written. The code is 1 if it has a finding. Otherwise it's 0 if the earlier night had runs, every run of both nights failed or was accepted, and no model is missing, and 3 if not. A night isn't collected if a call for a list, a model or counts finally fails.
 
-The code around those steps is only tested: reading the servers' answers, pairing each run with its upload and its model, and printing the report. So are the scores, the causes, which paths an exemption covers, that the short set has no needless run, and the handling of outages, late uploads and the cache. The tests include a plain model, simulated failures, and the built program against a farm of 3,000 runs a night.
+Where the proofs stop, and tests go on:
+- They begin at what the four calls in src/farm.stet return. The addresses, paging, retries, reading the lists, and that only a 404 means "not there" are tested. So are reading the options and the plan, and the default dates.
+- They end at the JSON text, and at the rows that are given to the text report's tables. Laying out a table, which heading a row is under, and the report's other words are tested.
+- That a sound upload is fetched and accepted is proved for each step, and only tested for the whole command. That a sound model is read, that a night has no point but its models', and that a report is given when the servers are well, are only tested.
+- The scores, the causes, that the short set has no needless run, `--wait`, and that the cache saves downloads and survives a crash are only tested.
+- They say nothing of a run that panics, and they rely on Stet's own libraries, such as those for JSON, SHA-256 and tasks.
+
+The program checks each upload's checksum and names, and the form of each answer and of the plan, as it runs. The tests include a plain model, simulated failures, and the built program against a farm of 3,000 runs a night.
 
 The short set isn't always the shortest. Two nights of 5,000 runs, with 790 MB of counts on 50,000 points, took about 10 s and 390 MB of memory.
