@@ -55,3 +55,22 @@ test "no other failure passes for counts or a model that aren't there" {
     expect example_farm().model("m") fails Unavailable { .. }
   }
 }
+
+const counts_json = `{"model": "m", "counts": {"alu/add": 1}}`
+
+// A response with no length, whose body ends when the connection closes.
+fn until_closed(body: Str) -> web.SendResult {
+  :response(web.Response { status: 200, body: copy body.bytes, maybe_truncated: true })
+}
+
+test "a dropped connection, a maintenance page or a 202 isn't taken for counts or a model" {
+  reply = each(
+    until_closed(counts_json.first_bytes(20)),
+    web.reply(200, "<html>Down for maintenance</html>"),
+    web.reply(202),
+  )
+  with Http = web.FakeHttp { replies: List.filled(10, reply) } {
+    expect example_farm().counts(attempt) fails Unavailable { .. }
+    expect example_farm().model("m") fails Unavailable { .. }
+  }
+}
