@@ -74,3 +74,58 @@ test "a dropped connection, a maintenance page or a 202 isn't taken for counts o
     expect example_farm().model("m") fails Unavailable { .. }
   }
 }
+
+// What a server that holds `counts_json` may answer on one try.
+type Answer = whole | whole_until_closed | dropped(at: u8) | page(u8) | status(u8) | timed_out
+type Answers = List<Answer> where it.size <= 6
+
+fn Answer.reply(self) -> web.SendResult {
+  match self {
+    :whole => web.reply(200, counts_json)
+    :whole_until_closed => until_closed(counts_json)
+    :dropped(at) => until_closed(counts_json.first_bytes(Int(at) % counts_json.size))
+    :page(blanks) => web.reply(200, "\n".repeat(blanks % 3) + "<!DOCTYPE html><p>Sign in")
+    :status(step) => web.reply(u16([202, 204, 206, 302, 403, 500, 503][step % 7]))
+    :timed_out => :timed_out
+  }
+}
+
+test "whatever goes wrong, the body is the one that the server holds, or there's none" (
+  answers: Answers,
+) {
+  replies = answers.map(answer => answer.reply()) + List.filled(5, Answer.whole.reply())
+  with Http = web.FakeHttp { replies } {
+    farm = example_farm()
+    body = (if each(true, false) { farm.counts(attempt) } else { farm.model("m") }) catch _ {
+      return
+    }
+
+    expect body?.utf8() == counts_json
+  }
+}
+
+test "a body or a list that's cut off anywhere is asked for again" {
+  size = each(0..counts_json.size)
+  list = `{"items": [` + attempt_json + "]}"
+  var replies = List.filled(4, until_closed(counts_json.first_bytes(size)))
+  replies.extend([
+    until_closed(counts_json),
+    until_closed(list.first_bytes(size)),
+    until_closed(list),
+  ])
+  with Http = web.FakeHttp { replies } {
+    expect example_farm().counts(attempt)?.utf8() == counts_json
+    expect example_farm().attempts(january(7)) == [attempt]
+  }
+}
+
+test "a bad file that arrives whole is passed on, to be listed as damaged" {
+  (reply, body) = each(
+    (web.reply(200), ""),
+    (web.reply(200, `{"model": `), `{"model": `),
+    (until_closed(`{"a": 1, "a": 2}`), `{"a": 1, "a": 2}`),
+  )
+  with Http = web.FakeHttp { replies: [reply] } {
+    expect example_farm().counts(attempt)?.utf8() == body
+  }
+}
