@@ -24,6 +24,7 @@
 - If one attempt is listed with two statuses, a result beats no result, and a failure beats a pass. Of two rows with the same status, the first gives the test, the seed and the model.
 - If one upload is listed several times, complete beats partial, and two different checksums make it damaged. The order never matters, and `--wait` doesn't wait for a damaged upload.
 - A 404 for counts or a model means that it's late. A 404 for a list, or any other failed call, means no report. A call that may succeed later gets up to five tries of 60 s each.
+- A call has also failed if its status is a 2xx other than 200, or its body is a web page. A body with no length that isn't whole JSON is taken for a dropped connection, and is asked for again. So on a server that sends no lengths, an upload that's stored cut short and listed as complete means no report.
 - A hole is new if it was reached on the earlier night, wasn't defined then, or was exempt then.
 - A cause is what became of a run that used to reach the point. It's matched with the later runs of its test and seed, or failing that of its test, and their commonest outcome is given.
 - If the earlier night has no runs, the report says so, and the exit code isn't 0.

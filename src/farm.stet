@@ -40,16 +40,7 @@ pub fn from_settings() -> Farm {
   Farm { scheduler, results }
 }
 
-// Every call only reads, so any of them can be made again.
-fn client_for(url: Url) -> web.Client {
-  retry = web.Retry {
-    max_attempts: 5,
-    statuses: [408, 429, 500, 502, 503, 504],
-    first_delay: 500ms,
-  }
-
-  web.Client { site: web.site(url), timeout: 60s, retry }
-}
+fn client_for(url: Url) -> web.Client { web.Client { site: web.site(url) } }
 
 pub fn Farm.attempts(self, night: time.Date) -> List<Attempt> {
   all_pages<Attempt>(@scheduler, "/nights/{night}/attempts") catch e {
@@ -81,9 +72,49 @@ fn unavailable(wanted: Str, failure: error.Error) -> Unavailable {
   Unavailable { message: "can't get {wanted}: {failure.operator_message()}" }
 }
 
+// Fails unless the answer is the whole of what the server holds. The caller blames a bad body on
+// the run or the model, so a server's own trouble has to stop here.
 fn get(server: web.Client, path: Url) -> web.Response {
-  server.request(path, web.Request { max_body: system.no_limit, decompress: true })
+  call = web.Request {
+    timeout: 60s,
+    max_body: system.no_limit,
+    truncate_body: true,  // So that a 503 is tried again even if its own body breaks off.
+    decompress: true,
+  }
+
+  // Every call only reads, so any of them can be made again.
+  retry = web.Retry {
+    max_attempts: 5,
+    statuses: [408, 429, 500, 502, 503, 504],
+    first_delay: 500ms,
+    retry_truncated: true,
+  }
+
+  response = web
+    .with_retries(call, retry, () => {
+      answer = server.send(path, call)
+      if answer is :response(got) and is_cut_off(got) {
+        :truncated(200, :ended_early)
+      } else {
+        answer
+      }
+    })
+    .require_success(call)
+
+  if response.status != 200 { fail error.other("it responded with {response.status}") }
+  if is_web_page(response.body) { fail error.other("it responded with a web page") }
+  response
 }
+
+// A body with no length ends when the connection closes, so only its JSON shows that it's whole.
+fn is_cut_off(response: web.Response) -> Bool {
+  if response.status != 200 or not response.maybe_truncated { return false }
+  _ = json.parse(response.body) catch e { return e.cause is :not_json }
+  false
+}
+
+// This goes by the body, since some servers label their JSON as text/html.
+fn is_web_page(body: [u8]) -> Bool { body.trim_start().starts_with("<") }
 
 // This looks at the status, since the cause :missing also covers 410, which isn't merely late.
 fn body_if_present(server: web.Client, path: Url) -> List<u8>? {
