@@ -302,6 +302,21 @@ test "a loss is put down to a change if its tests passed as before" {
   })
 }
 
+test "a loss isn't explained by tests of the same name in other blocks" {
+  with_farm(() => {
+    for model in ["alu", "dma", "usb"] {
+      Peers.define(model, "\"{model}/x\": \"v1\"")
+      entry = Entry { run: "new {model}", model, counts: "\"{model}/x\": 1" }
+      Peers.add([
+        Entry { ..entry, day: 27, run: "old {model}" },
+        Entry { ..entry, status: if model == "dma" { :failed } else { :passed } },
+      ])
+    }
+
+    expect run_command("").stdout.contains("  dma/x  v1  smoke failed\n")
+  })
+}
+
 test "an upload that counts one name twice is damaged" {
   with_farm(() => {
     Peers.add([Entry { run: "a", counts: `"alu/add": 1, "alu/add": 2` }])
