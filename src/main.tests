@@ -551,3 +551,57 @@ test "counts, losses and the short set match a plain model" (earlier: Schedule, 
       == reached(totals)
   })
 }
+
+// ## Causes, when one test runs on several models
+
+// A `variant` has the point too, and never reaches it. A model that's rebuilt has a new id.
+type Neighbor = block | rebuilt_block | variant
+data Rerun { has_failed: Bool, has_new_seed: Bool }
+type Neighbors = List<(Neighbor, Rerun)> where it.size <= 3
+
+fn Rerun.entry(self, model: Str) -> Entry {
+  Entry {
+    run: "new {model}",
+    model,
+    seed: if @has_new_seed { 2 } else { 1 },
+    status: if @has_failed { :failed } else { :passed },
+  }
+}
+
+test "a cause is what became of the run that reached the point, whatever ran on other models" (
+  own: Rerun?,
+  is_rebuilt: Bool,
+  neighbors: Neighbors,
+) {
+  with_farm(() => {
+    for model in ["dma", "dma2"] { Peers.define(model, `"dma/x": "v1"`) }
+    Peers.add([
+      Entry { day: 27, run: "old", model: "dma", seed: 1, counts: `"dma/x": 1` },
+      Entry { run: "unrelated", name: "unrelated" },
+    ])
+    if own is some(rerun) {
+      Peers.add([rerun.entry(if is_rebuilt { "dma2" } else { "dma" })])
+    }
+
+    for at, (neighbor, rerun) in neighbors {
+      old_model = "m{at}"
+      new_model = if neighbor is :rebuilt_block { "rebuilt{at}" } else { old_model }
+      points = if neighbor is :variant { `"dma/x": "v1"` } else { `"usb/x": "v1"` }
+      for model in [old_model, new_model] { Peers.define(model, points) }
+      Peers.add([
+        Entry { day: 27, run: "old{at}", model: old_model, seed: 1 },
+        rerun.entry(new_model),
+      ])
+    }
+
+    expected = match own {
+      none => if neighbors.is_empty() { "not_scheduled" } else { "ran_on_other_models" }
+      some(rerun) if rerun.has_failed => "failed"
+      some(rerun) => if rerun.has_new_seed { "passed_with_other_seeds" } else { "passed_again" }
+    }
+
+    report = json.parse(run_command("--json").stdout)
+    finding = report.at("findings").items().first_where(entry => point_key(entry) == "dma/x v1")
+    expect finding.map(entry => entry.at("causes").item(0).at("cause").text()) == expected
+  })
+}
