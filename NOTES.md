@@ -26,7 +26,7 @@
 - A 404 for counts or a model means that it's late. A 404 for a list, or any other failed call, means no report. A call that may succeed later gets up to five tries of 60 s each.
 - A call has also failed if its status is a 2xx other than 200, or its body is a web page. A body with no length that isn't whole JSON is taken for a dropped connection, and is asked for again. So on a server that sends no lengths, an upload that's stored cut short and listed as complete means no report.
 - A hole is new if it was reached on the earlier night, wasn't defined then, or was exempt then.
-- A cause is what became of a run that used to reach the point. It's matched with the later runs of its test and seed, or failing that of its test, and their commonest outcome is given.
+- A cause is what became of a run that used to reach the point. It's matched with its test's later runs on the same model. If there are none, it's matched with those on a model that's new to the test and has the point, or failing that is missing. Runs with the same seed come first, and their commonest outcome is given. With no match, the test "only ran on other models" or "had no run scheduled".
 - If the earlier night has no runs, the report says so, and the exit code isn't 0.
 - An exempt point that's reached anyway counts as reached.
 - A weight is a whole number from 0 to 4,294,967,295. A weight of 0 affects only the score, and its holes are still reported.

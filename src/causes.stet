@@ -1,9 +1,11 @@
 // Explains a lost point by what has become of the runs that used to reach it.
+import ./attempts { Attempt }
 import ./catalog { Point }
 import ./nights { Night, Outcome, Run }
 
 pub type Fate =
   | not_scheduled
+  | ran_on_other_models
   | left_out(Outcome)
   | passed_again  // With the same seed, or none, so the test or the design has changed.
   | passed_with_other_seeds
@@ -13,27 +15,63 @@ pub data Cause { fate: Fate, first_test: Text, test_count: Size }
 // `causes` has the one that accounts for most tests first.
 pub data Explanation { only_test: Text?, causes: List<Cause> }
 
-// Returns an explanation for each point. It has no causes if nothing reached the point before.
+// Returns an explanation for each of these distinct points. It has no causes if nothing reached the
+// point before.
 pub fn explain(points: [Point], before: Night, now: Night) -> List<Explanation> {
-  var reached_by = Map<Size, List<Size>>()
-  for point in points {
-    if before.catalog.number_of(point) is some(number) { reached_by[number] = [] }
-  }
+  reached_by = runs_that_reached(points, before)
+  defined_by = models_that_define(points, now)
+  history = History.of(before, now)
 
-  for position, run in before.runs {
-    for hit in run.hits {
-      if edit reached_by.get(hit.point) is some(positions) { positions.push(position) }
+  // A run has the same fate for all the points that are in the same models.
+  var explanations = List.filled(points.size, Explanation { only_test: none, causes: [] })
+  for models, group in List.filled_by(points.size, at => at).group_by(at => defined_by[at]) {
+    var positions = Set<Size>()
+    for at in group { positions.extend(reached_by[at]) }
+    fates = history.fates(positions.keys(), Set.of(models))
+    for at in group {
+      explanations[at] = summarize(reached_by[at], before.runs, fates)
     }
   }
 
-  fates = fates_of(before.runs, now.runs)
-  points.map(point => match before.catalog.number_of(point) {
-    some(number) => summarize(reached_by[number], before.runs, fates)
-    none => Explanation { only_test: none, causes: [] }
-  })
+  explanations
 }
 
-fn summarize(positions: [Size], runs: [Run], fates: [Fate]) -> Explanation {
+// Returns positions in the night's runs, for each point.
+fn runs_that_reached(points: [Point], night: Night) -> List<List<Size>> {
+  places = places_by_number(points, night)
+  var found = List.filled(points.size, List<Size>())
+  for position, run in night.runs {
+    for hit in run.hits {
+      if places.get(hit.point) is some(at) { found[at].push(position) }
+    }
+  }
+
+  found
+}
+
+fn models_that_define(points: [Point], night: Night) -> List<List<Text>> {
+  places = places_by_number(points, night)
+  var found = List.filled(points.size, List<Text>())
+  for model, numbers in night.models {
+    for number in numbers {
+      if places.get(number) is some(at) { found[at].push(model) }
+    }
+  }
+
+  found
+}
+
+// Maps the night's number for each of the points to its position in `points`.
+fn places_by_number(points: [Point], night: Night) -> Map<Size, Size> {
+  var places = Map<Size, Size>()
+  for at, point in points {
+    if night.catalog.number_of(point) is some(number) { places[number] = at }
+  }
+
+  places
+}
+
+fn summarize(positions: [Size], runs: [Run], fates: Map<Size, Fate>) -> Explanation {
   var all_tests = Set<Text>(), causes = List<Cause>()
   for fate, group in positions.group_by(position => fates[position]) {
     var tests = Set<Text>()
@@ -46,34 +84,79 @@ fn summarize(positions: [Size], runs: [Run], fates: [Fate]) -> Explanation {
   Explanation { only_test: if all_tests.size == 1 { all_tests.key_at(0) } else { none }, causes }
 }
 
-// A run is matched with the later runs of its test and seed, or failing that, of its test.
-fn fates_of(earlier: [Run], later: [Run]) -> List<Fate> {
-  by_seed = usual_outcomes(later, run => (run.attempt.test_name, run.attempt.seed))
-  by_test = usual_outcomes(later, run => run.attempt.test_name)
-  earlier.map(run => {
-    attempt = run.attempt
-    fate_of(by_seed.get((attempt.test_name, attempt.seed)), by_test.get(attempt.test_name))
-  })
+data LaterRun { model: Text, seed: u64?, outcome: Outcome }
+
+// What was run on the two nights.
+type History {
+  earlier: List<Attempt>,
+  earlier_pairs: Set<(Text, Text)>,  // Each test and a model that it ran on.
+  later_by_test: Map<Text, List<LaterRun>>,
+  missing_models: Set<Text>,
 }
 
-fn fate_of(same_seed: Outcome?, any_seed: Outcome?) -> Fate {
+fn History.of(before: Night, now: Night) -> History {
+  var later_by_test = Map<Text, List<LaterRun>>()
+  for run in now.runs {
+    later = LaterRun { model: run.attempt.model, seed: run.attempt.seed, outcome: run.outcome }
+    later_by_test.get_or_insert(run.attempt.test_name, []).push(later)
+  }
+
+  History {
+    earlier: before.runs.map(run => run.attempt),
+    earlier_pairs: Set.of(before.runs.map(run => (run.attempt.test_name, run.attempt.model))),
+    later_by_test,
+    missing_models: Set.of(now.missing_models.map(missing => missing.model)),
+  }
+}
+
+// Returns the fates of the earlier runs at these positions, for a point that's now in `models`.
+// A run is matched with its successors that have its seed, or failing that, with all of them.
+fn History.fates(self, positions: [Size], models: Set<Text>) -> Map<Size, Fate> {
+  var fates = Map<Size, Fate>()
+  groups = positions.group_by(at => (@earlier[at].test_name, @earlier[at].model))
+  for (test_name, model), group in groups {
+    successors = @successors(test_name, model, models)
+    if successors.is_empty() {
+      fate: Fate = if @later_by_test.has(test_name) { :ran_on_other_models } else { :not_scheduled }
+      for at in group { fates[at] = fate }
+      continue
+    }
+
+    by_seed = Map.of_pairs(successors
+      .group_by(run => run.seed)
+      .map((seed, runs) => { (seed, usual_outcome(runs)) }))
+    of_any_seed = usual_outcome(successors)
+    for at in group {
+      fates[at] = fate_of(by_seed.get(@earlier[at].seed), of_any_seed)
+    }
+  }
+
+  fates
+}
+
+// Returns the later runs that took the place of this test on this model. Many blocks can have a
+// test of one name, so a run on another model only counts if that may be this one, rebuilt.
+fn History.successors(self, test_name: Str, model: Str, with_point: Set<Text>) -> List<LaterRun> {
+  later = @later_by_test.get(test_name) else return []
+  on_same_model = later.filter(run => run.model == model)
+  if not on_same_model.is_empty() { return on_same_model }
+
+  moved = later.filter(run => not @earlier_pairs.has((test_name, run.model)))
+  rebuilt = moved.filter(run => with_point.has(run.model))
+  if rebuilt.is_empty() { moved.filter(run => @missing_models.has(run.model)) } else { rebuilt }
+}
+
+fn fate_of(same_seed: Outcome?, any_seed: Outcome) -> Fate {
   match same_seed else any_seed {
-    none => :not_scheduled
-    some(:accepted) => if same_seed is none { :passed_with_other_seeds } else { :passed_again }
-    some(outcome) => :left_out(outcome)
+    :accepted => if same_seed is none { :passed_with_other_seeds } else { :passed_again }
+    outcome => :left_out(outcome)
   }
 }
 
-// Returns the commonest outcome of the runs with each key. Any other outcome wins a tie with
-// `accepted`, since it's the one that somebody can act on.
-fn usual_outcomes<K: Key + Copy + Owned>(runs: [Run], key: fn(Run) -> K) -> Map<K, Outcome> {
-  var groups = Map<K, List<Outcome>>(), usual = Map<K, Outcome>()
-  for run in runs { groups.get_or_insert(key(run), []).push(run.outcome) }
-  for group, outcomes in groups {
-    usual[group] = Outcome.all.max_by(outcome => {
-      (outcomes.count(other => other == outcome), outcome is not :accepted)
-    }) else panic("Outcome has cases")
-  }
-
-  usual
+// Returns the commonest outcome. Any other outcome wins a tie with `accepted`, since it's the one
+// that somebody can act on.
+fn usual_outcome(runs: [LaterRun]) -> Outcome {
+  Outcome.all.max_by(outcome => {
+    (runs.count(run => run.outcome == outcome), outcome is not :accepted)
+  }) else panic("Outcome has cases")
 }

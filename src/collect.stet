@@ -56,6 +56,10 @@ type Models {
 }
   claim every _, numbering in @numberings { numbering.fits(@catalog) }
 
+fn Models.point_numbers(self) -> Map<Text, List<Size>> {
+  Map.of_pairs(@numberings.map((id, numbering) => (id, numbering.numbers.values())))
+}
+
 // Whether the hits come from this attempt's complete upload, read by this attempt's model.
 spec fn belong_to(hits: [Hit], attempt: Attempt, uploads: Uploads, models: Models) -> Bool {
   models.numberings.get(attempt.model) is some(numbering)
@@ -120,7 +124,7 @@ pub fn Collector.night(self, date: time.Date, patience: Duration) -> Night {
     }
   }
 
-  nights.merge(date, models.catalog, models.missing, runs)
+  nights.merge(date, models.catalog, models.point_numbers(), models.missing, runs)
 }
 
 fn Collector.runs(

@@ -121,6 +121,7 @@ fn finding_entry(finding: Finding) -> FindingEntry {
 fn fate_name(fate: Fate) -> Str {
   match fate {
     :not_scheduled => "not_scheduled"
+    :ran_on_other_models => "ran_on_other_models"
     :left_out(outcome) => outcome.name
     :passed_again => "passed_again"
     :passed_with_other_seeds => "passed_with_other_seeds"

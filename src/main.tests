@@ -317,6 +317,17 @@ test "a loss isn't explained by tests of the same name in other blocks" {
   })
 }
 
+test "a test that has moved to a missing model is told from one whose model lacks the point" {
+  with_farm(() => {
+    Peers.define("dma", `"dma/x": "v1"`)
+    Peers.add([Entry { day: 27, run: "a", model: "dma", counts: `"dma/x": 1` }, Entry { run: "b" }])
+    expect run_command("").stdout.contains("  dma/x  v1  smoke only ran on other models\n")
+
+    Peers.add([Entry { run: "c", model: "never built", status: :failed }])
+    expect run_command("").stdout.contains("  dma/x  v1  smoke failed\n")
+  })
+}
+
 test "an upload that counts one name twice is damaged" {
   with_farm(() => {
     Peers.add([Entry { run: "a", counts: `"alu/add": 1, "alu/add": 2` }])

@@ -52,6 +52,7 @@ pub data MissingModel { model: Text, reason: Text }
 pub type Night {
   pub readonly date: time.Date,
   pub readonly catalog: Catalog,
+  pub readonly models: Map<Text, List<Size>>,  // The point numbers of each model that was read.
   pub readonly missing_models: List<MissingModel>,
   pub readonly runs: List<Run>,
   pub readonly totals: List<i128>,  // By point number. One run's count can fill a u64.
@@ -68,6 +69,7 @@ spec fn passed_total(runs: [Run], point: Int) -> Int {
 pub fn merge(
   date: time.Date,
   take catalog: Catalog,
+  take models: Map<Text, List<Size>>,
   take missing_models: List<MissingModel>,
   take runs: List<Run>,
 ) -> Night {
@@ -81,7 +83,7 @@ pub fn merge(
     for hit in run.hits { totals[hit.point] += hit.count }
   }
 
-  Night { date, catalog, missing_models, runs, totals }
+  Night { date, catalog, models, missing_models, runs, totals }
 }
 
 // Returns none if no model of this night has the point.

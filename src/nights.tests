@@ -20,5 +20,6 @@ test "the largest counts add up exactly" {
   runs = small.runs.map(run => Run.new(run.attempt, :complete([
     Hit { point: 0, count: u64.max_value() },
   ])))
-  expect "{merge(january(7), small.catalog, [], runs).totals[0]}" == "36893488147419103230"
+  expect "{merge(january(7), small.catalog, small.models, [], runs).totals[0]}"
+    == "36893488147419103230"
 }

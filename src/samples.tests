@@ -55,7 +55,9 @@ pub fn sample_night(day: Int, points: Str, samples: [SampleRun]) -> Night {
     runs.push(Run.new(attempt, sample_download(sample, known)))
   }
 
-  nights.merge(january(day), known, [], runs)
+  var models = Map<Text, List<Size>>()
+  models["m"] = List.filled_by(known.points.size, number => number)
+  nights.merge(january(day), known, models, [], runs)
 }
 
 fn sample_download(sample: SampleRun, known: Catalog) -> Download {

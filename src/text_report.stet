@@ -140,6 +140,7 @@ fn cause_text(cause: Cause) -> Text {
 fn fate_text(fate: Fate) -> Text {
   match fate {
     :not_scheduled => "had no run scheduled"
+    :ran_on_other_models => "only ran on other models"
     :left_out(:failed) => "failed"
     :left_out(outcome) => "couldn't be counted ({outcome.label})"
     :passed_again => "passed as before, so the test or the design has probably changed"
