@@ -409,6 +409,23 @@ test "--wait ends once the stragglers have arrived, and doesn't wait for a run t
   })
 }
 
+test "--wait waits for counts that are listed before they can be fetched" {
+  with_farm(() => {
+    Peers.add([
+      Entry { day: 27, run: "a", counts: `"alu/add": 1` },
+      Entry { run: "b", counts: `"alu/add": 1`, delivery: :vanished },
+    ])
+    (result, _) = tasks.all(
+      () => run_command("--wait 1h"),
+      () => {
+        wait(100s)
+        Peers.finish_everything()
+      },
+    )
+    expect result.exit_code == 0
+  })
+}
+
 test "--wait reports what there is when the time is up" {
   with_farm(() => {
     add_two_nights()
