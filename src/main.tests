@@ -435,6 +435,40 @@ test "--wait reports what there is when the time is up" {
   })
 }
 
+type Conditions = List<(Status, Delivery)> where it.size <= 4
+
+test "--wait gives up on no run early, ends on time, and downloads nothing twice" (
+  conditions: Conditions,
+  is_in_time: Bool,
+) {
+  with_farm(() => {
+    Peers.add([Entry { day: 27, run: "old" }, Entry { run: "prompt" }])
+    for at, (status, delivery) in conditions {
+      Peers.add([Entry { run: "r{at}", status, delivery }])
+    }
+
+    started = Clock.monotonic()
+    since = checkpoint()
+    ((report, took), _) = tasks.all(
+      () => {
+        output = run_command("--wait 100s --jobs 2 --json").stdout
+        (json.parse(output), Clock.monotonic() - started)
+      },
+      () => {
+        wait(50s)
+        if is_in_time { Peers.finish_everything() }
+      },
+    )
+
+    is_waiting = report.at("night").at("left_out").items().any(run => {
+      run.at("outcome").text() is "unfinished" | "late" | "partial"
+    })
+
+    expect if is_waiting { not is_in_time and 100s <= took < 101s } else { took < 61s }
+    expect since.outgoing_calls("GET /runs/prompt").size == 1
+  })
+}
+
 // Runs the command with a cache, and returns how many runs' counts it downloaded.
 fn downloads_with_cache() -> Int {
   since = checkpoint()
