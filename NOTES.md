@@ -31,7 +31,7 @@
 - An exempt point that's reached anyway counts as reached.
 - A weight is a whole number from 0 to 4,294,967,295. A weight of 0 affects only the score, and its holes are still reported.
 - Scores are rounded to a hundredth of a percent, and one that would round up to 100% is shown as 99.99%.
-- `--wait` asks every 30 s. It waits for the later night's runs and counts, and not for models.
+- `--wait` asks every 30 s. It waits for the later night's runs and counts, including counts that are listed and get a 404. It doesn't wait for models, or for a night that has no runs yet.
 - "Yesterday" is by the local time zone.
 - The cache has a folder for each night. Nothing is removed from it, and any night's folder can be deleted between runs.
 - In the JSON report a merged count is a string of digits, since it can exceed 64 bits. A field with no value is left out.

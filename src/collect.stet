@@ -102,9 +102,10 @@ pub fn Collector.night(self, date: time.Date, patience: Duration) -> Night {
       and Farm.counts never failed
   }
 
-  Listing { latest, uploads } = @settled_listing(date, patience)
+  deadline = Clock.monotonic() + patience
+  Listing { latest, uploads } = @settled_listing(date, deadline)
   models = @models(latest)
-  runs = @runs(latest, uploads, models, Cache.open(@cache_folder, date))
+  runs = @runs(latest, uploads, models, Cache.open(@cache_folder, date), deadline)
 
   // This shows that each proof-only model is one that code could hold, as `any model` needs.
   prove every _, numbering in models.numberings {
@@ -133,6 +134,7 @@ fn Collector.runs(
   uploads: Uploads,
   models: Models,
   saved: Cache,
+  deadline: MonotonicTime,
 ) -> List<Run> {
   claim if succeeds { Farm.counts never failed }
   claim if succeeds { result.map(run => run.attempt) == latest }
@@ -143,11 +145,11 @@ fn Collector.runs(
   }
 
   tasks.map(latest, max_tasks: @max_calls, attempt => {
-    Run.new(attempt, @download(attempt, uploads, models, saved))
+    Run.new(attempt, @download(attempt, uploads, models, saved, deadline))
   })
 }
 
-fn Collector.settled_listing(self, date: time.Date, patience: Duration) -> Listing {
+fn Collector.settled_listing(self, date: time.Date, deadline: MonotonicTime) -> Listing {
   claim if succeeds { Farm.attempts never failed and Farm.uploads never failed }
   claim if succeeds {
     last Farm.attempts(_, night) returned listed
@@ -161,17 +163,21 @@ fn Collector.settled_listing(self, date: time.Date, patience: Duration) -> Listi
       and result.uploads.listed == listed
   }
 
-  started = Clock.monotonic()
   loop {
     listing = Listing {
       latest: last_attempts(@farm.attempts(date)),
       uploads: Uploads.of(@farm.uploads(date)),
     }
 
-    left = patience - (Clock.monotonic() - started)
-    if left <= 0s or not listing.latest.any(attempt => listing.awaits(attempt)) { return listing }
-    if tasks.sleep(min(left, poll_interval)) is not :woke { return listing }
+    is_settled = not listing.latest.any(attempt => listing.awaits(attempt))
+    if is_settled or not wait_to_ask_again(deadline) { return listing }
   }
+}
+
+// Returns false if there's no time left.
+fn wait_to_ask_again(deadline: MonotonicTime) -> Bool {
+  left = deadline - Clock.monotonic()
+  left > 0s and tasks.sleep(min(left, poll_interval)) is :woke
 }
 
 // This includes the models of runs that failed, since their points still have to be reached.
@@ -236,6 +242,7 @@ fn Collector.download(
   uploads: Uploads,
   models: Models,
   saved: Cache,
+  deadline: MonotonicTime,
 ) -> Download {
   claim if attempt.status is not :passed { Farm.counts never called }
   claim if succeeds { Farm.counts never failed }
@@ -273,8 +280,21 @@ fn Collector.download(
   numbering = models.numberings.get(attempt.model) else return :no_model
   if saved.get(checksum) is some(kept) { return read_counts(kept, attempt.model, numbering) }
 
-  body = @farm.counts(attempt) else return :absent
+  body = @awaited_counts(attempt, deadline) else return :absent
   if not cache.matches(body, checksum) { return :damaged("it doesn't match its checksum") }
   saved.put(checksum, body)
   read_counts(body, attempt.model, numbering)
+}
+
+// An upload can be listed before its counts can be fetched.
+fn Collector.awaited_counts(self, attempt: Attempt, deadline: MonotonicTime) -> List<u8>? {
+  claim if succeeds { Farm.counts never failed }
+  claim if succeeds {
+    any Farm.counts(_, asked) returned answer { asked == attempt and answer == result }
+  }
+
+  loop {
+    body = @farm.counts(attempt)
+    if body is not none or not wait_to_ask_again(deadline) { return body }
+  }
 }
