@@ -11,6 +11,7 @@ import threading
 
 BEFORE, NIGHT = "2027-01-06", "2027-01-07"
 NAMES = [f"top/block{i % 12}/unit{i % 120}/group{i % 2400}/bin{i:06}" for i in range(100_000)]
+STALE_NAMES = [name + "_old" for name in NAMES[::10]]
 POINTS = {name: "v1" for name in NAMES}
 bodies = {}
 
@@ -71,6 +72,10 @@ print(f"plain: {plain_seconds:.1f} s, {plain_size:,} bytes")
 
 CASES = {
     "an exemption for each of 10,000 holes": {"plan": exemptions(NAMES[1::10], NIGHT)},
+    "10,000 exemptions that have expired": {"plan": exemptions(NAMES[1::10], "2026-01-01")},
+    "10,000 exemptions that match no point": {"plan": exemptions(STALE_NAMES, NIGHT)},
+    "a weight for each of 50,000 points": {"plan": {"weights": {name: 2 for name in NAMES[::2]}}},
+    "10,000 weights that match no point": {"plan": {"weights": {name: 2 for name in STALE_NAMES}}},
 }
 too_costly = []
 for title, case in CASES.items():
