@@ -1,11 +1,11 @@
-import ./plans { Exemption }
+import ./plans { Exemption, PlanFile }
 import ./samples { january, ran, sample_night }
 
 fn night(day: Int, points: Str, reached: Str) -> Night {
   sample_night(day, points, [ran("all", reached)])
 }
 
-fn listed(before: Night, now: Night, plan: Plan = Plan {}) -> List<Text> {
+fn listed(before: Night, now: Night, plan: Plan = Plan()) -> List<Text> {
   compare(before, now, plan).map(change => {
     "{change.point.name}@{change.point.definition} {change.kind.name}"
   })
@@ -29,7 +29,8 @@ test "a redefined point is judged by its new definition" {
 }
 
 test "a hole is new on the first night after its exemption" {
-  plan = Plan { exemptions: [Exemption { path: "a", until: january(6), reason: "later" }] }
+  plan =
+    Plan(PlanFile { exemptions: [Exemption { path: "a", until: january(6), reason: "later" }] })
   expect listed(night(5, "a a/x", "a a/x"), night(6, "a", ""), plan).is_empty()
   expect listed(night(6, "a", ""), night(7, "a", ""), plan) == ["a@v1 exemption_expired"]
   expect listed(night(7, "a", ""), night(8, "a", ""), plan).is_empty()

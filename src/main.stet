@@ -14,7 +14,7 @@ import ./collect { Collector }
 import ./farm
 import ./json_report
 import ./nights { Night, lacks_nothing }
-import ./plans { Plan }
+import ./plans { Plan, PlanFile }
 import ./reports { Report }
 import ./text_report
 
@@ -58,8 +58,8 @@ fn today() -> time.Date {
   local.to_local(Clock.now()).date
 }
 
-fn read_plan(file: cli.File) -> Plan {
-  json.decode_strict<Plan>(io.read(file.path())) catch e {
+fn read_plan(file: cli.File) -> PlanFile {
+  json.decode_strict<PlanFile>(io.read(file.path())) catch e {
     fail bad_usage("can't read the plan: {e}")
   }
 }
@@ -123,14 +123,14 @@ fn run(options: Options) -> Exit {
     if options.plan is none {
       plan.exemptions.is_empty()
     } else {
-      any read_plan(_) returned given { identical(given, plan) }
+      any read_plan(_) returned given { given.exemptions == plan.exemptions }
     }
   }
 
   date = options.night else day_before(today())
   since = options.since else day_before(date)
   if since >= date { fail bad_usage("--since has to be before {date}") }
-  plan = if options.plan is some(file) { read_plan(file) } else { Plan {} }
+  plan = Plan(if options.plan is some(file) { read_plan(file) } else { PlanFile {} })
   servers = farm.from_settings() catch e { fail bad_usage("{e}") }
 
   collector = Collector {

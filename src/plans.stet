@@ -8,9 +8,42 @@ pub type Weight = u32
 // Excuses the holes at or below `path`, up to and including the night `until`.
 pub data Exemption { path: PointPath, until: time.Date, reason: Text }
 
-pub data Plan { weights: Map<Text, Weight> = Map(), exemptions: List<Exemption> = [] }
+pub data PlanFile { weights: Map<Text, Weight> = Map(), exemptions: List<Exemption> = [] }
 
-pub Plan is Json
+pub PlanFile is Json
+
+// A plan can have a line for each of thousands of points, so exemptions are looked up by path.
+pub type Plan {
+  weights: Map<Text, Weight>,
+  pub readonly exemptions: List<Exemption>,
+  last_nights: Map<Text, time.Date>,
+}
+  claim are_last_nights(@last_nights, @exemptions)
+
+// Whether each exempt path has the latest of its exemptions' dates.
+spec fn are_last_nights(last_nights: Map<Text, time.Date>, exemptions: [Exemption]) -> Bool {
+  has_all = every exemption in exemptions {
+    last_nights.get(exemption.path) is some(until) and exemption.until <= until
+  }
+
+  has_all and every path, until in last_nights {
+    any exemption in exemptions { exemption.path == path and exemption.until == until }
+  }
+}
+
+pub fn Plan.new(file: PlanFile = PlanFile {}) -> Plan {
+  claim result.exemptions == file.exemptions
+
+  var last_nights = Map<Text, time.Date>()
+  for at, exemption in file.exemptions {
+    invariant are_last_nights(last_nights, file.exemptions[..at])
+
+    if last_nights.get(exemption.path) is some(until) and exemption.until <= until { continue }
+    last_nights[exemption.path] = exemption.until
+  }
+
+  Plan { weights: file.weights, exemptions: file.exemptions, last_nights }
+}
 
 pub fn Plan.weight(self, path: Str) -> Weight { @weights.get(path) else 1 }
 
@@ -25,13 +58,31 @@ pub spec fn is_excused(plan: Plan, name: Str, night: time.Date) -> Bool {
   }
 }
 
-fn is_within(name: Str, path: Str) -> Bool {
-  claim result == is_at_or_below(name, path) by {
+// Returns the groups above a point, and then the point's own name.
+fn paths_to(name: Str) -> List<Str> {
+  claim every path in result { is_at_or_below(name, path) } by {
     slash_after_path_is_below(name, path)
+  }
+
+  claim every path: Text {
+    if is_at_or_below(name, path) {
+      any found in result { found == path }
+    }
+  } by {
     below_has_slash_after_path(name, path)
   }
 
-  name.starts_with(path) and (name.size == path.size or name[path.size] == '/')
+  var paths = List<Str>()
+  for end, byte in name.bytes {
+    invariant every at in 0..end {
+      name[at] != '/' or any found in paths { found.bytes == name.bytes[..at] }
+    }
+
+    if byte == '/' { paths.push(name[..end]) }
+  }
+
+  paths.push(name)
+  paths
 }
 
 pub fn Exemption.has_expired(self, night: time.Date) -> Bool { night > @until }
@@ -42,14 +93,20 @@ pub fn Plan.is_exempt(self, name: Str, night: time.Date) -> Bool {
   // Once all of the dates have passed, nothing at all is hidden.
   claim if every exemption in @exemptions { exemption.until < night } { not result }
 
-  @exemptions.any(exemption => is_within(name, exemption.path) and not exemption.has_expired(night))
+  paths_to(name).any(path => @last_nights.get(path) is some(until) and night <= until)
 }
 
 // Returns the paths that have no effect, which are likely to be misspelled or out of date.
 pub fn Plan.unmatched_paths(self, points: [Point]) -> List<Text> {
-  var paths = Set.of(@weights.keys())
-  for exemption in @exemptions { paths.add(exemption.path) }
-  paths.keys().filter(path => not points.any(point => is_within(point.name, path)))
+  paths = Set.of(@weights.keys() + @last_nights.keys())
+  var matched = Set<Text>()
+  for point in points {
+    for path in paths_to(point.name) {
+      if paths.has(path) { matched.add(path) }
+    }
+  }
+
+  paths.difference(matched).keys()
 }
 
 proof fn slash_after_path_is_below(name: [u8], path: [u8]) {

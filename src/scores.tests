@@ -1,10 +1,11 @@
 import json
+import ./plans { PlanFile }
 import ./samples { ran, sample_night }
 
 // Each group as its path, its score, and its numbers of reached points, holes and exempt points.
 fn groups(points: Str, reached: Str, plan: Str = `{}`) -> List<Text> {
   night = sample_night(7, points, [ran("all", reached)])
-  roll_up(night, json.decode<Plan>(plan)).map(group => {
+  roll_up(night, Plan(json.decode<PlanFile>(plan))).map(group => {
     score = group.score.map(percent => "{percent}") else "-"
     "/{group.path} {score} {group.reached} {group.holes} {group.exempt}"
   })
