@@ -35,10 +35,10 @@ def serve(path, value):
     return hashlib.sha256(bodies[path]).hexdigest()
 
 
-def measure(plan={}):
+def measure(plan={}, definitions={}):
     """Returns the processor time and the size of the report, for a night that lost a quarter of
     its points."""
-    serve("/models/m", {"points": POINTS})
+    serve("/models/m", {"points": {**POINTS, **definitions}})
     for night, reached in (BEFORE, NAMES[::2]), (NIGHT, NAMES[::4]):
         key = {"run": night, "attempt": 1}
         counts = {"model": "m", "counts": {name: 1 for name in reached}}
@@ -76,6 +76,7 @@ CASES = {
     "10,000 exemptions that match no point": {"plan": exemptions(STALE_NAMES, NIGHT)},
     "a weight for each of 50,000 points": {"plan": {"weights": {name: 2 for name in NAMES[::2]}}},
     "10,000 weights that match no point": {"plan": {"weights": {name: 2 for name in STALE_NAMES}}},
+    "one definition that's 5 KB of source": {"definitions": {NAMES[2]: "bins b = {1}; " * 350}},
 }
 too_costly = []
 for title, case in CASES.items():
