@@ -34,4 +34,5 @@
 - `--wait` asks every 30 s. It waits for the later night's runs and counts, including counts that are listed and get a 404. It doesn't wait for models, or for a night that has no runs yet.
 - "Yesterday" is by the local time zone.
 - The cache has a folder for each night. Nothing is removed from it, and any night's folder can be deleted between runs.
+- In the text report, a row with a cell of over 300 bytes is shown whole, and isn't lined up with the others.
 - In the JSON report a merged count is a string of digits, since it can exceed 64 bits. A field with no value is left out.

@@ -6,6 +6,8 @@ import ./nights { MissingModel, Night, Outcome, Run }
 import ./reports { Finding, Report }
 import ./scores { Group, Percent }
 
+const max_aligned_bytes = 300
+
 spec fn is_among(rows: [List<Text>], first: Str, second: Str) -> Bool {
   any row in rows { row.size >= 2 and row[0] == first and row[1] == second }
 }
@@ -66,8 +68,23 @@ fn section(title: Str, rows: [List<Text>]) -> Text {
 }
 
 fn indented_table(rows: [List<Text>], alignments: [unicode.Align] = []) -> Text {
-  unicode.format_table(rows, alignments).lines().map(line => "  {line.trim_end()}\n").join("")
+  aligned = unicode.format_table(rows.filter(row => not is_wide(row)), alignments)
+  var lines = Deque.of(aligned.lines()), text = ""
+  for row in rows {
+    line: Text = if is_wide(row) {
+      unicode.format_table([row], alignments)
+    } else {
+      lines.pop_front() else panic("each row has a line")
+    }
+
+    text.add("  {line.trim_end()}\n")
+  }
+
+  text
 }
+
+// Such a row is laid out by itself, since every other row would be padded to its width.
+fn is_wide(row: [Text]) -> Bool { row.any(cell => cell.size > max_aligned_bytes) }
 
 fn summary(night: Night) -> Text {
   var text = "{night.date}: {night.runs.size.with_noun("run")}"
