@@ -84,29 +84,32 @@ fn summarize(positions: [Size], runs: [Run], fates: Map<Size, Fate>) -> Explanat
   Explanation { only_test: if all_tests.size == 1 { all_tests.key_at(0) } else { none }, causes }
 }
 
-data LaterRun { model: Text, seed: u64?, outcome: Outcome }
+data LaterRun { seed: u64?, outcome: Outcome }
 
 // What was run on the two nights.
 type History {
   earlier: List<Attempt>,
-  earlier_pairs: Set<(Text, Text)>,  // Each test and a model that it ran on.
-  later_by_test: Map<Text, List<LaterRun>>,
+  later: Map<(Text, Text), List<LaterRun>>,  // By test and model.
+  new_models: Map<Text, List<Text>>,  // For each later test, the models that it hadn't run on.
   missing_models: Set<Text>,
 }
 
 fn History.of(before: Night, now: Night) -> History {
-  var later_by_test = Map<Text, List<LaterRun>>()
+  var later = Map<(Text, Text), List<LaterRun>>(), new_models = Map<Text, List<Text>>()
   for run in now.runs {
-    later = LaterRun { model: run.attempt.model, seed: run.attempt.seed, outcome: run.outcome }
-    later_by_test.get_or_insert(run.attempt.test_name, []).push(later)
+    edit runs = later.get_or_insert((run.attempt.test_name, run.attempt.model), [])
+    runs.push(LaterRun { seed: run.attempt.seed, outcome: run.outcome })
   }
 
-  History {
-    earlier: before.runs.map(run => run.attempt),
-    earlier_pairs: Set.of(before.runs.map(run => (run.attempt.test_name, run.attempt.model))),
-    later_by_test,
-    missing_models: Set.of(now.missing_models.map(missing => missing.model)),
+  earlier = before.runs.map(run => run.attempt)
+  ran_before = Set.of(earlier.map(attempt => (attempt.test_name, attempt.model)))
+  for (test_name, model), _ in later {
+    edit models = new_models.get_or_insert(test_name, [])
+    if not ran_before.has((test_name, model)) { models.push(model) }
   }
+
+  missing_models = Set.of(now.missing_models.map(missing => missing.model))
+  History { earlier, later, new_models, missing_models }
 }
 
 // Returns the fates of the earlier runs at these positions, for a point that's now in `models`.
@@ -117,7 +120,7 @@ fn History.fates(self, positions: [Size], models: Set<Text>) -> Map<Size, Fate> 
   for (test_name, model), group in groups {
     successors = @successors(test_name, model, models)
     if successors.is_empty() {
-      fate: Fate = if @later_by_test.has(test_name) { :ran_on_other_models } else { :not_scheduled }
+      fate: Fate = if @new_models.has(test_name) { :ran_on_other_models } else { :not_scheduled }
       for at in group { fates[at] = fate }
       continue
     }
@@ -137,13 +140,15 @@ fn History.fates(self, positions: [Size], models: Set<Text>) -> Map<Size, Fate> 
 // Returns the later runs that took the place of this test on this model. Many blocks can have a
 // test of one name, so a run on another model only counts if that may be this one, rebuilt.
 fn History.successors(self, test_name: Str, model: Str, with_point: Set<Text>) -> List<LaterRun> {
-  later = @later_by_test.get(test_name) else return []
-  on_same_model = later.filter(run => run.model == model)
-  if not on_same_model.is_empty() { return on_same_model }
+  if @later.get((test_name, model)) is some(runs) { return runs }
 
-  moved = later.filter(run => not @earlier_pairs.has((test_name, run.model)))
-  rebuilt = moved.filter(run => with_point.has(run.model))
-  if rebuilt.is_empty() { moved.filter(run => @missing_models.has(run.model)) } else { rebuilt }
+  candidates = @new_models.get(test_name) else return []
+  var rebuilt = candidates.filter(candidate => with_point.has(candidate))
+  if rebuilt.is_empty() {
+    rebuilt = candidates.filter(candidate => @missing_models.has(candidate))
+  }
+
+  rebuilt.flat_map(candidate => @later[(test_name, candidate)])
 }
 
 fn fate_of(same_seed: Outcome?, any_seed: Outcome) -> Fate {
