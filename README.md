@@ -17,12 +17,12 @@ A report begins like this:
     tmp/main --plan plan.json --cache downloads --wait 20m
     tmp/main --night 2027-01-07 --since 2027-01-04 --json
 
-A night is named by the date on which it began, and the default is yesterday. `--wait` gives late runs and uploads time to finish. `--cache` keeps the counts, so that each upload is downloaded once. `--json` adds every point's merged count. `--help` has the rest. If SCHEDULER_TOKEN or RESULTS_TOKEN is set, it goes to that server as a bearer token, which needs https unless the server is on this machine.
+A night is named by the date on which it began, and the default is yesterday. `--wait` gives late runs and uploads time to finish. `--cache` keeps the counts, so that each upload is downloaded once. `--json` adds every point's merged count, and leaves out the warnings about the plan. `--help` has the rest. If SCHEDULER_TOKEN or RESULTS_TOKEN is set, it goes to that server as a bearer token, which needs https unless the server is on this machine.
 
 | Exit code | Meaning |
 |-|-|
 | 0 | There's no new hole, and nothing is missing |
-| 1 | There's a new hole, or a point that was reached is in no model now |
+| 1 | There's a new hole, or a point that was reached is in no model now. A missing result may be the cause |
 | 2 | An option, a setting or the plan is wrong |
 | 3 | No loss was found, but results are missing from one of the nights |
 | 4 | There's no report: a server, the cache or the output failed, or the night has no runs |
@@ -46,7 +46,7 @@ Every call is a GET for JSON. A list is `{"items": […], "next": "TOKEN"}`, and
 | results | /models/MODEL | `{"points": {"alu/add": "v1", "alu/carry": "v1"}}` |
 | results | /runs/RUN/attempts/N/counts | `{"model": "cpu", "counts": {"alu/carry": 2}}` |
 
-A retry has the same `run` and a higher `attempt`. A status is queued, running, passed or failed, and `seed` is optional. `sha256` is the checksum of the counts, and is null or absent while the upload is partial. A model gives each point's definition, which is any text that changes when the point's meaning does.
+A retry has the same `run` and a higher `attempt`. A status is queued, running, passed or failed, and `seed` is optional and can't be negative. A run's id has to be unique across nights, and it and a model's can't have `.` or `..` as a part between slashes. `sha256` is the checksum of the counts in lower-case hex, and is null or absent while the upload is partial. A model gives each point's definition, which is any text that changes when the point's meaning does.
 
 A run is *accepted* if its last attempt passed, and that attempt's upload is complete, matches its checksum and fits its model. Counts are downloaded only for runs that could be accepted.
 
@@ -56,19 +56,19 @@ Proved, whatever the servers list and serve:
 - **Uploads.** A run is accepted only if that attempt's upload is listed as complete, with just one checksum, and the counts match that checksum and name the run's model. That holds for cached counts too, and for any order of the list.
 - **Counts.** An accepted run adds exactly the counts in its upload, each to the point with that name and its own model's definition, and adds nothing to any other point. A point's total is exactly the sum of those.
 - **Models.** Each run's model is listed as missing, or else all of its points are among the night's.
-- **Findings.** The report lists every new hole, and every point that was reached and is in no model now, unless it's exempt or a new definition has replaced it. It lists nothing else, and has each once, with the right kind.
+- **Findings.** The report lists every new hole, and every point that was reached and is in no model now, unless it's exempt or its name has a new definition, in any model. It lists nothing else, and has each once, with the right kind.
 - **Exemptions.** One covers just the points at or below its path, by whole names, and has no effect after its last night.
 - **The short set** has only accepted runs, and they reach every point whose total is above 0.
 - **Printing.** Both formats have every finding, the short set, and each run or model that either night lacks. The JSON also has each point's total.
 - **Exit codes.** Once the options have been read, 0, 1 and 3 mean that a report on the two collected nights was written. The code is 1 if it has a finding. Otherwise it's 0 if the earlier night had runs, every run of both nights failed or was accepted, and no model is missing, and 3 if not. A night isn't collected if a call for a list, a model or counts finally fails.
 
 Where the proofs stop, and tests go on:
-- They begin at what the four calls in src/farm.stet return. The addresses, paging, retries, reading the lists, and that only a 404 means "not there" are tested. So are reading the options and the plan, and the default dates.
+- They begin at what the four calls in src/farm.stet return. The addresses, paging, retries, reading the lists, and which answers count as a failed call are tested. So are reading the options and the plan, and the default dates.
 - They end at the JSON text, and at the rows that are given to the text report's tables. Laying out a table, which heading a row is under, and the report's other words are tested.
 - That a sound upload is fetched and accepted is proved for each step, and only tested for the whole command. That a sound model is read, that a night has no point but its models', and that a report is given when the servers are well, are only tested.
 - The scores, the causes, that the short set has no needless run, `--wait`, and that the cache saves downloads and survives a crash are only tested.
 - They say nothing of a run that panics, and they rely on Stet's own libraries, such as those for JSON, SHA-256 and tasks.
 
-The program checks each upload's checksum and names, and the form of each answer and of the plan, as it runs. The tests include a plain model, simulated failures, and the built program against a farm of 3,000 runs a night.
+The program checks each upload's checksum and names, and the form of each answer and of the plan, as it runs. The tests include a plain model, simulated failures, and the built program against a farm of 3,000 runs a night and against large plans.
 
 The short set isn't always the shortest. Two nights of 5,000 runs, with 790 MB of counts on 50,000 points, took about 10 s and 390 MB of memory.
