@@ -102,7 +102,7 @@ fn History.of(before: Night, now: Night) -> History {
   }
 
   earlier = before.runs.map(run => run.attempt)
-  ran_before = Set.of(earlier.map(attempt => (attempt.test_name, attempt.model)))
+  ran_before: Set<(Text, Text)> = Set.of(earlier.map(attempt => (attempt.test_name, attempt.model)))
   for (test_name, model), _ in later {
     edit models = new_models.get_or_insert(test_name, [])
     if not ran_before.has((test_name, model)) { models.push(model) }
