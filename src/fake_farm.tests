@@ -5,8 +5,9 @@ import sha256
 import server/scenarios { FakeResponse, PeerRequest, Peers }
 import ./attempts { Status }
 
-// A `torn` upload is listed as complete and served cut short. A `vanished` one is only listed.
-pub type Delivery = complete | late | partial | torn | vanished
+// A `torn` upload is listed as complete and served cut short. A `vanished` one is only listed. In
+// `maintenance` it's listed as complete, and answered with a 200 and an error.
+pub type Delivery = complete | late | partial | torn | vanished | maintenance
 
 // `counts` is the members of a JSON object, and `day` is a day of February 2027.
 pub data Entry {
@@ -107,6 +108,7 @@ fn counts_response(run: [Entry], number: Str) -> FakeResponse {
 
   match last.delivery {
     :vanished => FakeResponse { status: 404 }
+    :maintenance => FakeResponse { body: `{"error":"maintenance"}` }
     :torn => FakeResponse { body: last.body().first_bytes(20) }
     else => FakeResponse { body: last.body() }
   }
