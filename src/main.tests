@@ -770,3 +770,113 @@ test "a hole whose exemption has expired is confirmed, whatever is missing" {
     expect_findings(1, ["alu/add v1 exemption_expired"], "--plan plan.json")
   })
 }
+
+// ## A plain model of which findings are confirmed
+
+// The server doesn't have the model `unknown`.
+table Design | points: Str {
+  core       | "x@v1 y@v1"
+  revised    | "x@v2 y@v1"
+  extra      | "z@v1"
+  unknown    | ""
+}
+
+type TestName = t | u
+data Row { name: TestName, design: Design }
+
+// A job reaches all of its design's points, or none.
+data Job { row: Row, trouble: (Status, Delivery)?, is_idle: Bool }
+type Jobs = List<Job> where 1 <= it.size <= 4
+
+fn Design.has(self, point: Str) -> Bool { @points.words().has(point) }
+
+// Returns the members of a JSON object, with a value for each of the design's points.
+fn Design.members(self, value: fn(Str) -> Text) -> Text {
+  @points.words().map(word => "\"{word[..1]}\": {value(word[2..])}").join(", ")
+}
+
+fn Job.condition(self) -> (Status, Delivery) { @trouble else (:passed, :complete) }
+
+fn Job.is_accepted(self) -> Bool {
+  @condition() is (:passed, :complete) and @row.design is not :unknown
+}
+
+fn Job.is_missing(self) -> Bool { not @is_accepted() and @condition().0 is not :failed }
+
+fn add_jobs(day: Int, jobs: [Job]) {
+  for at, job in jobs {
+    (status, delivery) = job.condition()
+    Peers.add([
+      Entry {
+        day,
+        run: "{day}.{at}",
+        name: job.row.name.name,
+        model: job.row.design.name,
+        status,
+        delivery,
+        counts: job.row.design.members(_ => if job.is_idle { "0" } else { "1" }),
+      },
+    ])
+  }
+}
+
+fn is_unconfirmed_in_model(point: Str, kind: Str, earlier: [Job], later: [Job]) -> Bool {
+  missing = later.filter(job => job.is_missing())
+  reached_it = earlier.filter(job => {
+    job.is_accepted() and not job.is_idle and job.row.design.has(point)
+  })
+
+  match kind {
+    "lost" => missing.any(job => {
+      reached_it.any(past => past.row.name == job.row.name)
+        and (job.row.design.has(point) or job.row.design is :unknown)
+    })
+    "dropped" => missing.any(job => job.row.design is :unknown)
+    "added" | "redefined" => earlier.any(job => job.row.design is :unknown)
+    else => panic("there's no plan")
+  }
+}
+
+// Returns the heading of each section of the text report, once for each row that it has for a
+// point.
+fn headings_over(report: Str, point: Str) -> List<Text> {
+  var headings = List<Text>(), heading = ""
+  for line in report.lines() {
+    if not line.starts_with(" ") { heading = line }
+    if line.starts_with("  {point.replace("@", "  ")}  ") { headings.push(heading) }
+  }
+
+  headings
+}
+
+test "each finding is listed once, and is confirmed unless a missing result could explain it" (
+  earlier: Jobs,
+  later: Jobs,
+) {
+  with_farm(() => {
+    for design in [Design.core, :revised, :extra] {
+      Peers.define(design.name, design.members(definition => "\"{definition}\""))
+    }
+
+    add_jobs(27, earlier)
+    add_jobs(28, later)
+    as_json = run_command("--json")
+    as_text = run_command("")
+    findings = json.parse(as_json.stdout).at("findings").items().map(finding => {
+      point = point_key(finding).replace(" ", "@")
+      (point, not is_unconfirmed_in_model(point, finding.at("kind").text(), earlier, later))
+    })
+
+    if findings.is_empty() { return }
+    expect as_json.exit_code
+      == if findings.any(((_, is_confirmed)) => is_confirmed) { 1 } else { 3 }
+    expect as_text.exit_code == as_json.exit_code
+    for at, (point, is_confirmed) in findings {
+      listed = json.parse(as_json.stdout).at("findings").item(at)
+      expect listed.at("is_confirmed").bool() == is_confirmed
+      expect headings_over(as_text.stdout, point)
+          .map(heading => { heading.starts_with("Unconfirmed while results are missing") })
+        == [not is_confirmed]
+    }
+  })
+}
