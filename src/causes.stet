@@ -1,7 +1,7 @@
 // Explains a lost point by what has become of the runs that used to reach it.
 import ./attempts { Attempt }
-import ./catalog { Point }
 import ./nights { Night, Outcome, Run }
+import ./traces { Traces }
 
 pub type Fate =
   | not_scheduled
@@ -15,16 +15,15 @@ pub data Cause { fate: Fate, first_test: Text, test_count: Size }
 // `causes` has the one that accounts for most tests first.
 pub data Explanation { only_test: Text?, causes: List<Cause> }
 
-// Returns an explanation for each of these distinct points. It has no causes if nothing reached the
-// point before.
-pub fn explain(points: [Point], before: Night, now: Night) -> List<Explanation> {
-  reached_by = runs_that_reached(points, before)
-  defined_by = models_that_define(points, now)
+// Returns an explanation for each traced point. It has no causes if nothing reached the point
+// before.
+pub fn explain(traces: Traces, before: Night, now: Night) -> List<Explanation> {
+  Traces { reached_by, defined_by } = traces
   history = History.of(before, now)
 
   // A run has the same fate for all the points that are in the same models.
-  var explanations = List.filled(points.size, Explanation { only_test: none, causes: [] })
-  for models, group in List.filled_by(points.size, at => at).group_by(at => defined_by[at]) {
+  var explanations = List.filled(reached_by.size, Explanation { only_test: none, causes: [] })
+  for models, group in List.filled_by(reached_by.size, at => at).group_by(at => defined_by[at]) {
     var positions = Set<Size>()
     for at in group { positions.extend(reached_by[at]) }
     fates = history.fates(positions.keys(), Set.of(models))
@@ -34,41 +33,6 @@ pub fn explain(points: [Point], before: Night, now: Night) -> List<Explanation> 
   }
 
   explanations
-}
-
-// Returns positions in the night's runs, for each point.
-fn runs_that_reached(points: [Point], night: Night) -> List<List<Size>> {
-  places = places_by_number(points, night)
-  var found = List.filled(points.size, List<Size>())
-  for position, run in night.runs {
-    for hit in run.hits {
-      if places.get(hit.point) is some(at) { found[at].push(position) }
-    }
-  }
-
-  found
-}
-
-fn models_that_define(points: [Point], night: Night) -> List<List<Text>> {
-  places = places_by_number(points, night)
-  var found = List.filled(points.size, List<Text>())
-  for model, numbers in night.models {
-    for number in numbers {
-      if places.get(number) is some(at) { found[at].push(model) }
-    }
-  }
-
-  found
-}
-
-// Maps the night's number for each of the points to its position in `points`.
-fn places_by_number(points: [Point], night: Night) -> Map<Size, Size> {
-  var places = Map<Size, Size>()
-  for at, point in points {
-    if night.catalog.number_of(point) is some(number) { places[number] = at }
-  }
-
-  places
 }
 
 fn summarize(positions: [Size], runs: [Run], fates: Map<Size, Fate>) -> Explanation {

@@ -7,6 +7,7 @@ import ./nights { Night }
 import ./plans { Plan }
 import ./scores { Group, Percent }
 import ./short_set
+import ./traces { Traces }
 
 pub data Finding { point: Point, kind: Kind, explanation: Explanation }
 
@@ -66,7 +67,8 @@ fn findings_of(before: Night, now: Night, plan: Plan) -> List<Finding> {
 
   found = changes.compare(before, now, plan)
     .sorted_by(change => (change.point.name[..], change.point.definition[..]))
-  explanations = causes.explain(found.map(change => change.point), before, now)
+  traces = Traces.of(found.map(change => change.point), before, now)
+  explanations = causes.explain(traces, before, now)
   List.filled_by(found.size, at => {
     Finding { point: found[at].point, kind: found[at].kind, explanation: explanations[at] }
   })

@@ -1,0 +1,112 @@
+// Finds the runs that used to reach some points, and the models that have those points now.
+import ./catalog { Point }
+import ./nights { Night, Run }
+
+// Each list has an item for each point. `reached_by` holds positions in the earlier night's runs.
+pub data Traces { reached_by: List<List<Size>>, defined_by: List<List<Text>> }
+
+pub spec fn run_reaches(night: Night, run: Run, point: Point) -> Bool {
+  any hit in run.hits { night.catalog.number_of(point) == hit.point }
+}
+
+pub spec fn model_has(night: Night, model: Str, point: Point) -> Bool {
+  night.models.get(model) is some(numbers)
+    and any number in numbers { night.catalog.number_of(point) == number }
+}
+
+pub spec fn are_runs_that_reached(positions: [Size], point: Point, night: Night) -> Bool {
+  are_right = every position in positions {
+    position < night.runs.size and run_reaches(night, night.runs[position], point)
+  }
+
+  are_right and every position, run in night.runs {
+    if run_reaches(night, run, point) { positions.has(position) }
+  }
+}
+
+pub spec fn are_models_that_define(models: [Text], point: Point, night: Night) -> Bool {
+  every model: Text { models.has(model) == model_has(night, model, point) }
+}
+
+pub fn Traces.of(points: [Point], before: Night, now: Night) -> Traces {
+  proved require points.all_distinct(point => point)
+
+  claim result.reached_by.size == points.size and result.defined_by.size == points.size
+  claim every at, point in points {
+    are_runs_that_reached(result.reached_by[at], point, before)
+      and are_models_that_define(result.defined_by[at], point, now)
+  }
+
+  Traces {
+    reached_by: runs_that_reached(points, before),
+    defined_by: models_that_define(points, now),
+  }
+}
+
+fn runs_that_reached(points: [Point], night: Night) -> List<List<Size>> {
+  proved require points.all_distinct(point => point)
+
+  claim result.size == points.size
+  claim every at, point in points { are_runs_that_reached(result[at], point, night) }
+
+  places = places_by_number(points, night)
+  var found = List.filled(points.size, List<Size>())
+  for position, run in night.runs {
+    for hit in run.hits {
+      if places.get(hit.point) is some(at) { found[at].push(position) }
+    }
+  }
+
+  found
+}
+
+fn models_that_define(points: [Point], night: Night) -> List<List<Text>> {
+  proved require points.all_distinct(point => point)
+
+  claim result.size == points.size
+  claim every at, point in points { are_models_that_define(result[at], point, night) }
+
+  places = places_by_number(points, night)
+  var found = List.filled(points.size, List<Text>())
+  for model, numbers in night.models {
+    invariant found.size == points.size and every at, point in points {
+      every id: Text {
+        found[at].has(id) == (model_has(night, id, point) and not _rest.has(id))
+      }
+    }
+
+    spec earlier = found
+    for done, number in numbers {
+      invariant found.size == points.size and every at, point in points {
+        is_seen = any seen in numbers[..done] { night.catalog.number_of(point) == seen }
+        every id: Text {
+          found[at].has(id) == (earlier[at].has(id) or (id == model and is_seen))
+        }
+      }
+
+      if places.get(number) is some(at) { found[at].push(model) }
+    }
+  }
+
+  found
+}
+
+// Maps the night's number for each of the points to its position in `points`.
+fn places_by_number(points: [Point], night: Night) -> Map<Size, Size> {
+  proved require points.all_distinct(point => point)
+
+  claim every number, at in result {
+    at < points.size and night.catalog.number_of(points[at]) == number
+  }
+
+  claim every at, point in points {
+    if night.catalog.number_of(point) is some(number) { result.get(number) == at }
+  }
+
+  var places = Map<Size, Size>()
+  for at, point in points {
+    if night.catalog.number_of(point) is some(number) { places[number] = at }
+  }
+
+  places
+}
