@@ -3,7 +3,6 @@
 ## Open questions
 - SPEC.md gives no API for the scheduler or the results server, so README.md defines one. Does the real farm match it? One row that doesn't, such as a negative seed or an upper-case checksum, means no report at all.
 - When does a new definition replace an old one? Here any new definition of a name replaces all of its old ones that have gone. So if a narrow build stops being run on the night that a wide build redefines the same names, nothing is reported and the exit code is 0. The alternative is to report a reached definition whenever more of them go than arrive, which would raise a false alarm when two builds come to share one.
-- Should a finding that a missing result could explain give exit code 1? Here it does, with a warning in the report. A late upload makes its points lost. A missing model makes its points "in no model now" and can raise the score, and on the earlier night it makes old holes look like new points. The alternative is exit code 3 until the results are in.
 - Does a run count if it passed, was retried and then failed? Here it doesn't: the last attempt alone decides.
 - "Failed runs contribute nothing" is taken to be about counts. The points of a failed run's model still have to be reached, since otherwise a block whose tests all failed would raise the score.
 - Which definitions are compatible? Here only those with the same name and exactly the same definition text. A name with two definitions is two points, and both are scored.
@@ -19,10 +18,12 @@
 5. A late, partial or damaged upload is never counted, and the report says that it's missing. A server that's down never looks like lost coverage.
 6. A point that was reached on the previous night and isn't now is reported, unless it's exempt or a new definition has replaced it.
 7. An exemption hides nothing after its last night.
+8. A point is never called a confirmed loss while a test that used to reach it has a missing run that could have reached it.
+9. Every finding is listed once, confirmed or not, and a night with a finding never exits 0.
 
 ## Other rules
 - Both nights are read from the servers each time and judged by the same plan, each on its own date. So an expired exemption makes new holes, and one that's deleted from the plan doesn't.
-- A night's points are those of the models that its runs' last attempts name. A model that's absent or unreadable is listed as missing, and its points aren't scored. One with half of a surrogate pair counts as unreadable. In a list such a half is read as U+FFFD, so runs whose ids differ only there are taken for one.
+- A night's points are those of the models that its runs' last attempts name. A model that's absent or unreadable is listed as missing, and its points aren't scored, which can raise the score. One with half of a surrogate pair counts as unreadable. In a list such a half is read as U+FFFD, so runs whose ids differ only there are taken for one.
 - One bad count, or a name that isn't in the run's model, makes the whole upload damaged.
 - If one attempt is listed with two statuses, a result beats no result, and a failure beats a pass.
 - If one upload is listed several times, complete beats partial, and two different checksums make it damaged. The order never matters, and `--wait` doesn't wait for a damaged upload.

@@ -11,6 +11,13 @@ A report begins like this:
     New holes that lost their only test (1)
       alu/carry  v1  alu_random failed
 
+A *missing run* is one that's unfinished, late, partial, damaged or without a model. A finding is *unconfirmed* in just these cases:
+- The point is lost, and a test that reached it has a missing run on the later night, whose model has the point or is itself missing.
+- The point is in no model now, and the model of any missing run of the later night is missing.
+- The point is new or redefined, and the earlier night has a missing model.
+
+Those come after the other findings, under "Unconfirmed while results are missing", and in the JSON each finding has `is_confirmed`. Only the tests that used to reach a point are considered, so a missing run of some other test might still reach a confirmed hole.
+
 ## Running it
     stet build
     export SCHEDULER_URL=http://localhost:8001 RESULTS_URL=http://localhost:8002
@@ -22,9 +29,9 @@ A night is named by the date on which it began, and the default is yesterday. `-
 | Exit code | Meaning |
 |-|-|
 | 0 | There's no new hole, and nothing is missing |
-| 1 | There's a new hole, or a point that was reached is in no model now. A missing result may be the cause |
+| 1 | A finding is confirmed: there's a new hole, or a point that was reached is in no model now |
 | 2 | An option, a setting or the plan is wrong |
-| 3 | No loss was found, but results are missing from one of the nights |
+| 3 | No finding is confirmed, but results are missing from one of the nights |
 | 4 | There's no report: a server, the cache or the output failed, or the night has no runs |
 
 The plan is optional:
@@ -55,16 +62,17 @@ Proved, whatever the servers list and serve:
 - **Runs.** A night has each listed run once, by its last attempt, and only a run that passed is accepted.
 - **Uploads.** A run is accepted only if that attempt's upload is listed as complete, with just one checksum, and the counts match that checksum and name the run's model. That holds for cached counts too, and for any order of the list.
 - **Counts.** An accepted run adds exactly the counts in its upload, each to the point with that name and its own model's definition, and adds nothing to any other point. A point's total is exactly the sum of those.
-- **Models.** Each run's model is listed as missing, or else all of its points are among the night's.
+- **Models.** Each run's model is listed as missing, or else all of its points are among the night's, and the night knows which they are.
 - **Findings.** The report lists every new hole, and every point that was reached and is in no model now, unless it's exempt or its name has a new definition, in any model. It lists nothing else, and has each once, with the right kind.
+- **Confirmation.** A finding is unconfirmed in just the cases above. So no loss is confirmed while a test that used to reach the point has a missing run that could have reached it.
 - **Exemptions.** One covers just the points at or below its path, by whole names, and has no effect after its last night.
 - **The short set** has only accepted runs, and they reach every point whose total is above 0.
-- **Printing.** Both formats have every finding, the short set, and each run or model that either night lacks. The JSON also has each point's total.
-- **Exit codes.** Once the options have been read, 0, 1 and 3 mean that a report on the two collected nights was written. The code is 1 if it has a finding. Otherwise it's 0 if the earlier night had runs, every run of both nights failed or was accepted, and no model is missing, and 3 if not. A night isn't collected if a call for a list, a model or counts finally fails.
+- **Printing.** Both formats have every finding and whether it's confirmed, the short set, and each run or model that either night lacks. The JSON also has each point's total.
+- **Exit codes.** Once the options have been read, 0, 1 and 3 mean that a report on the two collected nights was written. The code is 1 if it has a confirmed finding. Otherwise it's 0 if it has no finding, the earlier night had runs, every run of both nights failed or was accepted, and no model is missing, and 3 if not. A night isn't collected if a call for a list, a model or counts finally fails.
 
 Where the proofs stop, and tests go on:
 - They begin at what the four calls in src/farm.stet return. The addresses, paging, retries, reading the lists, and which answers count as a failed call are tested. So are reading the options and the plan, and the default dates.
-- They end at the JSON text, and at the rows that are given to the text report's tables. Laying out a table, which heading a row is under, and the report's other words are tested.
+- They end at the JSON text, and at the rows that are given to the text report's tables. Laying out a table, which heading a confirmed finding is under, that no finding has a second row, and the report's other words are tested.
 - That a sound upload is fetched and accepted is proved for each step, and only tested for the whole command. That a sound model is read, that a night has no point but its models', and that a report is given when the servers are well, are only tested.
 - The scores, the causes, that the short set has no needless run, `--wait`, and that the cache saves downloads and survives a crash are only tested.
 - They say nothing of a run that panics, and they rely on Stet's own libraries, such as those for JSON, SHA-256 and tasks.

@@ -12,7 +12,7 @@ pub type Kind =
 
 pub data Change { point: Point, kind: Kind }
 
-spec fn is_defined(night: Night, point: Point) -> Bool { night.total(point) is not none }
+pub spec fn is_defined(night: Night, point: Point) -> Bool { night.total(point) is not none }
 
 spec fn has_name(night: Night, name: Str) -> Bool {
   any point in night.catalog.points { point.name == name }

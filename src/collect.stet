@@ -4,7 +4,7 @@ import tasks
 import time
 import ./attempts { Attempt, are_last_attempts, has_each_run_once, last_attempts }
 import ./cache { Cache }
-import ./catalog { Catalog, Hit, Model, Numbering }
+import ./catalog { Catalog, Hit, Model, Numbering, defines }
 import ./counts { come_from, has_checksum, is_json_of, read_counts }
 import ./farm { Checksum, Farm, Upload }
 import ./nights { Download, MissingModel, Night, Run }
@@ -34,6 +34,10 @@ spec fn has_points_of(catalog: Catalog, model: Model) -> Bool {
   }
 }
 
+spec fn are_numbers_of(numbers: [Size], model: Model, catalog: Catalog) -> Bool {
+  every number, point in catalog.points { numbers.has(number) == defines(model, point) }
+}
+
 spec fn is_missing(id: Str, missing: [MissingModel]) -> Bool {
   any entry in missing { entry.model == id }
 }
@@ -57,6 +61,11 @@ type Models {
   claim every _, numbering in @numberings { numbering.fits(@catalog) }
 
 fn Models.point_numbers(self) -> Map<Text, List<Size>> {
+  claim every id: Text { result.has(id) == @numberings.has(id) }
+  claim every id, numbers in result {
+    @numberings.get(id) is some(numbering) and are_numbers_of(numbers, numbering.model, @catalog)
+  }
+
   Map.of_pairs(@numberings.map((id, numbering) => (id, numbering.numbers.values())))
 }
 
@@ -91,6 +100,21 @@ pub fn Collector.night(self, date: time.Date, patience: Duration) -> Night {
       is_missing(run.attempt.model, result.missing_models) or any model: Model {
         was_served(run.attempt.model, model) and has_points_of(result.catalog, model)
       }
+    }
+  }
+
+  // The night knows just which points each model has, and knows nothing of one that's missing.
+  claim if succeeds {
+    every id, numbers in result.models {
+      any model: Model {
+        was_served(id, model) and are_numbers_of(numbers, model, result.catalog)
+      }
+    }
+  }
+
+  claim if succeeds {
+    every run in result.runs {
+      result.models.has(run.attempt.model) != is_missing(run.attempt.model, result.missing_models)
     }
   }
 
@@ -189,7 +213,7 @@ fn Collector.models(self, latest: [Attempt]) -> Models {
 
   claim if succeeds {
     every attempt in latest {
-      result.numberings.has(attempt.model) or is_missing(attempt.model, result.missing)
+      result.numberings.has(attempt.model) != is_missing(attempt.model, result.missing)
     }
   }
 
@@ -204,8 +228,9 @@ fn Collector.models(self, latest: [Attempt]) -> Models {
 
 fn read_models(ids: [Text], bodies: [List<u8>?]) -> Models {
   require ids.size == bodies.size
+  proved require ids.all_distinct(id => id)
 
-  claim every id in ids { result.numberings.has(id) or is_missing(id, result.missing) }
+  claim every id in ids { result.numberings.has(id) != is_missing(id, result.missing) }
   claim every id, numbering in result.numberings {
     any at, known in ids {
       known == id and bodies[at] is some(body) and is_json_of(body, numbering.model)

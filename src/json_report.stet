@@ -34,6 +34,7 @@ data FindingEntry {
   name: Text,
   definition: Text,
   kind: Kind,
+  is_confirmed: Bool,
   only_test: Text?,
   causes: List<CauseEntry>,
 }
@@ -65,6 +66,7 @@ fn document_of(report: Report) -> Document {
     entry.name == finding.point.name
       and entry.definition == finding.point.definition
       and entry.kind == finding.kind
+      and entry.is_confirmed == finding.is_confirmed
   }
 
   claim result.short_set == report.short_set
@@ -109,6 +111,7 @@ fn finding_entry(finding: Finding) -> FindingEntry {
     name: finding.point.name,
     definition: finding.point.definition,
     kind: finding.kind,
+    is_confirmed: finding.is_confirmed,
     only_test: finding.explanation.only_test,
     causes: finding.explanation.causes.map(cause => CauseEntry {
       cause: fate_name(cause.fate),

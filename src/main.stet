@@ -12,6 +12,7 @@ import ./catalog { Point }
 import ./changes { is_worse }
 import ./collect { Collector }
 import ./farm
+import ./gaps { is_unconfirmed }
 import ./json_report
 import ./nights { Night, lacks_nothing }
 import ./plans { Plan, PlanFile }
@@ -74,16 +75,20 @@ fn collect_night(collector: Collector, date: time.Date, patience: Duration) -> N
 }
 
 spec fn is_right_code(code: u8, before: Night, now: Night, plan: Plan) -> Bool {
-  has_loss = any point: Point { is_worse(before, now, plan, point) }
+  has_finding = any point: Point { is_worse(before, now, plan, point) }
+  has_loss = any point: Point {
+    is_worse(before, now, plan, point) and not is_unconfirmed(before, now, point)
+  }
+
   has_gap = before.runs.is_empty() or not lacks_nothing(before) or not lacks_nothing(now)
-  code == if has_loss { 1 } else if has_gap { 3 } else { 0 }
+  code == if has_loss { 1 } else if has_finding or has_gap { 3 } else { 0 }
 }
 
 fn exit_for(report: Report) -> Exit {
   claim is_right_code(result.code, report.before, report.now, report.plan)
 
-  if not report.findings.is_empty() { return :something_lost }
-  if report.is_complete() { :nothing_lost } else { :incomplete }
+  if report.findings.any(finding => finding.is_confirmed) { return :something_lost }
+  if report.findings.is_empty() and report.is_complete() { :nothing_lost } else { :incomplete }
 }
 
 // Whether the code is right for a report that has been printed.

@@ -44,13 +44,15 @@ const report_of_two_nights = """
   New holes that lost their only test (1)
     alu/carry  v1  alu_random failed
 
-  Other new holes (3)
-    dma/abort  v1  dma_mix passed with other seeds, so it may be chance; dma_stop couldn't be counted (late)
-    fpu/inf    v1  it's a new point
-    fpu/nan    v2  its definition is new
+  Other new holes (2)
+    fpu/inf  v1  it's a new point
+    fpu/nan  v2  its definition is new
 
   Reached before, and in no model now (1)
     usb/reset  v1  usb_smoke had no run scheduled
+
+  Unconfirmed while results are missing (1)
+    dma/abort  v1  dma_mix passed with other seeds, so it may be chance; dma_stop couldn't be counted (late)
 
   Scores
     group   score  reached  holes  exempt
@@ -380,7 +382,8 @@ test "the JSON report has the findings, the runs left out and the short set" {
       == `{"date":"2027-02-28","score":27.78,"accepted":2,"left_out":[`
         + `{"run":"r7","outcome":"failed"},{"run":"r9","outcome":"late"}],"missing_models":[]}`
     expect report.at("findings").item(0).json()
-      == `{"name":"alu/carry","definition":"v1","kind":"lost","only_test":"alu_random",`
+      == `{"name":"alu/carry","definition":"v1","kind":"lost","is_confirmed":true,`
+        + `"only_test":"alu_random",`
         + `"causes":[{"cause":"failed","first_test":"alu_random","test_count":1}]}`
     expect report.at("short_set").item(1).json()
       == `{"run":"r8","attempt":1,"test":"dma_mix","seed":3,"model":"dma","status":"passed"}`

@@ -77,6 +77,7 @@ pub fn merge(
 
   claim result.date == date and identical(result.catalog, old catalog)
   claim result.missing_models == old missing_models and result.runs == old runs
+  claim identical(result.models, old models)
 
   var totals = List.filled(catalog.points.size, i128(0))
   for run in runs {

@@ -3,13 +3,14 @@ import ./attempts { Attempt }
 import ./catalog { Point, count_in }
 import ./causes { Explanation }
 import ./changes { Kind, happened, is_worse }
+import ./gaps { is_unconfirmed }
 import ./nights { Night }
 import ./plans { Plan }
 import ./scores { Group, Percent }
 import ./short_set
-import ./traces { Traces }
+import ./traces { Traces, model_has, run_reaches }
 
-pub data Finding { point: Point, kind: Kind, explanation: Explanation }
+pub data Finding { point: Point, kind: Kind, is_confirmed: Bool, explanation: Explanation }
 
 pub type Report {
   pub readonly before: Night,
@@ -21,16 +22,40 @@ pub type Report {
   pub readonly short_set: List<Attempt>,
 }
   claim are_findings_of(@findings, @before, @now, @plan)
+  // Nobody is sent after a loss that a run of one of its own tests could still undo.
+  claim every finding in @findings {
+    if finding.is_confirmed and finding.kind is :lost | :dropped {
+      has_all_results(finding.point, @before, @now)
+    }
+  }
   claim is_short_set_of(@short_set, @now)
 
-// Whether they're just the points that got worse, each once and with the right kind.
+// Whether they're just the points that got worse, each once, with the right kind, and confirmed
+// unless a missing result could explain it.
 spec fn are_findings_of(findings: [Finding], before: Night, now: Night, plan: Plan) -> Bool {
   has_all = every point: Point {
     is_worse(before, now, plan, point) == any finding in findings { finding.point == point }
   }
 
-  are_right = every finding in findings { happened(before, now, plan, finding.point, finding.kind) }
+  are_right = every finding in findings {
+    happened(before, now, plan, finding.point, finding.kind)
+      and finding.is_confirmed == not is_unconfirmed(before, now, finding.point)
+  }
+
   has_all and are_right and findings.all_distinct(finding => finding.point)
+}
+
+// Whether each later run of a test that reached the point has a result, or is known to lack the
+// point.
+spec fn has_all_results(point: Point, before: Night, now: Night) -> Bool {
+  every past in before.runs {
+    every run in now.runs {
+      if run_reaches(before, past, point) and run.attempt.test_name == past.attempt.test_name {
+        run.outcome is :accepted | :failed
+          or (now.models.has(run.attempt.model) and not model_has(now, run.attempt.model, point))
+      }
+    }
+  }
 }
 
 // Whether they're accepted runs, which between them reach every point whose total is above 0.
@@ -69,8 +94,12 @@ fn findings_of(before: Night, now: Night, plan: Plan) -> List<Finding> {
     .sorted_by(change => (change.point.name[..], change.point.definition[..]))
   traces = Traces.of(found.map(change => change.point), before, now)
   explanations = causes.explain(traces, before, now)
-  List.filled_by(found.size, at => {
-    Finding { point: found[at].point, kind: found[at].kind, explanation: explanations[at] }
+  are_confirmed = gaps.confirm(found, traces, before, now)
+  List.filled_by(found.size, at => Finding {
+    point: found[at].point,
+    kind: found[at].kind,
+    is_confirmed: are_confirmed[at],
+    explanation: explanations[at],
   })
 }
 

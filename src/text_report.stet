@@ -7,6 +7,7 @@ import ./reports { Finding, Report }
 import ./scores { Group, Percent }
 
 const max_aligned_bytes = 300
+const unconfirmed_title = "Unconfirmed while results are missing"
 
 spec fn is_among(rows: [List<Text>], first: Str, second: Str) -> Bool {
   any row in rows { row.size >= 2 and row[0] == first and row[1] == second }
@@ -17,9 +18,14 @@ spec fn has_row(output: Str, first: Str, second: Str) -> Bool {
   any section(_, rows) returned text { output.contains(text) and is_among(rows, first, second) }
 }
 
+// Each has a row, under a heading that says whether it's confirmed.
 spec fn shows_findings(output: Str, findings: [Finding]) -> Bool {
   every finding in findings {
-    has_row(output, finding.point.name, finding.point.definition)
+    any section(title, rows) returned text {
+      output.contains(text)
+        and is_among(rows, finding.point.name, finding.point.definition)
+        and (title == unconfirmed_title) == not finding.is_confirmed
+    }
   }
 }
 
@@ -113,15 +119,22 @@ fn findings_sections(findings: [Finding]) -> Text {
   claim shows_findings(result, findings)
 
   var only = List<List<Text>>(), holes = List<List<Text>>(), dropped = List<List<Text>>()
+  var unconfirmed = List<List<Text>>()
   for at, finding in findings {
     invariant every done in findings[..at] {
-      is_among(only, done.point.name, done.point.definition)
-        or is_among(holes, done.point.name, done.point.definition)
-        or is_among(dropped, done.point.name, done.point.definition)
+      if done.is_confirmed {
+        is_among(only, done.point.name, done.point.definition)
+          or is_among(holes, done.point.name, done.point.definition)
+          or is_among(dropped, done.point.name, done.point.definition)
+      } else {
+        is_among(unconfirmed, done.point.name, done.point.definition)
+      }
     }
 
     row: List<Text> = [finding.point.name, finding.point.definition, likely_cause(finding)]
-    if finding.kind is :dropped {
+    if not finding.is_confirmed {
+      unconfirmed.push(row)
+    } else if finding.kind is :dropped {
       dropped.push(row)
     } else if finding.explanation.only_test is not none {
       only.push(row)
@@ -133,6 +146,7 @@ fn findings_sections(findings: [Finding]) -> Text {
   section("New holes that lost their only test", only)
     + section(if only.is_empty() { "New holes" } else { "Other new holes" }, holes)
     + section("Reached before, and in no model now", dropped)
+    + section(unconfirmed_title, unconfirmed)
 }
 
 fn likely_cause(finding: Finding) -> Text {

@@ -28,14 +28,19 @@ pub spec fn are_models_that_define(models: [Text], point: Point, night: Night) -
   every model: Text { models.has(model) == model_has(night, model, point) }
 }
 
+pub spec fn are_traces_of(traces: Traces, points: [Point], before: Night, now: Night) -> Bool {
+  traces.reached_by.size == points.size
+    and traces.defined_by.size == points.size
+    and every at, point in points {
+      are_runs_that_reached(traces.reached_by[at], point, before)
+        and are_models_that_define(traces.defined_by[at], point, now)
+    }
+}
+
 pub fn Traces.of(points: [Point], before: Night, now: Night) -> Traces {
   proved require points.all_distinct(point => point)
 
-  claim result.reached_by.size == points.size and result.defined_by.size == points.size
-  claim every at, point in points {
-    are_runs_that_reached(result.reached_by[at], point, before)
-      and are_models_that_define(result.defined_by[at], point, now)
-  }
+  claim are_traces_of(result, points, before, now)
 
   Traces {
     reached_by: runs_that_reached(points, before),

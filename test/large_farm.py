@@ -36,8 +36,9 @@ def add_list(path, items):
 
 
 def add_night(night):
-    """Returns each run that should be accepted, with its test and its counts by point."""
-    attempts, uploads, accepted = [], [], {}
+    """Returns each run that should be accepted, with its test and its counts by point, and the
+    models of each test's missing runs."""
+    attempts, uploads, accepted, missing = [], [], {}, collections.defaultdict(set)
     for index in range(RUNS):
         run, test, model = f"{night}.{index}", f"test{index // 5}", rng.choice(list(MODELS))
         for number in range(1, rng.choice([1] * 9 + [2]) + 1):
@@ -57,11 +58,13 @@ def add_night(night):
                 uploads.append({**key, "sha256": checksum})
         if status == "passed" and delivery == "complete":
             accepted[run] = test, {(name, MODELS[model][name]): n for name, n in counts.items()}
+        elif status == "passed":
+            missing[test].add(model)
 
     rng.shuffle(attempts)
     add_list(f"/nights/{night}/attempts", attempts)
     add_list(f"/nights/{night}/uploads", uploads)
-    return accepted
+    return accepted, missing
 
 
 class Farm(http.server.BaseHTTPRequestHandler):
@@ -115,7 +118,7 @@ def point_of(entry):
     return entry["name"], entry["definition"]
 
 
-before, now = add_night(BEFORE), add_night(NIGHT)
+(before, _), (now, missing) = add_night(BEFORE), add_night(NIGHT)
 with open("plan.json", "w") as plan:
     json.dump({"weights": WEIGHTS, "exemptions": [{"path": EXEMPT, "until": NIGHT, "reason": "r"}]}, plan)
 
@@ -139,6 +142,13 @@ for test, counts in before.values():
 assert {point_of(entry): entry.get("only_test") for entry in report["findings"]} == {
     point: min(tests) if len(tests) == 1 else None for point, tests in lost.items()
 }
+
+unconfirmed = {
+    (name, definition)
+    for (name, definition), tests in lost.items()
+    if any(MODELS[model][name] == definition for test in tests for model in missing[test])
+}
+assert {point_of(entry) for entry in report["findings"] if not entry["is_confirmed"]} == unconfirmed
 
 reached = {point for point, total in totals.items() if total}
 assert {point for entry in report["short_set"] for point in now[entry["run"]][1]} == reached

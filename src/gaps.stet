@@ -1,0 +1,112 @@
+// Decides whether a result that's missing could explain a finding, which is then unconfirmed.
+import ./catalog { Point }
+import ./changes { Change, happened, is_defined }
+import ./nights { Night, is_reached }
+import ./plans { Plan }
+import ./traces {
+  Traces, are_models_that_define, are_runs_that_reached, are_traces_of, model_has, run_reaches,
+}
+
+spec fn has_missing_run(night: Night, test_name: Str, model: Str) -> Bool {
+  any run in night.runs {
+    run.outcome.is_missing and run.attempt.test_name == test_name and run.attempt.model == model
+  }
+}
+
+// Whether a test that reached the point has a missing run now, on a model that may have the point.
+spec fn may_yet_be_reached(before: Night, now: Night, point: Point) -> Bool {
+  any past in before.runs {
+    run_reaches(before, past, point) and any model: Text {
+      has_missing_run(now, past.attempt.test_name, model)
+        and (model_has(now, model, point) or not now.models.has(model))
+    }
+  }
+}
+
+spec fn has_run_without_model(night: Night) -> Bool {
+  any run in night.runs {
+    run.outcome.is_missing and not night.models.has(run.attempt.model)
+  }
+}
+
+// For a point that got worse. The cases are that it's new or redefined, in no model now, and lost.
+pub spec fn is_unconfirmed(before: Night, now: Night, point: Point) -> Bool {
+  if not is_defined(before, point) { return not before.missing_models.is_empty() }
+  if not is_defined(now, point) { return has_run_without_model(now) }
+  is_reached(before, point) and may_yet_be_reached(before, now, point)
+}
+
+// Returns whether each change is confirmed.
+pub fn confirm(found: [Change], traces: Traces, before: Night, now: Night) -> List<Bool> {
+  proved require are_traces_of(traces, found.map(change => change.point), before, now)
+
+  claim result.size == found.size
+  claim every plan: Plan {
+    every at, change in found {
+      if happened(before, now, plan, change.point, change.kind) {
+        result[at] == not is_unconfirmed(before, now, change.point)
+      }
+    }
+  }
+
+  gaps = Gaps.of(now)
+  List.filled_by(found.size, at => match found[at].kind {
+    :lost => not gaps.could_reach(traces.reached_by[at], traces.defined_by[at], before)
+    :dropped => gaps.tests_without_model.is_empty()
+    :redefined | :added => before.missing_models.is_empty()
+    :exemption_expired => true
+  })
+}
+
+// A night's missing runs, by test.
+type Gaps { models_by_test: Map<Text, Set<Text>>, tests_without_model: Set<Text> }
+
+spec fn Gaps.has(self, test_name: Str, model: Str) -> Bool {
+  @models_by_test.get(test_name) is some(models) and models.has(model)
+}
+
+spec fn Gaps.are_those_of(self, night: Night) -> Bool {
+  every test_name: Text {
+    has_models = every model: Text {
+      @has(test_name, model) == has_missing_run(night, test_name, model)
+    }
+
+    has_models
+      and @tests_without_model.has(test_name)
+        == any model: Text { @has(test_name, model) and not night.models.has(model) }
+  }
+}
+
+fn Gaps.of(night: Night) -> Gaps {
+  claim result.are_those_of(night)
+  claim result.tests_without_model.is_empty() == not has_run_without_model(night)
+
+  var gaps = Gaps { models_by_test: Map(), tests_without_model: Set() }
+  for run in night.runs {
+    if not run.outcome.is_missing { continue }
+    gaps.models_by_test.get_or_insert(run.attempt.test_name, Set()).add(run.attempt.model)
+    if not night.models.has(run.attempt.model) {
+      gaps.tests_without_model.add(run.attempt.test_name)
+    }
+  }
+
+  gaps
+}
+
+fn Gaps.could_reach(self, reached_by: [Size], defined_by: [Text], before: Night) -> Bool {
+  claim every now: Night {
+    every point: Point {
+      if @are_those_of(now)
+          and are_runs_that_reached(reached_by, point, before)
+          and are_models_that_define(defined_by, point, now) {
+        result == may_yet_be_reached(before, now, point)
+      }
+    }
+  }
+
+  reached_by.any(position => {
+    test_name = before.runs[position].attempt.test_name
+    models = @models_by_test.get(test_name) else return false
+    @tests_without_model.has(test_name) or defined_by.any(model => models.has(model))
+  })
+}
