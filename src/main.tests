@@ -883,3 +883,23 @@ test "each finding is listed once, and is confirmed unless a missing result coul
     }
   })
 }
+
+// ## Builds that each define a name in their own way
+
+// Adds a run that reaches alu/carry, on a model that has only that point.
+fn add_build(day: Int, name: Str, model: Str, definition: Str) {
+  Peers.define(model, "\"alu/carry\": \"{definition}\"")
+  Peers.add([Entry { day, run: model, name, model, counts: `"alu/carry": 1` }])
+}
+
+test "a build that stops running is reported, though another redefines its point" {
+  with_farm(() => {
+    add_build(27, "tn", "narrow", "n1")
+    add_build(27, "tw", "wide", "w1")
+    add_build(28, "tw", "wide2", "w2")
+    expect_findings(1, ["alu/carry n1 dropped", "alu/carry w1 dropped"])
+
+    add_build(28, "tn", "narrow2", "n2")
+    expect_findings(0, [])
+  })
+}
