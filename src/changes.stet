@@ -24,9 +24,15 @@ spec fn is_hole(night: Night, plan: Plan, point: Point) -> Bool {
     and not is_excused(plan, point.name, night.date)
 }
 
+// How many of the name's definitions are in `night` and not in `other`.
+spec fn count_only_in(night: Night, other: Night, name: Str) -> Int {
+  night.catalog.points.count(point => point.name == name and other.total(point) is none)
+}
+
+// At least as many definitions of its name have arrived as have gone, reached or not.
 spec fn is_replaced(before: Night, now: Night, point: Point) -> Bool {
   now.total(point) is none
-    and any other in now.catalog.points { other.name == point.name and before.total(other) is none }
+    and count_only_in(now, before, point.name) >= count_only_in(before, now, point.name)
 }
 
 spec fn is_dropped(before: Night, now: Night, point: Point) -> Bool {

@@ -28,6 +28,37 @@ test "a redefined point is judged by its new definition" {
   expect listed(before, night(7, "a a@v2", "a@v2")) == ["a@v1 lost"]
 }
 
+// What each of some builds does with its own definition of one name.
+type Course = stays | stops | starts | is_redefined | joins_shared
+data Build { course: Course, was_reached: Bool }
+type Builds = List<Build> where it.size <= 5
+
+test "reached definitions that go are reported just when their name is left with fewer" (
+  builds: Builds,
+) {
+  var earlier = Set<Text>(), reached = Set<Text>(), later = Set<Text>()
+  for at, build in builds {
+    if build.course is not :starts {
+      earlier.add("a@{at}")
+      if build.was_reached { reached.add("a@{at}") }
+    }
+
+    match build.course {
+      :stays | :starts => later.add("a@{at}")
+      :is_redefined => later.add("a@new{at}")
+      :joins_shared => later.add("a@shared")
+      :stops => continue
+    }
+  }
+
+  // A new definition of another name makes up for nothing.
+  points_now = later.keys().join(" ") + " b"
+  before = night(6, earlier.keys().join(" "), reached.keys().join(" "))
+  found = listed(before, night(7, points_now, points_now))
+  gone = reached.difference(later).map(point => "{point} dropped")
+  expect found == if later.size < earlier.size { gone } else { [] }
+}
+
 test "a hole is new on the first night after its exemption" {
   plan =
     Plan(PlanFile { exemptions: [Exemption { path: "a", until: january(6), reason: "later" }] })
