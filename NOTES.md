@@ -2,7 +2,6 @@
 
 ## Open questions
 - SPEC.md gives no API for the scheduler or the results server, so README.md defines one. Does the real farm match it? One row that doesn't, such as a negative seed or an upper-case checksum, means no report at all.
-- When does a new definition replace an old one? Here any new definition of a name replaces all of its old ones that have gone. So if a narrow build stops being run on the night that a wide build redefines the same names, nothing is reported and the exit code is 0. The alternative is to report a reached definition whenever more of them go than arrive, which would raise a false alarm when two builds come to share one.
 - Does a run count if it passed, was retried and then failed? Here it doesn't: the last attempt alone decides.
 - "Failed runs contribute nothing" is taken to be about counts. The points of a failed run's model still have to be reached, since otherwise a block whose tests all failed would raise the score.
 - Which definitions are compatible? Here only those with the same name and exactly the same definition text. A name with two definitions is two points, and both are scored.
@@ -16,7 +15,7 @@
 3. Counts from different definitions of a point are never added together.
 4. The short set reaches every point that the accepted runs reached.
 5. A late, partial or damaged upload is never counted, and the report says that it's missing. A server that's down never looks like lost coverage.
-6. A point that was reached on the previous night and isn't now is reported, unless it's exempt or a new definition has replaced it.
+6. A point that was reached on the previous night and isn't now is reported, unless it's exempt, or it has gone and at least as many definitions of its name have arrived as have gone.
 7. An exemption hides nothing after its last night.
 8. A point is never called a confirmed loss while a test that used to reach it has a missing run that could have reached it.
 9. Every finding is listed once, confirmed or not, and a night with a finding never exits 0.

@@ -11,6 +11,8 @@ A report begins like this:
     New holes that lost their only test (1)
       alu/carry  v1  alu_random failed
 
+A point that was reached and is in no model now is reported too, unless it's exempt or has been replaced. A name's old definitions count as *replaced* only if at least as many new definitions of it arrive as old ones go, reached or not. So a build that stops running is noticed, and builds that come to share a definition are reported too.
+
 A *missing run* is one that's unfinished, late, partial, damaged or without a model. A finding is *unconfirmed* in just these cases:
 - The point is lost, and a test that reached it has a missing run on the later night, whose model has the point or is itself missing.
 - The point is in no model now, and the model of any missing run of the later night is missing.
@@ -63,7 +65,7 @@ Proved, whatever the servers list and serve:
 - **Uploads.** A run is accepted only if that attempt's upload is listed as complete, with just one checksum, and the counts match that checksum and name the run's model. That holds for cached counts too, and for any order of the list.
 - **Counts.** An accepted run adds exactly the counts in its upload, each to the point with that name and its own model's definition, and adds nothing to any other point. A point's total is exactly the sum of those.
 - **Models.** Each run's model is listed as missing, or else all of its points are among the night's, and the night knows which they are.
-- **Findings.** The report lists every new hole, and every point that was reached and is in no model now, unless it's exempt or its name has a new definition, in any model. It lists nothing else, and has each once, with the right kind.
+- **Findings.** The report lists every new hole, and every point that was reached and is in no model now, unless it's exempt or replaced. It lists nothing else, and has each once, with the right kind.
 - **Confirmation.** A finding is unconfirmed in just the cases above. So no loss is confirmed while a test that used to reach the point has a missing run that could have reached it.
 - **Exemptions.** One covers just the points at or below its path, by whole names, and has no effect after its last night.
 - **The short set** has only accepted runs, and they reach every point whose total is above 0.

@@ -131,7 +131,7 @@ fn new_holes(before: Night, now: Night, plan: Plan) -> List<Change> {
   found
 }
 
-// A point that a new definition has replaced is left out, since it's judged by that one.
+// A point that new definitions have replaced is left out, since it's judged by those.
 fn dropped_points(before: Night, now: Night) -> List<Change> {
   claim every number, point in before.catalog.points {
     if before.totals[number] > 0 and now.total(point) is none {
@@ -145,16 +145,30 @@ fn dropped_points(before: Night, now: Night) -> List<Change> {
 
   claim result.all_distinct(change => change.point)
 
-  new_points = now.catalog.points.filter(point => before.total(point) is none)
-  newly_defined = Set.of(new_points.map(point => point.name))
+  arrived = counts_only_in(now, before)
+  gone = counts_only_in(before, now)
   var found = List<Change>()
   for number, point in before.catalog.points {
     if before.totals[number] > 0
         and now.total(point) is none
-        and not newly_defined.has(point.name) {
+        and (arrived.get(point.name) else 0) < (gone.get(point.name) else 0) {
       found.push(Change { point, kind: :dropped })
     }
   }
 
   found
+}
+
+// Counts, by name, the definitions that are in `night` and not in `other`.
+fn counts_only_in(night: Night, other: Night) -> Map<Text, Int> {
+  claim every name: Text {
+    (result.get(name) else 0) == count_only_in(night, other, name)
+  }
+
+  var counts = Map<Text, Int>()
+  for point in night.catalog.points {
+    if other.total(point) is none { counts.increment(point.name) }
+  }
+
+  counts
 }
