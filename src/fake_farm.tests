@@ -100,7 +100,8 @@ fn page(items: [Text], request: PeerRequest) -> FakeResponse {
 }
 
 fn counts_response(run: [Entry], number: Str) -> FakeResponse {
-  last = run.max_by(entry => entry.attempt) else panic("nobody listed this run")
+  last = run.max_by(entry => (entry.attempt, entry.status.precedence))
+    else panic("nobody listed this run")
 
   // Nothing is downloaded that couldn't be accepted.
   expect "{last.attempt}" == number and last.status is :passed

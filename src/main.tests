@@ -903,3 +903,63 @@ test "a build that stops running is reported, though another redefines its point
     expect_findings(0, [])
   })
 }
+
+// ## An attempt that's listed twice
+
+const disputed_reason = "it's listed as passed with different tests, seeds or models"
+
+test "an attempt that passed with two seeds is damaged, and is in no short set" {
+  rows = [later_run, Entry { ..later_run, seed: each(2, none) }]
+  with_alu_farm([earlier_run] + if each(false, true) { rows.reversed() } else { rows }, () => {
+    expect_findings(3, ["alu/add v1 lost?", "alu/carry v1 lost?"])
+    report = run_command("").stdout
+    expect report.contains("  new  t  damaged: {disputed_reason}\n")
+    expect not report.contains("Short set")
+  })
+}
+
+test "an attempt is accepted if its passed rows agree, whatever its other rows say" {
+  other = each(
+    later_run,
+    Entry { ..later_run, seed: 2, status: :running },
+    Entry { ..later_run, seed: 2, attempt: 0 },
+  )
+  with_alu_farm([earlier_run, other, Entry { ..other, attempt: 0, seed: 3 }, later_run], () => {
+    expect_findings(0, [])
+    expect run_command("").stdout.ends_with("  t  seed 1  model cpu  run new\n")
+  })
+}
+
+test "an attempt that passed with two seeds has failed if it's also listed as failed" {
+  rows = [later_run, Entry { ..later_run, seed: 2 }, Entry { ..later_run, status: :failed }]
+  with_alu_farm([earlier_run] + rows, () => {
+    expect_findings(1, ["alu/add v1 lost", "alu/carry v1 lost"])
+    expect run_command("").stdout.starts_with("Night of 2027-02-28: 1 run, 1 failed\n")
+  })
+}
+
+test "passed rows that disagree are shown by the first, and aren't downloaded or waited for" {
+  first = Entry { ..later_run, delivery: each(Delivery.all), model: each("cpu", "unknown") }
+  second = each(
+    Entry { ..first, name: "u" },
+    Entry { ..first, seed: 2 },
+    Entry { ..first, model: "dma", uploaded_model: first.model },
+  )
+  with_alu_farm([earlier_run, first, second], () => {
+    started = Clock.monotonic()
+    since = checkpoint()
+    expect run_command("--wait 1h").stdout.contains("  new  t  damaged: {disputed_reason}\n")
+    expect Clock.monotonic() - started < 30s and since.outgoing_calls("GET /runs/new").is_empty()
+  })
+}
+
+test "a loss is unconfirmed if only the second of a run's rows could have reached the point" {
+  (first, kind) = each(
+    (Entry { ..later_run, name: "u" }, "lost"),
+    (Entry { ..later_run, model: "empty" }, "dropped"),
+  )
+  with_alu_farm([earlier_run, first, later_run], () => {
+    Peers.define("empty", "")
+    expect_findings(3, ["alu/add v1 {kind}?", "alu/carry v1 {kind}?"])
+  })
+}
