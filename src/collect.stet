@@ -18,6 +18,14 @@ spec fn was_served(id: Str, model: Model) -> Bool {
   any Farm.model(_, asked) returned some(body) { asked == id and is_json_of(body, model) }
 }
 
+spec fn is_only_passed_row(attempt: Attempt, listed: [Attempt]) -> Bool {
+  every row in listed {
+    if row.run == attempt.run and row.number == attempt.number and row.status is :passed {
+      row == attempt
+    }
+  }
+}
+
 spec fn adds_its_own_counts(run: Run, uploads: [Upload], catalog: Catalog) -> Bool {
   any checksum: Checksum {
     any model: Model {
@@ -84,6 +92,13 @@ pub fn Collector.night(self, date: time.Date, patience: Duration) -> Night {
       and last Farm.attempts(_, night) returned listed
       and night == date
       and are_last_attempts(result.runs.map(run => run.attempt), listed)
+  }
+
+  // No row says that an accepted attempt passed with another test, seed or model.
+  claim if succeeds {
+    last Farm.attempts(_, _) returned listed and every run in result.runs {
+      if run.outcome is :accepted { is_only_passed_row(run.attempt, listed) }
+    }
   }
 
   // An accepted run adds the counts of that very attempt's complete upload, each to the point that

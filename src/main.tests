@@ -785,10 +785,10 @@ table Design | points: Str {
 }
 
 type TestName = t | u
-data Row { name: TestName, design: Design }
+data Row { name: TestName, design: Design, has_seed: Bool }
 
-// A job reaches all of its design's points, or none.
-data Job { row: Row, trouble: (Status, Delivery)?, is_idle: Bool }
+// A job reaches all of its design's points, or none. The scheduler may list it a `second` time.
+data Job { row: Row, second: Row?, trouble: (Status, Delivery)?, is_idle: Bool }
 type Jobs = List<Job> where 1 <= it.size <= 4
 
 fn Design.has(self, point: Str) -> Bool { @points.words().has(point) }
@@ -800,8 +800,14 @@ fn Design.members(self, value: fn(Str) -> Text) -> Text {
 
 fn Job.condition(self) -> (Status, Delivery) { @trouble else (:passed, :complete) }
 
+fn Job.rows(self) -> List<Row> {
+  if @second is some(second) { [@row, second] } else { [@row] }
+}
+
 fn Job.is_accepted(self) -> Bool {
-  @condition() is (:passed, :complete) and @row.design is not :unknown
+  @condition() is (:passed, :complete)
+    and @row.design is not :unknown
+    and @rows().all(row => row == @row)
 }
 
 fn Job.is_missing(self) -> Bool { not @is_accepted() and @condition().0 is not :failed }
@@ -809,17 +815,20 @@ fn Job.is_missing(self) -> Bool { not @is_accepted() and @condition().0 is not :
 fn add_jobs(day: Int, jobs: [Job]) {
   for at, job in jobs {
     (status, delivery) = job.condition()
-    Peers.add([
-      Entry {
-        day,
-        run: "{day}.{at}",
-        name: job.row.name.name,
-        model: job.row.design.name,
-        status,
-        delivery,
-        counts: job.row.design.members(_ => if job.is_idle { "0" } else { "1" }),
-      },
-    ])
+    for position, row in job.rows() {
+      Peers.add([
+        Entry {
+          day,
+          run: "{day}.{at}",
+          name: row.name.name,
+          seed: if row.has_seed { 0 } else { none },
+          model: row.design.name,
+          status,
+          delivery: if position == 0 { delivery } else { :late },  // There's only one upload.
+          counts: row.design.members(_ => if job.is_idle { "0" } else { "1" }),
+        },
+      ])
+    }
   }
 }
 
@@ -829,12 +838,14 @@ fn is_unconfirmed_in_model(point: Str, kind: Str, earlier: [Job], later: [Job]) 
     job.is_accepted() and not job.is_idle and job.row.design.has(point)
   })
 
+  could_be_reached = missing.flat_map(job => job.rows()).any(row => {
+    was_read = row.design is not :unknown and later.any(job => job.row.design == row.design)
+    reached_it.any(past => past.row.name == row.name) and (row.design.has(point) or not was_read)
+  })
+
   match kind {
-    "lost" => missing.any(job => {
-      reached_it.any(past => past.row.name == job.row.name)
-        and (job.row.design.has(point) or job.row.design is :unknown)
-    })
-    "dropped" => missing.any(job => job.row.design is :unknown)
+    "lost" => could_be_reached
+    "dropped" => could_be_reached or missing.any(job => job.row.design is :unknown)
     "added" | "redefined" => earlier.any(job => job.row.design is :unknown)
     else => panic("there's no plan")
   }
@@ -865,7 +876,11 @@ test "each finding is listed once, and is confirmed unless a missing result coul
     add_jobs(28, later)
     as_json = run_command("--json")
     as_text = run_command("")
-    findings = json.parse(as_json.stdout).at("findings").items().map(finding => {
+    report = json.parse(as_json.stdout)
+    expect report.at("since").at("accepted").int() == earlier.count(job => job.is_accepted())
+    expect report.at("night").at("accepted").int() == later.count(job => job.is_accepted())
+
+    findings = report.at("findings").items().map(finding => {
       point = point_key(finding).replace(" ", "@")
       (point, not is_unconfirmed_in_model(point, finding.at("kind").text(), earlier, later))
     })
@@ -875,8 +890,7 @@ test "each finding is listed once, and is confirmed unless a missing result coul
       == if findings.any(((_, is_confirmed)) => is_confirmed) { 1 } else { 3 }
     expect as_text.exit_code == as_json.exit_code
     for at, (point, is_confirmed) in findings {
-      listed = json.parse(as_json.stdout).at("findings").item(at)
-      expect listed.at("is_confirmed").bool() == is_confirmed
+      expect report.at("findings").item(at).at("is_confirmed").bool() == is_confirmed
       expect headings_over(as_text.stdout, point)
           .map(heading => { heading.starts_with("Unconfirmed while results are missing") })
         == [not is_confirmed]
