@@ -1,13 +1,13 @@
 # Notes
 
 ## Open questions
+- When a missing run's rows name different tests or models, whose run is it? The ticket only says that it's shown by its first row. To keep rule 8, each row counts here as a missing run of its own test, for a lost point or one that's in no model now. A model that only a later row names isn't fetched, so it's taken to be able to have any point. That can leave a real loss unconfirmed, with exit code 3.
 - SPEC.md gives no API for the scheduler or the results server, so README.md defines one. Does the real farm match it? One row that doesn't, such as a negative seed or an upper-case checksum, means no report at all.
 - Does a run count if it passed, was retried and then failed? Here it doesn't: the last attempt alone decides.
 - "Failed runs contribute nothing" is taken to be about counts. The points of a failed run's model still have to be reached, since otherwise a block whose tests all failed would raise the score.
 - Which definitions are compatible? Here only those with the same name and exactly the same definition text. A name with two definitions is two points, and both are scored.
 - Does a model's id always stand for the same definitions? Here it has to, since an upload names only the id. If the farm changed a model in place, older counts would be read by the new definitions, and an unreached new point would pass for an old hole, with exit code 0. To notice that, an upload would have to give its model's checksum.
 - Is a "test" a name, or a name and a seed? A point's "only test" is a name, however many of its seeds reached the point. The short set lists names with seeds, since another seed may reach other points.
-- Can the scheduler list one attempt twice with the same status, but another test, seed or model? Here the first row wins with no warning, so the short set could name the wrong seed. The alternative is to list the run as damaged.
 
 ## Rules that always hold
 1. A failed run adds nothing to any count.
@@ -25,6 +25,7 @@
 - A night's points are those of the models that its runs' last attempts name. A model that's absent or unreadable is listed as missing, and its points aren't scored, which can raise the score. One with half of a surrogate pair counts as unreadable. In a list such a half is read as U+FFFD, so runs whose ids differ only there are taken for one.
 - One bad count, or a name that isn't in the run's model, makes the whole upload damaged.
 - If one attempt is listed with two statuses, a result beats no result, and a failure beats a pass.
+- If its rows have one status and different tests, seeds or models, the first of them is the one that's shown, that adds its model's points to the night, and that a cause is taken from. If they passed, the run is damaged, and `--wait` doesn't wait for it.
 - If one upload is listed several times, complete beats partial, and two different checksums make it damaged. The order never matters, and `--wait` doesn't wait for a damaged upload.
 - A 404 for counts or a model means that it's late. A 404 for a list, or any other failed call, means no report. A call that may succeed later gets up to five tries of 60 s each.
 - A call has also failed if its status is a 2xx other than 200, or its body is a web page. A body with no length that isn't whole JSON is taken for a dropped connection, and is asked for again. So on a server that sends no lengths, an upload that's stored cut short and listed as complete means no report.

@@ -18,7 +18,7 @@ A *missing run* is one that's unfinished, late, partial, damaged or without a mo
 - The point is in no model now, and the model of any missing run of the later night is missing.
 - The point is new or redefined, and the earlier night has a missing model.
 
-Those come after the other findings, under "Unconfirmed while results are missing", and in the JSON each finding has `is_confirmed`. Only the tests that used to reach a point are considered, so a missing run of some other test might still reach a confirmed hole.
+Those come after the other findings, under "Unconfirmed while results are missing", and in the JSON each finding has `is_confirmed`. Only the tests that used to reach a point are considered, so a missing run of some other test might still reach a confirmed hole. If the scheduler's rows for a missing run disagree, a loss is also unconfirmed while any of those rows could have reached the point.
 
 ## Running it
     stet build
@@ -57,11 +57,11 @@ Every call is a GET for JSON. A list is `{"items": […], "next": "TOKEN"}`, and
 
 A retry has the same `run` and a higher `attempt`. A status is queued, running, passed or failed, and `seed` is optional and can't be negative. A run's id has to be unique across nights, and it and a model's can't have `.` or `..` as a part between slashes. `sha256` is the checksum of the counts in lower-case hex, and is null or absent while the upload is partial. A model gives each point's definition, which is any text that changes when the point's meaning does.
 
-A run is *accepted* if its last attempt passed, and that attempt's upload is complete, matches its checksum and fits its model. Counts are downloaded only for runs that could be accepted.
+A run is *accepted* if its last attempt passed, and that attempt's upload is complete, matches its checksum and fits its model. If that attempt is listed as passed with two different tests, seeds or models, and never as failed, the run is damaged, whatever its upload. An absent seed differs from any number. Counts are downloaded only for runs that could be accepted.
 
 ## What's proved and what's tested
 Proved, whatever the servers list and serve:
-- **Runs.** A night has each listed run once, by its last attempt, and only a run that passed is accepted.
+- **Runs.** A night has each listed run once, by its last attempt, and only a run that passed is accepted. One whose passed rows disagree is damaged, so no such row contradicts the short set's tests, seeds or models.
 - **Uploads.** A run is accepted only if that attempt's upload is listed as complete, with just one checksum, and the counts match that checksum and name the run's model. That holds for cached counts too, and for any order of the list.
 - **Counts.** An accepted run adds exactly the counts in its upload, each to the point with that name and its own model's definition, and adds nothing to any other point. A point's total is exactly the sum of those.
 - **Models.** Each run's model is listed as missing, or else all of its points are among the night's, and the night knows which they are.
@@ -76,7 +76,7 @@ Where the proofs stop, and tests go on:
 - They begin at what the four calls in src/farm.stet return. The addresses, paging, retries, reading the lists, and which answers count as a failed call are tested. So are reading the options and the plan, and the default dates.
 - They end at the JSON text, and at the rows that are given to the text report's tables. Laying out a table, which heading a confirmed finding is under, that no finding has a second row, and the report's other words are tested.
 - That a sound upload is fetched and accepted is proved for each step, and only tested for the whole command. That a sound model is read, that a night has no point but its models', and that a report is given when the servers are well, are only tested.
-- The scores, the causes, that the short set has no needless run, `--wait`, and that the cache saves downloads and survives a crash are only tested.
+- The scores, the causes, that a run whose rows disagree is shown by the first, that the short set has no needless run, `--wait`, and that the cache saves downloads and survives a crash are only tested.
 - They say nothing of a run that panics, and they rely on Stet's own libraries, such as those for JSON, SHA-256 and tasks.
 
 The program checks each upload's checksum and names, and the form of each answer and of the plan, as it runs. The tests include a plain model, simulated failures, and the built program against a farm of 3,000 runs a night and against large plans.

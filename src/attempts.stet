@@ -85,3 +85,38 @@ pub fn last_attempts(listed: [Attempt]) -> List<Attempt> {
 
   by_run.values()
 }
+
+// An attempt's rivals are the rows that list it with the same status, but another test, seed or
+// model. Nothing says which of them is right.
+pub spec fn are_rivals(rivals: [Attempt], attempt: Attempt, listed: [Attempt]) -> Bool {
+  every row: Attempt {
+    is_same_attempt = row.run == attempt.run and row.number == attempt.number
+    rivals.has(row)
+      == (listed.has(row) and is_same_attempt and row.status == attempt.status and row != attempt)
+  }
+}
+
+// The scheduler's rows by run. `listed` is the list that they came from.
+pub type Rows { by_run: Map<Text, List<Attempt>>, pub readonly listed: ProofOnly<List<Attempt>> }
+  claim every run: Text {
+    every row: Attempt {
+      (@by_run.get(run) is some(rows) and rows.has(row)) == (@listed.has(row) and row.run == run)
+    }
+  }
+
+pub fn Rows.of(listed: [Attempt]) -> Rows {
+  claim result.listed == listed
+
+  var by_run = Map<Text, List<Attempt>>()
+  for row in listed { by_run.get_or_insert(row.run, []).push(row) }
+  Rows { by_run, listed: proof_only(listed) }
+}
+
+pub fn Rows.rivals_of(self, attempt: Attempt) -> List<Attempt> {
+  claim are_rivals(result, attempt, @listed)
+
+  rows = @by_run.get(attempt.run) else return []
+  rows.filter(row => {
+    row.number == attempt.number and row.status == attempt.status and row != attempt
+  })
+}

@@ -2,7 +2,7 @@
 import json
 import tasks
 import time
-import ./attempts { Attempt, are_last_attempts, has_each_run_once, last_attempts }
+import ./attempts { Attempt, Rows, are_last_attempts, are_rivals, has_each_run_once, last_attempts }
 import ./cache { Cache }
 import ./catalog { Catalog, Hit, Model, Numbering, defines }
 import ./counts { come_from, has_checksum, is_json_of, read_counts }
@@ -16,6 +16,11 @@ pub data Collector { farm: Farm, max_calls: Int, cache_folder: Path? }
 
 spec fn was_served(id: Str, model: Model) -> Bool {
   any Farm.model(_, asked) returned some(body) { asked == id and is_json_of(body, model) }
+}
+
+spec fn heeds_rivals(run: Run, listed: [Attempt]) -> Bool {
+  are_rivals(run.rivals, run.attempt, listed)
+    and (run.rivals.is_empty() or run.attempt.status is not :passed or run.outcome is :damaged)
 }
 
 spec fn is_only_passed_row(attempt: Attempt, listed: [Attempt]) -> Bool {
@@ -50,13 +55,14 @@ spec fn is_missing(id: Str, missing: [MissingModel]) -> Bool {
   any entry in missing { entry.model == id }
 }
 
-type Listing { latest: List<Attempt>, uploads: Uploads }
+type Listing { latest: List<Attempt>, rows: Rows, uploads: Uploads }
   claim has_each_run_once(@latest)
 
 fn Listing.awaits(self, attempt: Attempt) -> Bool {
   match attempt.status {
     :queued | :running => true
-    :passed => @uploads.state_of(attempt) is :absent | :partial
+    :passed =>
+      @rows.rivals_of(attempt).is_empty() and @uploads.state_of(attempt) is :absent | :partial
     :failed => false
   }
 }
@@ -92,6 +98,12 @@ pub fn Collector.night(self, date: time.Date, patience: Duration) -> Night {
       and last Farm.attempts(_, night) returned listed
       and night == date
       and are_last_attempts(result.runs.map(run => run.attempt), listed)
+  }
+
+  // Each run keeps the rows that disagree with it, and is damaged if they and it passed.
+  claim if succeeds {
+    last Farm.attempts(_, _) returned listed
+      and every run in result.runs { heeds_rivals(run, listed) }
   }
 
   // No row says that an accepted attempt passed with another test, seed or model.
@@ -142,9 +154,9 @@ pub fn Collector.night(self, date: time.Date, patience: Duration) -> Night {
   }
 
   deadline = Clock.monotonic() + patience
-  Listing { latest, uploads } = @settled_listing(date, deadline)
+  Listing { latest, rows, uploads } = @settled_listing(date, deadline)
   models = @models(latest)
-  runs = @runs(latest, uploads, models, Cache.open(@cache_folder, date), deadline)
+  runs = @runs(latest, rows, uploads, models, Cache.open(@cache_folder, date), deadline)
 
   // This shows that each proof-only model is one that code could hold, as `any model` needs.
   prove every _, numbering in models.numberings {
@@ -170,6 +182,7 @@ pub fn Collector.night(self, date: time.Date, patience: Duration) -> Night {
 fn Collector.runs(
   self,
   latest: [Attempt],
+  rows: Rows,
   uploads: Uploads,
   models: Models,
   saved: Cache,
@@ -178,13 +191,18 @@ fn Collector.runs(
   claim if succeeds { Farm.counts never failed }
   claim if succeeds { result.map(run => run.attempt) == latest }
   claim if succeeds {
+    every run in result { heeds_rivals(run, rows.listed) }
+  }
+
+  claim if succeeds {
     every run in result {
       if run.outcome is :accepted { belong_to(run.hits, run.attempt, uploads, models) }
     }
   }
 
   tasks.map(latest, max_tasks: @max_calls, attempt => {
-    Run.new(attempt, @download(attempt, uploads, models, saved, deadline))
+    rivals = rows.rivals_of(attempt)
+    Run.new(attempt, rivals, @download(attempt, rivals, uploads, models, saved, deadline))
   })
 }
 
@@ -194,6 +212,7 @@ fn Collector.settled_listing(self, date: time.Date, deadline: MonotonicTime) -> 
     last Farm.attempts(_, night) returned listed
       and night == date
       and are_last_attempts(result.latest, listed)
+      and result.rows.listed == listed
   }
 
   claim if succeeds {
@@ -203,8 +222,10 @@ fn Collector.settled_listing(self, date: time.Date, deadline: MonotonicTime) -> 
   }
 
   loop {
+    listed = @farm.attempts(date)
     listing = Listing {
-      latest: last_attempts(@farm.attempts(date)),
+      latest: last_attempts(listed),
+      rows: Rows.of(listed),
       uploads: Uploads.of(@farm.uploads(date)),
     }
 
@@ -279,12 +300,17 @@ fn read_models(ids: [Text], bodies: [List<u8>?]) -> Models {
 fn Collector.download(
   self,
   attempt: Attempt,
+  rivals: [Attempt],
   uploads: Uploads,
   models: Models,
   saved: Cache,
   deadline: MonotonicTime,
 ) -> Download {
-  claim if attempt.status is not :passed { Farm.counts never called }
+  claim if attempt.status is not :passed or not rivals.is_empty() { Farm.counts never called }
+  claim if succeeds and attempt.status is :passed and not rivals.is_empty() {
+    result is :damaged(_)
+  }
+
   claim if succeeds { Farm.counts never failed }
 
   // Counts are only taken from this attempt's complete upload, and only if they match its checksum.
@@ -293,6 +319,7 @@ fn Collector.download(
   // Counts that can be accepted are fetched, and are read if they match.
   claim if succeeds
       and attempt.status is :passed
+      and rivals.is_empty()
       and uploads.state_of(attempt) is :complete(checksum)
       and models.numberings.get(attempt.model) is some(numbering) {
     is_from_cache = any Cache.get(_, _) returned some(kept) {
@@ -310,6 +337,10 @@ fn Collector.download(
   }
 
   if attempt.status is not :passed { return :absent }
+  if not rivals.is_empty() {
+    return :damaged("it's listed as passed with different tests, seeds or models")
+  }
+
   checksum = match uploads.state_of(attempt) {
     :absent => return :absent
     :partial => return :partial

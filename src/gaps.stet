@@ -1,4 +1,5 @@
 // Decides whether a result that's missing could explain a finding, which is then unconfirmed.
+import ./attempts { Attempt }
 import ./catalog { Point }
 import ./changes { Change, happened, is_defined }
 import ./nights { Night, is_reached }
@@ -9,12 +10,17 @@ import ./traces {
 
 spec fn has_missing_run(night: Night, test_name: Str, model: Str) -> Bool {
   any run in night.runs {
-    run.outcome.is_missing and run.attempt.test_name == test_name and run.attempt.model == model
+    run.outcome.is_missing and any row: Attempt {
+      run.has_row(row) and row.test_name == test_name and row.model == model
+    }
   }
 }
 
 // Whether a test that reached the point has a missing run now, on a model that may have the point.
+// A model that wasn't read may have any point.
 spec fn may_yet_be_reached(before: Night, now: Night, point: Point) -> Bool {
+  opaque
+
   any past in before.runs {
     run_reaches(before, past, point) and any model: Text {
       has_missing_run(now, past.attempt.test_name, model)
@@ -31,8 +37,10 @@ spec fn has_run_without_model(night: Night) -> Bool {
 
 // For a point that got worse. The cases are that it's new or redefined, in no model now, and lost.
 pub spec fn is_unconfirmed(before: Night, now: Night, point: Point) -> Bool {
+  opaque
+
   if not is_defined(before, point) { return not before.missing_models.is_empty() }
-  if not is_defined(now, point) { return has_run_without_model(now) }
+  if not is_defined(now, point) and has_run_without_model(now) { return true }
   is_reached(before, point) and may_yet_be_reached(before, now, point)
 }
 
@@ -50,9 +58,13 @@ pub fn confirm(found: [Change], traces: Traces, before: Night, now: Night) -> Li
   }
 
   gaps = Gaps.of(now)
+  lacks_model = now.runs.any(run => {
+    run.outcome.is_missing and not now.models.has(run.attempt.model)
+  })
+
   List.filled_by(found.size, at => match found[at].kind {
-    :lost => not gaps.could_reach(traces.reached_by[at], traces.defined_by[at], before)
-    :dropped => gaps.tests_without_model.is_empty()
+    :dropped if lacks_model => false
+    :lost | :dropped => not gaps.could_reach(traces.reached_by[at], traces.defined_by[at], before)
     :redefined | :added => before.missing_models.is_empty()
     :exemption_expired => true
   })
@@ -79,18 +91,43 @@ spec fn Gaps.are_those_of(self, night: Night) -> Bool {
 
 fn Gaps.of(night: Night) -> Gaps {
   claim result.are_those_of(night)
-  claim result.tests_without_model.is_empty() == not has_run_without_model(night)
 
   var gaps = Gaps { models_by_test: Map(), tests_without_model: Set() }
-  for run in night.runs {
-    if not run.outcome.is_missing { continue }
-    gaps.models_by_test.get_or_insert(run.attempt.test_name, Set()).add(run.attempt.model)
-    if not night.models.has(run.attempt.model) {
-      gaps.tests_without_model.add(run.attempt.test_name)
+  rows = missing_rows(night)
+  for at, row in rows {
+    invariant every test_name: Text {
+      every model: Text {
+        gaps.has(test_name, model)
+          == any done in rows[..at] { done.test_name == test_name and done.model == model }
+      }
     }
+
+    invariant every test_name: Text {
+      gaps.tests_without_model.has(test_name) == any done in rows[..at] {
+        done.test_name == test_name and not night.models.has(done.model)
+      }
+    }
+
+    gaps.models_by_test.get_or_insert(row.test_name, Set()).add(row.model)
+    if not night.models.has(row.model) { gaps.tests_without_model.add(row.test_name) }
   }
 
   gaps
+}
+
+fn missing_rows(night: Night) -> List<Attempt> {
+  claim every row: Attempt {
+    result.has(row) == any run in night.runs { run.outcome.is_missing and run.has_row(row) }
+  }
+
+  var rows = List<Attempt>()
+  for run in night.runs {
+    if not run.outcome.is_missing { continue }
+    rows.push(run.attempt)
+    rows.extend(run.rivals)
+  }
+
+  rows
 }
 
 fn Gaps.could_reach(self, reached_by: [Size], defined_by: [Text], before: Night) -> Bool {

@@ -19,6 +19,7 @@ pub type Download = complete(List<Hit>) | absent | partial | damaged(reason: Tex
 
 pub type Run {
   pub readonly attempt: Attempt,
+  pub readonly rivals: List<Attempt>,  // Rows that give it another test, seed or model.
   pub readonly outcome: Outcome,
   pub readonly hits: List<Hit> = [],
   pub readonly damage: Text? = none,
@@ -28,24 +29,30 @@ pub type Run {
   // No other trouble passes for a failure, which would keep it from being reported as missing.
   claim (@outcome is :failed) == (@attempt.status is :failed)
 
-pub fn Run.new(take attempt: Attempt, take download: Download) -> Run {
-  claim result.attempt == old attempt
+pub fn Run.new(take attempt: Attempt, take rivals: List<Attempt>, take download: Download) -> Run {
+  claim result.attempt == old attempt and result.rivals == old rivals
   claim (result.outcome is :accepted)
     == (old attempt.status is :passed and old download is :complete(_))
   claim if result.outcome is :accepted { old download is :complete(hits) and result.hits == hits }
+  claim if old attempt.status is :passed and old download is :damaged(_) {
+    result.outcome is :damaged
+  }
 
   match attempt.status {
-    :queued | :running => Run { attempt, outcome: :unfinished }
-    :failed => Run { attempt, outcome: :failed }
+    :queued | :running => Run { attempt, rivals, outcome: :unfinished }
+    :failed => Run { attempt, rivals, outcome: :failed }
     :passed => match take download {
-      :complete(hits) => Run { attempt, outcome: :accepted, hits }
-      :absent => Run { attempt, outcome: :late }
-      :partial => Run { attempt, outcome: :partial }
-      :damaged(reason) => Run { attempt, outcome: :damaged, damage: reason }
-      :no_model => Run { attempt, outcome: :no_model }
+      :complete(hits) => Run { attempt, rivals, outcome: :accepted, hits }
+      :absent => Run { attempt, rivals, outcome: :late }
+      :partial => Run { attempt, rivals, outcome: :partial }
+      :damaged(reason) => Run { attempt, rivals, outcome: :damaged, damage: reason }
+      :no_model => Run { attempt, rivals, outcome: :no_model }
     }
   }
 }
+
+// A run is shown by its `attempt`, but may really have been any of its rows.
+pub spec fn Run.has_row(self, row: Attempt) -> Bool { row == @attempt or @rivals.has(row) }
 
 pub data MissingModel { model: Text, reason: Text }
 

@@ -17,7 +17,7 @@ test "only an accepted run adds anything, and a failure leaves the night complet
 
 test "the largest counts add up exactly" {
   small = sample_night(7, "a", [ran("x"), ran("y")])
-  runs = small.runs.map(run => Run.new(run.attempt, :complete([
+  runs = small.runs.map(run => Run.new(run.attempt, [], :complete([
     Hit { point: 0, count: u64.max_value() },
   ])))
   expect "{merge(january(7), small.catalog, small.models, [], runs).totals[0]}"

@@ -50,9 +50,12 @@ spec fn are_findings_of(findings: [Finding], before: Night, now: Night, plan: Pl
 spec fn has_all_results(point: Point, before: Night, now: Night) -> Bool {
   every past in before.runs {
     every run in now.runs {
-      if run_reaches(before, past, point) and run.attempt.test_name == past.attempt.test_name {
-        run.outcome is :accepted | :failed
-          or (now.models.has(run.attempt.model) and not model_has(now, run.attempt.model, point))
+      run.outcome is :accepted | :failed or every row: Attempt {
+        if run_reaches(before, past, point)
+            and run.has_row(row)
+            and row.test_name == past.attempt.test_name {
+          now.models.has(row.model) and not model_has(now, row.model, point)
+        }
       }
     }
   }

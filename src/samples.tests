@@ -52,7 +52,7 @@ pub fn sample_night(day: Int, points: Str, samples: [SampleRun]) -> Night {
       status,
     }
 
-    runs.push(Run.new(attempt, sample_download(sample, known)))
+    runs.push(Run.new(attempt, [], sample_download(sample, known)))
   }
 
   var models = Map<Text, List<Size>>()
