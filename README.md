@@ -67,6 +67,7 @@ Proved, whatever the servers list and serve:
 - **Models.** Each run's model is listed as missing, or else all of its points are among the night's, and the night knows which they are.
 - **Findings.** The report lists every new hole, and every point that was reached and is in no model now, unless it's exempt or replaced. It lists nothing else, and has each once, with the right kind.
 - **Confirmation.** A finding is unconfirmed in just the cases above. So no loss is confirmed while a test that used to reach the point has a missing run that could have reached it.
+- **The plan.** The report is given just the weights and exemptions that were read from the plan file, and none if there's no file.
 - **Exemptions.** One covers just the points at or below its path, by whole names, and has no effect after its last night.
 - **The short set** has only accepted runs, and they reach every point whose total is above 0.
 - **Printing.** Both formats have every finding and whether it's confirmed, the short set, and each run or model that either night lacks. The JSON also has each point's total.
@@ -76,7 +77,7 @@ Where the proofs stop, and tests go on:
 - They begin at what the four calls in src/farm.stet return. The addresses, paging, retries, reading the lists, and which answers count as a failed call are tested. So are reading the options and the plan, and the default dates.
 - They end at the JSON text, and at the rows that are given to the text report's tables. Laying out a table, which heading a confirmed finding is under, that no finding has a second row, and the report's other words are tested.
 - That a sound upload is fetched and accepted is proved for each step, and only tested for the whole command. That a sound model is read, that a night has no point but its models', and that a report is given when the servers are well, are only tested.
-- The scores, the causes, that a run whose rows disagree is shown by the first, that the short set has no needless run, `--wait`, and that the cache saves downloads and survives a crash are only tested.
+- Working out the scores from the weights, the causes, that a run whose rows disagree is shown by the first, that the short set has no needless run, `--wait`, and that the cache saves downloads and survives a crash are only tested.
 - They say nothing of a run that panics, and they rely on Stet's own libraries, such as those for JSON, SHA-256 and tasks.
 
 The program checks each upload's checksum and names, and the form of each answer and of the plan, as it runs. The tests include a plain model, simulated failures, and the built program against a farm of 3,000 runs a night and against large plans.

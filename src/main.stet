@@ -123,12 +123,14 @@ fn run(options: Options) -> Exit {
       and (options.since is none or options.since == before.date)
   }
 
-  // Nothing is exempt but by the user's plan.
+  // The weights and the exemptions are just those of the user's plan.
   claim before Report.new(_, _, plan) {
     if options.plan is none {
-      plan.exemptions.is_empty()
+      plan.weights.is_empty() and plan.exemptions.is_empty()
     } else {
-      any read_plan(_) returned given { given.exemptions == plan.exemptions }
+      any read_plan(_) returned given {
+        identical(given.weights, plan.weights) and given.exemptions == plan.exemptions
+      }
     }
   }
 

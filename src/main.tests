@@ -272,6 +272,14 @@ test "the plan shapes the scores, and failed or retried attempts add nothing" {
   })
 }
 
+test "a weight counts in the score of a night with a confirmed loss" {
+  with_alu_farm([earlier_run, Entry { ..later_run, counts: `"alu/add": 1` }], () => {
+    write_file("plan.json", `{"weights": {"alu/carry": 3}}`)
+    expect_findings(1, ["alu/carry v1 lost"], "--plan plan.json")
+    expect run_command("--plan plan.json").stdout.contains("Score 25.00%, was 100.00%.\n")
+  })
+}
+
 test "a hole is reported on the first night after its exemption, and on no other" {
   with_farm(() => {
     for day in 25..=28 {

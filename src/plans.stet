@@ -14,7 +14,7 @@ pub PlanFile is Json
 
 // A plan can have a line for each of thousands of points, so exemptions are looked up by path.
 pub type Plan {
-  weights: Map<Text, Weight>,
+  pub readonly weights: Map<Text, Weight>,
   pub readonly exemptions: List<Exemption>,
   last_nights: Map<Text, time.Date>,
 }
@@ -32,7 +32,7 @@ spec fn are_last_nights(last_nights: Map<Text, time.Date>, exemptions: [Exemptio
 }
 
 pub fn Plan.new(file: PlanFile = PlanFile {}) -> Plan {
-  claim result.exemptions == file.exemptions
+  claim identical(result.weights, file.weights) and result.exemptions == file.exemptions
 
   var last_nights = Map<Text, time.Date>()
   for at, exemption in file.exemptions {
