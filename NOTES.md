@@ -2,12 +2,6 @@
 
 ## Open questions
 - When a missing run's rows name different tests or models, whose run is it? The ticket only says that it's shown by its first row. To keep rule 8, each row counts here as a missing run of its own test, for a lost point or one that's in no model now. A model that only a later row names isn't fetched, so it's taken to be able to have any point. That can leave a real loss unconfirmed, with exit code 3.
-- SPEC.md gives no API for the scheduler or the results server, so README.md defines one. Does the real farm match it? One row that doesn't, such as a negative seed or an upper-case checksum, means no report at all.
-- Does a run count if it passed, was retried and then failed? Here it doesn't: the last attempt alone decides.
-- "Failed runs contribute nothing" is taken to be about counts. The points of a failed run's model still have to be reached, since otherwise a block whose tests all failed would raise the score.
-- Which definitions are compatible? Here only those with the same name and exactly the same definition text. A name with two definitions is two points, and both are scored.
-- Does a model's id always stand for the same definitions? Here it has to, since an upload names only the id. If the farm changed a model in place, older counts would be read by the new definitions, and an unreached new point would pass for an old hole, with exit code 0. To notice that, an upload would have to give its model's checksum.
-- Is a "test" a name, or a name and a seed? A point's "only test" is a name, however many of its seeds reached the point. The short set lists names with seeds, since another seed may reach other points.
 
 ## Rules that always hold
 1. A failed run adds nothing to any count.
@@ -21,6 +15,12 @@
 9. Every finding is listed once, confirmed or not, and a night with a finding never exits 0.
 
 ## Other rules
+- The servers have to match the API in README.md. One row that doesn't, such as a negative seed or an upper-case checksum, means no report at all.
+- A run's last attempt alone decides, so one that passed, was retried and then failed doesn't count.
+- "Failed runs contribute nothing" is about counts. The points of a failed run's model still have to be reached, since otherwise a block whose tests all failed would raise the score.
+- Definitions are compatible only if they have the same name and exactly the same text. A name with two definitions is two points, and both are scored.
+- A model's id has to stand for the same definitions always, since an upload names only the id. If the farm changed a model in place, older counts would be read by the new definitions, and an unreached new point would pass for an old hole, with exit code 0.
+- A "test" is a name, however many of its seeds reached a point. The short set lists names with seeds, since another seed may reach other points.
 - Both nights are read from the servers each time and judged by the same plan, each on its own date. So an expired exemption makes new holes, and one that's deleted from the plan doesn't.
 - A night's points are those of the models that its runs' last attempts name. A model that's absent or unreadable is listed as missing, and its points aren't scored, which can raise the score. One with half of a surrogate pair counts as unreadable. In a list such a half is read as U+FFFD, so runs whose ids differ only there are taken for one.
 - One bad count, or a name that isn't in the run's model, makes the whole upload damaged.
