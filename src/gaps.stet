@@ -141,9 +141,10 @@ fn Gaps.could_reach(self, reached_by: [Size], defined_by: [Text], before: Night)
     }
   }
 
+  with_point = Set.of(defined_by)
   reached_by.any(position => {
     test_name = before.runs[position].attempt.test_name
     models = @models_by_test.get(test_name) else return false
-    @tests_without_model.has(test_name) or defined_by.any(model => models.has(model))
+    @tests_without_model.has(test_name) or models.has_any(with_point)
   })
 }
