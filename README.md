@@ -66,7 +66,7 @@ Proved, whatever the servers list and serve:
 - **Counts.** An accepted run adds exactly the counts in its upload, each to the point with that name and its own model's definition, and adds nothing to any other point. A point's total is exactly the sum of those.
 - **Models.** Each run's model is listed as missing, or else all of its points are among the night's, and the night knows which they are.
 - **Findings.** The report lists every new hole, and every point that was reached and is in no model now, unless it's exempt or replaced. It lists nothing else, and has each once, with the right kind.
-- **Confirmation.** A finding is unconfirmed in just the cases above. So no loss is confirmed while a test that used to reach the point has a missing run that could have reached it.
+- **Confirmation.** A finding is unconfirmed in just the cases above, counting that of rows that disagree. So no loss is confirmed while a test that used to reach the point has a missing run that could have reached it.
 - **The plan.** The report is given just the weights and exemptions that were read from the plan file, and none if there's no file.
 - **Exemptions.** One covers just the points at or below its path, by whole names, and has no effect after its last night.
 - **The short set** has only accepted runs, and they reach every point whose total is above 0.

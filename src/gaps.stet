@@ -35,7 +35,7 @@ spec fn has_run_without_model(night: Night) -> Bool {
   }
 }
 
-// For a point that got worse. The cases are that it's new or redefined, in no model now, and lost.
+// For a point that got worse. The first case is one that's new or redefined.
 pub spec fn is_unconfirmed(before: Night, now: Night, point: Point) -> Bool {
   opaque
 
@@ -62,6 +62,7 @@ pub fn confirm(found: [Change], traces: Traces, before: Night, now: Night) -> Li
     run.outcome.is_missing and not now.models.has(run.attempt.model)
   })
 
+  // Even with no model missing, a dropped point may be in one that only a run's rival names.
   List.filled_by(found.size, at => match found[at].kind {
     :dropped if lacks_model => false
     :lost | :dropped => not gaps.could_reach(traces.reached_by[at], traces.defined_by[at], before)
