@@ -1,7 +1,7 @@
 # Notes
 
 ## Open questions
-- When a missing run's rows name different tests or models, whose run is it? The ticket only says that it's shown by its first row. To keep rule 8, each row counts here as a missing run of its own test, for a lost point or one that's in no model now. A model that only a later row names isn't fetched, so it's taken to be able to have any point. That can leave a real loss unconfirmed, with exit code 3.
+- Should an older loss that takes the place of a new point or an expired exemption stay confirmed, as that finding was? Here it's judged as a loss, to keep rule 8. So while one of its tests has a missing run, `--history` can turn exit code 1 into 3.
 
 ## Rules that always hold
 1. A failed run adds nothing to any count.
@@ -11,8 +11,11 @@
 5. A late, partial or damaged upload is never counted, and the report says that it's missing. A server that's down never looks like lost coverage.
 6. A point that was reached on the previous night and isn't now is reported, unless it's exempt, or it has gone and at least as many definitions of its name have arrived as have gone.
 7. An exemption hides nothing after its last night.
-8. A point is never called a confirmed loss while a test that used to reach it has a missing run that could have reached it.
+8. A point is never called a confirmed loss while a test that used to reach it has a missing run that could have reached it. With `--history`, that's a test that reached it on any night of the history.
 9. Every finding is listed once, confirmed or not, and a night with a finding never exits 0.
+10. A point that was reached in the history and isn't now is reported, unless it's exempt, replaced, or an older loss that's chance.
+11. Every point that's reported without `--history` is reported with it, once.
+12. The history never changes the later night's counts, scores or short set.
 
 ## Other rules
 - The servers have to match the API in README.md. One row that doesn't, such as a negative seed or an upper-case checksum, means no report at all.
@@ -21,17 +24,23 @@
 - Definitions are compatible only if they have the same name and exactly the same text. A name with two definitions is two points, and both are scored.
 - A model's id has to stand for the same definitions always, since an upload names only the id. If the farm changed a model in place, older counts would be read by the new definitions, and an unreached new point would pass for an old hole, with exit code 0.
 - A "test" is a name, however many of its seeds reached a point. The short set lists names with seeds, since another seed may reach other points.
-- Both nights are read from the servers each time and judged by the same plan, each on its own date. So an expired exemption makes new holes, and one that's deleted from the plan doesn't.
+- Every night is read from the servers each time and judged by the same plan, on its own date. So an expired exemption makes new holes, and one that's deleted from the plan doesn't.
 - A night's points are those of the models that its runs' last attempts name. A model that's absent or unreadable is listed as missing, and its points aren't scored, which can raise the score. One with half of a surrogate pair counts as unreadable. In a list such a half is read as U+FFFD, so runs whose ids differ only there are taken for one.
 - One bad count, or a name that isn't in the run's model, makes the whole upload damaged.
 - If one attempt is listed with two statuses, a result beats no result, and a failure beats a pass.
 - If its rows have one status and different tests, seeds or models, the first of them is the one that's shown, that adds its model's points to the night, and that a cause is taken from. If they passed, the run is damaged, and `--wait` doesn't wait for it.
+- When a missing run's rows name different tests or models, each row counts as a missing run of its own test, for a lost point or one that's in no model now. A model that only a later row names isn't fetched, so it's taken to be able to have any point. That can leave a real loss unconfirmed, with exit code 3.
+- The later night's missing results leave a new point or an expired exemption confirmed.
 - If one upload is listed several times, complete beats partial, and two different checksums make it damaged. The order never matters, and `--wait` doesn't wait for a damaged upload.
 - A 404 for counts or a model means that it's late. A 404 for a list, or any other failed call, means no report. A call that may succeed later gets up to five tries of 60 s each.
 - A call has also failed if its status is a 2xx other than 200, or its body is a web page. A body with no length that isn't whole JSON is taken for a dropped connection, and is asked for again. So on a server that sends no lengths, an upload that's stored cut short and listed as complete means no report.
 - A hole is new if it was reached on the earlier night, wasn't defined then, or was exempt then.
 - A cause is what became of a run that used to reach the point. It's matched with its test's later runs on the same model. If there are none, it's matched with those on a model that's new to the test and has the point, or failing that is missing. Runs with the same seed come first, and their commonest outcome is given. With no match, the test "only ran on other models" or "had no run scheduled".
-- If the earlier night has no runs, the report says so, and the exit code isn't 0.
+- If the earlier night has no runs, the report says so and is incomplete, even with a history. An older date with no runs isn't missing anything.
+- The history ends with the earlier night, so the nights between `--since` and the later night aren't read.
+- A loss's causes and its "only test" come from the last night that reached it, though other tests may have reached it before that.
+- A finding that stays because its older loss is chance keeps its own kind, isn't chance, and has no `last_reached`.
+- Nothing is chance without `--history`, and the JSON then has no `history`, `is_chance`, `last_reached` or `nights_reached`. `--history 1` has the earlier night alone, and does judge chance.
 - An exempt point that's reached anyway counts as reached.
 - A weight is a whole number from 0 to 4,294,967,295. A weight of 0 affects only the score, and its holes are still reported.
 - Scores are rounded to a hundredth of a percent, and one that would round up to 100% is shown as 99.99%.
