@@ -9,8 +9,9 @@ import ./attempts { Status }
 // `maintenance` it's listed as complete, and answered with a 200 and an error.
 pub type Delivery = complete | late | partial | torn | vanished | maintenance
 
-// `counts` is the members of a JSON object, and `day` is a day of February 2027.
+// `counts` is the members of a JSON object, and the night is in 2027.
 pub data Entry {
+  month: Int = 2,
   day: Int = 28,
   run: Text,
   attempt: Int = 1,
@@ -54,10 +55,16 @@ fn Entry.as_uploads(self) -> List<Text> {
 }
 
 // Each of `models` is the members of a JSON object.
-pub shared data FakeFarm { entries: List<Entry> = [], models: Map<Text, Text> = Map() }
+pub shared data FakeFarm {
+  entries: List<Entry> = [],
+  models: Map<Text, Text> = Map(),
+  forgotten_night: Text? = none,  // The scheduler answers 404 for it.
+}
 
 pub fn FakeFarm.add(edit self, entries: [Entry]) { @entries.extend(entries) }
 pub fn FakeFarm.define(edit self, model: Str, points: Str) { @models[model] = points }
+
+pub fn FakeFarm.forget(edit self, night: Str) { @forgotten_night = night }
 
 pub fn FakeFarm.finish_everything(edit self) {
   for edit entry in @entries {
@@ -72,7 +79,7 @@ pub FakeFarm is Peers {
   fn respond(edit self, request: PeerRequest) -> FakeResponse {
     is_scheduler = request.peer == "scheduler"
     match request.route {
-      ["GET", "nights", night, "attempts"] if is_scheduler =>
+      ["GET", "nights", night, "attempts"] if is_scheduler and @forgotten_night != night =>
         page(of_night(@entries, night).map(entry => entry.as_attempt()), request)
       ["GET", "nights", night, "uploads"] if not is_scheduler =>
         page(of_night(@entries, night).flat_map(entry => entry.as_uploads()), request)
@@ -87,7 +94,7 @@ pub FakeFarm is Peers {
 }
 
 fn of_night(entries: [Entry], night: Str) -> List<Entry> {
-  entries.filter(entry => "2027-02-{entry.day}" == night)
+  entries.filter(entry => "2027-{entry.month.zero_pad(2)}-{entry.day.zero_pad(2)}" == night)
 }
 
 fn page(items: [Text], request: PeerRequest) -> FakeResponse {

@@ -4,14 +4,16 @@ import time
 import ./attempts { Attempt }
 import ./causes { Fate }
 import ./changes { Kind }
-import ./nights { MissingModel, Night, Outcome, lacks_nothing }
-import ./reports { Finding, Report }
+import ./history { History }
+import ./nights { MissingModel, Night, Outcome }
+import ./reports { Finding, Report, has_gap }
 import ./scores { Group, Percent, State }
 
 data Document {
   is_complete: Bool,
   night: NightEntry,
   since: NightEntry,
+  history: List<NightEntry>?,
   findings: List<FindingEntry>,
   short_set: List<Attempt>,
   groups: List<Group>,
@@ -81,18 +83,32 @@ fn document_of(report: Report) -> Document {
     }
 
   // Whatever is missing is named.
-  claim describes(result.night, report.now) and describes(result.since, report.before)
-  claim if result.is_complete { lacks_nothing(report.now) and lacks_nothing(report.before) }
+  claim describes(result.night, report.now) and describes(result.since, report.history.earlier())
+  claim (result.history is not none) == report.history.was_asked_for
+  claim if result.history is some(entries) {
+    entries.size == report.history.nights.size - 1
+      and every at, entry in entries { describes(entry, report.history.nights[at + 1]) }
+  }
+
+  claim result.is_complete == not has_gap(report.history, report.now)
 
   Document {
     is_complete: report.is_complete(),
     night: night_entry(report.now, report.groups[0].score),
-    since: night_entry(report.before, report.score_before),
+    since: night_entry(report.history.earlier(), report.history.scores[0]),
+    history: older_entries(report.history),
     findings: report.findings.map(finding_entry),
     short_set: report.short_set,
     groups: report.groups,
     points: List.filled_by(report.now.totals.size, number => point_entry(report, number)),
   }
+}
+
+fn older_entries(history: History) -> List<NightEntry>? {
+  if not history.was_asked_for { return none }
+  List.filled_by(history.nights.size - 1, at => {
+    night_entry(history.nights[at + 1], history.scores[at + 1])
+  })
 }
 
 fn night_entry(night: Night, score: Percent?) -> NightEntry {

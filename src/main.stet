@@ -1,4 +1,4 @@
-// coverage [--night DATE] [--since DATE] [--plan FILE]
+// coverage [--night DATE] [--since DATE] [--history N] [--plan FILE]
 //
 // Merges a night's coverage from a regression farm. SCHEDULER_URL and RESULTS_URL say where the
 // farm's servers are.
@@ -13,22 +13,24 @@ import ./changes { is_worse }
 import ./collect { Collector }
 import ./farm
 import ./gaps { is_unconfirmed }
+import ./history { History }
 import ./json_report
-import ./nights { Night, lacks_nothing }
+import ./nights { Night }
 import ./plans { Plan, PlanFile }
-import ./reports { Report }
+import ./reports { Report, has_gap }
 import ./text_report
 
 // Merges a night's coverage counts, and reports what was lost since the night before.
 data Options {
-  night: time.Date?,    // the date on which the night began (default: yesterday)
-  since: time.Date?,    // the night to compare with (default: the one before)
-  plan: cli.File?,      // a JSON file of weights and exemptions
-  depth: Size = 2,      // show the scores of N levels of groups
-  as_json: Bool,        // print JSON, with every point's merged count
-  wait: Duration = 0s,  // wait this long for runs and uploads to finish
-  cache: cli.File?,     // keep downloaded counts in this folder, and reuse them
-  jobs: Positive = 8,   // make up to N calls at once
+  night: time.Date?,     // the date on which the night began (default: yesterday)
+  since: time.Date?,     // the night to compare with (default: the one before)
+  history: NightCount?,  // read N nights that end with that one, to find older losses and chance
+  plan: cli.File?,       // a JSON file of weights and exemptions
+  depth: Size = 2,       // show the scores of N levels of groups
+  as_json: Bool,         // print JSON, with every point's merged count
+  wait: Duration = 0s,   // wait this long for runs and uploads to finish
+  cache: cli.File?,      // keep downloaded counts in this folder, and reuse them
+  jobs: Positive = 8,    // make up to N calls at once
 }
 
 Options is cli.Cli {
@@ -36,6 +38,7 @@ Options is cli.Cli {
 }
 
 type Positive = Int where it >= 1, "must be at least 1"
+type NightCount = Int where 1 <= it <= 30, "must be from 1 to 30"
 
 table Exit       | code: u8 {
   nothing_lost   | 0
@@ -52,6 +55,18 @@ fn no_report(message: Str) -> Failure { Failure { exit: :no_report, message } }
 
 fn day_before(date: time.Date) -> time.Date {
   date.plus_days(-1) else fail bad_usage("there's no night before {date}")
+}
+
+// Returns the latest first.
+fn days_before(date: time.Date, count: Size) -> List<time.Date> {
+  claim if succeeds {
+    result.size == count
+      and every at, day in result { day.day_number() == date.day_number() - 1 - at }
+  }
+
+  var days = List<time.Date>()
+  for _ in 0..count { days.push(day_before(days.last() else date)) }
+  days
 }
 
 fn today() -> time.Date {
@@ -74,18 +89,18 @@ fn collect_night(collector: Collector, date: time.Date, patience: Duration) -> N
   }
 }
 
-spec fn is_right_code(code: u8, before: Night, now: Night, plan: Plan) -> Bool {
+spec fn is_right_code(code: u8, history: History, now: Night, plan: Plan) -> Bool {
+  before = history.earlier()
   has_finding = any point: Point { is_worse(before, now, plan, point) }
   has_loss = any point: Point {
     is_worse(before, now, plan, point) and not is_unconfirmed(before, now, point)
   }
 
-  has_gap = before.runs.is_empty() or not lacks_nothing(before) or not lacks_nothing(now)
-  code == if has_loss { 1 } else if has_finding or has_gap { 3 } else { 0 }
+  code == if has_loss { 1 } else if has_finding or has_gap(history, now) { 3 } else { 0 }
 }
 
 fn exit_for(report: Report) -> Exit {
-  claim is_right_code(result.code, report.before, report.now, report.plan)
+  claim is_right_code(result.code, report.history, report.now, report.plan)
 
   if report.findings.any(finding => finding.is_confirmed) { return :something_lost }
   if report.findings.is_empty() and report.is_complete() { :nothing_lost } else { :incomplete }
@@ -101,7 +116,7 @@ spec fn sums_up_printed_report(code: u8) -> Bool {
         }
     }
 
-    is_printed and is_right_code(code, report.before, report.now, report.plan)
+    is_printed and is_right_code(code, report.history, report.now, report.plan)
   }
 }
 
@@ -109,34 +124,49 @@ spec fn was_collected(night: Night) -> Bool {
   any Collector.night(_, _, _) returned collected { identical(collected, night) }
 }
 
+spec fn is_users_plan(plan: Plan, options: Options) -> Bool {
+  if options.plan is none {
+    plan.weights.is_empty() and plan.exemptions.is_empty()
+  } else {
+    any read_plan(_) returned given {
+      identical(given.weights, plan.weights) and given.exemptions == plan.exemptions
+    }
+  }
+}
+
 fn run(options: Options) -> Exit {
   claim if succeeds { sums_up_printed_report(result.code) }
   claim if fails Failure(failure) { failure.exit is :bad_usage | :no_report }
 
   // The nights are those that were collected, in the right order, and those that were asked for.
-  claim before Report.new(before, now, _) {
-    was_collected(before)
+  claim before Report.new(history, now, _) {
+    was_collected(history.earlier())
       and was_collected(now)
-      and before.date < now.date
+      and history.earlier().date < now.date
       and not now.runs.is_empty()
       and (options.night is none or options.night == now.date)
-      and (options.since is none or options.since == before.date)
+      and (options.since is none or options.since == history.earlier().date)
+  }
+
+  // The history has each of the dates that end with the earlier night.
+  claim before Report.new(history, _, _) {
+    history.was_asked_for == (options.history is not none)
+      and history.nights.size == (options.history else 1)
+      and every age, night in history.nights {
+        was_collected(night)
+          and night.date.day_number() == history.earlier().date.day_number() - age
+      }
   }
 
   // The weights and the exemptions are just those of the user's plan.
-  claim before Report.new(_, _, plan) {
-    if options.plan is none {
-      plan.weights.is_empty() and plan.exemptions.is_empty()
-    } else {
-      any read_plan(_) returned given {
-        identical(given.weights, plan.weights) and given.exemptions == plan.exemptions
-      }
-    }
-  }
+  claim before Report.new(_, _, plan) { is_users_plan(plan, options) }
+  claim before History.new(_, plan, _) { is_users_plan(plan, options) }
+  claim before History.add_older(_, _, plan) { is_users_plan(plan, options) }
 
   date = options.night else day_before(today())
   since = options.since else day_before(date)
   if since >= date { fail bad_usage("--since has to be before {date}") }
+  older_dates = days_before(since, (options.history else 1) - 1)
   plan = Plan(if options.plan is some(file) { read_plan(file) } else { PlanFile {} })
   servers = farm.from_settings() catch e { fail bad_usage("{e}") }
 
@@ -148,9 +178,10 @@ fn run(options: Options) -> Exit {
 
   now = collect_night(collector, date, options.wait)
   if now.runs.is_empty() { fail no_report("the scheduler has no runs for {date}") }
-  before = collect_night(collector, since, 0s)
+  var history = History.new(collect_night(collector, since, 0s), plan, options.history is not none)
+  for older in older_dates { history.add_older(collect_night(collector, older, 0s), plan) }
 
-  report = Report.new(before, now, plan)
+  report = Report.new(history, now, plan)
   output = if options.as_json {
     json_report.render(report)
   } else {

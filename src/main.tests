@@ -985,3 +985,111 @@ test "a loss is unconfirmed if only the second of a run's rows could have reache
     expect_findings(3, ["alu/add v1 {kind}?", "alu/carry v1 {kind}?"])
   })
 }
+
+// ## A history of several nights
+
+const fourth = "--night 2027-01-04"
+const with_history = "{fourth} --history 3"
+
+// Returns the runs of a test with no seed, with a letter for each night from the 1st of January. It
+// reaches alu/carry (R), misses it (m), fails (f), has a late upload (l) or doesn't run (-).
+fn runs_of(name: Str, letters: Str) -> List<Entry> {
+  var entries = List<Entry>()
+  for at, letter in letters.bytes {
+    if letter == '-' { continue }
+    entries.push(Entry {
+      month: 1,
+      day: at + 1,
+      run: "{name}{at + 1}",
+      name,
+      status: if letter == 'f' { :failed } else { :passed },
+      delivery: if letter == 'l' { :late } else { :complete },
+      counts: if letter == 'm' { "" } else { `"alu/carry": 1` },
+    })
+  }
+
+  entries
+}
+
+// The test that reaches alu/add.
+fn runs_of_a(letters: Str = "RRRR") -> List<Entry> {
+  runs_of("a", letters).map(entry => Entry { ..entry, counts: `"alu/add": 1` })
+}
+
+test "the history has each older night, and a date with no runs isn't missing anything" {
+  with_alu_farm(runs_of_a("R-RR") + runs_of("d", "R-RR"), () => {
+    result = run_command(with_history)
+    expect result.exit_code == 0 and result.stdout.starts_with("""
+      Night of 2027-01-04: 2 runs, 2 accepted
+      Compared with 2027-01-03: 2 runs, 2 accepted
+      Before that, 2027-01-02: 0 runs
+      Before that, 2027-01-01: 2 runs, 2 accepted
+      Score 100.00%, was 100.00%. No new holes.
+
+      Scores
+      """)
+    expect json.parse(run_command("{with_history} --json").stdout).at("history").json()
+      == `[{"date":"2027-01-02","accepted":0,"left_out":[],"missing_models":[]},`
+        + `{"date":"2027-01-01","score":100.00,"accepted":2,"left_out":[],"missing_models":[]}]`
+  })
+}
+
+test "the history ends with the earlier night, and is in the JSON only if it's asked for" {
+  with_alu_farm(runs_of_a(), () => {
+    since_second = run_command("{fourth} --since 2027-01-02 --history 30 --json").stdout
+    dates = json.parse(since_second).at("history").items().map(night => night.at("date").text())
+    expect dates.size == 29 and dates[0] == "2027-01-01" and dates[28] == "2026-12-04"
+    expect run_command("{fourth} --history 1 --json").stdout.contains(`"history":[]`)
+    expect not run_command("{fourth} --json").stdout.contains("history")
+  })
+}
+
+test "an older night's missing results make the report incomplete, and aren't waited for" {
+  with_alu_farm(runs_of_a() + runs_of("d", "lRRR"), () => {
+    started = Clock.monotonic()
+    result = run_command("{with_history} --wait 1h")
+    expect result.exit_code == 3 and Clock.monotonic() - started < 30s
+    expect result.stdout.contains("Runs missing from 2027-01-01 (1)\n  d1  d  late\n")
+
+    Peers.finish_everything()
+    expect run_command(with_history).exit_code == 0
+
+    Peers.add([Entry { month: 1, day: 2, run: "x", model: "gpu", status: :failed }])
+    without_model = run_command(with_history)
+    expect without_model.exit_code == 3
+    expect without_model.stdout.contains("Models missing from 2027-01-02 (1)\n  gpu  ")
+  })
+}
+
+test "an earlier night with no runs is still a gap when there's a history" {
+  with_alu_farm(
+    runs_of_a("RR-R") + runs_of("d", "RR-R"),
+    () => expect_findings(3, [], with_history),
+  )
+}
+
+test "there's no report if a call for an older night fails" {
+  with_alu_farm(runs_of_a() + runs_of("d", "RRRR"), () => {
+    Peers.forget("2027-01-01")
+    result = run_command(with_history)
+    expect result.exit_code == 4 and result.stdout == ""
+    expect result.stderr.contains("the runs of 2027-01-01 from the scheduler")
+  })
+}
+
+test "a history has from 1 to 30 dates" {
+  with_alu_farm(runs_of_a(), () => {
+    options = each("--history 0", "--history 31", "--since 0000-01-02 --history 3")
+    result = run_command("{fourth} {options}")
+    expect result.exit_code == 2 and result.stdout == ""
+  })
+}
+
+test "the history is read through the cache" {
+  with_alu_farm(runs_of_a(), () => {
+    first = run_command("{with_history} --cache kept")
+    since = checkpoint()
+    expect run_command("{with_history} --cache kept") == first
+    expect first.exit_code == 0 and since.outgoing_calls("GET /runs").is_empty()
+  })
+}

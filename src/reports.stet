@@ -4,28 +4,28 @@ import ./catalog { Point, count_in }
 import ./causes { Explanation }
 import ./changes { Kind, happened, is_worse }
 import ./gaps { is_unconfirmed }
-import ./nights { Night }
+import ./history { History }
+import ./nights { Night, lacks_nothing }
 import ./plans { Plan }
-import ./scores { Group, Percent }
+import ./scores { Group }
 import ./short_set
 import ./traces { Traces, model_has, run_reaches }
 
 pub data Finding { point: Point, kind: Kind, is_confirmed: Bool, explanation: Explanation }
 
 pub type Report {
-  pub readonly before: Night,
+  pub readonly history: History,
   pub readonly now: Night,
   pub readonly plan: Plan,
   pub readonly findings: List<Finding>,
-  pub readonly score_before: Percent?,
   pub readonly groups: List<Group>,
   pub readonly short_set: List<Attempt>,
 }
-  claim are_findings_of(@findings, @before, @now, @plan)
+  claim are_findings_of(@findings, @history.earlier(), @now, @plan)
   // Nobody is sent after a loss that a run of one of its own tests could still undo.
   claim every finding in @findings {
     if finding.is_confirmed and finding.kind is :lost | :dropped {
-      has_all_results(finding.point, @before, @now)
+      has_all_results(finding.point, @history.earlier(), @now)
     }
   }
   claim is_short_set_of(@short_set, @now)
@@ -73,15 +73,14 @@ spec fn is_short_set_of(chosen: [Attempt], night: Night) -> Bool {
   }
 }
 
-pub fn Report.new(take before: Night, take now: Night, take plan: Plan) -> Report {
-  claim identical(result.before, old before) and identical(result.now, old now)
+pub fn Report.new(take history: History, take now: Night, take plan: Plan) -> Report {
+  claim identical(result.history, old history) and identical(result.now, old now)
   claim identical(result.plan, old plan)
 
-  findings = findings_of(before, now, plan)
-  score_before = scores.roll_up(before, plan)[0].score
+  findings = findings_of(history.earlier(), now, plan)
   groups = scores.roll_up(now, plan)
   chosen = short_set_of(now)
-  Report { before, now, plan, findings, score_before, groups, short_set: chosen }
+  Report { history, now, plan, findings, groups, short_set: chosen }
 }
 
 fn short_set_of(night: Night) -> List<Attempt> {
@@ -106,7 +105,17 @@ fn findings_of(before: Night, now: Night, plan: Plan) -> List<Finding> {
   })
 }
 
-// A gap in the earlier night matters too, since it can hide a loss.
+pub spec fn has_gap(history: History, now: Night) -> Bool {
+  history.earlier().runs.is_empty()
+    or not lacks_nothing(now)
+    or any night in history.nights { not lacks_nothing(night) }
+}
+
+// A gap in a past night matters too, since it can hide a loss.
 pub fn Report.is_complete(self) -> Bool {
-  not @before.runs.is_empty() and @before.is_complete() and @now.is_complete()
+  claim result == not has_gap(@history, @now)
+
+  not @history.earlier().runs.is_empty()
+    and @history.nights.all(night => night.is_complete())
+    and @now.is_complete()
 }

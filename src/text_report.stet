@@ -53,17 +53,19 @@ spec fn shows_short_set(output: Str, chosen: [Attempt]) -> Bool {
 // Shows the scores of groups down to `depth` levels below the root.
 pub fn render(report: Report, depth: Int) -> Text {
   claim shows_findings(result, report.findings)
-  claim shows_missing(result, report.now) and shows_missing(result, report.before)
+  claim shows_missing(result, report.now)
+  claim every night in report.history.nights { shows_missing(result, night) }
   claim shows_short_set(result, report.short_set)
 
   "Night of {summary(report.now)}\n"
-    + "Compared with {summary(report.before)}\n"
+    + "Compared with {summary(report.history.earlier())}\n"
+    + report.history.nights[1..].map(night => "Before that, {summary(night)}\n").join("")
     + verdict(report)
     + findings_sections(report.findings)
     + scores_section(report.groups, depth)
     + plan_sections(report)
     + missing_sections(report.now)
-    + missing_sections(report.before)
+    + missing_sections_of_all(report.history.nights)
     + short_set_section(report.short_set)
 }
 
@@ -104,9 +106,9 @@ fn summary(night: Night) -> Text {
 
 fn verdict(report: Report) -> Text {
   var text = "Score {percent_text(report.groups[0].score)}"
-  if report.score_before is some(before) { text.add(", was {before}%") }
+  if report.history.scores[0] is some(before) { text.add(", was {before}%") }
   text.add(if report.findings.is_empty() { ". No new holes.\n" } else { ".\n" })
-  if report.before.runs.is_empty() {
+  if report.history.earlier().runs.is_empty() {
     text.add("The earlier night had no runs, so every hole looks new. Choose another by --since.\n")
   } else if not report.is_complete() {
     text.add("Some results are missing, so this may change.\n")
@@ -177,6 +179,14 @@ fn fate_text(fate: Fate) -> Text {
     :passed_again => "passed as before, so the test or the design has probably changed"
     :passed_with_other_seeds => "passed with other seeds, so it may be chance"
   }
+}
+
+fn missing_sections_of_all(nights: [Night]) -> Text {
+  claim every night in nights { shows_missing(result, night) }
+
+  var text = ""
+  for night in nights { text.add(missing_sections(night)) }
+  text
 }
 
 fn missing_sections(night: Night) -> Text {
