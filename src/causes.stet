@@ -18,7 +18,8 @@ pub data Explanation { only_test: Text?, causes: List<Cause> }
 // Returns an explanation for each traced point. It has no causes if nothing reached the point
 // before.
 pub fn explain(traces: Traces, before: Night, now: Night) -> List<Explanation> {
-  Traces { reached_by, defined_by } = traces
+  reached_by = traces.reached_by[0]
+  defined_by = traces.defined_by
   history = History.of(before, now)
 
   // A run has the same fate for all the points that are in the same models.

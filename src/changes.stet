@@ -10,6 +10,8 @@ pub type Kind =
   | added              // It's a hole with a new name.
   | exemption_expired  // It was exempt, and is now a hole.
 
+pub fn Kind.is_loss(self) -> Bool { self is :lost | :dropped }
+
 pub data Change { point: Point, kind: Kind }
 
 pub spec fn is_defined(night: Night, point: Point) -> Bool { night.total(point) is not none }

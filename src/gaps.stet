@@ -1,9 +1,8 @@
 // Decides whether a result that's missing could explain a finding, which is then unconfirmed.
 import ./attempts { Attempt }
 import ./catalog { Point }
-import ./changes { Change, happened, is_defined }
-import ./nights { Night, is_reached }
-import ./plans { Plan }
+import ./changes { Change, Kind }
+import ./nights { Night }
 import ./traces {
   Traces, are_models_that_define, are_runs_that_reached, are_traces_of, model_has, run_reaches,
 }
@@ -35,26 +34,27 @@ spec fn has_run_without_model(night: Night) -> Bool {
   }
 }
 
-// For a point that got worse. The first case is one that's new or redefined.
-pub spec fn is_unconfirmed(before: Night, now: Night, point: Point) -> Bool {
+// `past` begins with the earlier night.
+pub spec fn is_unconfirmed(point: Point, kind: Kind, past: [Night], now: Night) -> Bool {
   opaque
 
-  if not is_defined(before, point) { return not before.missing_models.is_empty() }
-  if not is_defined(now, point) and has_run_without_model(now) { return true }
-  is_reached(before, point) and may_yet_be_reached(before, now, point)
+  may_be_reached = any night in past { may_yet_be_reached(night, now, point) }
+  match kind {
+    :lost => may_be_reached
+    :dropped => may_be_reached or has_run_without_model(now)
+    :redefined | :added => past.size > 0 and not past[0].missing_models.is_empty()
+    :exemption_expired => false
+  }
 }
 
 // Returns whether each change is confirmed.
-pub fn confirm(found: [Change], traces: Traces, before: Night, now: Night) -> List<Bool> {
-  proved require are_traces_of(traces, found.map(change => change.point), before, now)
+pub fn confirm(found: [Change], traces: Traces, past: [Night], now: Night) -> List<Bool> {
+  proved require past.size > 0
+  proved require are_traces_of(traces, found.map(change => change.point), past, now)
 
   claim result.size == found.size
-  claim every plan: Plan {
-    every at, change in found {
-      if happened(before, now, plan, change.point, change.kind) {
-        result[at] == not is_unconfirmed(before, now, change.point)
-      }
-    }
+  claim every at, change in found {
+    result[at] == not is_unconfirmed(change.point, change.kind, past, now)
   }
 
   gaps = Gaps.of(now)
@@ -65,8 +65,8 @@ pub fn confirm(found: [Change], traces: Traces, before: Night, now: Night) -> Li
   // Even with no model missing, a dropped point may be in one that only a run's rival names.
   List.filled_by(found.size, at => match found[at].kind {
     :dropped if lacks_model => false
-    :lost | :dropped => not gaps.could_reach(traces.reached_by[at], traces.defined_by[at], before)
-    :redefined | :added => before.missing_models.is_empty()
+    :lost | :dropped => not gaps.could_reach_any(traces, at, past)
+    :redefined | :added => past[0].missing_models.is_empty()
     :exemption_expired => true
   })
 }
@@ -131,18 +131,39 @@ fn missing_rows(night: Night) -> List<Attempt> {
   rows
 }
 
-fn Gaps.could_reach(self, reached_by: [Size], defined_by: [Text], before: Night) -> Bool {
+// Whether a missing run could reach the traced point at `at`, going by its tests on every night.
+fn Gaps.could_reach_any(self, traces: Traces, at: Size, past: [Night]) -> Bool {
+  claim every now: Night {
+    every point: Point {
+      if @are_those_of(now)
+          and are_models_that_define(traces.defined_by[at], point, now)
+          and every age, night in past {
+            are_runs_that_reached(traces.reached_by[age][at], point, night)
+          } {
+        result == any night in past { may_yet_be_reached(night, now, point) }
+      }
+    }
+  }
+
+  with_point = Set.of(traces.defined_by[at])
+  for age, night in past {
+    if @could_reach(traces.reached_by[age][at], with_point, night) { return true }
+  }
+
+  false
+}
+
+fn Gaps.could_reach(self, reached_by: [Size], with_point: Set<Text>, before: Night) -> Bool {
   claim every now: Night {
     every point: Point {
       if @are_those_of(now)
           and are_runs_that_reached(reached_by, point, before)
-          and are_models_that_define(defined_by, point, now) {
+          and every model: Text { with_point.has(model) == model_has(now, model, point) } {
         result == may_yet_be_reached(before, now, point)
       }
     }
   }
 
-  with_point = Set.of(defined_by)
   reached_by.any(position => {
     test_name = before.runs[position].attempt.test_name
     models = @models_by_test.get(test_name) else return false

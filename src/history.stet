@@ -1,5 +1,7 @@
 // The nights that the later one is compared with.
-import ./nights { Night }
+import time
+import ./catalog { Point }
+import ./nights { Night, is_reached }
 import ./plans { Plan }
 import ./scores { Percent }
 
@@ -26,3 +28,27 @@ pub fn History.add_older(edit self, take night: Night, plan: Plan) {
 }
 
 pub fn History.earlier(self) -> read Night { @nights[0] }
+
+// The last night that reached a point, that night's age, and how many nights reached it.
+pub data Reach { last_night: time.Date, age: Size, night_count: Size }
+
+pub spec fn was_last_reached(nights: [Night], point: Point, age: Int) -> Bool {
+  0 <= age < nights.size
+    and is_reached(nights[age], point)
+    and every newer in 0..age { not is_reached(nights[newer], point) }
+}
+
+pub spec fn is_reach_of(reach: Reach, point: Point, nights: [Night]) -> Bool {
+  was_last_reached(nights, point, reach.age)
+    and reach.last_night == nights[reach.age].date
+    and reach.night_count == nights.count(night => is_reached(night, point))
+}
+
+pub fn Reach.of(point: Point, nights: [Night]) -> Reach? {
+  claim (result is none) == every night in nights { not is_reached(night, point) }
+  claim if result is some(reach) { is_reach_of(reach, point, nights) }
+
+  age = try nights.find_where(night => night.reaches(point))
+  night_count = nights.count(night => night.reaches(point))
+  Reach { last_night: nights[age].date, age, night_count }
+}

@@ -37,6 +37,8 @@ data FindingEntry {
   definition: Text,
   kind: Kind,
   is_confirmed: Bool,
+  last_reached: time.Date?,
+  nights_reached: Int?,
   only_test: Text?,
   causes: List<CauseEntry>,
 }
@@ -56,6 +58,18 @@ spec fn describes(entry: NightEntry, night: Night) -> Bool {
     and entry.missing_models == night.missing_models
 }
 
+spec fn has_history(entry: FindingEntry, finding: Finding) -> Bool {
+  match finding.reach {
+    some(reach) =>
+      entry.last_reached == reach.last_night and entry.nights_reached == reach.night_count
+    none => entry.last_reached is none and entry.nights_reached is none
+  }
+}
+
+spec fn has_no_history(entry: FindingEntry) -> Bool {
+  entry.last_reached is none and entry.nights_reached is none
+}
+
 pub fn render(report: Report) -> Text {
   claim json.means(result, document_of(report))
 
@@ -69,6 +83,11 @@ fn document_of(report: Report) -> Document {
       and entry.definition == finding.point.definition
       and entry.kind == finding.kind
       and entry.is_confirmed == finding.is_confirmed
+      and if report.history.was_asked_for {
+        has_history(entry, finding)
+      } else {
+        has_no_history(entry)
+      }
   }
 
   claim result.short_set == report.short_set
@@ -97,7 +116,7 @@ fn document_of(report: Report) -> Document {
     night: night_entry(report.now, report.groups[0].score),
     since: night_entry(report.history.earlier(), report.history.scores[0]),
     history: older_entries(report.history),
-    findings: report.findings.map(finding_entry),
+    findings: report.findings.map(finding => finding_entry(finding, report.history.was_asked_for)),
     short_set: report.short_set,
     groups: report.groups,
     points: List.filled_by(report.now.totals.size, number => point_entry(report, number)),
@@ -122,12 +141,15 @@ fn night_entry(night: Night, score: Percent?) -> NightEntry {
   NightEntry { date: night.date, score, accepted, left_out, missing_models: night.missing_models }
 }
 
-fn finding_entry(finding: Finding) -> FindingEntry {
+fn finding_entry(finding: Finding, shows_history: Bool) -> FindingEntry {
+  reach = if shows_history { finding.reach } else { none }
   FindingEntry {
     name: finding.point.name,
     definition: finding.point.definition,
     kind: finding.kind,
     is_confirmed: finding.is_confirmed,
+    last_reached: reach?.last_night,
+    nights_reached: reach?.night_count,
     only_test: finding.explanation.only_test,
     causes: finding.explanation.causes.map(cause => CauseEntry {
       cause: fate_name(cause.fate),

@@ -8,11 +8,8 @@ import json
 import system
 import time
 import zone
-import ./catalog { Point }
-import ./changes { is_worse }
 import ./collect { Collector }
 import ./farm
-import ./gaps { is_unconfirmed }
 import ./history { History }
 import ./json_report
 import ./nights { Night }
@@ -89,18 +86,15 @@ fn collect_night(collector: Collector, date: time.Date, patience: Duration) -> N
   }
 }
 
-spec fn is_right_code(code: u8, history: History, now: Night, plan: Plan) -> Bool {
-  before = history.earlier()
-  has_finding = any point: Point { is_worse(before, now, plan, point) }
-  has_loss = any point: Point {
-    is_worse(before, now, plan, point) and not is_unconfirmed(before, now, point)
-  }
-
-  code == if has_loss { 1 } else if has_finding or has_gap(history, now) { 3 } else { 0 }
+// Report's own claims say which findings it has, and which of them are confirmed.
+spec fn is_right_code(code: u8, report: Report) -> Bool {
+  has_loss = any finding in report.findings { finding.is_confirmed }
+  is_open = not report.findings.is_empty() or has_gap(report.history, report.now)
+  code == if has_loss { 1 } else if is_open { 3 } else { 0 }
 }
 
 fn exit_for(report: Report) -> Exit {
-  claim is_right_code(result.code, report.history, report.now, report.plan)
+  claim is_right_code(result.code, report)
 
   if report.findings.any(finding => finding.is_confirmed) { return :something_lost }
   if report.findings.is_empty() and report.is_complete() { :nothing_lost } else { :incomplete }
@@ -116,7 +110,7 @@ spec fn sums_up_printed_report(code: u8) -> Bool {
         }
     }
 
-    is_printed and is_right_code(code, report.history, report.now, report.plan)
+    is_printed and is_right_code(code, report)
   }
 }
 

@@ -1093,3 +1093,27 @@ test "the history is read through the cache" {
     expect first.exit_code == 0 and since.outgoing_calls("GET /runs").is_empty()
   })
 }
+
+// Returns the one finding's kind, with a question mark if it's unconfirmed, and then its first
+// cause, the last night that reached it and how many did.
+fn only_loss(options: Str = with_history) -> Text {
+  report = json.parse(run_command("{options} --json").stdout)
+  [loss] = report.at("findings").items().list() else panic("there's one finding")
+  mark = if loss.at("is_confirmed").bool() { "" } else { "?" }
+  cause = loss.at("causes").item(0)
+  "{loss.at("kind").text()}{mark}, {cause.at("first_test").text()} {cause.at("cause").text()}, "
+    + "{loss.at("last_reached").text()}, {loss.at("nights_reached").int()}"
+}
+
+test "a loss is unconfirmed while a test that reached it on any night has a missing run" {
+  with_alu_farm(runs_of_a() + runs_of("d", "Rffl") + runs_of("e", "ffRf"), () => {
+    expect only_loss() == "lost?, e failed, 2027-01-03, 2"
+    result = run_command(with_history)
+    expect result.exit_code == 3 and result.stdout.contains("""
+      Unconfirmed while results are missing (1)
+        alu/carry  v1  e failed  reached on 2 nights, last on 2027-01-03
+
+      """)
+    expect_findings(1, ["alu/carry v1 lost"], fourth)
+  })
+}

@@ -108,6 +108,12 @@ pub spec fn is_reached(night: Night, point: Point) -> Bool {
   night.total(point) is some(total) and total > 0
 }
 
+pub fn Night.reaches(self, point: Point) -> Bool {
+  claim result == is_reached(self, point)
+
+  @total(point) is some(total) and total > 0
+}
+
 // Whether every run has either failed or been counted, and every model was read.
 pub spec fn lacks_nothing(night: Night) -> Bool {
   night.missing_models.is_empty() and every run in night.runs { run.outcome is :accepted | :failed }

@@ -2,16 +2,22 @@
 import ./attempts { Attempt }
 import ./catalog { Point, count_in }
 import ./causes { Explanation }
-import ./changes { Kind, happened, is_worse }
+import ./changes { Change, Kind, happened, is_worse }
 import ./gaps { is_unconfirmed }
-import ./history { History }
-import ./nights { Night, lacks_nothing }
+import ./history { History, Reach, is_reach_of }
+import ./nights { Night, is_reached, lacks_nothing }
 import ./plans { Plan }
 import ./scores { Group }
 import ./short_set
 import ./traces { Traces, model_has, run_reaches }
 
-pub data Finding { point: Point, kind: Kind, is_confirmed: Bool, explanation: Explanation }
+pub data Finding {
+  point: Point,
+  kind: Kind,
+  is_confirmed: Bool,
+  reach: Reach?,  // Just for a loss.
+  explanation: Explanation,
+}
 
 pub type Report {
   pub readonly history: History,
@@ -21,28 +27,39 @@ pub type Report {
   pub readonly groups: List<Group>,
   pub readonly short_set: List<Attempt>,
 }
-  claim are_findings_of(@findings, @history.earlier(), @now, @plan)
+  claim are_findings_of(@findings, @history, @now, @plan)
   // Nobody is sent after a loss that a run of one of its own tests could still undo.
   claim every finding in @findings {
     if finding.is_confirmed and finding.kind is :lost | :dropped {
-      has_all_results(finding.point, @history.earlier(), @now)
+      every night in @history.nights { has_all_results(finding.point, night, @now) }
     }
   }
   claim is_short_set_of(@short_set, @now)
 
-// Whether they're just the points that got worse, each once, with the right kind, and confirmed
-// unless a missing result could explain it.
-spec fn are_findings_of(findings: [Finding], before: Night, now: Night, plan: Plan) -> Bool {
+// Whether they're just the points that got worse, each once, and rightly judged.
+spec fn are_findings_of(findings: [Finding], history: History, now: Night, plan: Plan) -> Bool {
   has_all = every point: Point {
-    is_worse(before, now, plan, point) == any finding in findings { finding.point == point }
+    is_worse(history.earlier(), now, plan, point)
+      == any finding in findings { finding.point == point }
   }
 
   are_right = every finding in findings {
-    happened(before, now, plan, finding.point, finding.kind)
-      and finding.is_confirmed == not is_unconfirmed(before, now, finding.point)
+    happened(history.earlier(), now, plan, finding.point, finding.kind)
+      and is_judged(finding, history, now)
   }
 
   has_all and are_right and findings.all_distinct(finding => finding.point)
+}
+
+// Whether it's confirmed unless a missing result could explain it, and a loss has its nights.
+spec fn is_judged(finding: Finding, history: History, now: Night) -> Bool {
+  Finding { point, kind, .. } = finding
+  has_reach = match finding.reach {
+    some(reach) => kind.is_loss() and is_reach_of(reach, point, history.nights)
+    none => not kind.is_loss()
+  }
+
+  has_reach and finding.is_confirmed == not is_unconfirmed(point, kind, history.nights, now)
 }
 
 // Whether each later run of a test that reached the point has a result, or is known to lack the
@@ -77,7 +94,7 @@ pub fn Report.new(take history: History, take now: Night, take plan: Plan) -> Re
   claim identical(result.history, old history) and identical(result.now, old now)
   claim identical(result.plan, old plan)
 
-  findings = findings_of(history.earlier(), now, plan)
+  findings = findings_of(history, now, plan)
   groups = scores.roll_up(now, plan)
   chosen = short_set_of(now)
   Report { history, now, plan, findings, groups, short_set: chosen }
@@ -89,18 +106,38 @@ fn short_set_of(night: Night) -> List<Attempt> {
   short_set.choose(night.runs, night.totals.size).map(position => night.runs[position].attempt)
 }
 
-fn findings_of(before: Night, now: Night, plan: Plan) -> List<Finding> {
-  claim are_findings_of(result, before, now, plan)
+fn findings_of(history: History, now: Night, plan: Plan) -> List<Finding> {
+  claim are_findings_of(result, history, now, plan)
 
-  found = changes.compare(before, now, plan)
-    .sorted_by(change => (change.point.name[..], change.point.definition[..]))
-  traces = Traces.of(found.map(change => change.point), before, now)
-  explanations = causes.explain(traces, before, now)
-  are_confirmed = gaps.confirm(found, traces, before, now)
+  judge(changes.compare(history.earlier(), now, plan), history, now)
+    .sorted_by(finding => (finding.point.name[..], finding.point.definition[..]))
+}
+
+fn judge(found: [Change], history: History, now: Night) -> List<Finding> {
+  proved require found.all_distinct(change => change.point)
+  proved require every change in found {
+    if change.kind.is_loss() {
+      any night in history.nights { is_reached(night, change.point) }
+    }
+  }
+
+  claim result.size == found.size and every at, change in found {
+    result[at].point == change.point and result[at].kind == change.kind
+  }
+
+  claim every finding in result { is_judged(finding, history, now) }
+
+  past = history.nights
+  traces = Traces.of(found.map(change => change.point), past, now)
+  reaches =
+    found.map(change => if change.kind.is_loss() { Reach.of(change.point, past) } else { none })
+  explanations = causes.explain(traces, past[0], now)
+  are_confirmed = gaps.confirm(found, traces, past, now)
   List.filled_by(found.size, at => Finding {
     point: found[at].point,
     kind: found[at].kind,
     is_confirmed: are_confirmed[at],
+    reach: reaches[at],
     explanation: explanations[at],
   })
 }

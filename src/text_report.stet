@@ -61,7 +61,7 @@ pub fn render(report: Report, depth: Int) -> Text {
     + "Compared with {summary(report.history.earlier())}\n"
     + report.history.nights[1..].map(night => "Before that, {summary(night)}\n").join("")
     + verdict(report)
-    + findings_sections(report.findings)
+    + findings_sections(report.findings, report.history.was_asked_for)
     + scores_section(report.groups, depth)
     + plan_sections(report)
     + missing_sections(report.now)
@@ -117,7 +117,7 @@ fn verdict(report: Report) -> Text {
   text
 }
 
-fn findings_sections(findings: [Finding]) -> Text {
+fn findings_sections(findings: [Finding], shows_history: Bool) -> Text {
   claim shows_findings(result, findings)
 
   var only = List<List<Text>>(), holes = List<List<Text>>(), dropped = List<List<Text>>()
@@ -133,7 +133,7 @@ fn findings_sections(findings: [Finding]) -> Text {
       }
     }
 
-    row: List<Text> = [finding.point.name, finding.point.definition, likely_cause(finding)]
+    row = finding_row(finding, shows_history)
     if not finding.is_confirmed {
       unconfirmed.push(row)
     } else if finding.kind is :dropped {
@@ -149,6 +149,18 @@ fn findings_sections(findings: [Finding]) -> Text {
     + section(if only.is_empty() { "New holes" } else { "Other new holes" }, holes)
     + section("Reached before, and in no model now", dropped)
     + section(unconfirmed_title, unconfirmed)
+}
+
+fn finding_row(finding: Finding, shows_history: Bool) -> List<Text> {
+  claim result.size >= 2 and result[0] == finding.point.name
+  claim result[1] == finding.point.definition
+
+  var row: List<Text> = [finding.point.name, finding.point.definition, likely_cause(finding)]
+  if shows_history and finding.reach is some(reach) {
+    row.push("reached on {reach.night_count.with_noun("night")}, last on {reach.last_night}")
+  }
+
+  row
 }
 
 fn likely_cause(finding: Finding) -> Text {

@@ -2,8 +2,9 @@
 import ./catalog { Point }
 import ./nights { Night, Run }
 
-// Each list has an item for each point. `reached_by` holds positions in the earlier night's runs.
-pub data Traces { reached_by: List<List<Size>>, defined_by: List<List<Text>> }
+// `reached_by[age][at]` holds positions in the runs of the past night of that age, and
+// `defined_by[at]` holds models of the later night. Both are for the point at `at`.
+pub data Traces { reached_by: List<List<List<Size>>>, defined_by: List<List<Text>> }
 
 pub spec fn run_reaches(night: Night, run: Run, point: Point) -> Bool {
   any hit in run.hits { night.catalog.number_of(point) == hit.point }
@@ -28,22 +29,25 @@ pub spec fn are_models_that_define(models: [Text], point: Point, night: Night) -
   every model: Text { models.has(model) == model_has(night, model, point) }
 }
 
-pub spec fn are_traces_of(traces: Traces, points: [Point], before: Night, now: Night) -> Bool {
-  traces.reached_by.size == points.size
-    and traces.defined_by.size == points.size
-    and every at, point in points {
-      are_runs_that_reached(traces.reached_by[at], point, before)
-        and are_models_that_define(traces.defined_by[at], point, now)
+pub spec fn are_traces_of(traces: Traces, points: [Point], past: [Night], now: Night) -> Bool {
+  has_runs = traces.reached_by.size == past.size and every age, night in past {
+    traces.reached_by[age].size == points.size and every at, point in points {
+      are_runs_that_reached(traces.reached_by[age][at], point, night)
     }
+  }
+
+  has_runs
+    and traces.defined_by.size == points.size
+    and every at, point in points { are_models_that_define(traces.defined_by[at], point, now) }
 }
 
-pub fn Traces.of(points: [Point], before: Night, now: Night) -> Traces {
+pub fn Traces.of(points: [Point], past: [Night], now: Night) -> Traces {
   proved require points.all_distinct(point => point)
 
-  claim are_traces_of(result, points, before, now)
+  claim are_traces_of(result, points, past, now)
 
   Traces {
-    reached_by: runs_that_reached(points, before),
+    reached_by: past.map(night => runs_that_reached(points, night)),
     defined_by: models_that_define(points, now),
   }
 }
