@@ -15,21 +15,22 @@ pub data Cause { fate: Fate, first_test: Text, test_count: Size }
 // `causes` has the one that accounts for most tests first.
 pub data Explanation { only_test: Text?, causes: List<Cause> }
 
-// Returns an explanation for each traced point. It has no causes if nothing reached the point
-// before.
-pub fn explain(traces: Traces, before: Night, now: Night) -> List<Explanation> {
-  reached_by = traces.reached_by[0]
-  defined_by = traces.defined_by
-  history = History.of(before, now)
+// Returns an explanation for each traced point, by the past night whose age it has in `ages`. It
+// has no causes if that night didn't reach the point.
+pub fn explain(traces: Traces, ages: [Size], past: [Night], now: Night) -> List<Explanation> {
+  var explanations = List.filled(ages.size, Explanation { only_test: none, causes: [] })
+  for age, of_night in List.filled_by(ages.size, at => at).group_by(at => ages[at]) {
+    reached_by = traces.reached_by[age]
+    schedules = Schedules.of(past[age], now)
 
-  // A run has the same fate for all the points that are in the same models.
-  var explanations = List.filled(reached_by.size, Explanation { only_test: none, causes: [] })
-  for models, group in List.filled_by(reached_by.size, at => at).group_by(at => defined_by[at]) {
-    var positions = Set<Size>()
-    for at in group { positions.extend(reached_by[at]) }
-    fates = history.fates(positions.keys(), Set.of(models))
-    for at in group {
-      explanations[at] = summarize(reached_by[at], before.runs, fates)
+    // A run has the same fate for all the points that are in the same models.
+    for models, group in of_night.group_by(at => traces.defined_by[at]) {
+      var positions = Set<Size>()
+      for at in group { positions.extend(reached_by[at]) }
+      fates = schedules.fates(positions.keys(), Set.of(models))
+      for at in group {
+        explanations[at] = summarize(reached_by[at], past[age].runs, fates)
+      }
     }
   }
 
@@ -52,14 +53,14 @@ fn summarize(positions: [Size], runs: [Run], fates: Map<Size, Fate>) -> Explanat
 data LaterRun { seed: u64?, outcome: Outcome }
 
 // What was run on the two nights.
-type History {
+type Schedules {
   earlier: List<Attempt>,
   later: Map<(Text, Text), List<LaterRun>>,  // By test and model.
   new_models: Map<Text, List<Text>>,  // For each later test, the models that it hadn't run on.
   missing_models: Set<Text>,
 }
 
-fn History.of(before: Night, now: Night) -> History {
+fn Schedules.of(before: Night, now: Night) -> Schedules {
   var later = Map<(Text, Text), List<LaterRun>>(), new_models = Map<Text, List<Text>>()
   for run in now.runs {
     edit runs = later.get_or_insert((run.attempt.test_name, run.attempt.model), [])
@@ -74,12 +75,12 @@ fn History.of(before: Night, now: Night) -> History {
   }
 
   missing_models = Set.of(now.missing_models.map(missing => missing.model))
-  History { earlier, later, new_models, missing_models }
+  Schedules { earlier, later, new_models, missing_models }
 }
 
 // Returns the fates of the earlier runs at these positions, for a point that's now in `models`.
 // A run is matched with its successors that have its seed, or failing that, with all of them.
-fn History.fates(self, positions: [Size], models: Set<Text>) -> Map<Size, Fate> {
+fn Schedules.fates(self, positions: [Size], models: Set<Text>) -> Map<Size, Fate> {
   var fates = Map<Size, Fate>()
   groups = positions.group_by(at => (@earlier[at].test_name, @earlier[at].model))
   for (test_name, model), group in groups {
@@ -104,7 +105,7 @@ fn History.fates(self, positions: [Size], models: Set<Text>) -> Map<Size, Fate> 
 
 // Returns the later runs that took the place of this test on this model. Many blocks can have a
 // test of one name, so a run on another model only counts if that may be this one, rebuilt.
-fn History.successors(self, test_name: Str, model: Str, with_point: Set<Text>) -> List<LaterRun> {
+fn Schedules.successors(self, test_name: Str, model: Str, with_point: Set<Text>) -> List<LaterRun> {
   if @later.get((test_name, model)) is some(runs) { return runs }
 
   candidates = @new_models.get(test_name) else return []

@@ -3,7 +3,7 @@ import ./samples { SampleRun, ran, sample_night, sample_point }
 fn explained(before: [SampleRun], now: [SampleRun]) -> Explanation {
   earlier = sample_night(6, "b a", before)
   later = sample_night(7, "a b", now)
-  explain(Traces.of([sample_point("a")], [earlier], later), earlier, later)[0]
+  explain(Traces.of([sample_point("a")], [earlier], later), [0], [earlier], later)[0]
 }
 
 fn fate_after(now: [SampleRun]) -> Fate { explained([ran("x", "a", seed: 1)], now).causes[0].fate }

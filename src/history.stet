@@ -1,6 +1,7 @@
 // The nights that the later one is compared with.
 import time
 import ./catalog { Point }
+import ./changes { Change, Kind, happened, is_worse }
 import ./nights { Night, is_reached }
 import ./plans { Plan }
 import ./scores { Percent }
@@ -51,4 +52,42 @@ pub fn Reach.of(point: Point, nights: [Night]) -> Reach? {
   age = try nights.find_where(night => night.reaches(point))
   night_count = nights.count(night => night.reaches(point))
   Reach { last_night: nights[age].date, age, night_count }
+}
+
+// Whether the point was last reached before the earlier night, and is worse off than it was then.
+pub spec fn is_older_loss(point: Point, past: [Night], now: Night, plan: Plan) -> Bool {
+  any age in 1..past.size {
+    was_last_reached(past, point, age) and is_worse(past[age], now, plan, point)
+  }
+}
+
+// Whether it has the kind that it would have if --since had named the last night that reached it.
+pub spec fn has_older_kind(
+  point: Point,
+  kind: Kind,
+  past: [Night],
+  now: Night,
+  plan: Plan,
+) -> Bool {
+  kind.is_loss() and any age in 1..past.size {
+    was_last_reached(past, point, age) and happened(past[age], now, plan, point, kind)
+  }
+}
+
+pub fn older_losses(past: [Night], now: Night, plan: Plan) -> List<Change> {
+  claim every point: Point {
+    is_older_loss(point, past, now, plan) == any change in result { change.point == point }
+  }
+
+  claim every change in result { has_older_kind(change.point, change.kind, past, now, plan) }
+  claim result.all_distinct(change => change.point)
+
+  var found = List<Change>()
+  for age in 1..past.size {
+    found.append(changes.compare(past[age], now, plan).filter(change => {
+      change.kind.is_loss() and not past[..age].any(newer => newer.reaches(change.point))
+    }))
+  }
+
+  found
 }

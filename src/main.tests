@@ -1117,3 +1117,71 @@ test "a loss is unconfirmed while a test that reached it on any night has a miss
     expect_findings(1, ["alu/carry v1 lost"], fourth)
   })
 }
+
+// Checks the exit code, and that alu/carry has one row, under this heading.
+fn expect_carry_under(heading: Str, exit_code: Int, options: Str = with_history) {
+  result = run_command(options)
+  expect result.exit_code == exit_code
+  expect headings_over(result.stdout, "alu/carry@v1") == ["{heading} (1)"]
+}
+
+// Writes a plan that exempts alu/carry up to this day of January, and returns the options for it.
+fn exempting_carry(until: Int) -> Text {
+  exemption = "\"path\": \"alu/carry\", \"until\": \"2027-01-0{until}\", \"reason\": \"r\""
+  write_file("plan.json", `{"exemptions": [{` + exemption + "}]}")
+  "{with_history} --plan plan.json"
+}
+
+test "a loss that nobody mends stays in view, until it's older than the history" {
+  with_alu_farm(runs_of_a() + runs_of("d", "Rfff"), () => {
+    expect only_loss() == "lost, d failed, 2027-01-01, 1"
+    expect_carry_under("Still lost", 1)
+    expect_findings(0, [], "{fourth} --history 2")
+    expect_findings(0, [], fourth)
+    expect_findings(0, [], exempting_carry(4))
+  })
+}
+
+test "an older loss takes the place of an expired exemption" {
+  with_alu_farm(runs_of_a() + runs_of("d", "Rfff"), () => {
+    expect_findings(1, ["alu/carry v1 lost"], exempting_carry(3))
+    expect_carry_under("Still lost", 1, exempting_carry(3))
+  })
+}
+
+test "an older loss that takes another finding's place is unconfirmed while its test is missing" {
+  with_alu_farm(runs_of_a() + runs_of("d", "Rffl"), () => {
+    expect_findings(3, ["alu/carry v1 lost?"], exempting_carry(3))
+    expect_carry_under("Unconfirmed while results are missing", 3, exempting_carry(3))
+    expect_findings(1, ["alu/carry v1 exemption_expired"], "{fourth} --plan plan.json")
+  })
+}
+
+test "an older loss has the causes of the last night that reached it" {
+  with_alu_farm(runs_of_a() + runs_of("d", "Rfff") + runs_of("e", "mRm-"), () => {
+    expect only_loss() == "lost, e not_scheduled, 2027-01-02, 2"
+  })
+}
+
+test "an older loss is dropped if it's in no model now, unless it has been replaced" {
+  has_dma = each(false, true)
+  entries = (runs_of_a() + runs_of("d", "RRRR")).map(entry => {
+    if entry.day > 1 { return entry }
+    extra = if has_dma and entry.name == "d" { `, "dma/go": 1` } else { "" }
+    Entry { ..entry, model: "old", counts: entry.counts + extra }
+  })
+
+  with_alu_farm(entries, () => {
+    extra = if has_dma { `, "dma/go": "v1"` } else { "" }
+    Peers.define("old", `"alu/add": "v1", "alu/carry": "v0"` + extra)
+    if not has_dma { return expect_findings(0, [], with_history) }
+
+    expect only_loss() == "dropped, d ran_on_other_models, 2027-01-01, 1"
+    result = run_command(with_history)
+    expect result.exit_code == 1 and result.stdout.contains("""
+      Still lost (1)
+        dma/go  v1  d only ran on other models  reached on 1 night, last on 2027-01-01
+
+      """)
+  })
+}

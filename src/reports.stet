@@ -4,7 +4,7 @@ import ./catalog { Point, count_in }
 import ./causes { Explanation }
 import ./changes { Change, Kind, happened, is_worse }
 import ./gaps { is_unconfirmed }
-import ./history { History, Reach, is_reach_of }
+import ./history { History, Reach, has_older_kind, is_older_loss, is_reach_of, older_losses }
 import ./nights { Night, is_reached, lacks_nothing }
 import ./plans { Plan }
 import ./scores { Group }
@@ -18,6 +18,8 @@ pub data Finding {
   reach: Reach?,  // Just for a loss.
   explanation: Explanation,
 }
+
+pub fn Finding.is_older(self) -> Bool { @reach is some(reach) and reach.age > 0 }
 
 pub type Report {
   pub readonly history: History,
@@ -39,13 +41,19 @@ pub type Report {
 // Whether they're just the points that got worse, each once, and rightly judged.
 spec fn are_findings_of(findings: [Finding], history: History, now: Night, plan: Plan) -> Bool {
   has_all = every point: Point {
-    is_worse(history.earlier(), now, plan, point)
+    (is_worse(history.earlier(), now, plan, point)
+        or is_older_loss(point, history.nights, now, plan))
       == any finding in findings { finding.point == point }
   }
 
   are_right = every finding in findings {
-    happened(history.earlier(), now, plan, finding.point, finding.kind)
-      and is_judged(finding, history, now)
+    has_kind = if is_older_loss(finding.point, history.nights, now, plan) {
+      has_older_kind(finding.point, finding.kind, history.nights, now, plan)
+    } else {
+      happened(history.earlier(), now, plan, finding.point, finding.kind)
+    }
+
+    has_kind and is_judged(finding, history, now)
   }
 
   has_all and are_right and findings.all_distinct(finding => finding.point)
@@ -109,8 +117,18 @@ fn short_set_of(night: Night) -> List<Attempt> {
 fn findings_of(history: History, now: Night, plan: Plan) -> List<Finding> {
   claim are_findings_of(result, history, now, plan)
 
-  judge(changes.compare(history.earlier(), now, plan), history, now)
-    .sorted_by(finding => (finding.point.name[..], finding.point.definition[..]))
+  recent = judge(changes.compare(history.earlier(), now, plan), history, now)
+  older = judge(older_losses(history.nights, now, plan), history, now)
+  combine(recent, older)
+}
+
+// An older loss takes the place of any other finding about its point.
+fn combine(take recent: List<Finding>, take older: List<Finding>) -> List<Finding> {
+  taken = Set.of(older.map(finding => finding.point))
+  recent.retain(finding => not taken.has(finding.point))
+  recent.append(older)
+  recent.sort_by(finding => (finding.point.name[..], finding.point.definition[..]))
+  recent
 }
 
 fn judge(found: [Change], history: History, now: Night) -> List<Finding> {
@@ -127,11 +145,12 @@ fn judge(found: [Change], history: History, now: Night) -> List<Finding> {
 
   claim every finding in result { is_judged(finding, history, now) }
 
+  if found.is_empty() { return [] }
   past = history.nights
   traces = Traces.of(found.map(change => change.point), past, now)
   reaches =
     found.map(change => if change.kind.is_loss() { Reach.of(change.point, past) } else { none })
-  explanations = causes.explain(traces, past[0], now)
+  explanations = causes.explain(traces, reaches.map(reach => reach?.age else 0), past, now)
   are_confirmed = gaps.confirm(found, traces, past, now)
   List.filled_by(found.size, at => Finding {
     point: found[at].point,

@@ -121,13 +121,14 @@ fn findings_sections(findings: [Finding], shows_history: Bool) -> Text {
   claim shows_findings(result, findings)
 
   var only = List<List<Text>>(), holes = List<List<Text>>(), dropped = List<List<Text>>()
-  var unconfirmed = List<List<Text>>()
+  var still_lost = List<List<Text>>(), unconfirmed = List<List<Text>>()
   for at, finding in findings {
     invariant every done in findings[..at] {
       if done.is_confirmed {
         is_among(only, done.point.name, done.point.definition)
           or is_among(holes, done.point.name, done.point.definition)
           or is_among(dropped, done.point.name, done.point.definition)
+          or is_among(still_lost, done.point.name, done.point.definition)
       } else {
         is_among(unconfirmed, done.point.name, done.point.definition)
       }
@@ -136,6 +137,8 @@ fn findings_sections(findings: [Finding], shows_history: Bool) -> Text {
     row = finding_row(finding, shows_history)
     if not finding.is_confirmed {
       unconfirmed.push(row)
+    } else if finding.is_older() {
+      still_lost.push(row)
     } else if finding.kind is :dropped {
       dropped.push(row)
     } else if finding.explanation.only_test is not none {
@@ -148,6 +151,7 @@ fn findings_sections(findings: [Finding], shows_history: Bool) -> Text {
   section("New holes that lost their only test", only)
     + section(if only.is_empty() { "New holes" } else { "Other new holes" }, holes)
     + section("Reached before, and in no model now", dropped)
+    + section("Still lost", still_lost)
     + section(unconfirmed_title, unconfirmed)
 }
 
