@@ -37,6 +37,7 @@ data FindingEntry {
   definition: Text,
   kind: Kind,
   is_confirmed: Bool,
+  is_chance: Bool?,
   last_reached: time.Date?,
   nights_reached: Int?,
   only_test: Text?,
@@ -59,7 +60,7 @@ spec fn describes(entry: NightEntry, night: Night) -> Bool {
 }
 
 spec fn has_history(entry: FindingEntry, finding: Finding) -> Bool {
-  match finding.reach {
+  entry.is_chance == finding.is_chance and match finding.reach {
     some(reach) =>
       entry.last_reached == reach.last_night and entry.nights_reached == reach.night_count
     none => entry.last_reached is none and entry.nights_reached is none
@@ -67,7 +68,7 @@ spec fn has_history(entry: FindingEntry, finding: Finding) -> Bool {
 }
 
 spec fn has_no_history(entry: FindingEntry) -> Bool {
-  entry.last_reached is none and entry.nights_reached is none
+  entry.is_chance is none and entry.last_reached is none and entry.nights_reached is none
 }
 
 pub fn render(report: Report) -> Text {
@@ -148,6 +149,7 @@ fn finding_entry(finding: Finding, shows_history: Bool) -> FindingEntry {
     definition: finding.point.definition,
     kind: finding.kind,
     is_confirmed: finding.is_confirmed,
+    is_chance: if shows_history { finding.is_chance } else { none },
     last_reached: reach?.last_night,
     nights_reached: reach?.night_count,
     only_test: finding.explanation.only_test,

@@ -43,6 +43,7 @@ table Exit       | code: u8 {
   bad_usage      | 2
   incomplete     | 3
   no_report      | 4
+  only_chance    | 5
 }
 
 data Failure { exit: Exit, message: Text }
@@ -86,18 +87,27 @@ fn collect_night(collector: Collector, date: time.Date, patience: Duration) -> N
   }
 }
 
-// Report's own claims say which findings it has, and which of them are confirmed.
+// Report's own claims say which findings it has, and which of them are confirmed or chance.
 spec fn is_right_code(code: u8, report: Report) -> Bool {
-  has_loss = any finding in report.findings { finding.is_confirmed }
-  is_open = not report.findings.is_empty() or has_gap(report.history, report.now)
-  code == if has_loss { 1 } else if is_open { 3 } else { 0 }
+  if any finding in report.findings { finding.is_confirmed and not finding.is_chance } {
+    return code == 1
+  }
+
+  if has_gap(report.history, report.now) { return code == 3 }
+  if report.findings.is_empty() { return code == 0 }
+  code == 5 and every finding in report.findings { finding.is_chance }
 }
 
 fn exit_for(report: Report) -> Exit {
   claim is_right_code(result.code, report)
 
-  if report.findings.any(finding => finding.is_confirmed) { return :something_lost }
-  if report.findings.is_empty() and report.is_complete() { :nothing_lost } else { :incomplete }
+  if report.findings.any(finding => finding.is_confirmed and not finding.is_chance) {
+    return :something_lost
+  }
+
+  // A finding can only be unconfirmed if something is missing, so past here all are chance.
+  if not report.is_complete() { return :incomplete }
+  if report.findings.is_empty() { :nothing_lost } else { :only_chance }
 }
 
 // Whether the code is right for a report that has been printed.

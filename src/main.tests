@@ -1185,3 +1185,133 @@ test "an older loss is dropped if it's in no model now, unless it has been repla
       """)
   })
 }
+
+// ## Chance
+
+// Returns the runs of the test r, each with a seed of its own. It has `run_count` runs a night, and
+// `reaching` says how many of them reach alu/carry on each.
+fn random_runs(run_count: Int, reaching: [Int]) -> List<Entry> {
+  var entries = List<Entry>()
+  for at, reach_count in reaching {
+    for index in 0..run_count {
+      seed = 100 * (at + 1) + index
+      counts = if index < reach_count { `"alu/carry": 1` } else { "" }
+      entries.push(Entry { month: 1, day: at + 1, run: "r{seed}", name: "r", seed, counts })
+    }
+  }
+
+  entries
+}
+
+const lost_only_test = "New holes that lost their only test"
+
+test "a rare point that its test often misses is probably chance" {
+  with_alu_farm(runs_of_a() + random_runs(2, [0, 0, 1, 0]), () => {
+    expect_carry_under("Probably chance", 5)
+    expect_carry_under("Probably chance", 5, "{fourth} --history 1")
+    expect_carry_under(lost_only_test, 1, fourth)
+    expect json.parse(run_command("{with_history} --json").stdout).at("findings").json()
+      == `[{"name":"alu/carry","definition":"v1","kind":"lost","is_confirmed":true,`
+        + `"is_chance":true,"last_reached":"2027-01-03","nights_reached":1,"only_test":"r",`
+        + `"causes":[{"cause":"passed_with_other_seeds","first_test":"r","test_count":1}]}]`
+  })
+}
+
+test "an older loss that's chance is no finding, and takes no other's place" {
+  with_alu_farm(runs_of_a() + random_runs(2, [0, 1, 0, 0]), () => {
+    expect_findings(0, [], with_history)
+    expect_carry_under("New holes", 1, exempting_carry(3))
+    expect json.parse(run_command("{exempting_carry(3)} --json").stdout).at("findings").json()
+      == `[{"name":"alu/carry","definition":"v1","kind":"exemption_expired","is_confirmed":true,`
+        + `"is_chance":false,"causes":[]}]`
+  })
+}
+
+test "a loss isn't chance if its test failed, or passed with the seed that had reached it" {
+  [first, second] = random_runs(2, [0, 0, 0, 0])[6..] else panic("there are two on the 4th")
+  later = each(
+    [Entry { ..first, status: :failed }, Entry { ..second, status: :failed }],
+    [first, Entry { ..second, seed: 300 }],
+  )
+  with_alu_farm(runs_of_a() + random_runs(2, [0, 0, 1]) + later, () => {
+    expect_carry_under(lost_only_test, 1)
+  })
+}
+
+test "only a miss on or before a test's last reach makes a loss chance" {
+  (reaching, heading, exit_code, nights) = each(
+    ([1, 1, 1, 0], lost_only_test, 1, "2027-01-03, 3"),
+    ([1, 1, 0, 0], "Still lost", 1, "2027-01-02, 2"),
+    ([1, 0, 1, 0], "Probably chance", 5, "2027-01-03, 2"),
+  )
+  with_alu_farm(runs_of_a() + random_runs(1, reaching), () => {
+    expect_carry_under(heading, exit_code)
+    expect only_loss() == "lost, r passed_with_other_seeds, {nights}"
+  })
+}
+
+test "a loss isn't chance if 10 runs a night reached it, over the nights when any did" {
+  (on_third, heading, exit_code) = each((8, lost_only_test, 1), (7, "Probably chance", 5))
+  with_alu_farm(runs_of_a() + random_runs(20, [12, 0, on_third, 0]), () => {
+    expect_carry_under(heading, exit_code)
+  })
+}
+
+test "a loss isn't chance if any test that reached it hadn't missed it by then" {
+  with_alu_farm(runs_of_a() + random_runs(2, [0, 0, 1, 0]) + runs_of("d", "Rmmm"), () => {
+    expect_carry_under(lost_only_test, 1)
+  })
+}
+
+test "a run that wasn't accepted, or whose model lacks the point, is no miss" {
+  run = Entry { month: 1, day: 2, run: "x", name: "r", seed: 1 }
+  other = each(
+    Entry { ..run, status: :failed },
+    Entry { ..run, delivery: :late },
+    Entry { ..run, model: "revised" },
+  )
+  with_alu_farm(runs_of_a() + random_runs(1, [1, 1, 1, 0]) + [other], () => {
+    Peers.define("revised", `"alu/carry": "v2"`)
+    expect_carry_under(lost_only_test, 1)
+  })
+}
+
+test "chance alone gives exit code 3 while anything is missing" {
+  with_alu_farm(runs_of_a("lRRR") + random_runs(2, [0, 0, 1, 0]), () => {
+    expect_carry_under("Probably chance", 3)
+  })
+}
+
+test "older losses come before the unconfirmed findings, and chance comes last" {
+  run = Entry { month: 1, day: 3, run: "", model: "dma", seed: 1 }
+  var entries = runs_of_a("RRRf") + runs_of("d", "Rfff")
+  for name in ["go", "stop"] {
+    entries.extend([
+      Entry { ..run, name, run: "{name} hit", counts: "\"dma/{name}\": 1" },
+      Entry { ..run, name, run: "{name} miss", seed: 2 },
+      Entry { ..run, name, day: 4, run: "{name} 3", seed: 3 },
+      Entry { ..run, name, day: 4, run: "{name} 4", seed: 4 },
+    ])
+  }
+
+  entries.push(Entry { ..run, name: "stop", day: 4, run: "stop 5", seed: 5, delivery: :late })
+  with_alu_farm(entries, () => {
+    Peers.define("dma", `"dma/go": "v1", "dma/stop": "v1"`)
+    result = run_command(with_history)
+    expect result.exit_code == 1 and result.stdout.contains("""
+      New holes that lost their only test (1)
+        alu/add  v1  a failed  reached on 3 nights, last on 2027-01-03
+
+      Still lost (1)
+        alu/carry  v1  d failed  reached on 1 night, last on 2027-01-01
+
+      Unconfirmed while results are missing (1)
+        dma/stop  v1  stop passed with other seeds, so it may be chance  reached on 1 night, last on 2027-01-03  probably chance
+
+      Probably chance (1)
+        dma/go  v1  go passed with other seeds, so it may be chance  reached on 1 night, last on 2027-01-03
+
+      Scores
+      """)
+  })
+}

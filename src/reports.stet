@@ -2,6 +2,7 @@
 import ./attempts { Attempt }
 import ./catalog { Point, count_in }
 import ./causes { Explanation }
+import ./chance { is_chance }
 import ./changes { Change, Kind, happened, is_worse }
 import ./gaps { is_unconfirmed }
 import ./history { History, Reach, has_older_kind, is_older_loss, is_reach_of, older_losses }
@@ -15,6 +16,7 @@ pub data Finding {
   point: Point,
   kind: Kind,
   is_confirmed: Bool,
+  is_chance: Bool,
   reach: Reach?,  // Just for a loss.
   explanation: Explanation,
 }
@@ -26,10 +28,12 @@ pub type Report {
   pub readonly now: Night,
   pub readonly plan: Plan,
   pub readonly findings: List<Finding>,
+  older: ProofOnly<List<Finding>>,  // Every older loss, even if it's chance.
   pub readonly groups: List<Group>,
   pub readonly short_set: List<Attempt>,
 }
-  claim are_findings_of(@findings, @history, @now, @plan)
+  claim are_older_losses_of(@older, @history, @now, @plan)
+  claim are_findings_of(@findings, @older, @history, @now, @plan)
   // Nobody is sent after a loss that a run of one of its own tests could still undo.
   claim every finding in @findings {
     if finding.is_confirmed and finding.kind is :lost | :dropped {
@@ -38,36 +42,60 @@ pub type Report {
   }
   claim is_short_set_of(@short_set, @now)
 
-// Whether they're just the points that got worse, each once, and rightly judged.
-spec fn are_findings_of(findings: [Finding], history: History, now: Night, plan: Plan) -> Bool {
+spec fn is_listed(point: Point, findings: [Finding]) -> Bool {
+  any finding in findings { finding.point == point }
+}
+
+// Whether they're just the older losses, each once, and rightly judged.
+spec fn are_older_losses_of(older: [Finding], history: History, now: Night, plan: Plan) -> Bool {
   has_all = every point: Point {
-    (is_worse(history.earlier(), now, plan, point)
-        or is_older_loss(point, history.nights, now, plan))
-      == any finding in findings { finding.point == point }
+    is_older_loss(point, history.nights, now, plan) == is_listed(point, older)
+  }
+
+  are_right = every loss in older {
+    has_older_kind(loss.point, loss.kind, history.nights, now, plan)
+      and is_judged(loss, history, now)
+  }
+
+  has_all and are_right and older.all_distinct(loss => loss.point)
+}
+
+// Whether they're just the older losses that aren't chance and the other points that got worse,
+// each once, and rightly judged.
+spec fn are_findings_of(
+  findings: [Finding],
+  older: [Finding],
+  history: History,
+  now: Night,
+  plan: Plan,
+) -> Bool {
+  has_older = every loss in older { loss.is_chance or findings.has(loss) }
+  has_recent = every point: Point {
+    if is_worse(history.earlier(), now, plan, point) { is_listed(point, findings) }
   }
 
   are_right = every finding in findings {
-    has_kind = if is_older_loss(finding.point, history.nights, now, plan) {
-      has_older_kind(finding.point, finding.kind, history.nights, now, plan)
-    } else {
-      happened(history.earlier(), now, plan, finding.point, finding.kind)
-    }
-
-    has_kind and is_judged(finding, history, now)
+    is_recent = is_worse(history.earlier(), now, plan, finding.point)
+      and happened(history.earlier(), now, plan, finding.point, finding.kind)
+    (is_recent or (older.has(finding) and not finding.is_chance))
+      and is_judged(finding, history, now)
   }
 
-  has_all and are_right and findings.all_distinct(finding => finding.point)
+  has_older and has_recent and are_right and findings.all_distinct(finding => finding.point)
 }
 
-// Whether it's confirmed unless a missing result could explain it, and a loss has its nights.
+// Whether a loss has its nights, and it's confirmed or chance just when the rules say so.
 spec fn is_judged(finding: Finding, history: History, now: Night) -> Bool {
-  Finding { point, kind, .. } = finding
+  Finding { point, kind, explanation, .. } = finding
   has_reach = match finding.reach {
     some(reach) => kind.is_loss() and is_reach_of(reach, point, history.nights)
     none => not kind.is_loss()
   }
 
-  has_reach and finding.is_confirmed == not is_unconfirmed(point, kind, history.nights, now)
+  has_reach
+    and finding.is_confirmed == not is_unconfirmed(point, kind, history.nights, now)
+    and finding.is_chance
+      == (history.was_asked_for and is_chance(point, kind, explanation, history.nights))
 }
 
 // Whether each later run of a test that reached the point has a result, or is known to lack the
@@ -102,10 +130,11 @@ pub fn Report.new(take history: History, take now: Night, take plan: Plan) -> Re
   claim identical(result.history, old history) and identical(result.now, old now)
   claim identical(result.plan, old plan)
 
-  findings = findings_of(history, now, plan)
+  older = judge_older(history, now, plan)
+  findings = findings_of(older, history, now, plan)
   groups = scores.roll_up(now, plan)
   chosen = short_set_of(now)
-  Report { history, now, plan, findings, groups, short_set: chosen }
+  Report { history, now, plan, findings, older: proof_only(older), groups, short_set: chosen }
 }
 
 fn short_set_of(night: Night) -> List<Attempt> {
@@ -114,12 +143,19 @@ fn short_set_of(night: Night) -> List<Attempt> {
   short_set.choose(night.runs, night.totals.size).map(position => night.runs[position].attempt)
 }
 
-fn findings_of(history: History, now: Night, plan: Plan) -> List<Finding> {
-  claim are_findings_of(result, history, now, plan)
+fn judge_older(history: History, now: Night, plan: Plan) -> List<Finding> {
+  claim are_older_losses_of(result, history, now, plan)
+
+  judge(older_losses(history.nights, now, plan), history, now)
+}
+
+fn findings_of(older: [Finding], history: History, now: Night, plan: Plan) -> List<Finding> {
+  proved require are_older_losses_of(older, history, now, plan)
+
+  claim are_findings_of(result, older, history, now, plan)
 
   recent = judge(changes.compare(history.earlier(), now, plan), history, now)
-  older = judge(older_losses(history.nights, now, plan), history, now)
-  combine(recent, older)
+  combine(recent, older.filter(loss => not loss.is_chance))
 }
 
 // An older loss takes the place of any other finding about its point.
@@ -152,10 +188,17 @@ fn judge(found: [Change], history: History, now: Night) -> List<Finding> {
     found.map(change => if change.kind.is_loss() { Reach.of(change.point, past) } else { none })
   explanations = causes.explain(traces, reaches.map(reach => reach?.age else 0), past, now)
   are_confirmed = gaps.confirm(found, traces, past, now)
+  are_chance = if history.was_asked_for {
+    chance.guess(found, explanations, traces, past)
+  } else {
+    List.filled(found.size, false)
+  }
+
   List.filled_by(found.size, at => Finding {
     point: found[at].point,
     kind: found[at].kind,
     is_confirmed: are_confirmed[at],
+    is_chance: are_chance[at],
     reach: reaches[at],
     explanation: explanations[at],
   })

@@ -8,6 +8,7 @@ import ./scores { Group, Percent }
 
 const max_aligned_bytes = 300
 const unconfirmed_title = "Unconfirmed while results are missing"
+const chance_title = "Probably chance"
 
 spec fn is_among(rows: [List<Text>], first: Str, second: Str) -> Bool {
   any row in rows { row.size >= 2 and row[0] == first and row[1] == second }
@@ -18,13 +19,14 @@ spec fn has_row(output: Str, first: Str, second: Str) -> Bool {
   any section(_, rows) returned text { output.contains(text) and is_among(rows, first, second) }
 }
 
-// Each has a row, under a heading that says whether it's confirmed.
+// Each has a row, under a heading that says whether it's confirmed, and if so, whether it's chance.
 spec fn shows_findings(output: Str, findings: [Finding]) -> Bool {
   every finding in findings {
     any section(title, rows) returned text {
       output.contains(text)
         and is_among(rows, finding.point.name, finding.point.definition)
         and (title == unconfirmed_title) == not finding.is_confirmed
+        and (title == chance_title) == (finding.is_confirmed and finding.is_chance)
     }
   }
 }
@@ -122,9 +124,12 @@ fn findings_sections(findings: [Finding], shows_history: Bool) -> Text {
 
   var only = List<List<Text>>(), holes = List<List<Text>>(), dropped = List<List<Text>>()
   var still_lost = List<List<Text>>(), unconfirmed = List<List<Text>>()
+  var chance = List<List<Text>>()
   for at, finding in findings {
     invariant every done in findings[..at] {
-      if done.is_confirmed {
+      if done.is_confirmed and done.is_chance {
+        is_among(chance, done.point.name, done.point.definition)
+      } else if done.is_confirmed {
         is_among(only, done.point.name, done.point.definition)
           or is_among(holes, done.point.name, done.point.definition)
           or is_among(dropped, done.point.name, done.point.definition)
@@ -137,6 +142,8 @@ fn findings_sections(findings: [Finding], shows_history: Bool) -> Text {
     row = finding_row(finding, shows_history)
     if not finding.is_confirmed {
       unconfirmed.push(row)
+    } else if finding.is_chance {
+      chance.push(row)
     } else if finding.is_older() {
       still_lost.push(row)
     } else if finding.kind is :dropped {
@@ -153,6 +160,7 @@ fn findings_sections(findings: [Finding], shows_history: Bool) -> Text {
     + section("Reached before, and in no model now", dropped)
     + section("Still lost", still_lost)
     + section(unconfirmed_title, unconfirmed)
+    + section(chance_title, chance)
 }
 
 fn finding_row(finding: Finding, shows_history: Bool) -> List<Text> {
@@ -164,6 +172,7 @@ fn finding_row(finding: Finding, shows_history: Bool) -> List<Text> {
     row.push("reached on {reach.night_count.with_noun("night")}, last on {reach.last_night}")
   }
 
+  if finding.is_chance and not finding.is_confirmed { row.push("probably chance") }
   row
 }
 

@@ -29,14 +29,15 @@ pub spec fn are_models_that_define(models: [Text], point: Point, night: Night) -
   every model: Text { models.has(model) == model_has(night, model, point) }
 }
 
-pub spec fn are_traces_of(traces: Traces, points: [Point], past: [Night], now: Night) -> Bool {
-  has_runs = traces.reached_by.size == past.size and every age, night in past {
-    traces.reached_by[age].size == points.size and every at, point in points {
-      are_runs_that_reached(traces.reached_by[age][at], point, night)
-    }
+pub spec fn Traces.has_runs_of(self, points: [Point], past: [Night]) -> Bool {
+  @reached_by.size == past.size and every age, night in past {
+    @reached_by[age].size == points.size
+      and every at, point in points { are_runs_that_reached(@reached_by[age][at], point, night) }
   }
+}
 
-  has_runs
+pub spec fn are_traces_of(traces: Traces, points: [Point], past: [Night], now: Night) -> Bool {
+  traces.has_runs_of(points, past)
     and traces.defined_by.size == points.size
     and every at, point in points { are_models_that_define(traces.defined_by[at], point, now) }
 }
@@ -69,7 +70,7 @@ fn runs_that_reached(points: [Point], night: Night) -> List<List<Size>> {
   found
 }
 
-fn models_that_define(points: [Point], night: Night) -> List<List<Text>> {
+pub fn models_that_define(points: [Point], night: Night) -> List<List<Text>> {
   proved require points.all_distinct(point => point)
 
   claim result.size == points.size
