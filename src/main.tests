@@ -820,6 +820,12 @@ fn Job.is_accepted(self) -> Bool {
 
 fn Job.is_missing(self) -> Bool { not @is_accepted() and @condition().0 is not :failed }
 
+fn define_designs() {
+  for design in [Design.core, :revised, :extra] {
+    Peers.define(design.name, design.members(definition => "\"{definition}\""))
+  }
+}
+
 fn add_jobs(day: Int, jobs: [Job]) {
   for at, job in jobs {
     (status, delivery) = job.condition()
@@ -876,10 +882,7 @@ test "each finding is listed once, and is confirmed unless a missing result coul
   later: Jobs,
 ) {
   with_farm(() => {
-    for design in [Design.core, :revised, :extra] {
-      Peers.define(design.name, design.members(definition => "\"{definition}\""))
-    }
-
+    define_designs()
     add_jobs(27, earlier)
     add_jobs(28, later)
     as_json = run_command("--json")
@@ -1313,5 +1316,163 @@ test "older losses come before the unconfirmed findings, and chance comes last" 
 
       Scores
       """)
+  })
+}
+
+// ## A plain model of the history
+
+// Any job at all is possible, but most are sound, so that plenty of losses are chance.
+type Draw = hit(TestName) | miss(TestName) | odd(Job)
+type Draws = List<Draw> where it.size <= 4
+type ExemptNights = Int where 0 <= it <= 4
+
+// A sound job has a seed on the later night alone, so there it passes with another seed.
+fn jobs_of(draws: [Draw], has_seed: Bool) -> List<Job> {
+  draws.map(draw => match draw {
+    :hit(name) | :miss(name) => Job {
+      row: Row { name, design: :core, has_seed },
+      second: none,
+      trouble: none,
+      is_idle: draw is :miss(_),
+    }
+    :odd(job) => job
+  })
+}
+
+fn Job.could_reach(self, point: Str) -> Bool { @is_accepted() and @row.design.has(point) }
+fn Job.reaches(self, point: Str) -> Bool { @could_reach(point) and not @is_idle }
+
+// What a finding says with or without a history.
+data Verdict { kind: Text, only_test: Text?, causes: List<(Text, Text, Int)> }
+
+data Listed { verdict: Verdict, is_confirmed: Bool, is_chance: Bool?, reach: (Text, Int)? }
+
+fn listed_in(report: json.Node) -> Map<Text, Listed> {
+  var listed = Map<Text, Listed>()
+  for finding in report.at("findings").items() {
+    causes = finding.at("causes").items().map(cause => {
+      (
+        Text(cause.at("cause").text()),
+        Text(cause.at("first_test").text()),
+        cause.at("test_count").int(),
+      )
+    })
+
+    point = point_key(finding).replace(" ", "@")
+    expect not listed.has(point)
+    listed[point] = Listed {
+      verdict: Verdict {
+        kind: finding.at("kind").text(),
+        only_test: finding.get("only_test").map(name => name.text()),
+        causes,
+      },
+      is_confirmed: finding.at("is_confirmed").bool(),
+      is_chance: finding.get("is_chance").map(is_chance => is_chance.bool()),
+      reach: finding.get("last_reached")
+        .map(date => (date.text(), finding.at("nights_reached").int())),
+    }
+  }
+
+  listed
+}
+
+// `past` has the oldest night first. Its nights are too small for 10 runs to reach a point.
+fn is_chance_in_model(point: Str, verdict: Verdict, past: [List<Job>]) -> Bool {
+  each_has_missed = TestName.all.all(name => {
+    last = past.find_last_where(
+      jobs => jobs.any(job => job.row.name == name and job.reaches(point))
+    ) else return true
+    past[..last + 1].any(jobs => {
+      jobs.any(job => job.row.name == name and job.could_reach(point) and job.is_idle)
+    })
+  })
+
+  verdict.kind == "lost"
+    and each_has_missed
+    and verdict.causes.all(cause => cause.0 == "passed_with_other_seeds")
+}
+
+// `since` has what the command finds with no history, when --since names each of the past nights.
+fn listed_in_model(
+  point: Str,
+  since: [Map<Text, Listed>],
+  past: [List<Job>],
+  later: [Job],
+) -> Listed? {
+  if past.find_last_where(jobs => jobs.any(job => job.reaches(point))) is some(last)
+      and since[last].get(point) is some(plain) {
+    is_chance = is_chance_in_model(point, plain.verdict, past)
+    if last == 2 or not is_chance {
+      all_past = past.flat_map(jobs => jobs)
+      return Listed {
+        verdict: plain.verdict,
+        is_confirmed: not is_unconfirmed_in_model(point, plain.verdict.kind, all_past, later),
+        is_chance,
+        reach: ("2027-02-{25 + last}", past.count(jobs => jobs.any(job => job.reaches(point)))),
+      }
+    }
+  }
+
+  since[2].get(point).map(plain => Listed { ..plain, is_chance: false })
+}
+
+fn heading_in_model(listed: Listed) -> Str {
+  if not listed.is_confirmed { return "Unconfirmed" }
+  if listed.is_chance == true { return "Probably chance" }
+  if listed.reach is some((date, _)) and date != "2027-02-27" { return "Still lost" }
+  if listed.verdict.kind == "dropped" { "Reached before" } else { "ew holes" }
+}
+
+test "findings with a history match a plain model, and the later night's numbers don't change" (
+  drawn_past: [Draws; 3],
+  drawn_later: Draws,
+  exempt_nights: ExemptNights,
+) {
+  past = drawn_past.map(draws => jobs_of(draws, false))
+  later = jobs_of(drawn_later + [:miss(:t)], true)
+  with_farm(() => {
+    define_designs()
+    for at, jobs in past + [later] { add_jobs(25 + at, jobs) }
+    until = "2027-02-{24 + exempt_nights}"
+    write_file(
+      "plan.json",
+      `{"exemptions": [{"path": "x", "reason": "r", "until": "` + until + `"}]}`,
+    )
+
+    plain = [25, 26, 27].map(day => {
+      json.parse(run_command("--plan plan.json --json --since 2027-02-{day}").stdout)
+    })
+
+    as_json = run_command("--plan plan.json --history 3 --json")
+    as_text = run_command("--plan plan.json --history 3")
+    report = json.parse(as_json.stdout)
+    for part in ["night", "since", "points", "groups", "short_set"] {
+      expect report.at(part).json() == plain[2].at(part).json()
+    }
+
+    for age in 1..3 {
+      expect report.at("history").item(age - 1).json() == plain[2 - age].at("since").json()
+    }
+
+    since = plain.map(tree => listed_in(tree.root()))
+    var expected = Map<Text, Listed>()
+    for point in ["x@v1", "x@v2", "y@v1", "z@v1"] {
+      listed = listed_in_model(point, since, past, later) else continue
+      expected[point] = listed
+      expect headings_over(as_text.stdout, point)
+          .map(heading => heading.contains(heading_in_model(listed)))
+        == [true]
+    }
+
+    expect listed_in(report.root()) == expected
+
+    has_gap = past[2].is_empty() or (past + [later]).any(jobs => {
+      jobs.any(job => job.is_missing() or job.row.design is :unknown)
+    })
+
+    has_loss = expected.any((_, listed) => listed.is_confirmed and listed.is_chance == false)
+    expect as_text.exit_code == as_json.exit_code
+    expect as_json.exit_code
+      == if has_loss { 1 } else if has_gap { 3 } else if expected.is_empty() { 0 } else { 5 }
   })
 }
