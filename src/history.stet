@@ -2,12 +2,13 @@
 import time
 import ./catalog { Point }
 import ./changes { Change, Kind, happened, is_worse }
-import ./nights { Night, is_reached }
+import ./nights { Night, is_reached, is_trimmed, trim }
 import ./plans { Plan }
 import ./scores { Percent }
 
 // The earlier night is first, and each night's position is its age. Without --history, that night
-// is the only one, and `was_asked_for` is false.
+// is the only one, and `was_asked_for` is false. The older nights only count the points that the
+// later night didn't reach.
 pub type History {
   pub readonly nights: List<Night>,
   pub readonly scores: List<Percent?>,
@@ -23,9 +24,15 @@ pub fn History.new(take earlier: Night, plan: Plan, was_asked_for: Bool) -> Hist
   History { nights: [earlier], scores: [score], was_asked_for }
 }
 
-pub fn History.add_older(edit self, take night: Night, plan: Plan) {
+// Hits take most of a night's memory, and those on a point that's reached `now` can't bear on any
+// finding. So they're dropped, once the night has been scored.
+pub fn History.add_older(edit self, take night: Night, now: Night, plan: Plan) {
+  claim @nights.size == (old @nights).size + 1 and @was_asked_for == old @was_asked_for
+  claim every age, kept in old @nights { identical(@nights[age], kept) }
+  claim is_trimmed(@nights[@nights.size - 1], old night, now)
+
   @scores.push(scores.roll_up(night, plan)[0].score)
-  @nights.push(night)
+  @nights.push(trim(night, now))
 }
 
 pub fn History.earlier(self) -> read Night { @nights[0] }

@@ -12,7 +12,7 @@ import ./collect { Collector }
 import ./farm
 import ./history { History }
 import ./json_report
-import ./nights { Night }
+import ./nights { Night, is_trimmed }
 import ./plans { Plan, PlanFile }
 import ./reports { Report, has_gap }
 import ./text_report
@@ -128,6 +128,10 @@ spec fn was_collected(night: Night) -> Bool {
   any Collector.night(_, _, _) returned collected { identical(collected, night) }
 }
 
+spec fn was_trimmed(night: Night, now: Night) -> Bool {
+  any Collector.night(_, _, _) returned collected { is_trimmed(night, collected, now) }
+}
+
 spec fn is_users_plan(plan: Plan, options: Options) -> Bool {
   if options.plan is none {
     plan.weights.is_empty() and plan.exemptions.is_empty()
@@ -153,11 +157,11 @@ fn run(options: Options) -> Exit {
   }
 
   // The history has each of the dates that end with the earlier night.
-  claim before Report.new(history, _, _) {
+  claim before Report.new(history, now, _) {
     history.was_asked_for == (options.history is not none)
       and history.nights.size == (options.history else 1)
       and every age, night in history.nights {
-        was_collected(night)
+        (age == 0 or was_trimmed(night, now))
           and night.date.day_number() == history.earlier().date.day_number() - age
       }
   }
@@ -165,7 +169,7 @@ fn run(options: Options) -> Exit {
   // The weights and the exemptions are just those of the user's plan.
   claim before Report.new(_, _, plan) { is_users_plan(plan, options) }
   claim before History.new(_, plan, _) { is_users_plan(plan, options) }
-  claim before History.add_older(_, _, plan) { is_users_plan(plan, options) }
+  claim before History.add_older(_, _, _, plan) { is_users_plan(plan, options) }
 
   date = options.night else day_before(today())
   since = options.since else day_before(date)
@@ -183,7 +187,9 @@ fn run(options: Options) -> Exit {
   now = collect_night(collector, date, options.wait)
   if now.runs.is_empty() { fail no_report("the scheduler has no runs for {date}") }
   var history = History.new(collect_night(collector, since, 0s), plan, options.history is not none)
-  for older in older_dates { history.add_older(collect_night(collector, older, 0s), plan) }
+  for older in older_dates {
+    history.add_older(collect_night(collector, older, 0s), now, plan)
+  }
 
   report = Report.new(history, now, plan)
   output = if options.as_json {

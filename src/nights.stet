@@ -114,6 +114,39 @@ pub fn Night.reaches(self, point: Point) -> Bool {
   @total(point) is some(total) and total > 0
 }
 
+// Whether `kept` is just like `whole`, but without its hits on the points that `later` reached.
+pub spec fn is_trimmed(kept: Night, whole: Night, later: Night) -> Bool {
+  has_runs = kept.runs.size == whole.runs.size and every at, run in whole.runs {
+    hits = run.hits.filter(hit => not is_reached_by_number(whole.catalog, hit.point, later))
+    kept.runs[at].hits == hits
+      and kept.runs[at].attempt == run.attempt
+      and kept.runs[at].rivals == run.rivals
+      and kept.runs[at].outcome == run.outcome
+      and kept.runs[at].damage == run.damage
+  }
+
+  has_runs
+    and kept.date == whole.date
+    and identical(kept.catalog, whole.catalog)
+    and identical(kept.models, whole.models)
+    and kept.missing_models == whole.missing_models
+}
+
+spec fn is_reached_by_number(catalog: Catalog, number: Int, later: Night) -> Bool {
+  catalog.points.get(number) is some(point) and is_reached(later, point)
+}
+
+pub fn trim(take night: Night, later: Night) -> Night {
+  claim is_trimmed(result, old night, later)
+
+  is_still_reached = night.catalog.points.map(point => later.reaches(point))
+  runs = night.runs.map(run => {
+    Run { ..run, hits: run.hits.filter(hit => not is_still_reached[hit.point]) }
+  })
+
+  merge(night.date, night.catalog, night.models, night.missing_models, runs)
+}
+
 // Whether every run has either failed or been counted, and every model was read.
 pub spec fn lacks_nothing(night: Night) -> Bool {
   night.missing_models.is_empty() and every run in night.runs { run.outcome is :accepted | :failed }

@@ -23,3 +23,10 @@ test "the largest counts add up exactly" {
   expect "{merge(january(7), small.catalog, small.models, [], runs).totals[0]}"
     == "36893488147419103230"
 }
+
+test "a trimmed night only counts the points that the later one didn't reach" {
+  whole = sample_night(5, "a b c", [ran("x", "a b c"), ran("y", "a c"), ran("z", "b", :late)])
+  trimmed = trim(whole, sample_night(7, "b a", [ran("x", "a")]))
+  expect trimmed.totals == [0, 1, 2]
+  expect trimmed.runs.map(run => run.outcome) == [:accepted, :accepted, :late]
+}
