@@ -32,7 +32,7 @@ spec fn count_only_in(night: Night, other: Night, name: Str) -> Int {
 }
 
 // At least as many definitions of its name have arrived as have gone, reached or not.
-spec fn is_replaced(before: Night, now: Night, point: Point) -> Bool {
+pub spec fn is_replaced(before: Night, now: Night, point: Point) -> Bool {
   now.total(point) is none
     and count_only_in(now, before, point.name) >= count_only_in(before, now, point.name)
 }

@@ -133,6 +133,9 @@ fn missing_rows(night: Night) -> List<Attempt> {
 
 // Whether a missing run could reach the traced point at `at`, going by its tests on every night.
 fn Gaps.could_reach_any(self, traces: Traces, at: Size, past: [Night]) -> Bool {
+  proved require traces.reached_by.size == past.size and at < traces.defined_by.size
+  proved require every of_night in traces.reached_by { at < of_night.size }
+
   claim every now: Night {
     every point: Point {
       if @are_those_of(now)

@@ -187,7 +187,14 @@ fn run(options: Options) -> Exit {
   now = collect_night(collector, date, options.wait)
   if now.runs.is_empty() { fail no_report("the scheduler has no runs for {date}") }
   var history = History.new(collect_night(collector, since, 0s), plan, options.history is not none)
-  for older in older_dates {
+  for at, older in older_dates {
+    invariant history.nights.size == at + 1
+      and history.was_asked_for == (options.history is not none)
+    invariant was_collected(history.earlier())
+    invariant every age, night in history.nights {
+      (age == 0 or was_trimmed(night, now)) and night.date.day_number() == since.day_number() - age
+    }
+
     history.add_older(collect_night(collector, older, 0s), now, plan)
   }
 

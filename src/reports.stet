@@ -3,11 +3,13 @@ import ./attempts { Attempt }
 import ./catalog { Point, count_in }
 import ./causes { Explanation }
 import ./chance { is_chance }
-import ./changes { Change, Kind, happened, is_worse }
+import ./changes { Change, Kind, happened, is_replaced, is_worse }
 import ./gaps { is_unconfirmed }
-import ./history { History, Reach, has_older_kind, is_older_loss, is_reach_of, older_losses }
+import ./history {
+  History, Reach, has_older_kind, is_older_loss, is_reach_of, older_losses, was_last_reached,
+}
 import ./nights { Night, is_reached, lacks_nothing }
-import ./plans { Plan }
+import ./plans { Plan, is_excused }
 import ./scores { Group }
 import ./short_set
 import ./traces { Traces, model_has, run_reaches }
@@ -34,6 +36,17 @@ pub type Report {
 }
   claim are_older_losses_of(@older, @history, @now, @plan)
   claim are_findings_of(@findings, @older, @history, @now, @plan)
+  // No point that the history reached goes quietly, except for one of these reasons.
+  claim every point: Point {
+    every age, night in @history.nights {
+      if was_last_reached(@history.nights, point, age) and not is_reached(@now, point) {
+        is_listed(point, @findings)
+          or is_excused(@plan, point.name, @now.date)
+          or is_replaced(night, @now, point)
+          or (age > 0 and any loss in @older { loss.point == point and loss.is_chance })
+      }
+    }
+  }
   // Nobody is sent after a loss that a run of one of its own tests could still undo.
   claim every finding in @findings {
     if finding.is_confirmed and finding.kind is :lost | :dropped {
@@ -130,11 +143,29 @@ pub fn Report.new(take history: History, take now: Night, take plan: Plan) -> Re
   claim identical(result.history, old history) and identical(result.now, old now)
   claim identical(result.plan, old plan)
 
+  // The history has no part in the later night's scores or short set.
+  claim result.groups == scores.roll_up(old now, old plan)
+  claim result.short_set == short_set_of(old now)
+
   older = judge_older(history, now, plan)
   findings = findings_of(older, history, now, plan)
+  prove every finding in findings {
+    if finding.is_confirmed and finding.kind is :lost | :dropped {
+      every night in history.nights { has_all_results(finding.point, night, now) }
+    }
+  } by {
+    confirmed_has_all_results(finding.point, finding.kind, history.nights, now)
+  }
+
   groups = scores.roll_up(now, plan)
   chosen = short_set_of(now)
   Report { history, now, plan, findings, older: proof_only(older), groups, short_set: chosen }
+}
+
+proof fn confirmed_has_all_results(point: Point, kind: Kind, past: [Night], now: Night) {
+  claim if kind is :lost | :dropped and not is_unconfirmed(point, kind, past, now) {
+    every night in past { has_all_results(point, night, now) }
+  }
 }
 
 fn short_set_of(night: Night) -> List<Attempt> {
@@ -160,6 +191,14 @@ fn findings_of(older: [Finding], history: History, now: Night, plan: Plan) -> Li
 
 // An older loss takes the place of any other finding about its point.
 fn combine(take recent: List<Finding>, take older: List<Finding>) -> List<Finding> {
+  proved require recent.all_distinct(finding => finding.point)
+  proved require older.all_distinct(finding => finding.point)
+
+  claim every finding in result { (old recent).has(finding) or (old older).has(finding) }
+  claim every finding in old older { result.has(finding) }
+  claim every finding in old recent { is_listed(finding.point, result) }
+  claim result.all_distinct(finding => finding.point)
+
   taken = Set.of(older.map(finding => finding.point))
   recent.retain(finding => not taken.has(finding.point))
   recent.append(older)

@@ -15,6 +15,10 @@ pub spec fn model_has(night: Night, model: Str, point: Point) -> Bool {
     and any number in numbers { night.catalog.number_of(point) == number }
 }
 
+pub spec fn count_reaching(runs: [Run], point: Point, night: Night) -> Int {
+  runs.count(run => run_reaches(night, run, point))
+}
+
 pub spec fn are_runs_that_reached(positions: [Size], point: Point, night: Night) -> Bool {
   are_right = every position in positions {
     position < night.runs.size and run_reaches(night, night.runs[position], point)
@@ -31,8 +35,10 @@ pub spec fn are_models_that_define(models: [Text], point: Point, night: Night) -
 
 pub spec fn Traces.has_runs_of(self, points: [Point], past: [Night]) -> Bool {
   @reached_by.size == past.size and every age, night in past {
-    @reached_by[age].size == points.size
-      and every at, point in points { are_runs_that_reached(@reached_by[age][at], point, night) }
+    @reached_by[age].size == points.size and every at, point in points {
+      are_runs_that_reached(@reached_by[age][at], point, night)
+        and @reached_by[age][at].size == count_reaching(night.runs, point, night)
+    }
   }
 }
 
@@ -58,12 +64,27 @@ fn runs_that_reached(points: [Point], night: Night) -> List<List<Size>> {
 
   claim result.size == points.size
   claim every at, point in points { are_runs_that_reached(result[at], point, night) }
+  claim every at, point in points { result[at].size == count_reaching(night.runs, point, night) }
 
   places = places_by_number(points, night)
   var found = List.filled(points.size, List<Size>())
   for position, run in night.runs {
-    for hit in run.hits {
-      if places.get(hit.point) is some(at) { found[at].push(position) }
+    invariant found.size == points.size and every at, point in points {
+      found[at].size == count_reaching(night.runs[..position], point, night) and every done: Size {
+        found[at].has(done) == (done < position and run_reaches(night, night.runs[done], point))
+      }
+    }
+
+    spec earlier = found
+    for done, hit in run.hits {
+      invariant found.size == points.size and every at, point in points {
+        is_seen = any seen in run.hits[..done] { night.catalog.number_of(point) == seen.point }
+        found[at] == if is_seen { earlier[at] + [position] } else { earlier[at] }
+      }
+
+      if places.get(hit.point) is some(at) and found[at].last() != position {
+        found[at].push(position)
+      }
     }
   }
 
