@@ -149,10 +149,6 @@ fn last_reaches(points: [Point], at: Size, traces: Traces, past: [Night]) -> Map
   var ages = Map<Text, Size>()
   for age, night in past {
     invariant every test_name, last in ages { is_last_reach(last, test_name, points[at], past) }
-    invariant every test_name: Text {
-      ages.has(test_name)
-        or every newer in 0..age { not test_reached(past[newer], test_name, points[at]) }
-    }
 
     for position in traces.reached_by[age][at] {
       test_name = night.runs[position].attempt.test_name

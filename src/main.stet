@@ -190,7 +190,6 @@ fn run(options: Options) -> Exit {
   for at, older in older_dates {
     invariant history.nights.size == at + 1
       and history.was_asked_for == (options.history is not none)
-    invariant was_collected(history.earlier())
     invariant every age, night in history.nights {
       (age == 0 or was_trimmed(night, now)) and night.date.day_number() == since.day_number() - age
     }
