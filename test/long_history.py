@@ -29,8 +29,8 @@ pages = {"/models/m": {"points": {name: "v1" for name in NAMES}}}
 uploaded = {}
 
 
-def counts_body(test, name):
-    return f'{{"model": "m", "counts": {{{common.get(test, "")}"{name}": 1}}}}'.encode()
+def counts_body(test, name, count):
+    return f'{{"model": "m", "counts": {{{common.get(test, "")}"{name}": {count}}}}}'.encode()
 
 
 def add_night(night, is_broken):
@@ -41,8 +41,9 @@ def add_night(night, is_broken):
         key = {"run": f"{night}.{index}", "attempt": 1}
         status = "failed" if name == BROKEN and is_broken else "passed"
         attempts.append({**key, "test": test, "seed": seed, "model": "m", "status": status})
-        uploads.append({**key, "sha256": hashlib.sha256(counts_body(test, name)).hexdigest()})
-        uploaded[f"/runs/{key['run']}/attempts/1/counts"] = test, name
+        upload = test, name, index + 1  # No two are alike, so none is spared by the cache.
+        uploads.append({**key, "sha256": hashlib.sha256(counts_body(*upload)).hexdigest()})
+        uploaded[f"/runs/{key['run']}/attempts/1/counts"] = upload
     pages[f"/nights/{night}/attempts"] = {"items": attempts}
     pages[f"/nights/{night}/uploads"] = {"items": uploads}
     return collections.Counter(name for _, _, name in runs)
