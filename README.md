@@ -14,27 +14,56 @@ A report begins like this:
 A point that was reached and is in no model now is reported too, unless it's exempt or has been replaced. A name's old definitions count as *replaced* only if at least as many new definitions of it arrive as old ones go, reached or not. So a build that stops running is noticed, and builds that come to share a definition are reported too.
 
 A *missing run* is one that's unfinished, late, partial, damaged or without a model. A finding is *unconfirmed* in just these cases:
-- The point is lost, and a test that reached it has a missing run on the later night, whose model has the point or is itself missing.
+- The point is lost, and a test that reached it (on any night of the history, if there is one) has a missing run on the later night, whose model has the point or is itself missing.
 - The point is in no model now, and the model of any missing run of the later night is missing.
 - The point is new or redefined, and the earlier night has a missing model.
 
-Those come after the other findings, under "Unconfirmed while results are missing", and in the JSON each finding has `is_confirmed`. Only the tests that used to reach a point are considered, so a missing run of some other test might still reach a confirmed hole. If the scheduler's rows for a missing run disagree, a loss is also unconfirmed while any of those rows could have reached the point.
+Those are listed under "Unconfirmed while results are missing", and in the JSON each finding has `is_confirmed`. Only the tests that used to reach a point are considered, so a missing run of some other test might still reach a confirmed hole. If the scheduler's rows for a missing run disagree, a loss is also unconfirmed while any of those rows could have reached the point.
+
+## Older losses and chance
+Random tests get new seeds each night, so rare points come and go. And a comparison of two nights reports a real loss only once. `--history N` deals with both. It reads the N dates that end with the earlier night, for N from 1 to 30, and never changes the later night's counts, scores or short set.
+
+An *older loss* is a point that was reached in the history, but on neither the earlier night nor the later one. It's judged as if `--since` had named the last night that reached it. Unless it's chance, it's a finding, and takes the place of any other finding about that point, such as an expired exemption.
+
+A lost point, but never one that's in no model now, is *chance* just when all three of these hold:
+- Averaged over the nights that reached it, fewer than 10 accepted runs a night did so.
+- Each test that reached it in the history also missed it there, on or before the last night when that test reached it. A miss is an accepted run whose model has the point, and that didn't reach it.
+- Every one of its causes is "passed with other seeds".
+
+This is a guess, and it has limits. A real loss of a rare point can pass for chance, and is then shown for one night only. A loss that's older than the history is forgotten.
+
+Confirmed older losses go under "Still lost", and confirmed findings that are chance go last, under "Probably chance". An unconfirmed row ends with "probably chance" if it is.
+
+    Still lost (1)
+      alu/carry  v1  d failed  reached on 1 night, last on 2027-01-01
+
+With `--history`, each finding in the JSON has `is_chance`, and each lost or dropped point has `last_reached` and `nights_reached`. The list `history` has the nights before the earlier one, latest first, each shaped like `since`. Results that are missing from any night make the report incomplete, but a date before the earlier night that has no runs isn't missing anything.
 
 ## Running it
     stet build
     export SCHEDULER_URL=http://localhost:8001 RESULTS_URL=http://localhost:8002
-    tmp/main --plan plan.json --cache downloads --wait 20m
+    tmp/main --history 7 --plan plan.json --cache downloads --wait 20m
     tmp/main --night 2027-01-07 --since 2027-01-04 --json
+
+The first command is the one to run nightly. These times are for a farm on the same machine, with 5,000 runs and 390 MB of counts a night, on 50,000 points (`test/long_history.py 5000 2000 7`). On a usual night, the cache lacks only the later night.
+
+| History | Empty cache | Full cache | Memory | Size of the cache |
+|-|-|-|-|-|
+| `--history 7` | 26 s | 14 s | 610 MB | 3 GB |
+| `--history 30` | 113 s | 58 s | 910 MB | 12 GB |
+
+Memory grows if the later night reaches little, since an older night's counts are kept for just the points that the later night didn't reach.
 
 A night is named by the date on which it began, and the default is yesterday. `--wait` gives late runs and uploads time to finish. `--cache` keeps the counts, so that each upload is downloaded once. `--json` adds every point's merged count, and leaves out the warnings about the plan. `--help` has the rest. If SCHEDULER_TOKEN or RESULTS_TOKEN is set, it goes to that server as a bearer token, which needs https unless the server is on this machine.
 
 | Exit code | Meaning |
 |-|-|
-| 0 | There's no new hole, and nothing is missing |
-| 1 | A finding is confirmed: there's a new hole, or a point that was reached is in no model now |
+| 0 | There's no finding, and nothing is missing |
+| 1 | A confirmed finding isn't chance: there's a new hole or an older loss, or a point that was reached is in no model now |
 | 2 | An option, a setting or the plan is wrong |
-| 3 | No finding is confirmed, but results are missing from one of the nights |
+| 3 | Each finding is unconfirmed or chance, or there's none, but results are missing from one of the nights |
 | 4 | There's no report: a server, the cache or the output failed, or the night has no runs |
+| 5 | There are findings, all of them are chance, and nothing is missing |
 
 The plan is optional:
 
@@ -65,21 +94,23 @@ Proved, whatever the servers list and serve:
 - **Uploads.** A run is accepted only if that attempt's upload is listed as complete, with just one checksum, and the counts match that checksum and name the run's model. That holds for cached counts too, and for any order of the list.
 - **Counts.** An accepted run adds exactly the counts in its upload, each to the point with that name and its own model's definition, and adds nothing to any other point. A point's total is exactly the sum of those.
 - **Models.** Each run's model is listed as missing, or else all of its points are among the night's, and the night knows which they are.
-- **Findings.** The report lists every new hole, and every point that was reached and is in no model now, unless it's exempt or replaced. It lists nothing else, and has each once, with the right kind.
-- **Confirmation.** A finding is unconfirmed in just the cases above, counting that of rows that disagree. So no loss is confirmed while a test that used to reach the point has a missing run that could have reached it.
+- **Findings.** The report lists every new hole, and every point that was reached and is in no model now, unless it's exempt or replaced. With a history it still lists all of those points, and also each older loss that isn't chance. It lists nothing else, and has each once, with the right kind, and for a loss, the last night that reached it and how many did.
+- **The history** has just the dates that were asked for. Each is collected like any other night, and an older one then drops only its counts of points that the later night reached. The later night's counts, scores and short set are worked out from that night and the plan alone.
+- **Chance.** Given its causes, a loss is chance just when the three conditions hold, and never without `--history`. Finding the causes is only tested.
+- **Confirmation.** A finding is unconfirmed in just the cases above, counting that of rows that disagree. So no loss is confirmed while a test that reached the point on any night that was read has a missing run that could have reached it.
 - **The plan.** The report is given just the weights and exemptions that were read from the plan file, and none if there's no file.
 - **Exemptions.** One covers just the points at or below its path, by whole names, and has no effect after its last night.
 - **The short set** has only accepted runs, and they reach every point whose total is above 0.
-- **Printing.** Both formats have every finding and whether it's confirmed, the short set, and each run or model that either night lacks. The JSON also has each point's total.
-- **Exit codes.** Once the options have been read, 0, 1 and 3 mean that a report on the two collected nights was written. The code is 1 if it has a confirmed finding. Otherwise it's 0 if it has no finding, the earlier night had runs, every run of both nights failed or was accepted, and no model is missing, and 3 if not. A night isn't collected if a call for a list, a model or counts finally fails.
+- **Printing.** Both formats have every finding and whether it's confirmed, the short set, and each run or model that any night lacks. Both say whether a confirmed finding is chance. The JSON also has each point's total, and with a history, every finding's `is_chance` and each loss's nights.
+- **Exit codes.** Once the options have been read, 0, 1, 3 and 5 mean that a report on the collected nights was written. The code is 1 if it has a confirmed finding that isn't chance. Otherwise it's 3, unless the earlier night had runs, every run of every night failed or was accepted, and no model is missing. Then it's 0 if there's no finding, and otherwise 5, and every finding is chance. A night isn't collected if a call for a list, a model or counts finally fails.
 
 Where the proofs stop, and tests go on:
 - They begin at what the four calls in src/farm.stet return. The addresses, paging, retries, reading the lists, and which answers count as a failed call are tested. So are reading the options and the plan, and the default dates.
-- They end at the JSON text, and at the rows that are given to the text report's tables. Laying out a table, which heading a confirmed finding is under, that no finding has a second row, and the report's other words are tested.
+- They end at the JSON text, and at the rows that are given to the text report's tables. Laying out a table, which heading a confirmed finding that isn't chance is under, that no finding has a second row, and the report's other words are tested.
 - That a sound upload is fetched and accepted is proved for each step, and only tested for the whole command. That a sound model is read, that a night has no point but its models', and that a report is given when the servers are well, are only tested.
 - Working out the scores from the weights, the causes, that a run whose rows disagree is shown by the first, that the short set has no needless run, `--wait`, and that the cache saves downloads and survives a crash are only tested.
 - They say nothing of a run that panics, and they rely on Stet's own libraries, such as those for JSON, SHA-256 and tasks.
 
-The program checks each upload's checksum and names, and the form of each answer and of the plan, as it runs. The tests include a plain model, simulated failures, and the built program against a farm of 3,000 runs a night and against large plans.
+The program checks each upload's checksum and names, and the form of each answer and of the plan, as it runs. The tests include plain models, simulated failures, and the built program against farms of 3,000 runs a night, with and without a history, and against large plans.
 
 The short set isn't always the shortest. Two nights of 5,000 runs, with 790 MB of counts on 50,000 points, took about 10 s and 390 MB of memory.
