@@ -1,7 +1,7 @@
 # Notes
 
 ## Open questions
-- Should an older loss that takes the place of a new point or an expired exemption stay confirmed, as that finding was? Here it's judged as a loss, to keep rule 8. So while one of its tests has a missing run, `--history` can turn exit code 1 into 3.
+- Should the short set keep a slow test's run when only slow tests reached some point? The ticket says to do without such runs, but rule 4 says that every reached point is in the set's reach. Here rule 4 wins, so that run stays, and the report doesn't remark on it.
 
 ## Rules that always hold
 1. A failed run adds nothing to any count.
@@ -16,6 +16,8 @@
 10. A point that was reached in the history and isn't now is reported, unless it's exempt, replaced, or an older loss that's chance.
 11. Every point that's reported without `--history` is reported with it, once.
 12. The history never changes the later night's counts, scores or short set.
+13. Calling a test slow never changes a count, a score, a finding or the exit code.
+14. A slow test's run is in the short set only for a point that no other run in the set reaches, and that only slow tests reached.
 
 ## Other rules
 - The servers have to match the API in README.md. One row that doesn't, such as a negative seed or an upper-case checksum, means no report at all.
@@ -24,6 +26,8 @@
 - Definitions are compatible only if they have the same name and exactly the same text. A name with two definitions is two points, and both are scored.
 - A model's id has to stand for the same definitions always, since an upload names only the id. If the farm changed a model in place, older counts would be read by the new definitions, and an unreached new point would pass for an old hole, with exit code 0.
 - A "test" is a name, however many of its seeds reached a point. The short set lists names with seeds, since another seed may reach other points.
+- Slow runs that the short set can't do without come last in it.
+- A slow test has had a run if any row for a run's last attempt names it with that attempt's status, even if the rows disagree. An attempt that was retried doesn't count.
 - Every night is read from the servers each time and judged by the same plan, on its own date. So an expired exemption makes new holes, and one that's deleted from the plan doesn't.
 - A night's points are those of the models that its runs' last attempts name. A model that's absent or unreadable is listed as missing, and its points aren't scored, which can raise the score. One with half of a surrogate pair counts as unreadable. In a list such a half is read as U+FFFD, so runs whose ids differ only there are taken for one.
 - One bad count, or a name that isn't in the run's model, makes the whole upload damaged.
@@ -39,6 +43,7 @@
 - If the earlier night has no runs, the report says so and is incomplete, even with a history. An older date with no runs isn't missing anything.
 - The history ends with the earlier night, so the nights between `--since` and the later night aren't read.
 - A loss's causes and its "only test" come from the last night that reached it, though other tests may have reached it before that.
+- An older loss that takes the place of another finding is judged as a loss, and can be unconfirmed. So while one of its tests has a missing run, `--history` can turn exit code 1 into 3.
 - A finding that stays because its older loss is chance keeps its own kind, isn't chance, and has no `last_reached`.
 - Nothing is chance without `--history`, and the JSON then has no `history`, `is_chance`, `last_reached` or `nights_reached`. `--history 1` has the earlier night alone, and does judge chance.
 - An exempt point that's reached anyway counts as reached.
