@@ -1476,3 +1476,131 @@ test "findings with a history match a plain model, and the later night's numbers
       == if has_loss { 1 } else if has_gap { 3 } else if expected.is_empty() { 0 } else { 5 }
   })
 }
+
+// ## Slow tests
+
+const seventh = "--night 2027-01-07"
+const with_plan = "{seventh} --plan plan.json"
+
+const soak = Entry {
+  month: 1,
+  day: 7,
+  run: "soak",
+  name: "soak",
+  counts: `"alu/add": 1, "alu/carry": 1, "alu/mul": 1`,
+}
+
+const quick_runs: List<Entry> = [
+  Entry { ..soak, run: "a", name: "a", counts: `"alu/add": 1` },
+  Entry { ..soak, run: "b", name: "b", counts: `"alu/carry": 1` },
+  Entry { ..soak, run: "c", name: "c", counts: `"alu/mul": 1` },
+]
+
+fn call_slow(names: Str) { write_file("plan.json", `{"slow_tests": ` + names + "}") }
+
+// The 6th has the `usual` runs, and so does the 7th unless it has `later` ones. soak is slow.
+fn with_soak_farm(usual: [Entry], later: List<Entry>? = none, scene: fn()) {
+  with_farm(() => {
+    for model in ["cpu", "cpu2"] {
+      Peers.define(model, `"alu/add": "v1", "alu/carry": "v1", "alu/mul": "v1"`)
+    }
+
+    Peers.add(usual.map(entry => Entry { ..entry, day: 6, run: "old {entry.run}" }))
+    Peers.add(later else usual)
+    call_slow(`["soak"]`)
+    scene()
+  })
+}
+
+// Checks the exit code and the short set's tests in both formats.
+fn expect_short_set(exit_code: Int, names: [Text], options: Str = with_plan) {
+  as_json = run_command("{options} --json")
+  as_text = run_command(options)
+  expect as_json.exit_code == exit_code and as_text.exit_code == exit_code
+  expect names
+    == json.parse(as_json.stdout).at("short_set").items().map(run => Text(run.at("test").text()))
+
+  heading = "\nShort set that reaches every point reached ({names.size})\n"
+  rows = as_text.stdout.cut_text(heading).1 else panic("there's a short set of that size")
+  expect names == rows.lines().map(row => Text(row.trim().cut(' ').0))
+}
+
+fn expect_all_reached(count: Str, options: Str = with_plan) {
+  report = json.parse(run_command("{options} --json").stdout)
+  expect report.at("points").items().map(point => point.at("count").text()) == [count; 3]
+  expect report.at("night").at("score").json() == "100.00"
+}
+
+test "the short set does without a slow test, whose runs are still counted" {
+  with_soak_farm([soak] + quick_runs, () => {
+    options = with_plan + each("", " --history 3")
+    expect_short_set(0, ["a", "b", "c"], options)
+    expect_all_reached("2", options)
+  })
+}
+
+test "with no slow tests, the run that reaches most is chosen" {
+  with_soak_farm([soak] + quick_runs, () => {
+    call_slow("[]")
+    options = each(seventh, with_plan)
+    expect_short_set(0, ["soak"], options)
+    expect_all_reached("2", options)
+  })
+}
+
+test "a slow test's name covers all of its seeds and models" {
+  soaks = [
+    Entry { ..soak, run: "soak1", seed: 1 },
+    Entry { ..soak, run: "soak2", seed: 2 },
+    Entry { ..soak, run: "soak3", seed: 3, model: "cpu2" },
+  ]
+  with_soak_farm(soaks + quick_runs, () => {
+    expect_short_set(0, ["a", "b", "c"])
+    expect_all_reached("4")
+  })
+}
+
+test "a longer name isn't slow, and a repeated one counts once" {
+  with_soak_farm([soak] + quick_runs + [Entry { ..soak, run: "lite", name: "soak_lite" }], () => {
+    call_slow(`["soak", "soak"]`)
+    expect_short_set(0, ["soak_lite"])
+  })
+}
+
+test "a slow test's name has to match exactly" {
+  with_soak_farm([soak] + quick_runs, () => {
+    call_slow(`["soa", "Soak", "soa"]`)
+    expect_short_set(0, ["soak"])
+    expect run_command("{with_plan} --json") == run_command("{seventh} --json")
+  })
+}
+
+test "the short set keeps a slow test that alone reached a point" {
+  with_soak_farm([soak] + quick_runs[..2], () => expect_short_set(0, ["soak"]))
+}
+
+test "a point that only a slow test reached is lost when that test fails" {
+  later = [Entry { ..soak, status: :failed }] + quick_runs[..2]
+  with_soak_farm([soak] + quick_runs[..2], later, () => {
+    expect_short_set(1, ["a", "b"])
+    report = run_command(with_plan).stdout
+    expect report.contains("{lost_only_test} (1)\n  alu/mul  v1  soak failed\n")
+  })
+}
+
+test "a slow test's late upload is missing like any other" {
+  with_soak_farm([soak] + quick_runs, [Entry { ..soak, delivery: :late }] + quick_runs, () => {
+    expect_short_set(3, ["a", "b", "c"])
+    report = run_command(with_plan).stdout
+    expect report.contains("Runs missing from 2027-01-07 (1)\n  soak  soak  late\n")
+  })
+}
+
+test "a plan whose slow tests aren't a list of strings is refused" {
+  with_soak_farm([soak] + quick_runs, () => {
+    call_slow(each(`"soak"`, "[3]", "null", "[null]", `{"soak": true}`, `["soak", ["a"]]`))
+    result = run_command(with_plan)
+    expect result.exit_code == 2 and result.stdout == ""
+    expect result.stderr.starts_with("coverage: can't read the plan: ")
+  })
+}

@@ -1,4 +1,5 @@
-// The team's own file, which says how much each part of the hierarchy weighs and what's exempt.
+// The team's own file, which says how much each part of the hierarchy weighs, what's exempt, and
+// which tests are slow.
 import json { Json }
 import time
 import ./catalog { Point, PointPath }
@@ -8,7 +9,11 @@ pub type Weight = u32
 // Excuses the holes at or below `path`, up to and including the night `until`.
 pub data Exemption { path: PointPath, until: time.Date, reason: Text }
 
-pub data PlanFile { weights: Map<Text, Weight> = Map(), exemptions: List<Exemption> = [] }
+pub data PlanFile {
+  weights: Map<Text, Weight> = Map(),
+  exemptions: List<Exemption> = [],
+  slow_tests: List<Text> = [],
+}
 
 pub PlanFile is Json
 
@@ -16,6 +21,7 @@ pub PlanFile is Json
 pub type Plan {
   pub readonly weights: Map<Text, Weight>,
   pub readonly exemptions: List<Exemption>,
+  pub readonly slow_tests: Set<Text>,
   last_nights: Map<Text, time.Date>,
 }
   claim are_last_nights(@last_nights, @exemptions)
@@ -42,7 +48,8 @@ pub fn Plan.new(file: PlanFile = PlanFile {}) -> Plan {
     last_nights[exemption.path] = exemption.until
   }
 
-  Plan { weights: file.weights, exemptions: file.exemptions, last_nights }
+  slow_tests = Set.of(file.slow_tests)
+  Plan { weights: file.weights, exemptions: file.exemptions, slow_tests, last_nights }
 }
 
 pub fn Plan.weight(self, path: Str) -> Weight { @weights.get(path) else 1 }

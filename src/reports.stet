@@ -145,7 +145,7 @@ pub fn Report.new(take history: History, take now: Night, take plan: Plan) -> Re
 
   // The history has no part in the later night's scores or short set.
   claim result.groups == scores.roll_up(old now, old plan)
-  claim result.short_set == short_set_of(old now)
+  claim result.short_set == short_set_of(old now, old plan)
 
   older = judge_older(history, now, plan)
   findings = findings_of(older, history, now, plan)
@@ -158,7 +158,7 @@ pub fn Report.new(take history: History, take now: Night, take plan: Plan) -> Re
   }
 
   groups = scores.roll_up(now, plan)
-  chosen = short_set_of(now)
+  chosen = short_set_of(now, plan)
   Report { history, now, plan, findings, older: proof_only(older), groups, short_set: chosen }
 }
 
@@ -168,10 +168,11 @@ proof fn confirmed_has_all_results(point: Point, kind: Kind, past: [Night], now:
   }
 }
 
-fn short_set_of(night: Night) -> List<Attempt> {
+fn short_set_of(night: Night, plan: Plan) -> List<Attempt> {
   claim is_short_set_of(result, night)
 
-  short_set.choose(night.runs, night.totals.size).map(position => night.runs[position].attempt)
+  positions = short_set.choose(night.runs, night.totals.size, plan.slow_tests)
+  positions.map(position => night.runs[position].attempt)
 }
 
 fn judge_older(history: History, now: Night, plan: Plan) -> List<Finding> {

@@ -1,10 +1,12 @@
 // Chooses a few runs that reach every point that a night reached. Finding the very fewest is
 // NP-hard, so this picks greedily, and then drops the picks that later ones made needless.
+//
+// Runs of slow tests are picked last, so they're left with the points that no other test reached.
 import ./catalog { Hit }
 import ./nights { Run }
 
 // `gain` is at least the number of points that the run would add, since that only ever falls.
-data Candidate { run: Size, gain: Int }
+data Candidate { run: Size, is_slow: Bool, gain: Int }
 
 // `fresh` has the run's points that no earlier pick reaches.
 data Pick { run: Size, fresh: List<Hit> }
@@ -29,8 +31,8 @@ spec fn are_marked(is_reached: [Bool], hits: [Hit]) -> Bool {
   every hit in hits { hit.point < is_reached.size and is_reached[hit.point] }
 }
 
-// Returns positions in `runs`, with the run that adds most first.
-pub fn choose(runs: [Run], point_count: Size) -> List<Size> {
+// Returns positions in `runs`, with the run that adds most first, and any slow ones last.
+pub fn choose(runs: [Run], point_count: Size, slow_tests: Set<Text>) -> List<Size> {
   // Whatever any run reached, one of the chosen runs reaches.
   claim every run in runs {
     every hit in run.hits { is_covered(runs, result, hit.point) }
@@ -39,14 +41,15 @@ pub fn choose(runs: [Run], point_count: Size) -> List<Size> {
   // Nobody is told to rely on a run that failed, or whose counts were never seen.
   claim every chosen in result { chosen < runs.size and runs[chosen].outcome is :accepted }
 
-  drop_needless(runs, point_count, pick_greedily(runs, point_count))
+  drop_needless(runs, point_count, pick_greedily(runs, point_count, slow_tests))
 }
 
 fn is_better(a: Candidate, b: Candidate) -> Bool {
+  if a.is_slow != b.is_slow { return b.is_slow }
   a.gain > b.gain or (a.gain == b.gain and a.run < b.run)
 }
 
-fn pick_greedily(runs: [Run], point_count: Size) -> List<Pick> {
+fn pick_greedily(runs: [Run], point_count: Size, slow_tests: Set<Text>) -> List<Pick> {
   claim every pick in result {
     pick.run < runs.size and every hit in pick.fresh { runs[pick.run].hits.has(hit) }
   }
@@ -55,7 +58,12 @@ fn pick_greedily(runs: [Run], point_count: Size) -> List<Pick> {
     every hit in run.hits { is_picked(result, hit.point) }
   }
 
-  candidates = List.filled_by(runs.size, run => Candidate { run, gain: runs[run].hits.size })
+  candidates = List.filled_by(runs.size, run => Candidate {
+    run,
+    is_slow: slow_tests.has(runs[run].attempt.test_name),
+    gain: runs[run].hits.size,
+  })
+
   var waiting = Heap.of(candidates, is_better)
   var is_reached = List.filled(point_count, false), picks = List<Pick>()
   while waiting.pop(is_better) is some(best) {
@@ -70,7 +78,7 @@ fn pick_greedily(runs: [Run], point_count: Size) -> List<Pick> {
     fresh = runs[best.run].hits.filter(hit => not is_reached[hit.point])
     if fresh.is_empty() { continue }
     if fresh.size < best.gain {
-      waiting.push(Candidate { run: best.run, gain: fresh.size }, is_better)
+      waiting.push(Candidate { ..best, gain: fresh.size }, is_better)
     } else {
       mark_reached(edit is_reached, fresh)
       picks.push(Pick { run: best.run, fresh })

@@ -1,8 +1,9 @@
 import ./samples { SampleRun, ran, sample_night }
 
-fn chosen_names(samples: [SampleRun]) -> List<Text> {
+fn chosen_names(samples: [SampleRun], slow_tests: [Text] = []) -> List<Text> {
   night = sample_night(7, "a b c d e f g h", samples)
-  choose(night.runs, night.catalog.points.size).map(position => samples[position].name)
+  positions = choose(night.runs, night.catalog.points.size, Set.of(slow_tests))
+  positions.map(position => samples[position].name)
 }
 
 test "the run that adds most comes first, and the earlier one wins a tie" {
@@ -18,6 +19,26 @@ test "the first pick is dropped if the later ones reach all of its points" {
 test "nothing is chosen if nothing was reached" {
   expect chosen_names([]).is_empty()
   expect chosen_names([ran("idle"), ran("broken", "a b", :failed)]).is_empty()
+}
+
+test "other runs take a slow one's place, even if that takes more of them" {
+  runs = [ran("soak", "a b c"), ran("first", "a"), ran("rest", "b c")]
+  expect chosen_names(runs, ["soak"]) == ["rest", "first"]
+}
+
+test "a slow run stays for a point that only slow tests reached, and makes others needless" {
+  runs = [ran("soak", "a b c"), ran("covered", "a b"), ran("other", "d"), ran("bad", "c", :failed)]
+  expect chosen_names(runs, ["soak"]) == ["other", "soak"]
+}
+
+test "slow runs are ranked by just the points that need them" {
+  runs = [
+    ran("wide", "a b c d g"),
+    ran("boot", "e f h"),
+    ran("narrow", "g h"),
+    ran("quick", "a b c d e f"),
+  ]
+  expect chosen_names(runs, ["wide", "boot", "narrow"]) == ["quick", "narrow"]
 }
 
 fn union(masks: [u8]) -> u8 {
@@ -37,7 +58,7 @@ test "the set reaches everything, and needs each of its runs" (masks: List<u8>) 
     ran("random", reached)
   })
 
-  chosen = choose(sample_night(7, "a b c d e f g h", samples).runs, 8).map(run => masks[run])
+  chosen = choose(sample_night(7, "a b c d e f g h", samples).runs, 8, Set()).map(run => masks[run])
   expect union(chosen) == union(masks)
   for left_out in 0..chosen.size {
     expect (union(chosen[..left_out]) | union(chosen[left_out + 1..])) != union(masks)
