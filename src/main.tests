@@ -1481,6 +1481,7 @@ test "findings with a history match a plain model, and the later night's numbers
 
 const seventh = "--night 2027-01-07"
 const with_plan = "{seventh} --plan plan.json"
+const no_run = "Slow tests that had no run"
 
 const soak = Entry {
   month: 1,
@@ -1564,6 +1565,7 @@ test "a longer name isn't slow, and a repeated one counts once" {
   with_soak_farm([soak] + quick_runs + [Entry { ..soak, run: "lite", name: "soak_lite" }], () => {
     call_slow(`["soak", "soak"]`)
     expect_short_set(0, ["soak_lite"])
+    expect not run_command(with_plan).stdout.contains(no_run)
   })
 }
 
@@ -1571,6 +1573,7 @@ test "a slow test's name has to match exactly" {
   with_soak_farm([soak] + quick_runs, () => {
     call_slow(`["soa", "Soak", "soa"]`)
     expect_short_set(0, ["soak"])
+    expect run_command(with_plan).stdout.contains("\n{no_run} (2)\n  soa\n  Soak\n\n")
     expect run_command("{with_plan} --json") == run_command("{seventh} --json")
   })
 }
@@ -1585,6 +1588,7 @@ test "a point that only a slow test reached is lost when that test fails" {
     expect_short_set(1, ["a", "b"])
     report = run_command(with_plan).stdout
     expect report.contains("{lost_only_test} (1)\n  alu/mul  v1  soak failed\n")
+    expect not report.contains(no_run)
   })
 }
 
@@ -1593,6 +1597,7 @@ test "a slow test's late upload is missing like any other" {
     expect_short_set(3, ["a", "b", "c"])
     report = run_command(with_plan).stdout
     expect report.contains("Runs missing from 2027-01-07 (1)\n  soak  soak  late\n")
+    expect not report.contains(no_run)
   })
 }
 
@@ -1602,5 +1607,51 @@ test "a plan whose slow tests aren't a list of strings is refused" {
     result = run_command(with_plan)
     expect result.exit_code == 2 and result.stdout == ""
     expect result.stderr.starts_with("coverage: can't read the plan: ")
+  })
+}
+
+test "a slow test that ran only on an earlier night is listed, and the exit code is still 0" {
+  with_soak_farm([soak] + quick_runs, quick_runs, () => {
+    result = run_command(with_plan + each("", " --history 3"))
+    expect result.exit_code == 0 and result.stdout.contains("\n{no_run} (1)\n  soak\n\n")
+  })
+}
+
+test "slow tests that had no run come just after the plan's other warnings" {
+  with_soak_farm([soak] + quick_runs, [Entry { ..soak, status: :queued }] + quick_runs, () => {
+    write_file("plan.json", `{"slow_tests": ["zip", "soak", "boot", "zip"], "weights": {"lau": 2}}`)
+    expect run_command(with_plan).stdout.contains("""
+      Paths in the plan that match no point (1)
+        lau
+
+      Slow tests that had no run (2)
+        zip
+        boot
+
+      Runs missing from 2027-01-07 (1)
+      """)
+  })
+}
+
+test "a slow test had a run if any of that run's rows names it" {
+  rows = [soak, Entry { ..soak, name: "other" }]
+  with_soak_farm(
+    quick_runs,
+    quick_runs + if each(false, true) { rows.reversed() } else { rows },
+    () => {
+      expect_short_set(3, ["a", "b", "c"])
+      expect not run_command(with_plan).stdout.contains(no_run)
+    },
+  )
+}
+
+test "any string can be a slow test's name, and has one safe row" {
+  with_soak_farm(quick_runs, () => {
+    name = each(`""`, `" "`, `"a\nb"`, `"\u001b[2J"`, `"\u200e"`)
+    call_slow("[{name}]")
+    result = run_command(with_plan)
+    expect result.exit_code == 0 and not result.stdout.bytes.has(27)
+    rest = result.stdout.cut_text("{no_run} (1)\n").1 else panic("it's listed")
+    expect rest.lines()[1] == "" and rest.lines()[2].starts_with("Short set")
   })
 }

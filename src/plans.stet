@@ -3,6 +3,7 @@
 import json { Json }
 import time
 import ./catalog { Point, PointPath }
+import ./nights { Run }
 
 pub type Weight = u32
 
@@ -114,6 +115,17 @@ pub fn Plan.unmatched_paths(self, points: [Point]) -> List<Text> {
   }
 
   paths.difference(matched).keys()
+}
+
+// Returns the slow tests that none of the runs could be of, which are likely to be misspelled.
+pub fn Plan.unmatched_slow_tests(self, runs: [Run]) -> List<Text> {
+  var matched = Set<Text>()
+  for run in runs {
+    matched.add(run.attempt.test_name)
+    for row in run.rivals { matched.add(row.test_name) }
+  }
+
+  @slow_tests.keys().filter(name => not matched.has(name))
 }
 
 proof fn slash_after_path_is_below(name: [u8], path: [u8]) {

@@ -250,7 +250,7 @@ fn scores_section(groups: [Group], depth: Int) -> Text {
 fn percent_text(score: Percent?) -> Text { score.map(percent => "{percent}%") else "-" }
 
 fn plan_sections(report: Report) -> Text {
-  var expired = List<List<Text>>(), unmatched = List<List<Text>>()
+  var expired = List<List<Text>>(), unmatched = List<List<Text>>(), never_run = List<List<Text>>()
   for exemption in report.plan.exemptions {
     if exemption.has_expired(report.now.date) {
       expired.push([exemption.path, "until {exemption.until}", exemption.reason])
@@ -258,8 +258,10 @@ fn plan_sections(report: Report) -> Text {
   }
 
   for path in report.plan.unmatched_paths(report.now.catalog.points) { unmatched.push([path]) }
+  for name in report.plan.unmatched_slow_tests(report.now.runs) { never_run.push([name]) }
   section("Expired exemptions", expired)
     + section("Paths in the plan that match no point", unmatched)
+    + section("Slow tests that had no run", never_run)
 }
 
 fn short_set_section(chosen: [Attempt]) -> Text {
