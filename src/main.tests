@@ -1655,3 +1655,41 @@ test "any string can be a slow test's name, and has one safe row" {
     expect rest.lines()[1] == "" and rest.lines()[2].starts_with("Short set")
   })
 }
+
+type SlowNames = List<TestName> where it.size <= 3
+
+// Returns a text report up to its short set, without the warning about slow tests.
+fn other_sections(report: Str) -> List<Text> {
+  sections = report.split_text("\n\n").map(section => Text(section.trim()))
+  sections.filter(section => not section.starts_with(no_run) and not section.starts_with("Short"))
+}
+
+test "calling tests slow changes only the short set and the warning" (
+  drawn: [Draws; 3],
+  slow: SlowNames,
+  has_history: Bool,
+) {
+  later = jobs_of(drawn[2] + [:miss(:t)], true)
+  with_farm(() => {
+    define_designs()
+    add_jobs(26, jobs_of(drawn[0], false))
+    add_jobs(27, jobs_of(drawn[1], false))
+    add_jobs(28, later)
+    call_slow("[" + slow.map(name => "\"{name.name}\"").join(", ") + "]")
+
+    options = if has_history { "--history 2" } else { "" }
+    plain = run_command(options)
+    spared = run_command("{options} --plan plan.json")
+    expect spared.exit_code == plain.exit_code
+    expect other_sections(spared.stdout) == other_sections(plain.stdout)
+    if slow.is_empty() { expect spared == plain }
+
+    has_run_of_u = later.any(job => job.rows().any(row => row.name is :u))
+    expect spared.stdout.contains(no_run) == (slow.has(:u) and not has_run_of_u)
+
+    plain_json = run_command("{options} --json").stdout
+    spared_json = run_command("{options} --json --plan plan.json").stdout
+    expect spared_json.cut_text(`"short_set":`).0 == plain_json.cut_text(`"short_set":`).0
+    expect spared_json.cut_text(`"groups":`).1 == plain_json.cut_text(`"groups":`).1
+  })
+}

@@ -48,19 +48,41 @@ fn union(masks: [u8]) -> u8 {
 }
 
 // Each bit of a mask is a point.
+fn ran_mask(name: Str, mask: u8) -> SampleRun {
+  var reached = ""
+  for bit, point in "a b c d e f g h".words().list() {
+    if ((mask >> bit) & 1) == 1 { reached.add("{point} ") }
+  }
+
+  ran(name, reached)
+}
+
 test "the set reaches everything, and needs each of its runs" (masks: List<u8>) {
-  samples = masks.map(mask => {
-    var reached = ""
-    for bit, name in "a b c d e f g h".words().list() {
-      if ((mask >> bit) & 1) == 1 { reached.add("{name} ") }
-    }
-
-    ran("random", reached)
-  })
-
+  samples = masks.map(mask => ran_mask("random", mask))
   chosen = choose(sample_night(7, "a b c d e f g h", samples).runs, 8, Set()).map(run => masks[run])
   expect union(chosen) == union(masks)
   for left_out in 0..chosen.size {
     expect (union(chosen[..left_out]) | union(chosen[left_out + 1..])) != union(masks)
+  }
+}
+
+// A run reaches the points that both of its masks have, so that some points are rare.
+data Drawn { is_slow: Bool, masks: (u8, u8) }
+
+fn Drawn.mask(self) -> u8 { @masks.0 & @masks.1 }
+
+test "no run is needless, and no quick runs could take a slow one's place" (runs: List<Drawn>) {
+  samples = runs.map(run => ran_mask(if run.is_slow { "slow" } else { "quick" }, run.mask()))
+  night = sample_night(7, "a b c d e f g h", samples)
+  chosen = choose(night.runs, 8, Set.of<Text>(["slow"])).map(position => runs[position])
+  masks = chosen.map(run => run.mask())
+  all = union(runs.map(run => run.mask()))
+  quick = union(runs.filter(run => not run.is_slow).map(run => run.mask()))
+
+  expect union(masks) == all
+  for left_out, run in chosen {
+    others = union(masks[..left_out]) | union(masks[left_out + 1..])
+    expect others != all
+    if run.is_slow { expect (others | quick) != all }
   }
 }

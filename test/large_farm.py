@@ -84,7 +84,10 @@ class Farm(http.server.BaseHTTPRequestHandler):
         pass
 
 
-def run_program():
+def run_program(**more_plan):
+    with open("plan.json", "w") as plan:
+        exemptions = [{"path": EXEMPT, "until": NIGHT, "reason": "r"}]
+        json.dump({"weights": WEIGHTS, "exemptions": exemptions, **more_plan}, plan)
     url = f"http://127.0.0.1:{os.environ['PORT']}"
     started = time.monotonic()
     result = subprocess.run(
@@ -119,8 +122,6 @@ def point_of(entry):
 
 
 (before, _), (now, missing) = add_night(BEFORE), add_night(NIGHT)
-with open("plan.json", "w") as plan:
-    json.dump({"weights": WEIGHTS, "exemptions": [{"path": EXEMPT, "until": NIGHT, "reason": "r"}]}, plan)
 
 server = http.server.ThreadingHTTPServer(("127.0.0.1", int(os.environ["PORT"])), Farm)
 threading.Thread(target=server.serve_forever, daemon=True).start()
@@ -156,3 +157,16 @@ assert {point for entry in report["short_set"] for point in now[entry["run"]][1]
 [score] = exact_scores([], [(point[0].split("/"), point in reached) for point in reached | holes])
 assert report["night"]["score"] == float(round(score * 100, 2))
 print(f"{len(lost)} points were lost, and {len(report['short_set'])} of {len(now)} runs reach the rest")
+
+slow_tests = {f"test{i}" for i in range(0, RUNS // 5, 3)}
+spared = run_program(slow_tests=sorted(slow_tests))
+assert {**spared, "short_set": report["short_set"]} == report
+
+chosen = [now[entry["run"]] for entry in spared["short_set"]]
+reach_counts = collections.Counter(point for _, counts in chosen for point in counts)
+assert reach_counts.keys() == reached
+reached_quickly = {point for test, counts in now.values() if test not in slow_tests for point in counts}
+for test, counts in chosen:
+    needed_for = {point for point in counts if reach_counts[point] == 1}
+    assert needed_for - reached_quickly if test in slow_tests else needed_for, test
+print(f"with slow tests it takes {len(chosen)} runs, and {sum(test in slow_tests for test, _ in chosen)} are slow")

@@ -76,6 +76,7 @@ CASES = {
     "10,000 exemptions that match no point": {"plan": exemptions(STALE_NAMES, NIGHT)},
     "a weight for each of 50,000 points": {"plan": {"weights": {name: 2 for name in NAMES[::2]}}},
     "10,000 weights that match no point": {"plan": {"weights": {name: 2 for name in STALE_NAMES}}},
+    "10,000 slow tests that had no run": {"plan": {"slow_tests": STALE_NAMES}},
     "one definition that's 5 KB of source": {"definitions": {NAMES[2]: "bins b = {1}; " * 350}},
 }
 too_costly = []
