@@ -134,10 +134,12 @@ spec fn was_trimmed(night: Night, now: Night) -> Bool {
 
 spec fn is_users_plan(plan: Plan, options: Options) -> Bool {
   if options.plan is none {
-    plan.weights.is_empty() and plan.exemptions.is_empty()
+    plan.weights.is_empty() and plan.exemptions.is_empty() and plan.slow_tests.is_empty()
   } else {
     any read_plan(_) returned given {
-      identical(given.weights, plan.weights) and given.exemptions == plan.exemptions
+      identical(given.weights, plan.weights)
+        and given.exemptions == plan.exemptions
+        and every name: Text { given.slow_tests.has(name) == plan.slow_tests.has(name) }
     }
   }
 }
@@ -166,7 +168,7 @@ fn run(options: Options) -> Exit {
       }
   }
 
-  // The weights and the exemptions are just those of the user's plan.
+  // The weights, the exemptions and the slow tests are just those of the user's plan.
   claim before Report.new(_, _, plan) { is_users_plan(plan, options) }
   claim before History.new(_, plan, _) { is_users_plan(plan, options) }
   claim before History.add_older(_, _, _, plan) { is_users_plan(plan, options) }

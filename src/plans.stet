@@ -40,6 +40,7 @@ spec fn are_last_nights(last_nights: Map<Text, time.Date>, exemptions: [Exemptio
 
 pub fn Plan.new(file: PlanFile = PlanFile {}) -> Plan {
   claim identical(result.weights, file.weights) and result.exemptions == file.exemptions
+  claim every name: Text { result.slow_tests.has(name) == file.slow_tests.has(name) }
 
   var last_nights = Map<Text, time.Date>()
   for at, exemption in file.exemptions {
@@ -51,6 +52,10 @@ pub fn Plan.new(file: PlanFile = PlanFile {}) -> Plan {
 
   slow_tests = Set.of(file.slow_tests)
   Plan { weights: file.weights, exemptions: file.exemptions, slow_tests, last_nights }
+}
+
+pub spec fn differ_only_in_slow_tests(plan: Plan, other: Plan) -> Bool {
+  identical(other, Plan { ..plan, slow_tests: other.slow_tests })
 }
 
 pub fn Plan.weight(self, path: Str) -> Weight { @weights.get(path) else 1 }
@@ -117,12 +122,24 @@ pub fn Plan.unmatched_paths(self, points: [Point]) -> List<Text> {
   paths.difference(matched).keys()
 }
 
+spec fn has_run(runs: [Run], name: Str) -> Bool {
+  any run in runs {
+    run.attempt.test_name == name or any row in run.rivals { row.test_name == name }
+  }
+}
+
 // Returns the slow tests that none of the runs could be of, which are likely to be misspelled.
 pub fn Plan.unmatched_slow_tests(self, runs: [Run]) -> List<Text> {
+  claim every name: Text {
+    result.has(name) == (@slow_tests.has(name) and not has_run(runs, name))
+  }
+
   var matched = Set<Text>()
-  for run in runs {
+  for at, run in runs {
+    invariant every name: Text { matched.has(name) == has_run(runs[..at], name) }
+
     matched.add(run.attempt.test_name)
-    for row in run.rivals { matched.add(row.test_name) }
+    matched.extend(run.rivals.map(row => Text(row.test_name)))
   }
 
   @slow_tests.keys().filter(name => not matched.has(name))

@@ -9,7 +9,7 @@ import ./history {
   History, Reach, has_older_kind, is_older_loss, is_reach_of, older_losses, was_last_reached,
 }
 import ./nights { Night, is_reached, lacks_nothing }
-import ./plans { Plan, is_excused }
+import ./plans { Plan, differ_only_in_slow_tests, is_excused }
 import ./scores { Group }
 import ./short_set
 import ./traces { Traces, model_has, run_reaches }
@@ -54,6 +54,7 @@ pub type Report {
     }
   }
   claim is_short_set_of(@short_set, @now)
+  claim needs_each_run(@short_set, @now, @plan)
 
 spec fn is_listed(point: Point, findings: [Finding]) -> Bool {
   any finding in findings { finding.point == point }
@@ -139,6 +140,24 @@ spec fn is_short_set_of(chosen: [Attempt], night: Night) -> Bool {
   }
 }
 
+// Whether each reaches a point that no other chosen run does. A slow one's point has to be one
+// that only slow tests reached.
+spec fn needs_each_run(chosen: [Attempt], night: Night, plan: Plan) -> Bool {
+  every attempt in chosen {
+    any run in night.runs {
+      run.attempt == attempt and any hit in run.hits {
+        every other in night.runs {
+          if other.attempt != attempt and short_set.reaches(other.hits, hit.point) {
+            not chosen.has(other.attempt)
+              and (not plan.slow_tests.has(attempt.test_name)
+                or plan.slow_tests.has(other.attempt.test_name))
+          }
+        }
+      }
+    }
+  }
+}
+
 pub fn Report.new(take history: History, take now: Night, take plan: Plan) -> Report {
   claim identical(result.history, old history) and identical(result.now, old now)
   claim identical(result.plan, old plan)
@@ -146,6 +165,9 @@ pub fn Report.new(take history: History, take now: Night, take plan: Plan) -> Re
   // The history has no part in the later night's scores or short set.
   claim result.groups == scores.roll_up(old now, old plan)
   claim result.short_set == short_set_of(old now, old plan)
+
+  claim result.findings
+    == findings_of(judge_older(old history, old now, old plan), old history, old now, old plan)
 
   older = judge_older(history, now, plan)
   findings = findings_of(older, history, now, plan)
@@ -162,6 +184,15 @@ pub fn Report.new(take history: History, take now: Night, take plan: Plan) -> Re
   Report { history, now, plan, findings, older: proof_only(older), groups, short_set: chosen }
 }
 
+// Calling a test slow changes no score and no finding, and so no exit code.
+pub proof fn slow_tests_are_ignored(history: History, now: Night, plan: Plan, other: Plan) {
+  require differ_only_in_slow_tests(plan, other)
+
+  claim scores.roll_up(now, plan) == scores.roll_up(now, other)
+  claim findings_of(judge_older(history, now, plan), history, now, plan)
+    == findings_of(judge_older(history, now, other), history, now, other)
+}
+
 proof fn confirmed_has_all_results(point: Point, kind: Kind, past: [Night], now: Night) {
   claim if kind is :lost | :dropped and not is_unconfirmed(point, kind, past, now) {
     every night in past { has_all_results(point, night, now) }
@@ -170,6 +201,7 @@ proof fn confirmed_has_all_results(point: Point, kind: Kind, past: [Night], now:
 
 fn short_set_of(night: Night, plan: Plan) -> List<Attempt> {
   claim is_short_set_of(result, night)
+  claim needs_each_run(result, night, plan)
 
   positions = short_set.choose(night.runs, night.totals.size, plan.slow_tests)
   positions.map(position => night.runs[position].attempt)
