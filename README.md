@@ -69,10 +69,13 @@ The plan is optional:
 
     {
       "weights": {"alu": 3, "alu/carry": 2},
-      "exemptions": [{"path": "fpu", "until": "2027-03-31", "reason": "not built yet"}]
+      "exemptions": [{"path": "fpu", "until": "2027-03-31", "reason": "not built yet"}],
+      "slow_tests": ["soak", "boot_linux"]
     }
 
 A point scores all or nothing, and a group scores the weighted mean of what's directly inside it. The default weight is 1. An exemption leaves the holes at or below its path out of the scores and the new holes, up to and including the night `until`.
+
+The short set does without the runs of the `slow_tests`, and uses other accepted runs in their place, even if that makes it longer. But it still reaches every point that was reached, so a slow run stays if it's needed for a point that only slow tests reached. A name has to match a test's whole name exactly, and covers all of its seeds and models. A repeated name counts once. A slow test's runs are downloaded and counted like any others, so the list never changes a count, a score, a finding or the exit code. If the later night has no run of a listed test, accepted or not, the name is probably misspelled, and the text report lists it under "Slow tests that had no run".
 
 ## What it asks the servers
 Every call is a GET for JSON. A list is `{"items": […], "next": "TOKEN"}`, and goes on at `?page=TOKEN` until `next` is null or absent.
@@ -98,9 +101,10 @@ Proved, whatever the servers list and serve:
 - **The history** has just the dates that were asked for. Each is collected like any other night, and an older one then drops only its counts of points that the later night reached. The later night's counts, scores and short set are worked out from that night and the plan alone.
 - **Chance.** Given its causes, a loss is chance just when the three conditions hold, and never without `--history`. Finding the causes is only tested.
 - **Confirmation.** A finding is unconfirmed in just the cases above, counting that of rows that disagree. So no loss is confirmed while a test that reached the point on any night that was read has a missing run that could have reached it.
-- **The plan.** The report is given just the weights and exemptions that were read from the plan file, and none if there's no file.
+- **The plan.** The report is given just the weights, exemptions and slow tests that were read from the plan file, and none if there's no file.
 - **Exemptions.** One covers just the points at or below its path, by whole names, and has no effect after its last night.
-- **The short set** has only accepted runs, and they reach every point whose total is above 0.
+- **The short set** has only accepted runs, and they reach every point whose total is above 0. Each of them reaches a point that no other in the set does.
+- **Slow tests.** A slow test's run is in the short set only if it's the set's one run to reach some point that only slow tests reached. Calling a test slow changes none of the later night's counts or scores, and no finding, so a report has the same exit code.
 - **Printing.** Both formats have every finding and whether it's confirmed, the short set, and each run or model that any night lacks. Both say whether a confirmed finding is chance. The JSON also has each point's total, and with a history, every finding's `is_chance` and each loss's nights.
 - **Exit codes.** Once the options have been read, 0, 1, 3 and 5 mean that a report on the collected nights was written. The code is 1 if it has a confirmed finding that isn't chance. Otherwise it's 3, unless the earlier night had runs, every run of every night failed or was accepted, and no model is missing. Then it's 0 if there's no finding, and otherwise 5, and every finding is chance. A night isn't collected if a call for a list, a model or counts finally fails.
 
@@ -108,7 +112,7 @@ Where the proofs stop, and tests go on:
 - They begin at what the four calls in src/farm.stet return. The addresses, paging, retries, reading the lists, and which answers count as a failed call are tested. So are reading the options and the plan, and the default dates.
 - They end at the JSON text, and at the rows that are given to the text report's tables. Laying out a table, which heading a confirmed finding that isn't chance is under, that no finding has a second row, and the report's other words are tested.
 - That a sound upload is fetched and accepted is proved for each step, and only tested for the whole command. That a sound model is read, that a night has no point but its models', and that a report is given when the servers are well, are only tested.
-- Working out the scores from the weights, the causes, that a run whose rows disagree is shown by the first, that the short set has no needless run, `--wait`, and that the cache saves downloads and survives a crash are only tested.
+- Working out the scores from the weights, the causes, that a run whose rows disagree is shown by the first, the warnings about the plan, that slow tests leave the earlier nights' scores alone, `--wait`, and that the cache saves downloads and survives a crash are only tested.
 - They say nothing of a run that panics, and they rely on Stet's own libraries, such as those for JSON, SHA-256 and tasks.
 
 The program checks each upload's checksum and names, and the form of each answer and of the plan, as it runs. The tests include plain models, simulated failures, and the built program against farms of 3,000 runs a night, with and without a history, and against large plans.
