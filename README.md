@@ -11,7 +11,7 @@ A report begins like this:
     New holes that lost their only test (1)
       alu/carry  v1  alu_random failed
 
-A point that was reached and is in no model now is reported too, unless it's exempt or has been replaced. A name's old definitions count as *replaced* only if at least as many new definitions of it arrive as old ones go, reached or not. So a build that stops running is noticed, and builds that come to share a definition are reported too.
+A point that was reached and is in no model now is reported too, unless it's exempt or has been replaced. A name's old definitions count as *replaced* only if at least as many new definitions of it arrive as old ones go, reached or not. So a build that stops running is noticed, unless other builds bring new definitions of its points at the same time. Builds that come to share a definition are reported too.
 
 A *missing run* is one that's unfinished, late, partial, damaged or without a model. A finding is *unconfirmed* in just these cases:
 - The point is lost, and a test that reached it (on any night of the history, if there is one) has a missing run on the later night, whose model has the point or is itself missing.
@@ -93,26 +93,31 @@ A run is *accepted* if its last attempt passed, and that attempt's upload is com
 
 ## What's proved and what's tested
 Proved, whatever the servers list and serve:
-- **Runs.** A night has each listed run once, by its last attempt, and only a run that passed is accepted. One whose passed rows disagree is damaged, so no such row contradicts the short set's tests, seeds or models.
+- **Runs.** A night has each listed run once, by its last attempt, and only a run that passed is accepted. A run is never accepted if that attempt is listed as passed with two different tests, seeds or models.
 - **Uploads.** A run is accepted only if that attempt's upload is listed as complete, with just one checksum, and the counts match that checksum and name the run's model. That holds for cached counts too, and for any order of the list.
 - **Counts.** An accepted run adds exactly the counts in its upload, each to the point with that name and its own model's definition, and adds nothing to any other point. A point's total is exactly the sum of those.
-- **Models.** Each run's model is listed as missing, or else all of its points are among the night's, and the night knows which they are.
-- **Findings.** The report lists every new hole, and every point that was reached and is in no model now, unless it's exempt or replaced. With a history it still lists all of those points, and also each older loss that isn't chance. It lists nothing else, and has each once, with the right kind, and for a loss, the last night that reached it and how many did.
-- **The history** has just the dates that were asked for. Each is collected like any other night, and an older one then drops only its counts of points that the later night reached. The later night's counts, scores and short set are worked out from that night and the plan alone.
+- **Models.** Each run's model is either listed as missing, or has all of its points among the night's.
+- **Findings.** The report lists every new hole, and every point that was reached and is in no model now, unless it's exempt or replaced. With a history it still lists all of those points, and also each older loss that isn't chance. It lists nothing else. Each finding is there once, with the right kind. A loss has the last night that reached it, and the number of nights that did.
+- **The history** has just the dates that were asked for. Each is collected like any other night, and keeps all of its counts of the points that the later night didn't reach. The later night's counts, scores and short set are worked out from that night and the plan alone.
 - **Chance.** Given its causes, a loss is chance just when the three conditions hold, and never without `--history`. Finding the causes is only tested.
-- **Confirmation.** A finding is unconfirmed in just the cases above, counting that of rows that disagree. So no loss is confirmed while a test that reached the point on any night that was read has a missing run that could have reached it.
+- **Confirmation.** A finding is unconfirmed in just the cases given at the top of this page. So no loss is confirmed while a test that reached the point on any night that was read has a missing run that could have reached it.
 - **The plan.** The report is given just the weights, exemptions and slow tests that were read from the plan file, and none if there's no file.
-- **Exemptions.** One covers just the points at or below its path, by whole names, and has no effect after its last night.
+- **Exemptions.** One covers just the points at or below its path, by whole names, and excuses nothing after its last night.
 - **The short set** has only accepted runs, and they reach every point whose total is above 0. Each of them reaches a point that no other in the set does.
-- **Slow tests.** A slow test's run is in the short set only if it's the set's one run to reach some point that only slow tests reached. Calling a test slow changes none of the later night's counts or scores, and no finding, so a report has the same exit code.
+- **Slow tests.** A slow test's run is in the short set only if it's the set's one run to reach some point that only slow tests reached. Calling a test slow changes no finding, no exit code, and none of the later night's counts or scores.
 - **Printing.** Both formats have every finding and whether it's confirmed, the short set, and each run or model that any night lacks. Both say whether a confirmed finding is chance. The JSON also has each point's total, and with a history, every finding's `is_chance` and each loss's nights.
-- **Exit codes.** Once the options have been read, 0, 1, 3 and 5 mean that a report on the collected nights was written. The code is 1 if it has a confirmed finding that isn't chance. Otherwise it's 3, unless the earlier night had runs, every run of every night failed or was accepted, and no model is missing. Then it's 0 if there's no finding, and otherwise 5, and every finding is chance. A night isn't collected if a call for a list, a model or counts finally fails.
+- **Exit codes.** Once the options have been read, 0, 1, 3 and 5 mean that a report on the collected nights was written. A night isn't collected if a call for a list, a model or counts finally fails. The code is the first of these that fits:
+  - 1, if a confirmed finding isn't chance.
+  - 3, if any night has a missing run or model, or the earlier night had no runs.
+  - 0, if there's no finding.
+  - 5, and then every finding is chance.
 
 Where the proofs stop, and tests go on:
 - They begin at what the four calls in src/farm.stet return. The addresses, paging, retries, reading the lists, and which answers count as a failed call are tested. So are reading the options and the plan, and the default dates.
 - They end at the JSON text, and at the rows that are given to the text report's tables. Laying out a table, which heading a confirmed finding that isn't chance is under, that no finding has a second row, and the report's other words are tested.
 - That a sound upload is fetched and accepted is proved for each step, and only tested for the whole command. That a sound model is read, that a night has no point but its models', and that a report is given when the servers are well, are only tested.
-- Working out the scores from the weights, the causes, that a run whose rows disagree is shown by the first, the warnings about the plan, that slow tests leave the earlier nights' scores alone, `--wait`, and that the cache saves downloads and survives a crash are only tested.
+- No score is proved right. Working out the scores from the weights and exemptions, printing them in either format, and that slow tests leave the earlier nights' scores alone are only tested.
+- These are only tested too: the causes, the warnings about the plan, `--wait`, that the short set lists no run twice, that a run whose rows disagree is shown by the first, and that the cache saves downloads and survives a crash.
 - They say nothing of a run that panics, and they rely on Stet's own libraries, such as those for JSON, SHA-256 and tasks.
 
 The program checks each upload's checksum and names, and the form of each answer and of the plan, as it runs. The tests include plain models, simulated failures, and the built program against farms of 3,000 runs a night, with and without a history, and against large plans.
