@@ -22,14 +22,13 @@ pub data Entry {
   delivery: Delivery = :complete,
   counts: Text = "",
   uploaded_model: Text? = none,
+  stray: List<u8>? = none,                // What was uploaded in place of counts.
   listed_checksums: List<Text?>? = none,  // For an upload that's listed several times.
 }
 
-fn Entry.body(self) -> Text {
-  json.object().put("model", @uploaded_model else @model).finish().trim_suffix("}")
-    + `,"counts":{`
-    + @counts
-    + "}}"
+fn Entry.body(self) -> List<u8> {
+  start = json.object().put("model", @uploaded_model else @model).finish()
+  @stray else concat([start.trim_suffix("}"), `,"counts":{`, @counts, "}}"])
 }
 
 pub fn Entry.checksum(self) -> Text { codec.hex(sha256.sha256(@body())) }
@@ -117,7 +116,7 @@ fn counts_response(run: [Entry], number: Str) -> FakeResponse {
   match last.delivery {
     :vanished => FakeResponse { status: 404 }
     :maintenance => FakeResponse { body: `{"error":"maintenance"}` }
-    :torn => FakeResponse { body: last.body().first_bytes(20) }
-    else => FakeResponse { body: last.body() }
+    :torn => FakeResponse { binary_body: copy last.body().first_items(20) }
+    else => FakeResponse { binary_body: last.body() }
   }
 }

@@ -1693,3 +1693,53 @@ test "calling tests slow changes only the short set and the warning" (
     expect spared_json.cut_text(`"groups":`).1 == plain_json.cut_text(`"groups":`).1
   })
 }
+
+// ## Stray uploads and maintenance pages
+
+const a_run = Entry { month: 1, day: 7, run: "a7", name: "a", model: "m", counts: `"p": 1` }
+const b_run = Entry { ..a_run, run: "b7", name: "b", counts: `"q": 1` }
+
+fn usual_runs(day: Int) -> List<Entry> {
+  [a_run, b_run].map(entry => Entry { ..entry, day, run: "{entry.name}{day}" })
+}
+
+// The model m has p and q. On the 6th, a reaches p and b reaches q, and the 7th has these runs.
+fn with_pq_farm(later: [Entry], scene: fn()) {
+  with_farm(() => {
+    Peers.define("m", `"p": "v1", "q": "v1"`)
+    Peers.add(usual_runs(6) + later)
+    scene()
+  })
+}
+
+const xml = `<?xml version="1.0"?><UCIS><bin name="p" count="1"/></UCIS>`
+const html = "<!DOCTYPE html><html><body>Down for maintenance</body></html>"
+
+// b fails, and a third run uploads these bytes.
+fn runs_with_stray(upload: [u8]) -> List<Entry> {
+  odd = Entry { ..a_run, run: "odd", name: "odd", stray: copy upload }
+  [a_run, Entry { ..b_run, status: :failed }, odd]
+}
+
+fn expect_only_odd_is_damaged(options: Str) {
+  result = run_command("{seventh} {options}")
+  expect result.exit_code == 1 and result.stdout.contains("Score 50.00%, was 100.00%.\n")
+  expect result.stdout.contains("{lost_only_test} (1)\n  q  v1  b failed\n")
+  expect result.stdout.contains("Runs missing from 2027-01-07 (1)\n  odd  odd  damaged: ")
+}
+
+test "an upload in XML or HTML is damaged, whether it's downloaded or in the cache" {
+  with_pq_farm(runs_with_stray(each(xml, html)), () => {
+    for options in ["", "--cache kept", "--cache kept"] { expect_only_odd_is_damaged(options) }
+  })
+}
+
+test "an upload in XML leaves the reports incomplete while its night is in the history" {
+  with_pq_farm(runs_with_stray(xml), () => {
+    for day in 8..=15 {
+      Peers.add(usual_runs(day))
+      expect run_command("--night 2027-01-{day.zero_pad(2)} --history 7").exit_code
+        == if day < 15 { 3 } else { 0 }
+    }
+  })
+}
