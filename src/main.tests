@@ -1743,3 +1743,29 @@ test "an upload in XML leaves the reports incomplete while its night is in the h
     }
   })
 }
+
+// Most stray files begin like one format or another.
+table Opening | text: Str {
+  nothing     | ""
+  tag         | "<"
+  marked_tag  | "\u{feff}\n<"
+  object      | "\{"
+  counts      | `{"model":"m","counts":{`
+  count_name  | `{"model":"m","counts":{"`
+  model_name  | `{"counts":{},"model":"`
+}
+
+test "nothing in an upload that matches its checksum can stop the report" (
+  opening: Opening,
+  middle: List<u8>,
+  nesting: u8,
+  is_closed: Bool,
+) {
+  ending = if not is_closed { "" } else if opening is :count_name { `?":1}}` } else { `?"}` }
+  upload = concat([opening.text, middle, "[".repeat(nesting), ending])
+  with_pq_farm(runs_with_stray(upload), () => {
+    expect_only_odd_is_damaged("")
+    as_json = json.parse(run_command("{seventh} --json").stdout)
+    expect as_json.at("night").at("left_out").item(1).at("outcome").text() == "damaged"
+  })
+}
