@@ -18,6 +18,7 @@
 12. The history never changes the later night's counts, scores or short set.
 13. Calling a test slow never changes a count, a score, a finding or the exit code.
 14. A slow test's run is in the short set only for a point that no other run in the set reaches, and that only slow tests reached.
+15. Nothing in an upload that's served whole and matches its checksum can stop the report.
 
 ## Other rules
 - The servers have to match the API in README.md. One row that doesn't, such as a negative seed or an upper-case checksum, means no report at all.
@@ -37,7 +38,7 @@
 - The later night's missing results leave a new point or an expired exemption confirmed.
 - If one upload is listed several times, complete beats partial, and two different checksums make it damaged. The order never matters, and `--wait` doesn't wait for a damaged upload.
 - A 404 for counts or a model means that it's late. A 404 for a list, or any other failed call, means no report. A call that may succeed later gets up to five tries of 60 s each.
-- A call has also failed if its status is a 2xx other than 200, or its body is a web page. A body with no length that isn't whole JSON is taken for a dropped connection, and is asked for again. So on a server that sends no lengths, an upload that's stored cut short and listed as complete means no report.
+- A call has also failed if its status is a 2xx other than 200, or its body is a web page. A body with no length that isn't whole JSON is taken for a dropped connection, and is asked for again, unless it's an upload that matches its checksum. So on a server that sends no lengths, an upload that's stored cut short and listed with the checksum of the whole means no report.
 - A hole is new if it was reached on the earlier night, wasn't defined then, or was exempt then.
 - A cause is what became of a run that used to reach the point. It's matched with its test's later runs on the same model. If there are none, it's matched with those on a model that's new to the test and has the point, or failing that is missing. Runs with the same seed come first, and their commonest outcome is given. With no match, the test "only ran on other models" or "had no run scheduled".
 - If the earlier night has no runs, the report says so and is incomplete, even with a history. An older date with no runs isn't missing anything.

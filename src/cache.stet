@@ -1,10 +1,8 @@
 // Keeps downloaded counts in a folder, so that tomorrow's comparison needn't fetch them again. A
 // file is named by its checksum and checked when it's read, so it needs no lock and no sync.
-import codec
 import io
-import sha256
 import time
-import ./farm { Checksum }
+import ./farm { Checksum, matches }
 
 // With no folder, nothing is kept.
 pub type Cache { folder: Path? }
@@ -15,10 +13,6 @@ pub fn Cache.open(root: Path?, night: time.Date) -> Cache {
   folder: Path = "{parent}/{night}"
   io.make_folders(folder, durable: false)
   Cache { folder }
-}
-
-pub fn matches(body: [u8], checksum: Checksum) -> Bool {
-  codec.hex(sha256.sha256(body)) == checksum
 }
 
 pub fn Cache.get(self, checksum: Checksum) -> List<u8>? {

@@ -6,7 +6,7 @@ import ./attempts { Attempt, Rows, are_last_attempts, are_rivals, has_each_run_o
 import ./cache { Cache }
 import ./catalog { Catalog, Hit, Model, Numbering, defines }
 import ./counts { come_from, has_checksum, is_json_of, read_counts }
-import ./farm { Checksum, Farm, Upload }
+import ./farm { Checksum, Farm, Upload, matches }
 import ./nights { Download, MissingModel, Night, Run }
 import ./uploads { Uploads, has_only_checksum }
 
@@ -327,7 +327,7 @@ fn Collector.download(
     }
 
     is_from_cache
-      or any Farm.counts(_, asked) returned answer {
+      or any Farm.counts(_, asked, _) returned answer {
         asked == attempt and match answer {
           none => result is :absent
           some(body) => not has_checksum(body, checksum)
@@ -351,21 +351,26 @@ fn Collector.download(
   numbering = models.numberings.get(attempt.model) else return :no_model
   if saved.get(checksum) is some(kept) { return read_counts(kept, attempt.model, numbering) }
 
-  body = @awaited_counts(attempt, deadline) else return :absent
-  if not cache.matches(body, checksum) { return :damaged("it doesn't match its checksum") }
+  body = @awaited_counts(attempt, checksum, deadline) else return :absent
+  if not matches(body, checksum) { return :damaged("it doesn't match its checksum") }
   saved.put(checksum, body)
   read_counts(body, attempt.model, numbering)
 }
 
 // An upload can be listed before its counts can be fetched.
-fn Collector.awaited_counts(self, attempt: Attempt, deadline: MonotonicTime) -> List<u8>? {
+fn Collector.awaited_counts(
+  self,
+  attempt: Attempt,
+  checksum: Checksum,
+  deadline: MonotonicTime,
+) -> List<u8>? {
   claim if succeeds { Farm.counts never failed }
   claim if succeeds {
-    any Farm.counts(_, asked) returned answer { asked == attempt and answer == result }
+    any Farm.counts(_, asked, _) returned answer { asked == attempt and answer == result }
   }
 
   loop {
-    body = @farm.counts(attempt)
+    body = @farm.counts(attempt, checksum)
     if body is not none or not wait_to_ask_again(deadline) { return body }
   }
 }

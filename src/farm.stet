@@ -1,7 +1,9 @@
 // The calls to the farm's two servers. README.md describes their API.
+import codec
 import error
 import json { Json }
 import settings
+import sha256
 import system
 import time
 import web
@@ -12,6 +14,10 @@ pub data Farm { scheduler: web.Client, results: web.Client }
 pub type Checksum = Text
   where it.size == 64 and it.bytes.all(digit => digit is '0'..='9' | 'a'..='f'),
     "must be 64 lower-case hex digits"
+
+pub fn matches(body: [u8], checksum: Checksum) -> Bool {
+  codec.hex(sha256.sha256(body)) == checksum
+}
 
 // `sha256` is only there once the upload is complete.
 pub data Upload { run: Text, attempt: u32, sha256: Checksum? = none }
@@ -62,8 +68,9 @@ pub fn Farm.model(self, id: Str) -> List<u8>? {
 }
 
 // Returns none if the server doesn't have the counts.
-pub fn Farm.counts(self, attempt: Attempt) -> List<u8>? {
-  body_if_present(@results, "/runs/{attempt.run}/attempts/{attempt.number}/counts") catch e {
+pub fn Farm.counts(self, attempt: Attempt, checksum: Checksum) -> List<u8>? {
+  path: Url = "/runs/{attempt.run}/attempts/{attempt.number}/counts"
+  body_if_present(@results, path, checksum) catch e {
     fail unavailable("the counts of run {attempt.run} from the results server", e)
   }
 }
@@ -74,7 +81,7 @@ fn unavailable(wanted: Str, failure: error.Error) -> Unavailable {
 
 // Fails unless the answer is the whole of what the server holds. The caller blames a bad body on
 // the run or the model, so a server's own trouble has to stop here.
-fn get(server: web.Client, path: Url) -> web.Response {
+fn get(server: web.Client, path: Url, checksum: Checksum? = none) -> web.Response {
   call = web.Request {
     timeout: 60s,
     max_body: system.no_limit,
@@ -93,7 +100,7 @@ fn get(server: web.Client, path: Url) -> web.Response {
   response = web
     .with_retries(call, retry, () => {
       answer = server.send(path, call)
-      if answer is :response(got) and is_cut_off(got) {
+      if answer is :response(got) and is_cut_off(got) and not is_upload(got.body, checksum) {
         :truncated(200, :ended_early)
       } else {
         answer
@@ -102,8 +109,16 @@ fn get(server: web.Client, path: Url) -> web.Response {
     .require_success(call)
 
   if response.status != 200 { fail error.other("it responded with {response.status}") }
-  if is_web_page(response.body) { fail error.other("it responded with a web page") }
+  if is_web_page(response.body) and not is_upload(response.body, checksum) {
+    fail error.other("it responded with a web page")
+  }
+
   response
+}
+
+// Bytes that match the listed checksum are the upload, whatever they look like.
+fn is_upload(body: [u8], checksum: Checksum?) -> Bool {
+  checksum is some(listed) and matches(body, listed)
 }
 
 // A body with no length ends when the connection closes, so only its JSON shows that it's whole.
@@ -117,8 +132,8 @@ fn is_cut_off(response: web.Response) -> Bool {
 fn is_web_page(body: [u8]) -> Bool { body.trim_start().starts_with("<") }
 
 // This looks at the status, since the cause :missing also covers 410, which isn't merely late.
-fn body_if_present(server: web.Client, path: Url) -> List<u8>? {
-  response = get(server, path) catch e {
+fn body_if_present(server: web.Client, path: Url, checksum: Checksum? = none) -> List<u8>? {
+  response = get(server, path, checksum) catch e {
     if e.code == "404" { return none }
     fail e
   }

@@ -5,6 +5,10 @@ const attempt_json =
 
 const attempt = Attempt { run: "r 1", number: 2, test_name: "smoke", model: "m", status: :passed }
 
+const counts_json = `{"model": "m", "counts": {"alu/add": 1}}`
+
+fn checksum() -> Checksum { Checksum(codec.hex(sha256.sha256(counts_json))) }
+
 fn example_farm() -> Farm {
   Farm { scheduler: client_for("https://s.example"), results: client_for("https://r.example/v1") }
 }
@@ -40,8 +44,8 @@ test "a list that's missing or malformed isn't taken for an empty one" {
 test "only a 404 means that counts aren't there" {
   var http = web.FakeHttp { replies: [web.reply(404), web.reply(403)] }
   with Http = edit http {
-    expect example_farm().counts(attempt) is none
-    expect example_farm().counts(attempt) fails Unavailable { .. }
+    expect example_farm().counts(attempt, checksum()) is none
+    expect example_farm().counts(attempt, checksum()) fails Unavailable { .. }
   }
 
   expect http.sent[0].url == "https://r.example/v1/runs/r%201/attempts/2/counts"
@@ -51,12 +55,10 @@ test "no other failure passes for counts or a model that aren't there" {
   status: u16 = each(400, 401, 408, 410, 429, 500, 502, 503, 504)
   reply = each(web.reply(status), :timed_out, :truncated(200, :ended_early), :not_sent(:denied))
   with Http = web.FakeHttp { replies: List.filled(10, reply) } {
-    expect example_farm().counts(attempt) fails Unavailable { .. }
+    expect example_farm().counts(attempt, checksum()) fails Unavailable { .. }
     expect example_farm().model("m") fails Unavailable { .. }
   }
 }
-
-const counts_json = `{"model": "m", "counts": {"alu/add": 1}}`
 
 // A response with no length, whose body ends when the connection closes.
 fn until_closed(body: Str) -> web.SendResult {
@@ -70,7 +72,7 @@ test "a dropped connection, a maintenance page or a 202 isn't taken for counts o
     web.reply(202),
   )
   with Http = web.FakeHttp { replies: List.filled(10, reply) } {
-    expect example_farm().counts(attempt) fails Unavailable { .. }
+    expect example_farm().counts(attempt, checksum()) fails Unavailable { .. }
     expect example_farm().model("m") fails Unavailable { .. }
   }
 }
@@ -96,7 +98,11 @@ test "whatever goes wrong, the body is the one that the server holds, or there's
   replies = answers.map(answer => answer.reply()) + List.filled(5, Answer.whole.reply())
   with Http = web.FakeHttp { replies } {
     farm = example_farm()
-    body = (if each(true, false) { farm.counts(attempt) } else { farm.model("m") }) catch _ {
+    body = (if each(true, false) {
+      farm.counts(attempt, checksum())
+    } else {
+      farm.model("m")
+    }) catch _ {
       return
     }
 
@@ -114,7 +120,7 @@ test "a body or a list that's cut off anywhere is asked for again" {
     until_closed(list),
   ])
   with Http = web.FakeHttp { replies } {
-    expect example_farm().counts(attempt)?.utf8() == counts_json
+    expect example_farm().counts(attempt, checksum())?.utf8() == counts_json
     expect example_farm().attempts(january(7)) == [attempt]
   }
 }
@@ -126,6 +132,6 @@ test "a bad file that arrives whole is passed on, to be listed as damaged" {
     (until_closed(`{"a": 1, "a": 2}`), `{"a": 1, "a": 2}`),
   )
   with Http = web.FakeHttp { replies: [reply] } {
-    expect example_farm().counts(attempt)?.utf8() == body
+    expect example_farm().counts(attempt, checksum())?.utf8() == body
   }
 }
