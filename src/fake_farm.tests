@@ -57,13 +57,19 @@ fn Entry.as_uploads(self) -> List<Text> {
 pub shared data FakeFarm {
   entries: List<Entry> = [],
   models: Map<Text, Text> = Map(),
-  forgotten_night: Text? = none,  // The scheduler answers 404 for it.
+  forgotten_night: Text? = none,              // The scheduler answers 404 for it.
+  overrides: Map<Text, (Int, Text)> = Map(),  // A status and a body, by the start of a path.
 }
 
 pub fn FakeFarm.add(edit self, entries: [Entry]) { @entries.extend(entries) }
 pub fn FakeFarm.define(edit self, model: Str, points: Str) { @models[model] = points }
 
 pub fn FakeFarm.forget(edit self, night: Str) { @forgotten_night = night }
+
+// Both servers give this answer to every call whose path begins with `prefix`.
+pub fn FakeFarm.override(edit self, prefix: Str, status: Int, body: Str = "") {
+  @overrides[prefix] = (status, body)
+}
 
 pub fn FakeFarm.finish_everything(edit self) {
   for edit entry in @entries {
@@ -76,6 +82,11 @@ pub fn FakeFarm.finish_everything(edit self) {
 
 pub FakeFarm is Peers {
   fn respond(edit self, request: PeerRequest) -> FakeResponse {
+    path = "/" + request.route[1..].join("/")
+    for prefix, (status, body) in @overrides {
+      if path.starts_with(prefix) { return FakeResponse { status, body } }
+    }
+
     is_scheduler = request.peer == "scheduler"
     match request.route {
       ["GET", "nights", night, "attempts"] if is_scheduler and @forgotten_night != night =>

@@ -1769,3 +1769,31 @@ test "nothing in an upload that matches its checksum can stop the report" (
     expect as_json.at("night").at("left_out").item(1).at("outcome").text() == "damaged"
   })
 }
+
+fn expect_no_report(result: CommandResult, reason: Str) {
+  expect result.exit_code == 4 and result.stdout == "" and result.stderr.contains(reason)
+}
+
+test "a maintenance page with a byte order mark isn't blamed on the uploads or the model" {
+  with_pq_farm([a_run, b_run], () => {
+    page = "\u{feff}" + each("", "\n") + html
+    for prefix in each(["/runs/a7", "/runs/b7"], ["/models/m"][..]) {
+      Peers.override(prefix, 200, page)
+    }
+
+    expect_no_report(run_command(seventh), "it responded with a web page")
+  })
+}
+
+test "a maintenance answer in plain text or JSON makes the runs damaged, or the model unreadable" {
+  with_pq_farm([a_run, b_run], () => {
+    answer = each("", "\u{feff}") + each("Down for maintenance", `{"error":"<down>"}`)
+    for run in ["a7", "b7"] { Peers.override("/runs/{run}", 200, answer) }
+    expect_findings(3, ["p v1 lost?", "q v1 lost?"], seventh)
+    expect run_command(seventh).stdout.starts_with("Night of 2027-01-07: 2 runs, 2 damaged\n")
+
+    Peers.override("/models/m", 200, answer)
+    result = run_command(seventh)
+    expect result.exit_code == 3 and result.stdout.contains("  m  it can't be read: ")
+  })
+}
