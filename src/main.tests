@@ -1797,3 +1797,35 @@ test "a maintenance answer in plain text or JSON makes the runs damaged, or the 
     expect result.exit_code == 3 and result.stdout.contains("  m  it can't be read: ")
   })
 }
+
+// What may come before a page's first tag.
+table Padding     | text: Str {
+  mark            | "\u{feff}"
+  space           | " "
+  tab             | "\t"
+  line_feed       | "\n"
+  form_feed       | "\u{c}"
+  carriage_return | "\r"
+}
+
+// Every kind of call, for both nights.
+table Call     | prefix: Str {
+  old_attempts | "/nights/2027-01-06/attempts"
+  new_attempts | "/nights/2027-01-07/attempts"
+  old_uploads  | "/nights/2027-01-06/uploads"
+  new_uploads  | "/nights/2027-01-07/uploads"
+  model        | "/models/m"
+  old_counts   | "/runs/b6"
+  new_counts   | "/runs/b7"
+}
+
+test "no web page looks like lost coverage, whichever call gets it" (
+  call: Call,
+  padding: List<Padding>,
+  rest: Text,
+) {
+  with_pq_farm([a_run, b_run], () => {
+    Peers.override(call.prefix, 200, padding.map(part => part.text).join("") + "<" + rest)
+    expect_no_report(run_command(seventh), "it responded with a web page")
+  })
+}
