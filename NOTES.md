@@ -8,7 +8,7 @@
 2. A retried run counts once.
 3. Counts from different definitions of a point are never added together.
 4. The short set reaches every point that the accepted runs reached.
-5. A late, partial or damaged upload is never counted, and the report says that it's missing. A server that's down never looks like lost coverage.
+5. A late, partial or damaged upload is never counted, and the report says that it's missing. A server that can't be reached, refuses a call or sends a web page never looks like lost coverage.
 6. A point that was reached on the previous night and isn't now is reported, unless it's exempt, or it has gone and at least as many definitions of its name have arrived as have gone.
 7. An exemption hides nothing after its last night.
 8. A point is never called a confirmed loss while a test that used to reach it has a missing run that could have reached it. With `--history`, that's a test that reached it on any night of the history.

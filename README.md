@@ -91,7 +91,9 @@ A retry has the same `run` and a higher `attempt`. A status is queued, running, 
 
 A run is *accepted* if its last attempt passed, and that attempt's upload is complete, matches its checksum and fits its model. If that attempt is listed as passed with two different tests, seeds or models, and never as failed, the run is damaged, whatever its upload. An absent seed differs from any number. Counts are downloaded only for runs that could be accepted.
 
-Bytes that match the listed checksum are that run's upload, whatever they look like, and whether or not they come with a length. If they aren't sound counts, the run is damaged and the report goes on. A model has no checksum, so one in XML passes for a web page, and there's no report.
+Bytes that match the listed checksum are that run's upload, whatever they look like, and whether or not they come with a length. If they aren't sound counts, the run is damaged and the report goes on. Any other body is a *web page* if it begins with `<`, after any UTF-8 byte order marks and white space. A web page means that the server is in trouble, so there's no report. That rule has two limits:
+- A model has no checksum, so one in XML passes for a web page.
+- A server that answers 200 with anything else, such as plain text or a JSON error, makes the run damaged or the model unreadable.
 
 ## What's proved and what's tested
 Proved, whatever the servers list and serve:

@@ -9,6 +9,8 @@ import time
 import web
 import ./attempts { Attempt }
 
+const byte_order_mark = "\u{feff}"
+
 pub data Farm { scheduler: web.Client, results: web.Client }
 
 pub type Checksum = Text
@@ -129,7 +131,11 @@ fn is_cut_off(response: web.Response) -> Bool {
 }
 
 // This goes by the body, since some servers label their JSON as text/html.
-fn is_web_page(body: [u8]) -> Bool { body.trim_start().starts_with("<") }
+fn is_web_page(body: [u8]) -> Bool {
+  var rest = body.trim_start()
+  while rest.strip_prefix(byte_order_mark) is some(after) { rest = after.trim_start() }
+  rest.starts_with("<")
+}
 
 // This looks at the status, since the cause :missing also covers 410, which isn't merely late.
 fn body_if_present(server: web.Client, path: Url, checksum: Checksum? = none) -> List<u8>? {
