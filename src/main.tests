@@ -1829,3 +1829,59 @@ test "no web page looks like lost coverage, whichever call gets it" (
     expect_no_report(run_command(seventh), "it responded with a web page")
   })
 }
+
+// ## Retries during --wait
+
+// Runs the command for the 7th, and also returns how long it took. `meanwhile` is canceled then.
+fn run_while(options: Str, meanwhile: concurrent fn()) -> (CommandResult, Duration) {
+  started = Clock.monotonic()
+  result = tasks.cancel_when(
+    () => run_command("{seventh} {options}"),
+    () => {
+      meanwhile()
+      _ = tasks.sleep(forever)
+    },
+  )
+
+  (result, Clock.monotonic() - started)
+}
+
+fn counts_in(result: CommandResult) -> List<Text> {
+  json.parse(result.stdout).at("points").items().map(point => point.at("count").text())
+}
+
+test "--wait sees another run's retry while it waits for counts" {
+  (status, counts, lost) = each((Status.failed, "0", 1), (Status.passed, "5", 0))
+  with_pq_farm([Entry { ..a_run, delivery: :vanished }, b_run], () => {
+    (result, _) = run_while("--wait 8s --json", () => {
+      wait(2s)
+      Peers.finish_everything()
+      Peers.add([Entry { ..b_run, attempt: 2, status, counts: `"q": 5` }])
+    })
+
+    expect result.exit_code == lost and counts_in(result) == ["1", counts]
+    findings = json.parse(result.stdout).at("findings").items().map(finding => Text(finding.json()))
+    expect findings.size == lost
+      and findings.all(
+        finding => finding.starts_with(
+          `{"name":"q","definition":"v1","kind":"lost","is_confirmed":true,"only_test":"b",`
+        )
+      )
+  })
+}
+
+test "--wait stops waiting for an attempt that has been retried" {
+  status: Status = each(:passed, :failed)
+  with_pq_farm([Entry { ..a_run, delivery: :vanished }, b_run], () => {
+    since = checkpoint()
+    (result, took) = run_while("--wait 2m", () => {
+      wait(2s)
+      Peers.add([Entry { ..a_run, attempt: 2, status }])
+    })
+
+    expect 30s <= took < 31s and since.outgoing_calls("GET /runs/b7").size == 1
+    expect result.exit_code == if status is :passed { 0 } else { 1 }
+    expect result.stdout.contains("{lost_only_test} (1)\n  p  v1  a failed\n")
+      == (status is :failed)
+  })
+}
