@@ -57,7 +57,8 @@ fn Entry.as_uploads(self) -> List<Text> {
 pub shared data FakeFarm {
   entries: List<Entry> = [],
   models: Map<Text, Text> = Map(),
-  forgotten_night: Text? = none,              // The scheduler answers 404 for it.
+  forgotten_night: Text? = none,  // The scheduler answers 404 for it.
+  downloads: List<Text> = [],  // The path of each call that was answered with counts.
   overrides: Map<Text, (Int, Text)> = Map(),  // A status and a body, by the start of a path.
 }
 
@@ -80,6 +81,15 @@ pub fn FakeFarm.finish_everything(edit self) {
   }
 }
 
+// Brings whatever the run has yet to deliver.
+pub fn FakeFarm.finish(edit self, run: Str) {
+  for edit entry in @entries {
+    if entry.run != run { continue }
+    if entry.status is not :failed { entry.status = :passed }
+    if entry.delivery is :late | :partial | :vanished { entry.delivery = :complete }
+  }
+}
+
 pub FakeFarm is Peers {
   fn respond(edit self, request: PeerRequest) -> FakeResponse {
     path = "/" + request.route[1..].join("/")
@@ -96,8 +106,11 @@ pub FakeFarm is Peers {
       ["GET", "models", model] if not is_scheduler and @models.has(model) => FakeResponse {
         body: `{"points": {` + @models[model] + "}}",
       }
-      ["GET", "runs", run, "attempts", number, "counts"] if not is_scheduler =>
-        counts_response(@entries.filter(entry => entry.run == run), number)
+      ["GET", "runs", run, "attempts", number, "counts"] if not is_scheduler => {
+        response = counts_response(@entries.filter(entry => entry.run == run), number)
+        if response.status == 200 { @downloads.push(path) }
+        response
+      }
       else => FakeResponse { status: 404 }
     }
   }

@@ -1885,3 +1885,73 @@ test "--wait stops waiting for an attempt that has been retried" {
       == (status is :failed)
   })
 }
+
+// ## A farm that changes during --wait
+
+// A new attempt at the run in this slot, which may be its first. It counts all of its points.
+data Try { slot: Slot, design: Design, trouble: (Status, Delivery)?, count: u8 }
+
+type Event = attempt(Try) | finish(Slot) | upload_model
+type Events = List<Event> where it.size <= 3
+
+fn Event.happen(self, day: Int) {
+  match self {
+    :attempt(Try { slot, design, trouble, count }) => {
+      (status, delivery) = trouble else (:passed, :complete)
+      Peers.add([
+        Entry {
+          month: 1,
+          day,
+          run: "{slot.name}{day}",
+          attempt: Peers.entries.size,
+          name: slot.name,
+          model: design.name,
+          status,
+          delivery,
+          counts: design.members(_ => "{count}"),
+        },
+      ])
+    }
+    :finish(slot) => Peers.finish("{slot.name}{day}")
+    :upload_model => Peers.define(Design.unknown.name, `"z": "v2"`)
+  }
+}
+
+// Whether a last attempt of the 7th is unfinished, or has counts that are yet to come.
+fn is_outstanding() -> Bool {
+  Peers.entries.any(entry => {
+    is_retried =
+      Peers.entries.any(other => other.run == entry.run and other.attempt > entry.attempt)
+    entry.day == 7 and not is_retried and match (entry.status, entry.delivery) {
+      (:queued | :running, _) | (:passed, :late | :partial) => true
+      (:passed, :vanished) => Peers.models.has(entry.model)
+      else => false
+    }
+  })
+}
+
+test "after a wait, the report is the one that a new command would give, and it came on time" (
+  earlier: Events,
+  at_first: Events,
+  between_polls: [Events; 3],
+) {
+  with_farm(() => {
+    define_designs()
+    for event in earlier { event.happen(6) }
+    sound = Try { slot: :a, design: :core, trouble: none, count: 1 }
+    awaited = Try { slot: :b, design: :revised, trouble: (:passed, :vanished), count: 2 }
+    for event in [Event.attempt(sound), :attempt(awaited)] + at_first { event.happen(7) }
+
+    (result, took) = run_while("--wait 100s --jobs 2 --json", () => {
+      for poll, events in between_polls {
+        if tasks.sleep(if poll == 0 { 15s } else { 30s }) is not :woke { return }
+        expect is_outstanding()
+        for event in events { event.happen(7) }
+      }
+    })
+
+    expect if is_outstanding() { 100s <= took < 101s } else { took < 91s }
+    expect Set.of(Peers.downloads).size == Peers.downloads.size
+    expect result == run_command("{seventh} --json")
+  })
+}
