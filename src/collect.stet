@@ -1,13 +1,13 @@
 // Gathers a night from the farm, and downloads only the counts that can be accepted.
-import json
 import tasks
 import time
 import ./attempts { Attempt, Rows, are_last_attempts, are_rivals, has_each_run_once, last_attempts }
 import ./cache { Cache }
-import ./catalog { Catalog, Hit, Model, Numbering, defines }
+import ./catalog { Catalog, Hit, Model }
 import ./counts { come_from, has_checksum, is_json_of, read_counts }
 import ./farm { Checksum, Farm, Upload, matches }
-import ./nights { Download, MissingModel, Night, Run }
+import ./models { Models, are_numbers_of, is_missing, read_models }
+import ./nights { Download, Night, Run }
 import ./uploads { Uploads, has_only_checksum }
 
 const poll_interval: Duration = 30s
@@ -47,14 +47,6 @@ spec fn has_points_of(catalog: Catalog, model: Model) -> Bool {
   }
 }
 
-spec fn are_numbers_of(numbers: [Size], model: Model, catalog: Catalog) -> Bool {
-  every number, point in catalog.points { numbers.has(number) == defines(model, point) }
-}
-
-spec fn is_missing(id: Str, missing: [MissingModel]) -> Bool {
-  any entry in missing { entry.model == id }
-}
-
 type Listing { latest: List<Attempt>, rows: Rows, uploads: Uploads }
   claim has_each_run_once(@latest)
 
@@ -65,22 +57,6 @@ fn Listing.awaits(self, attempt: Attempt) -> Bool {
       @rows.rivals_of(attempt).is_empty() and @uploads.state_of(attempt) is :absent | :partial
     :failed => false
   }
-}
-
-type Models {
-  catalog: Catalog = Catalog.new(),
-  numberings: Map<Text, Numbering> = Map(),
-  missing: List<MissingModel> = [],
-}
-  claim every _, numbering in @numberings { numbering.fits(@catalog) }
-
-fn Models.point_numbers(self) -> Map<Text, List<Size>> {
-  claim every id: Text { result.has(id) == @numberings.has(id) }
-  claim every id, numbers in result {
-    @numberings.get(id) is some(numbering) and are_numbers_of(numbers, numbering.model, @catalog)
-  }
-
-  Map.of_pairs(@numberings.map((id, numbering) => (id, numbering.numbers.values())))
 }
 
 // Whether the hits come from this attempt's complete upload, read by this attempt's model.
@@ -260,41 +236,6 @@ fn Collector.models(self, latest: [Attempt]) -> Models {
   }
 
   read_models(ids, bodies)
-}
-
-fn read_models(ids: [Text], bodies: [List<u8>?]) -> Models {
-  require ids.size == bodies.size
-  proved require ids.all_distinct(id => id)
-
-  claim every id in ids { result.numberings.has(id) != is_missing(id, result.missing) }
-  claim every id, numbering in result.numberings {
-    any at, known in ids {
-      known == id and bodies[at] is some(body) and is_json_of(body, numbering.model)
-    }
-  }
-
-  var models = Models {}
-  for position, id in ids {
-    body = bodies[position] else {
-      models.missing.push(MissingModel { model: id, reason: "it hasn't been uploaded" })
-      continue
-    }
-
-    model = json.decode<Model>(body) catch e {
-      models.missing.push(MissingModel { model: id, reason: "it can't be read: {e}" })
-      continue
-    }
-
-    // Every such half is read as U+FFFD, so two different definitions could look the same.
-    if json.has_lone_surrogate(body) {
-      models.missing.push(MissingModel { model: id, reason: "it has half of a surrogate pair" })
-      continue
-    }
-
-    models.numberings[id] = models.catalog.add_model(model)
-  }
-
-  models
 }
 
 fn Collector.download(

@@ -1,0 +1,64 @@
+// Reads the coverage models that one night's runs name.
+import json
+import ./catalog { Catalog, Model, Numbering, defines }
+import ./counts { is_json_of }
+import ./nights { MissingModel }
+
+pub spec fn are_numbers_of(numbers: [Size], model: Model, catalog: Catalog) -> Bool {
+  every number, point in catalog.points { numbers.has(number) == defines(model, point) }
+}
+
+pub spec fn is_missing(id: Str, missing: [MissingModel]) -> Bool {
+  any entry in missing { entry.model == id }
+}
+
+pub type Models {
+  pub readonly catalog: Catalog = Catalog.new(),
+  pub readonly numberings: Map<Text, Numbering> = Map(),
+  pub readonly missing: List<MissingModel> = [],
+}
+  claim every _, numbering in @numberings { numbering.fits(@catalog) }
+
+pub fn Models.point_numbers(self) -> Map<Text, List<Size>> {
+  claim every id: Text { result.has(id) == @numberings.has(id) }
+  claim every id, numbers in result {
+    @numberings.get(id) is some(numbering) and are_numbers_of(numbers, numbering.model, @catalog)
+  }
+
+  Map.of_pairs(@numberings.map((id, numbering) => (id, numbering.numbers.values())))
+}
+
+pub fn read_models(ids: [Text], bodies: [List<u8>?]) -> Models {
+  require ids.size == bodies.size
+  proved require ids.all_distinct(id => id)
+
+  claim every id in ids { result.numberings.has(id) != is_missing(id, result.missing) }
+  claim every id, numbering in result.numberings {
+    any at, known in ids {
+      known == id and bodies[at] is some(body) and is_json_of(body, numbering.model)
+    }
+  }
+
+  var models = Models {}
+  for position, id in ids {
+    body = bodies[position] else {
+      models.missing.push(MissingModel { model: id, reason: "it hasn't been uploaded" })
+      continue
+    }
+
+    model = json.decode<Model>(body) catch e {
+      models.missing.push(MissingModel { model: id, reason: "it can't be read: {e}" })
+      continue
+    }
+
+    // Every such half is read as U+FFFD, so two different definitions could look the same.
+    if json.has_lone_surrogate(body) {
+      models.missing.push(MissingModel { model: id, reason: "it has half of a surrogate pair" })
+      continue
+    }
+
+    models.numberings[id] = models.catalog.add_model(model)
+  }
+
+  models
+}
