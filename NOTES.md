@@ -19,6 +19,7 @@
 13. Calling a test slow never changes a count, a score, a finding or the exit code.
 14. A slow test's run is in the short set only for a point that no other run in the set reaches, and that only slow tests reached.
 15. Nothing in an upload that's served whole and matches its checksum can stop the report.
+16. After any wait, a run counts only by its last attempt in the list that was read last.
 
 ## Other rules
 - The servers have to match the API in README.md. One row that doesn't, such as a negative seed or an upper-case checksum, means no report at all.
@@ -50,7 +51,8 @@
 - An exempt point that's reached anyway counts as reached.
 - A weight is a whole number from 0 to 4,294,967,295. A weight of 0 affects only the score, and its holes are still reported.
 - Scores are rounded to a hundredth of a percent, and one that would round up to 100% is shown as 99.99%.
-- `--wait` asks every 30 s. It waits for the later night's runs and counts, including counts that are listed and get a 404. It doesn't wait for models, or for a night that has no runs yet.
+- `--wait` asks every 30 s, and reads both of the later night's lists each time. It waits for the runs and counts that they leave outstanding, including counts that are listed and get a 404. It doesn't wait for models, or for a night that has no runs yet.
+- Models and counts are only fetched once the lists leave nothing outstanding, or the time is up. A model that was read isn't fetched again. Nor is an upload that has arrived, even if it's damaged, unless the lists give it another checksum or model.
 - "Yesterday" is by the local time zone.
 - The cache has a folder for each night. Nothing is removed from it, and any night's folder can be deleted between runs.
 - In the text report, a row with a cell of over 300 bytes is shown whole, and isn't lined up with the others.

@@ -79,6 +79,13 @@ pub fn Catalog.add_model(edit self, model: Model) -> Numbering {
   Numbering { numbers, model: proof_only(model) }
 }
 
+// Adds a model that's already in another catalog.
+pub fn Catalog.add_again(edit self, numbering: Numbering, other: Catalog) -> Numbering {
+  var numbers = Map<Text, Size>()
+  for name, number in numbering.numbers { numbers[name] = @add_point(other.points[number]) }
+  Numbering { numbers, model: numbering.model }
+}
+
 fn Catalog.add_point(edit self, point: Point) -> Size {
   if @numbers.get(point) is some(known) { return known }
   number = @points.size
@@ -125,4 +132,16 @@ pub fn Numbering.hits(self, counts: Map<Text, u64>) -> List<Hit> {
   }
 
   hits
+}
+
+// Returns the number that each point has in another catalog.
+pub fn Catalog.numbers_in(self, other: Catalog) -> List<Size?> {
+  @points.map(point => other.number_of(point))
+}
+
+pub fn renumber(hits: [Hit], new_numbers: [Size?]) -> List<Hit> {
+  hits.map(hit => Hit {
+    point: new_numbers[hit.point] else panic("the other catalog has the run's model too"),
+    count: hit.count,
+  })
 }

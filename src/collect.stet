@@ -1,6 +1,7 @@
 // Gathers a night from the farm, and downloads only the counts that can be accepted.
 import tasks
 import time
+import ./arrivals { Arrivals, Source }
 import ./attempts { Attempt, Rows, are_last_attempts, are_rivals, has_each_run_once, last_attempts }
 import ./cache { Cache }
 import ./catalog { Catalog, Hit, Model }
@@ -66,8 +67,26 @@ spec fn belong_to(hits: [Hit], attempt: Attempt, uploads: Uploads, models: Model
     and come_from(hits, checksum, attempt.model, numbering.model, models.catalog)
 }
 
-// Gives unfinished runs and uploads as long as `patience` to finish.
-pub fn Collector.night(self, date: time.Date, patience: Duration) -> Night {
+// Gives unfinished runs and uploads until the deadline to finish.
+pub fn Collector.awaited_night(self, date: time.Date, deadline: MonotonicTime) -> Night {
+  var arrivals = Arrivals.new()
+  loop {
+    night = @night(date, deadline, edit arrivals)
+
+    // An upload can be listed before its counts can be fetched.
+    is_waiting = night.runs.any(run => run.outcome is :late)
+    if not is_waiting or not wait_to_ask_again(deadline) { return night }
+  }
+}
+
+// Reads both lists until they leave nothing outstanding or the deadline comes, and then asks once
+// for whatever they name that isn't among the `arrivals`.
+pub fn Collector.night(
+  self,
+  date: time.Date,
+  deadline: MonotonicTime,
+  edit arrivals: Arrivals,
+) -> Night {
   // Its runs are the last attempts in the scheduler's latest list for this date.
   claim if succeeds {
     result.date == date
@@ -129,10 +148,10 @@ pub fn Collector.night(self, date: time.Date, patience: Duration) -> Night {
       and Farm.counts never failed
   }
 
-  deadline = Clock.monotonic() + patience
   Listing { latest, rows, uploads } = @settled_listing(date, deadline)
-  models = @models(latest)
-  runs = @runs(latest, rows, uploads, models, Cache.open(@cache_folder, date), deadline)
+  arrivals.switch_to(@models(latest, arrivals.models))
+  runs = @runs(latest, rows, uploads, edit arrivals, Cache.open(@cache_folder, date))
+  models = arrivals.models
 
   // This shows that each proof-only model is one that code could hold, as `any model` needs.
   prove every _, numbering in models.numberings {
@@ -160,9 +179,8 @@ fn Collector.runs(
   latest: [Attempt],
   rows: Rows,
   uploads: Uploads,
-  models: Models,
+  edit arrivals: Arrivals,
   saved: Cache,
-  deadline: MonotonicTime,
 ) -> List<Run> {
   claim if succeeds { Farm.counts never failed }
   claim if succeeds { result.map(run => run.attempt) == latest }
@@ -172,14 +190,27 @@ fn Collector.runs(
 
   claim if succeeds {
     every run in result {
-      if run.outcome is :accepted { belong_to(run.hits, run.attempt, uploads, models) }
+      if run.outcome is :accepted { belong_to(run.hits, run.attempt, uploads, arrivals.models) }
     }
   }
 
-  tasks.map(latest, max_tasks: @max_calls, attempt => {
-    rivals = rows.rivals_of(attempt)
-    Run.new(attempt, rivals, @download(attempt, rivals, uploads, models, saved, deadline))
+  downloads = tasks.map(latest, max_tasks: @max_calls, attempt => {
+    @download(attempt, rows.rivals_of(attempt), uploads, arrivals, saved)
   })
+
+  var runs = List<Run>()
+  for at, attempt in latest {
+    rivals = rows.rivals_of(attempt)
+    if rivals.is_empty()
+        and uploads.state_of(attempt) is :complete(checksum)
+        and downloads[at] is :complete(_) | :damaged(_) {
+      arrivals.add(Source.of(attempt, checksum), downloads[at])
+    }
+
+    runs.push(Run.new(attempt, rivals, downloads[at]))
+  }
+
+  runs
 }
 
 fn Collector.settled_listing(self, date: time.Date, deadline: MonotonicTime) -> Listing {
@@ -217,7 +248,7 @@ fn wait_to_ask_again(deadline: MonotonicTime) -> Bool {
 }
 
 // This includes the models of runs that failed, since their points still have to be reached.
-fn Collector.models(self, latest: [Attempt]) -> Models {
+fn Collector.models(self, latest: [Attempt], known: Models) -> Models {
   claim if succeeds { Farm.model never failed }
   claim if succeeds {
     every id, numbering in result.numberings { was_served(id, numbering.model) }
@@ -230,12 +261,15 @@ fn Collector.models(self, latest: [Attempt]) -> Models {
   }
 
   ids = Set.of(latest.map(attempt => attempt.model)).keys()
-  bodies = tasks.map(ids, max_tasks: @max_calls, id => @farm.model(id))
+  bodies = tasks.map(ids, max_tasks: @max_calls, id => {
+    if known.numberings.has(id) { none } else { @farm.model(id) }
+  })
+
   prove every at, id in ids {
     any Farm.model(_, asked) returned answer { asked == id and answer == bodies[at] }
   }
 
-  read_models(ids, bodies)
+  read_models(ids, bodies, known)
 }
 
 fn Collector.download(
@@ -243,9 +277,8 @@ fn Collector.download(
   attempt: Attempt,
   rivals: [Attempt],
   uploads: Uploads,
-  models: Models,
+  arrivals: Arrivals,
   saved: Cache,
-  deadline: MonotonicTime,
 ) -> Download {
   claim if attempt.status is not :passed or not rivals.is_empty() { Farm.counts never called }
   claim if succeeds and attempt.status is :passed and not rivals.is_empty() {
@@ -255,14 +288,16 @@ fn Collector.download(
   claim if succeeds { Farm.counts never failed }
 
   // Counts are only taken from this attempt's complete upload, and only if they match its checksum.
-  claim if succeeds and result is :complete(hits) { belong_to(hits, attempt, uploads, models) }
+  claim if succeeds and result is :complete(hits) {
+    belong_to(hits, attempt, uploads, arrivals.models)
+  }
 
   // Counts that can be accepted are fetched, and are read if they match.
   claim if succeeds
       and attempt.status is :passed
       and rivals.is_empty()
       and uploads.state_of(attempt) is :complete(checksum)
-      and models.numberings.get(attempt.model) is some(numbering) {
+      and arrivals.models.numberings.get(attempt.model) is some(numbering) {
     is_from_cache = any Cache.get(_, _) returned some(kept) {
       result == read_counts(kept, attempt.model, numbering)
     }
@@ -289,29 +324,12 @@ fn Collector.download(
     :complete(only) => only
   }
 
-  numbering = models.numberings.get(attempt.model) else return :no_model
+  numbering = arrivals.models.numberings.get(attempt.model) else return :no_model
+  if arrivals.downloads.get(Source.of(attempt, checksum)) is some(arrived) { return arrived }
   if saved.get(checksum) is some(kept) { return read_counts(kept, attempt.model, numbering) }
 
-  body = @awaited_counts(attempt, checksum, deadline) else return :absent
+  body = @farm.counts(attempt, checksum) else return :absent
   if not matches(body, checksum) { return :damaged("it doesn't match its checksum") }
   saved.put(checksum, body)
   read_counts(body, attempt.model, numbering)
-}
-
-// An upload can be listed before its counts can be fetched.
-fn Collector.awaited_counts(
-  self,
-  attempt: Attempt,
-  checksum: Checksum,
-  deadline: MonotonicTime,
-) -> List<u8>? {
-  claim if succeeds { Farm.counts never failed }
-  claim if succeeds {
-    any Farm.counts(_, asked, _) returned answer { asked == attempt and answer == result }
-  }
-
-  loop {
-    body = @farm.counts(attempt, checksum)
-    if body is not none or not wait_to_ask_again(deadline) { return body }
-  }
 }

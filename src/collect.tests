@@ -24,7 +24,10 @@ fn outcome_of(upload: [u8], has_length: Bool) -> Outcome {
   }
 
   with Http = web.FakeHttp { replies } {
-    Collector { farm, max_calls: 1, cache_folder: none }.night(january(7), 0s).runs[0].outcome
+    Collector { farm, max_calls: 1, cache_folder: none }.awaited_night(
+      january(7),
+      Clock.monotonic(),
+    ).runs[0].outcome
   }
 }
 

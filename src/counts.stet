@@ -65,5 +65,5 @@ pub fn read_counts(body: [u8], model: Str, numbering: Numbering) -> Download {
     return :damaged("it counts {unknown.name}, which isn't in model {model}")
   }
 
-  :complete(hits)
+  :complete(Frozen.of(hits))
 }

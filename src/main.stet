@@ -79,7 +79,7 @@ fn read_plan(file: cli.File) -> PlanFile {
 }
 
 fn collect_night(collector: Collector, date: time.Date, patience: Duration) -> Night {
-  collector.night(date, patience) catch e {
+  collector.awaited_night(date, Clock.monotonic() + patience) catch e {
     match e {
       farm.Unavailable(outage) => fail no_report(outage.message)
       io.Error(problem) => fail no_report("can't use the cache: {problem}")
@@ -125,11 +125,11 @@ spec fn sums_up_printed_report(code: u8) -> Bool {
 }
 
 spec fn was_collected(night: Night) -> Bool {
-  any Collector.night(_, _, _) returned collected { identical(collected, night) }
+  any Collector.awaited_night(_, _, _) returned collected { identical(collected, night) }
 }
 
 spec fn was_trimmed(night: Night, now: Night) -> Bool {
-  any Collector.night(_, _, _) returned collected { is_trimmed(night, collected, now) }
+  any Collector.awaited_night(_, _, _) returned collected { is_trimmed(night, collected, now) }
 }
 
 spec fn is_users_plan(plan: Plan, options: Options) -> Bool {

@@ -19,6 +19,8 @@ pub type Models {
 }
   claim every _, numbering in @numberings { numbering.fits(@catalog) }
 
+pub fn Models.new() -> Models { Models {} }
+
 pub fn Models.point_numbers(self) -> Map<Text, List<Size>> {
   claim every id: Text { result.has(id) == @numberings.has(id) }
   claim every id, numbers in result {
@@ -28,19 +30,25 @@ pub fn Models.point_numbers(self) -> Map<Text, List<Size>> {
   Map.of_pairs(@numberings.map((id, numbering) => (id, numbering.numbers.values())))
 }
 
-pub fn read_models(ids: [Text], bodies: [List<u8>?]) -> Models {
+// A model that's among the `known` ones needs no body.
+pub fn read_models(ids: [Text], bodies: [List<u8>?], known: Models) -> Models {
   require ids.size == bodies.size
   proved require ids.all_distinct(id => id)
 
   claim every id in ids { result.numberings.has(id) != is_missing(id, result.missing) }
   claim every id, numbering in result.numberings {
-    any at, known in ids {
-      known == id and bodies[at] is some(body) and is_json_of(body, numbering.model)
+    any at, listed in ids {
+      listed == id and bodies[at] is some(body) and is_json_of(body, numbering.model)
     }
   }
 
   var models = Models {}
   for position, id in ids {
+    if known.numberings.get(id) is some(numbering) {
+      models.numberings[id] = models.catalog.add_again(numbering, known.catalog)
+      continue
+    }
+
     body = bodies[position] else {
       models.missing.push(MissingModel { model: id, reason: "it hasn't been uploaded" })
       continue

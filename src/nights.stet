@@ -14,14 +14,20 @@ pub table Outcome | label: Str        | is_missing: Bool {
   no_model        | "without a model" | true
 }
 
-// What came from the results server for one attempt.
-pub type Download = complete(List<Hit>) | absent | partial | damaged(reason: Text) | no_model
+// What came from the results server for one attempt. Hits take most of a night's memory, so a run
+// shares them with the download that's kept for the next poll.
+pub type Download =
+  | complete(Frozen<List<Hit>>)
+  | absent
+  | partial
+  | damaged(reason: Text)
+  | no_model
 
 pub type Run {
   pub readonly attempt: Attempt,
   pub readonly rivals: List<Attempt>,  // Rows that give it another test, seed or model.
   pub readonly outcome: Outcome,
-  pub readonly hits: List<Hit> = [],
+  pub readonly hits: Frozen<List<Hit>> = Frozen.of([]),
   pub readonly damage: Text? = none,
 }
   // Only a run that passed has anything to add.
@@ -141,7 +147,7 @@ pub fn trim(take night: Night, later: Night) -> Night {
 
   is_still_reached = night.catalog.points.map(point => later.reaches(point))
   runs = night.runs.map(run => {
-    Run { ..run, hits: run.hits.filter(hit => not is_still_reached[hit.point]) }
+    Run { ..run, hits: Frozen.of(run.hits.filter(hit => not is_still_reached[hit.point])) }
   })
 
   merge(night.date, night.catalog, night.models, night.missing_models, runs)

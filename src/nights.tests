@@ -17,9 +17,8 @@ test "only an accepted run adds anything, and a failure leaves the night complet
 
 test "the largest counts add up exactly" {
   small = sample_night(7, "a", [ran("x"), ran("y")])
-  runs = small.runs.map(run => Run.new(run.attempt, [], :complete([
-    Hit { point: 0, count: u64.max_value() },
-  ])))
+  largest: List<Hit> = [Hit { point: 0, count: u64.max_value() }]
+  runs = small.runs.map(run => Run.new(run.attempt, [], :complete(Frozen.of(largest))))
   expect "{merge(january(7), small.catalog, small.models, [], runs).totals[0]}"
     == "36893488147419103230"
 }

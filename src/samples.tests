@@ -62,9 +62,9 @@ pub fn sample_night(day: Int, points: Str, samples: [SampleRun]) -> Night {
 
 fn sample_download(sample: SampleRun, known: Catalog) -> Download {
   match sample.outcome {
-    :accepted | :failed | :unfinished => :complete(sample.reaches.words().map(word => {
+    :accepted | :failed | :unfinished => :complete(Frozen.of(sample.reaches.words().map(word => {
       Hit { point: known.number_of(sample_point(word)) else panic("no such point"), count: 1 }
-    }))
+    })))
     :late => :absent
     :partial => :partial
     :damaged => :damaged("it's torn")

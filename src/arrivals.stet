@@ -1,0 +1,45 @@
+// Remembers what has arrived of one night, so that asking again doesn't download it again.
+import ./attempts { Attempt }
+import ./catalog
+import ./counts { come_from }
+import ./farm { Checksum }
+import ./models { Models }
+import ./nights { Download }
+
+// All that the reading of an upload depends on. If the lists change any of it, it's fetched anew.
+pub data Source { run: Text, number: u32, model: Text, checksum: Checksum }
+
+pub fn Source.of(attempt: Attempt, checksum: Checksum) -> Source {
+  Source { run: attempt.run, number: attempt.number, model: attempt.model, checksum }
+}
+
+// Whether its counts are those of an upload with this checksum, read by this model.
+pub spec fn is_from(download: Download, source: Source, models: Models) -> Bool {
+  :complete(hits) = download else return true
+  models.numberings.get(source.model) is some(numbering)
+    and come_from(hits.value, source.checksum, source.model, numbering.model, models.catalog)
+}
+
+pub type Arrivals { pub readonly models: Models, pub readonly downloads: Map<Source, Download> }
+  claim every source, download in @downloads { is_from(download, source, @models) }
+
+pub fn Arrivals.new() -> Arrivals { Arrivals { models: Models.new(), downloads: Map() } }
+
+pub fn Arrivals.add(edit self, take source: Source, take download: Download) {
+  proved require is_from(download, source, @models)
+
+  @downloads[source] = download
+}
+
+// A retry can bring a new model, or be the end of an old one, and that moves the points' numbers.
+pub fn Arrivals.switch_to(edit self, take models: Models) {
+  new_numbers = @models.catalog.numbers_in(models.catalog)
+  @downloads.retain((source, _) => models.numberings.has(source.model))
+  for _, edit download in @downloads {
+    if download is :complete(hits) {
+      download = :complete(Frozen.of(catalog.renumber(hits.value, new_numbers)))
+    }
+  }
+
+  @models = models
+}
