@@ -81,6 +81,8 @@ pub fn FakeFarm.finish_everything(edit self) {
   }
 }
 
+pub fn FakeFarm.recover(edit self) { @overrides.clear() }
+
 // Brings whatever the run has yet to deliver.
 pub fn FakeFarm.finish(edit self, run: Str) {
   for edit entry in @entries {

@@ -1955,3 +1955,51 @@ test "after a wait, the report is the one that a new command would give, and it 
     expect result == run_command("{seventh} --json")
   })
 }
+
+// ## Outages during --wait
+
+test "--wait outlasts a restart of both servers, but not an outage that never ends" {
+  does_recover = each(true, false)
+  with_pq_farm([a_run, Entry { ..b_run, status: :running }], () => {
+    (result, took) = run_while("--wait 2m", () => {
+      _ = tasks.sleep(29s)
+      Peers.override("/", 503)
+      _ = tasks.sleep(10s)
+      if does_recover { Peers.recover() }
+      _ = tasks.sleep(6s)
+      Peers.finish("b7")
+    })
+
+    expect result.stderr.contains("can't get the runs of 2027-01-07 from the scheduler")
+    if does_recover {
+      expect result.exit_code == 0 and 60s <= took < 67s
+    } else {
+      expect result.exit_code == 4 and result.stdout == "" and 120s <= took < 127s
+    }
+  })
+}
+
+test "ten seconds without counts end the command only if it has no --wait" {
+  (options, exit_code) = each(("--wait 2m", 0), ("", 4))
+  with_pq_farm([a_run, b_run], () => {
+    prefixes = each(["/runs"][..], ["/runs/a6", "/runs/b6"], [])
+    for prefix in prefixes { Peers.override(prefix, 503) }
+    if prefixes.is_empty() { set_peer("results", :down) }
+    (result, _) = run_while(options, () => {
+      if tasks.sleep(10s) is not :woke { return }
+      Peers.recover()
+      set_peer("results", :ok)
+    })
+
+    expect result.exit_code == exit_code and result.stderr.contains("from the results server")
+  })
+}
+
+test "a call that's refused ends the command at once, even with --wait" {
+  with_pq_farm([a_run, b_run], () => {
+    (status, body) = each((403, ""), (501, ""), (200, html))
+    Peers.override(each(Call.all).prefix, status, body)
+    (result, took) = run_while("--wait 2m", () => {})
+    expect result.exit_code == 4 and result.stdout == "" and took < 1s
+  })
+}
