@@ -2003,3 +2003,81 @@ test "a call that's refused ends the command at once, even with --wait" {
     expect result.exit_code == 4 and result.stdout == "" and took < 1s
   })
 }
+
+type Day = Int where 4 <= it <= 7
+
+// The calls that fail, and how.
+type Outage = answers(Target, status: u8) | refuses(is_scheduler: Bool) | drops(is_scheduler: Bool)
+type Target = attempts(Day) | uploads(Day) | model(Design) | counts(Slot, Day)
+
+fn Outage.begin(self) {
+  match self {
+    :answers(target, status) => {
+      prefix = match target {
+        :attempts(day) => "/nights/2027-01-0{day}/attempts"
+        :uploads(day) => "/nights/2027-01-0{day}/uploads"
+        :model(design) => "/models/{design.name}"
+        :counts(slot, day) => "/runs/{slot.name}{day}"
+      }
+
+      Peers.override(prefix, [408, 429, 500, 502, 503, 504][status % 6])
+    }
+    :refuses(is_scheduler) => set_peer(if is_scheduler { "scheduler" } else { "results" }, :down)
+    :drops(is_scheduler) => set_peer(if is_scheduler { "scheduler" } else { "results" }, :drop)
+  }
+}
+
+fn end_outage() {
+  Peers.recover()
+  for server in ["scheduler", "results"] { set_peer(server, :ok) }
+}
+
+test "after any outage that ends in time, the report is the one that a new command would give" (
+  nights: [Events; 4],
+  outage: Outage,
+  meanwhile: Events,
+  is_long: Bool,
+) {
+  with_farm(() => {
+    define_designs()
+    for at, events in nights {
+      first = Try { slot: :a, design: :core, trouble: none, count: 1 }
+      second = Try { ..first, slot: :b, design: :extra }
+      for event in [Event.attempt(first), :attempt(second)] + events { event.happen(4 + at) }
+    }
+
+    outage.begin()
+    (result, _) = run_while("--history 3 --wait 100s --json", () => {
+      if tasks.sleep(15s) is not :woke { return }
+      for event in meanwhile { event.happen(7) }
+      if is_long { _ = tasks.sleep(80s) }
+      end_outage()
+    })
+
+    // A night before the 6th may be read again if the later one changes.
+    once = Peers.downloads.filter(path => meanwhile.is_empty() or path[7] >= '6')
+    expect Set.of(once).size == once.size
+
+    end_outage()
+    anew = run_command("{seventh} --history 3 --json")
+    expect result.exit_code == anew.exit_code and result.stdout == anew.stdout
+  })
+}
+
+test "a retry is seen during an outage that only touches the oldest night" {
+  (status, exit_code, downloads) = each((Status.passed, 0, 1), (Status.failed, 1, 2))
+  with_pq_farm(usual_runs(4) + usual_runs(5) + usual_runs(7), () => {
+    Peers.override("/runs/b4", 503)
+    (result, _) = run_while("--history 3 --wait 2m", () => {
+      _ = tasks.sleep(10s)
+      Peers.add([Entry { ..b_run, attempt: 2, status }])
+      Peers.recover()
+    })
+
+    // The 5th's counts of q weren't kept, since q had been reached on the 7th.
+    expect Peers.downloads.count(path => path.starts_with("/runs/b5")) == downloads
+    expect Peers.downloads.count(path => path.starts_with("/runs/a7")) == 1
+    expect result.exit_code == exit_code
+    expect result.stdout.contains("b failed  reached on 3 nights") == (status is :failed)
+  })
+}
