@@ -1,6 +1,7 @@
 # Notes
 
 ## Open questions
+- May an older night's uploads be downloaded twice in this one case? `--wait` sits out a failed call for the history, and meanwhile a retry makes the later night lose a point. The nights before the earlier one kept no counts of that point, so they're read again, from the cache if there is one. The ticket says that an upload that has arrived isn't downloaded again, but rule 10 needs those counts, and keeping them all would take gigabytes.
 - Should the short set keep a slow test's run when only slow tests reached some point? The ticket says to do without such runs, but rule 4 says that every reached point is in the set's reach. Here rule 4 wins, so that run stays, and the report doesn't remark on it.
 
 ## Rules that always hold
@@ -38,7 +39,7 @@
 - When a missing run's rows name different tests or models, each row counts as a missing run of its own test, for a lost point or one that's in no model now. A model that only a later row names isn't fetched, so it's taken to be able to have any point. That can leave a real loss unconfirmed, with exit code 3.
 - The later night's missing results leave a new point or an expired exemption confirmed.
 - If one upload is listed several times, complete beats partial, and two different checksums make it damaged. The order never matters, and `--wait` doesn't wait for a damaged upload.
-- A 404 for counts or a model means that it's late. A 404 for a list, or any other failed call, means no report. A call that may succeed later gets up to five tries of 60 s each.
+- A 404 for counts or a model means that it's late. A 404 for a list, or any other failed call, means no report, unless `--wait` outlasts it. A call that may succeed later gets up to five tries of 60 s each. That's one with no answer, one whose answer broke off, or a 408, 429, 500, 502, 503 or 504. The tries go on past the end of `--wait`, and its 30 s begin after the last.
 - A call has also failed if its status is a 2xx other than 200, or its body is a web page. A body with no length that isn't whole JSON is taken for a dropped connection, and is asked for again, unless it's an upload that matches its checksum. So on a server that sends no lengths, an upload that's stored cut short and listed with the checksum of the whole means no report.
 - A hole is new if it was reached on the earlier night, wasn't defined then, or was exempt then.
 - A cause is what became of a run that used to reach the point. It's matched with its test's later runs on the same model. If there are none, it's matched with those on a model that's new to the test and has the point, or failing that is missing. Runs with the same seed come first, and their commonest outcome is given. With no match, the test "only ran on other models" or "had no run scheduled".
@@ -51,7 +52,7 @@
 - An exempt point that's reached anyway counts as reached.
 - A weight is a whole number from 0 to 4,294,967,295. A weight of 0 affects only the score, and its holes are still reported.
 - Scores are rounded to a hundredth of a percent, and one that would round up to 100% is shown as 99.99%.
-- `--wait` asks every 30 s, and reads both of the later night's lists each time. It waits for the runs and counts that they leave outstanding, including counts that are listed and get a 404. It doesn't wait for models, or for a night that has no runs yet.
+- `--wait` asks every 30 s, and reads both of the later night's lists each time, even if it was a call for another night that failed. It waits for the runs and counts that they leave outstanding, including counts that are listed and get a 404. It doesn't wait for models, or for a night that has no runs yet.
 - Models and counts are only fetched once the lists leave nothing outstanding, or the time is up. A model that was read isn't fetched again. Nor is an upload that has arrived, even if it's damaged, unless the lists give it another checksum or model.
 - "Yesterday" is by the local time zone.
 - The cache has a folder for each night. Nothing is removed from it, and any night's folder can be deleted between runs.

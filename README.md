@@ -54,7 +54,9 @@ The first command is the one to run nightly. These times are for a farm on the s
 
 Memory grows if the later night reaches little, since an older night's counts are kept for just the points that the later night didn't reach.
 
-A night is named by the date on which it began, and the default is yesterday. `--wait` gives late runs and uploads time to finish. `--cache` keeps the counts, so that each upload is downloaded once. `--json` adds every point's merged count, and leaves out the warnings about the plan. `--help` has the rest. If SCHEDULER_TOKEN or RESULTS_TOKEN is set, it goes to that server as a bearer token, which needs https unless the server is on this machine.
+A night is named by the date on which it began, and the default is yesterday. `--cache` keeps the counts, so that each upload is downloaded once. `--json` adds every point's merged count, and leaves out the warnings about the plan. `--help` has the rest. If SCHEDULER_TOKEN or RESULTS_TOKEN is set, it goes to that server as a bearer token, which needs https unless the server is on this machine.
+
+`--wait` gives the later night's runs and uploads time to finish, counted from the command's start. It asks every 30 s, and the report follows that night's lists as they were last read, so a retry during the wait is seen. It also outlasts a server's restart. While there's time left, a call that gets no answer, or one such as a 503, is noted on standard error and made again, whichever night it's for. If it still fails when the time is up, there's no report. Other failures, such as a 403 or a web page, end the command at once.
 
 | Exit code | Meaning |
 |-|-|

@@ -1,4 +1,6 @@
 // Gathers a night from the farm, and downloads only the counts that can be accepted.
+import io
+import system
 import tasks
 import time
 import ./arrivals { Arrivals, Source }
@@ -6,7 +8,7 @@ import ./attempts { Attempt, Rows, are_last_attempts, are_rivals, has_each_run_o
 import ./cache { Cache }
 import ./catalog { Catalog, Hit, Model }
 import ./counts { come_from, has_checksum, is_json_of, read_counts }
-import ./farm { Checksum, Farm, Upload, matches }
+import ./farm { Checksum, Farm, Unavailable, Upload, matches }
 import ./models { Models, are_numbers_of, is_missing, read_models }
 import ./nights { Download, Night, Run }
 import ./uploads { Uploads, has_only_checksum }
@@ -67,11 +69,18 @@ spec fn belong_to(hits: [Hit], attempt: Attempt, uploads: Uploads, models: Model
     and come_from(hits, checksum, attempt.model, numbering.model, models.catalog)
 }
 
-// Gives unfinished runs and uploads until the deadline to finish.
-pub fn Collector.awaited_night(self, date: time.Date, deadline: MonotonicTime) -> Night {
-  var arrivals = Arrivals.new()
+// Gives unfinished runs and uploads until the deadline to finish, and the servers to recover.
+pub fn Collector.awaited_night(
+  self,
+  date: time.Date,
+  deadline: MonotonicTime,
+  edit arrivals: Arrivals,
+) -> Night {
   loop {
-    night = @night(date, deadline, edit arrivals)
+    night = @night(date, deadline, edit arrivals) catch Unavailable(outage) {
+      wait_out(outage, deadline)
+      continue
+    }
 
     // An upload can be listed before its counts can be fetched.
     is_waiting = night.runs.any(run => run.outcome is :late)
@@ -194,22 +203,30 @@ fn Collector.runs(
     }
   }
 
-  downloads = tasks.map(latest, max_tasks: @max_calls, attempt => {
-    @download(attempt, rows.rivals_of(attempt), uploads, arrivals, saved)
+  fetches = tasks.map(latest, max_tasks: @max_calls, attempt => {
+    cancel_others_if_failed(
+      () => @download(attempt, rows.rivals_of(attempt), uploads, arrivals, saved)
+    )
   })
 
   var runs = List<Run>()
   for at, attempt in latest {
+    :done(download) = fetches[at] else continue
     rivals = rows.rivals_of(attempt)
     if rivals.is_empty()
         and uploads.state_of(attempt) is :complete(checksum)
-        and downloads[at] is :complete(_) | :damaged(_) {
-      arrivals.add(Source.of(attempt, checksum), downloads[at])
+        and download is :complete(_) | :damaged(_) {
+      arrivals.add(Source.of(attempt, checksum), download)
     }
 
-    runs.push(Run.new(attempt, rivals, downloads[at]))
+    runs.push(Run.new(attempt, rivals, download))
   }
 
+  for fetch in fetches {
+    if fetch is :failed(outage) { fail outage }
+  }
+
+  if runs.size < latest.size { panic("a download is only canceled by one that failed") }
   runs
 }
 
@@ -247,6 +264,13 @@ fn wait_to_ask_again(deadline: MonotonicTime) -> Bool {
   left > 0s and tasks.sleep(min(left, poll_interval)) is :woke
 }
 
+// Waits until it's time to ask again, or fails with the outage if that's no use.
+pub fn wait_out(outage: Unavailable, deadline: MonotonicTime) {
+  if not outage.is_temporary or Clock.monotonic() >= deadline { fail outage }
+  Log.line("coverage: {system.unquoted_line(outage.message)}; will ask again")
+  _ = wait_to_ask_again(deadline)
+}
+
 // This includes the models of runs that failed, since their points still have to be reached.
 fn Collector.models(self, latest: [Attempt], known: Models) -> Models {
   claim if succeeds { Farm.model never failed }
@@ -270,6 +294,20 @@ fn Collector.models(self, latest: [Attempt], known: Models) -> Models {
   }
 
   read_models(ids, bodies, known)
+}
+
+// A download is `canceled` once another has failed.
+type Fetch = done(Download) | failed(Unavailable) | canceled
+
+// Returns a server's failure and doesn't fail with it, since `tasks.map` would then drop the
+// downloads that had arrived.
+fn cancel_others_if_failed(download: fn() -> Download fails Unavailable | io.Error) -> Fetch {
+  :done(download() catch failure {
+    if tasks.is_canceled() { return :canceled }
+    Unavailable(outage) = failure else fail failure
+    tasks.cancel_siblings()
+    return :failed(outage)
+  })
 }
 
 fn Collector.download(
@@ -330,6 +368,6 @@ fn Collector.download(
 
   body = @farm.counts(attempt, checksum) else return :absent
   if not matches(body, checksum) { return :damaged("it doesn't match its checksum") }
-  saved.put(checksum, body)
+  as_cleanup(() => saved.put(checksum, body))  // It has arrived, so a cancel mustn't lose it.
   read_counts(body, attempt.model, numbering)
 }

@@ -24,10 +24,9 @@ fn outcome_of(upload: [u8], has_length: Bool) -> Outcome {
   }
 
   with Http = web.FakeHttp { replies } {
-    Collector { farm, max_calls: 1, cache_folder: none }.awaited_night(
-      january(7),
-      Clock.monotonic(),
-    ).runs[0].outcome
+    collector = Collector { farm, max_calls: 1, cache_folder: none }
+    var arrivals = Arrivals.new()
+    collector.night(january(7), Clock.monotonic(), edit arrivals).runs[0].outcome
   }
 }
 

@@ -10,6 +10,7 @@ import web
 import ./attempts { Attempt }
 
 const byte_order_mark = "\u{feff}"
+const temporary_statuses: List<u16> = [408, 429, 500, 502, 503, 504]
 
 pub data Farm { scheduler: web.Client, results: web.Client }
 
@@ -30,8 +31,11 @@ data Page<T> { items: List<T>, next: Text? = none }
 
 Page<T: Json> is Json
 
-// A server didn't answer, or its answer broke the API. This says nothing about any run.
-pub data Unavailable { message: Text }
+// A server didn't answer, or its answer broke the API. This says nothing about any run. It
+// `is_temporary` if it's of the kind that a call tries again.
+pub data Unavailable { message: Text, is_temporary: Bool }
+
+data TemporaryFailure { cause: error.Error }
 
 pub fn from_settings() -> Farm {
   scheduler_url = settings.url("SCHEDULER_URL") else fail error.other("SCHEDULER_URL isn't set")
@@ -51,34 +55,38 @@ pub fn from_settings() -> Farm {
 fn client_for(url: Url) -> web.Client { web.Client { site: web.site(url) } }
 
 pub fn Farm.attempts(self, night: time.Date) -> List<Attempt> {
-  all_pages<Attempt>(@scheduler, "/nights/{night}/attempts") catch e {
-    fail unavailable("the runs of {night} from the scheduler", e)
-  }
+  ask_for("the runs of {night} from the scheduler", () => {
+    all_pages<Attempt>(@scheduler, "/nights/{night}/attempts")
+  })
 }
 
 pub fn Farm.uploads(self, night: time.Date) -> List<Upload> {
-  all_pages<Upload>(@results, "/nights/{night}/uploads") catch e {
-    fail unavailable("the uploads of {night} from the results server", e)
-  }
+  ask_for("the uploads of {night} from the results server", () => {
+    all_pages<Upload>(@results, "/nights/{night}/uploads")
+  })
 }
 
 // Returns none if the server doesn't have the model.
 pub fn Farm.model(self, id: Str) -> List<u8>? {
-  body_if_present(@results, "/models/{id}") catch e {
-    fail unavailable("model {id} from the results server", e)
-  }
+  ask_for("model {id} from the results server", () => body_if_present(@results, "/models/{id}"))
 }
 
 // Returns none if the server doesn't have the counts.
 pub fn Farm.counts(self, attempt: Attempt, checksum: Checksum) -> List<u8>? {
-  path: Url = "/runs/{attempt.run}/attempts/{attempt.number}/counts"
-  body_if_present(@results, path, checksum) catch e {
-    fail unavailable("the counts of run {attempt.run} from the results server", e)
-  }
+  ask_for("the counts of run {attempt.run} from the results server", () => {
+    body_if_present(@results, "/runs/{attempt.run}/attempts/{attempt.number}/counts", checksum)
+  })
 }
 
-fn unavailable(wanted: Str, failure: error.Error) -> Unavailable {
-  Unavailable { message: "can't get {wanted}: {failure.operator_message()}" }
+fn ask_for<T: Owned>(wanted: Str, call: fn() -> T fails error.Error | TemporaryFailure) -> T {
+  call() catch failure {
+    (cause, is_temporary) = match failure {
+      error.Error(lasting) => (lasting, false)
+      TemporaryFailure(temporary) => (temporary.cause, true)
+    }
+
+    fail Unavailable { message: "can't get {wanted}: {cause.operator_message()}", is_temporary }
+  }
 }
 
 // Fails unless the answer is the whole of what the server holds. The caller blames a bad body on
@@ -94,21 +102,25 @@ fn get(server: web.Client, path: Url, checksum: Checksum? = none) -> web.Respons
   // Every call only reads, so any of them can be made again.
   retry = web.Retry {
     max_attempts: 5,
-    statuses: [408, 429, 500, 502, 503, 504],
+    statuses: temporary_statuses,
     first_delay: 500ms,
     retry_truncated: true,
   }
 
-  response = web
-    .with_retries(call, retry, () => {
-      answer = server.send(path, call)
-      if answer is :response(got) and is_cut_off(got) and not is_upload(got.body, checksum) {
-        :truncated(200, :ended_early)
-      } else {
-        answer
-      }
-    })
-    .require_success(call)
+  outcome = web.with_retries(call, retry, () => {
+    answer = server.send(path, call)
+    if answer is :response(got) and is_cut_off(got) and not is_upload(got.body, checksum) {
+      :truncated(200, :ended_early)
+    } else {
+      answer
+    }
+  })
+
+  may_pass = is_tried_again(outcome)
+  response = outcome.require_success(call) catch cause {
+    if may_pass { fail TemporaryFailure { cause } }
+    fail cause
+  }
 
   if response.status != 200 { fail error.other("it responded with {response.status}") }
   if is_web_page(response.body) and not is_upload(response.body, checksum) {
@@ -116,6 +128,24 @@ fn get(server: web.Client, path: Url, checksum: Checksum? = none) -> web.Respons
   }
 
   response
+}
+
+// This has to agree with `web.with_retries`, which doesn't say why it gave up.
+fn is_tried_again(outcome: web.SendResult) -> Bool {
+  match outcome {
+    :response(response) => {
+      is_busy = response.status == 507 and web.retry_wait(outcome) > 0s
+      (temporary_statuses.has(response.status) or is_busy)
+        and response.header("x-should-retry") != "false"
+    }
+    :truncated(status, _) if status < 400 => true
+    // Here a 429's or a 503's Retry-After can't be seen, so it's not tried again.
+    :truncated(status, _) | :too_large(status, _) =>
+      temporary_statuses.has(status) and status is not 429 | 503
+    :not_sent(reason) => not reason.is_lasting()
+    :lost(_) | :timed_out => true
+    :invalid(_) | :canceled(_) => false
+  }
 }
 
 // Bytes that match the listed checksum are the upload, whatever they look like.
@@ -139,7 +169,7 @@ fn is_web_page(body: [u8]) -> Bool {
 
 // This looks at the status, since the cause :missing also covers 410, which isn't merely late.
 fn body_if_present(server: web.Client, path: Url, checksum: Checksum? = none) -> List<u8>? {
-  response = get(server, path, checksum) catch e {
+  response = get(server, path, checksum) catch error.Error(e) {
     if e.code == "404" { return none }
     fail e
   }

@@ -30,6 +30,7 @@ test "pages that never end are refused" {
   with Http = web.FakeHttp { replies: [page(`"a"`), page(`"b"`), page(`"a"`)] } {
     expect example_farm().attempts(january(7)) fails Unavailable {
       message: "can't get the runs of 2027-01-07 from the scheduler: its pages go round in a circle",
+      is_temporary: false,
     }
   }
 }
@@ -134,4 +135,26 @@ test "a bad file that arrives whole is passed on, to be listed as damaged" {
   with Http = web.FakeHttp { replies: [reply] } {
     expect example_farm().counts(attempt, checksum())?.utf8() == body
   }
+}
+
+test "a failure is temporary just if its call was tried again" {
+  status: u16 = each(200, 202, 302, 400, 403, 408, 409, 429, 499, 500, 501, 502, 503, 504, 507)
+  reply = each(
+    web.reply(status, "<html>"),
+    web.reply(status, "<html>", [("retry-after", "1")]),
+    web.reply(status, "<html>", [("x-should-retry", each("false", "true"))]),
+    :truncated(status, each(:ended_early, :bad_gzip)),
+    :too_large(status, :headers),
+    :not_sent(each(:denied, :timed_out, :peer_closed, :too_many, :tls_mismatch)),
+    :lost(each(:no_response, :bad_headers)),
+    :timed_out,
+    until_closed("["),
+  )
+
+  var http = web.FakeHttp { replies: List.filled(5, reply) }, is_temporary: Bool? = none
+  with Http = edit http {
+    _ = example_farm().model("m") catch Unavailable(outage) { is_temporary = outage.is_temporary }
+  }
+
+  expect is_temporary == (http.sent.size > 1)
 }

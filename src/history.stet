@@ -35,6 +35,12 @@ pub fn History.add_older(edit self, take night: Night, now: Night, plan: Plan) {
   @nights.push(trim(night, now))
 }
 
+// Leaves just the earlier night, which has all of its hits.
+pub fn History.forget_older(edit self) {
+  @nights.truncate(1)
+  @scores.truncate(1)
+}
+
 pub fn History.earlier(self) -> read Night { @nights[0] }
 
 // The last night that reached a point, that night's age, and how many nights reached it.

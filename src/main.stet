@@ -8,7 +8,8 @@ import json
 import system
 import time
 import zone
-import ./collect { Collector }
+import ./arrivals { Arrivals }
+import ./collect { Collector, wait_out }
 import ./farm
 import ./history { History }
 import ./json_report
@@ -25,7 +26,7 @@ data Options {
   plan: cli.File?,       // a JSON file of weights and exemptions
   depth: Size = 2,       // show the scores of N levels of groups
   as_json: Bool,         // print JSON, with every point's merged count
-  wait: Duration = 0s,   // wait this long for runs and uploads to finish
+  wait: Duration = 0s,   // wait this long for runs, uploads and servers
   cache: cli.File?,      // keep downloaded counts in this folder, and reuse them
   jobs: Positive = 8,    // make up to N calls at once
 }
@@ -78,11 +79,44 @@ fn read_plan(file: cli.File) -> PlanFile {
   }
 }
 
-fn collect_night(collector: Collector, date: time.Date, patience: Duration) -> Night {
-  collector.awaited_night(date, Clock.monotonic() + patience) catch e {
-    match e {
-      farm.Unavailable(outage) => fail no_report(outage.message)
-      io.Error(problem) => fail no_report("can't use the cache: {problem}")
+// Returns the history of the `past_dates`, and the later night. The two are read together, since
+// the later night is read again after any wait.
+fn collect_nights(
+  collector: Collector,
+  date: time.Date,
+  past_dates: [time.Date],
+  plan: Plan,
+  was_asked_for: Bool,
+  deadline: MonotonicTime,
+) -> (History, Night) {
+  var later_arrivals = Arrivals.new(), past_arrivals = Arrivals.new()
+  var now = collector.awaited_night(date, deadline, edit later_arrivals)
+  var so_far: History? = none
+  loop {
+    if now.runs.is_empty() { fail no_report("the scheduler has no runs for {date}") }
+    if so_far is some(history) and history.nights.size == past_dates.size { return (history, now) }
+
+    // A past night's runs and uploads aren't waited for.
+    next_date = past_dates[so_far.map(history => history.nights.size) else 0]
+    night = collector.night(
+      next_date,
+      Clock.monotonic(),
+      edit past_arrivals,
+    ) catch farm.Unavailable(outage) {
+      wait_out(outage, deadline)
+      again = collector.awaited_night(date, deadline, edit later_arrivals)
+
+      // The older nights have no counts of the points that `now` reached.
+      if edit so_far is some(history) and not again.reaches_all_of(now) { history.forget_older() }
+      now = again
+      continue
+    }
+
+    past_arrivals = Arrivals.new()
+    if edit so_far is some(history) {
+      history.add_older(night, now, plan)
+    } else {
+      so_far = History.new(night, plan, was_asked_for)
     }
   }
 }
@@ -125,11 +159,11 @@ spec fn sums_up_printed_report(code: u8) -> Bool {
 }
 
 spec fn was_collected(night: Night) -> Bool {
-  any Collector.awaited_night(_, _, _) returned collected { identical(collected, night) }
+  any Collector.night(_, _, _, _) returned collected { identical(collected, night) }
 }
 
 spec fn was_trimmed(night: Night, now: Night) -> Bool {
-  any Collector.awaited_night(_, _, _) returned collected { is_trimmed(night, collected, now) }
+  any Collector.night(_, _, _, _) returned collected { is_trimmed(night, collected, now) }
 }
 
 spec fn is_users_plan(plan: Plan, options: Options) -> Bool {
@@ -173,10 +207,11 @@ fn run(options: Options) -> Exit {
   claim before History.new(_, plan, _) { is_users_plan(plan, options) }
   claim before History.add_older(_, _, _, plan) { is_users_plan(plan, options) }
 
+  deadline = Clock.monotonic() + options.wait
   date = options.night else day_before(today())
   since = options.since else day_before(date)
   if since >= date { fail bad_usage("--since has to be before {date}") }
-  older_dates = days_before(since, (options.history else 1) - 1)
+  past_dates = [since] + days_before(since, (options.history else 1) - 1)
   plan = Plan(if options.plan is some(file) { read_plan(file) } else { PlanFile {} })
   servers = farm.from_settings() catch e { fail bad_usage("{e}") }
 
@@ -186,17 +221,19 @@ fn run(options: Options) -> Exit {
     cache_folder: options.cache?.path(),
   }
 
-  now = collect_night(collector, date, options.wait)
-  if now.runs.is_empty() { fail no_report("the scheduler has no runs for {date}") }
-  var history = History.new(collect_night(collector, since, 0s), plan, options.history is not none)
-  for at, older in older_dates {
-    invariant history.nights.size == at + 1
-      and history.was_asked_for == (options.history is not none)
-    invariant every age, night in history.nights {
-      (age == 0 or was_trimmed(night, now)) and night.date.day_number() == since.day_number() - age
+  (history, now) = collect_nights(
+    collector,
+    date,
+    past_dates,
+    plan,
+    options.history is not none,
+    deadline,
+  ) catch e {
+    match e {
+      Failure(failure) => fail failure
+      farm.Unavailable(outage) => fail no_report(outage.message)
+      io.Error(problem) => fail no_report("can't use the cache: {problem}")
     }
-
-    history.add_older(collect_night(collector, older, 0s), now, plan)
   }
 
   report = Report.new(history, now, plan)

@@ -2081,3 +2081,26 @@ test "a retry is seen during an outage that only touches the oldest night" {
     expect result.stdout.contains("b failed  reached on 3 nights") == (status is :failed)
   })
 }
+
+test "a download that fails stops the others at once, and those that had arrived are kept" {
+  runs = List.filled_by(9, at => Entry { ..a_run, run: "r{at}", counts: "\"p\": {at + 1}" })
+  with_pq_farm(runs + [b_run], () => {
+    for at in 4..9 { Peers.override("/runs/r{at}", 503) }
+    (result, took) = run_while("--wait 2m --jobs 2 " + each("", "--cache kept"), () => {
+      _ = tasks.sleep(20s)
+      Peers.recover()
+    })
+
+    expect result.exit_code == 0 and took < 37s and Peers.downloads.size == 12
+    expect result.stderr.count("can't get") == 1 and result.stderr.contains("503")
+  })
+}
+
+test "with --wait, calls that fail at random change nothing in the report" {
+  with_pq_farm([a_run, Entry { ..b_run, status: :failed }], () => {
+    usual = run_command(seventh)
+    set_peer(each("scheduler", "results"), :flaky(60))
+    result = simulate(only: [], () => run_command("{seventh} --wait 24h --cache kept"))
+    expect result.exit_code == 1 and result.stdout == usual.stdout
+  })
+}

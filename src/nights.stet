@@ -120,6 +120,10 @@ pub fn Night.reaches(self, point: Point) -> Bool {
   @total(point) is some(total) and total > 0
 }
 
+pub fn Night.reaches_all_of(self, other: Night) -> Bool {
+  other.catalog.points.all(point => not other.reaches(point) or @reaches(point))
+}
+
 // Whether `kept` is just like `whole`, but without its hits on the points that `later` reached.
 pub spec fn is_trimmed(kept: Night, whole: Night, later: Night) -> Bool {
   has_runs = kept.runs.size == whole.runs.size and every at, run in whole.runs {
