@@ -1,0 +1,131 @@
+#!/usr/bin/env python3
+# Runs the built program, $PROGRAM, on nights that lost many points, and checks that how the farm's
+# models are named or divided doesn't double its processor time. The farms are smaller than real
+# ones unless you pass --full, as slow/bad_night.sh does.
+import datetime
+import hashlib
+import http.server
+import json
+import os
+import random
+import resource
+import subprocess
+import sys
+import threading
+
+IS_FULL = sys.argv[1:] == ["--full"]
+NIGHTS = [str(datetime.date(2027, 1, 7) - datetime.timedelta(age)) for age in range(8)]
+NAMES = [f"block{i % 12}/unit{i % 120}/group{i % 2400}/bin{i}" for i in range(50_000)]
+
+rng = random.Random(1)
+bodies = {}
+too_slow = []
+
+
+class Farm(http.server.BaseHTTPRequestHandler):
+    protocol_version = "HTTP/1.1"
+    disable_nagle_algorithm = True
+
+    def do_GET(self):
+        self.send_response(200)
+        self.send_header("Content-Length", str(len(bodies[self.path])))
+        self.end_headers()
+        self.wfile.write(bodies[self.path])
+
+    def log_message(self, *_):
+        pass
+
+
+def serve(path, value):
+    bodies[path] = json.dumps(value).encode()
+    return hashlib.sha256(bodies[path]).hexdigest()
+
+
+def serve_model(model, names):
+    serve(f"/models/{model}", {"points": dict.fromkeys(names, "v1")})
+
+
+def serve_runs(night, runs, status="passed"):
+    """Each run is its test, its seed and its model."""
+    items = [
+        {"run": f"{night}.{i}", "attempt": 1, "test": test, "seed": seed, "model": model, "status": status}
+        for i, (test, seed, model) in enumerate(runs)
+    ]
+    serve(f"/nights/{night}/attempts", {"items": items})
+
+
+def serve_uploads(night, uploads):
+    """Each upload is its model and the points that it reached."""
+    items = []
+    for i, (model, names) in enumerate(uploads):
+        counts = {"model": model, "counts": dict.fromkeys(names, 1)}
+        checksum = serve(f"/runs/{night}.{i}/attempts/1/counts", counts)
+        items.append({"run": f"{night}.{i}", "attempt": 1, "sha256": checksum})
+    serve(f"/nights/{night}/uploads", {"items": items})
+
+
+def measure(exit_code, *options):
+    """Returns the processor time and the report."""
+    url = f"http://127.0.0.1:{os.environ['PORT']}"
+    started = resource.getrusage(resource.RUSAGE_CHILDREN).ru_utime
+    result = subprocess.run(
+        [os.environ["PROGRAM"], "--night", NIGHTS[0], *options],
+        env={**os.environ, "SCHEDULER_URL": url, "RESULTS_URL": url},
+        stdout=subprocess.PIPE,
+        timeout=600,
+    )
+    assert result.returncode == exit_code, result.returncode
+    return resource.getrusage(resource.RUSAGE_CHILDREN).ru_utime - started, result.stdout
+
+
+def compare(title, plain, harder):
+    print(f"{title}: {harder[0]:.1f} s, against {plain[0]:.1f} s", flush=True)
+    assert harder[1] == plain[1], f"{title}: the reports differ"
+    if harder[0] > 2 * plain[0]:
+        too_slow.append(title)
+
+
+def rebuilt_models():
+    """Nothing is accepted on the later night, whose models have new ids."""
+    names = NAMES if IS_FULL else NAMES[:5000]
+    points = [rng.sample(names, len(names) // 2) for _ in range(40)]
+    for number, own in enumerate(points):
+        serve_model(f"old{number}", own)
+        serve_model(f"new{number}", own)
+    serve_uploads(NIGHTS[1], ((f"old{i % 40}", rng.sample(points[i % 40], len(names) // 25)) for i in range(5000)))
+    serve_uploads(NIGHTS[0], [])
+
+    def runs(first_seed, build):
+        return [(f"t{i // 40 % 2}", first_seed + i, f"{build}{i % 40}") for i in range(5000)]
+
+    serve_runs(NIGHTS[1], runs(0, "old"))
+    for status, exit_code in ("passed", 3), ("failed", 1):
+        serve_runs(NIGHTS[0], runs(5000, "old"), status)
+        plain = measure(exit_code)
+        serve_runs(NIGHTS[0], runs(5000, "new"), status)
+        compare(f"rebuilt models, {status}", plain, measure(exit_code))
+
+
+def divided_models():
+    """A random test loses points by chance, and idle tests' models each have half of the points."""
+    history = 7 if IS_FULL else 1
+    serve_model("m", NAMES)
+    for age, night in enumerate(NIGHTS[: history + 1]):
+        idle = [(f"idle{i}", None, f"own{i}") for i in range(20)]
+        serve_runs(night, [("r", 10_000 * age + i, "m") for i in range(10_000)] + idle)
+        reached = [("m", rng.sample(NAMES, 8)) for _ in range(10_000)]
+        serve_uploads(night, reached + [(model, []) for _, _, model in idle])
+
+    results = []
+    for size in len(NAMES), len(NAMES) // 2:
+        for i in range(20):
+            serve_model(f"own{i}", rng.sample(NAMES, size))
+        results.append(measure(5, "--history", str(history)))
+    compare("models with half of the points", *results)
+
+
+server = http.server.ThreadingHTTPServer(("127.0.0.1", int(os.environ["PORT"])), Farm)
+threading.Thread(target=server.serve_forever, daemon=True).start()
+rebuilt_models()
+divided_models()
+assert not too_slow, too_slow
