@@ -1,4 +1,7 @@
-import ./samples { SampleRun, ran, sample_night, sample_point }
+import ./attempts { Name, Status }
+import ./catalog { Catalog, Hit, Model }
+import ./nights { Download, MissingModel }
+import ./samples { SampleRun, january, ran, sample_night, sample_point }
 
 fn explained(before: [SampleRun], now: [SampleRun]) -> Explanation {
   earlier = sample_night(6, "b a", before)
@@ -44,3 +47,108 @@ test "the cause that accounts for most tests comes first" {
 }
 
 expect explained([ran("x", "b")], []) == Explanation { only_test: none, causes: [] }
+
+// ## A plain model of the causes
+
+// The server doesn't have the model `unknown`.
+table Build | points: Str {
+  first     | "a b"
+  second    | "a b"
+  narrow    | "a"
+  other     | "b c"
+  unknown   | ""
+}
+
+type TestName = x | y
+type Seed = u64 where it <= 1
+type Trouble = failed | late | partial
+
+// A job reaches all of its build's points, or none.
+data Job { name: TestName, build: Build, seed: Seed?, trouble: Trouble?, is_idle: Bool }
+type Jobs = List<Job> where it.size <= 12
+
+fn Job.outcome(self) -> Outcome {
+  match @trouble {
+    none => if @build is :unknown { :no_model } else { :accepted }
+    some(trouble) => Outcome.from_name(trouble.name) else panic("it's an outcome")
+  }
+}
+
+fn night_of(jobs: [Job]) -> Night {
+  var known = Catalog.new(), models = Map<Text, List<Size>>(), runs = List<Run>()
+  for at, job in jobs {
+    points = Map.of(job.build.points.words().list(), name => (Text(name), Text("v1")))
+    numbers = known.add_model(Model { points }).numbers.values()
+    if job.build is not :unknown { models[job.build.name] = numbers }
+    hits = numbers.filter(_ => not job.is_idle).map(point => Hit { point, count: 1 })
+    download: Download = match job.outcome() {
+      :accepted => :complete(Frozen.of(hits))
+      :partial => :partial
+      :no_model => :no_model
+      else => :absent
+    }
+
+    attempt = Attempt {
+      run: Name("r{at}"),
+      number: 1,
+      test_name: Name(job.name.name),
+      seed: job.seed,
+      model: Name(job.build.name),
+      status: if job.trouble == :failed { :failed } else { :passed },
+    }
+
+    runs.push(Run.new(attempt, [], download))
+  }
+
+  nights.merge(january(7), known, models, [MissingModel { model: "unknown", reason: "" }], runs)
+}
+
+// This follows the rule in NOTES.md.
+fn fate_in_model(job: Job, point: Str, before: [Job], now: [Job]) -> Fate {
+  of_test = now.filter(later => later.name == job.name)
+  if of_test.is_empty() { return :not_scheduled }
+
+  on_new_models = of_test.filter(later => {
+    not before.any(earlier => earlier.name == job.name and earlier.build == later.build)
+  })
+
+  choices = [
+    of_test.filter(later => later.build == job.build),
+    on_new_models.filter(later => later.build.points.contains(point)),
+    on_new_models.filter(later => later.build is :unknown),
+  ]
+
+  matched = choices.first_where(jobs => not jobs.is_empty()) else return :ran_on_other_models
+  same_seed = matched.filter(later => later.seed == job.seed)
+  deciding = if same_seed.is_empty() { matched } else { same_seed }
+  var commonest = Outcome.accepted
+  for outcome in Outcome.all {
+    lead = deciding.count(later => later.outcome() == outcome)
+      - deciding.count(later => later.outcome() == commonest)
+    if lead > 0 or (lead == 0 and commonest is :accepted) { commonest = outcome }
+  }
+
+  if commonest is not :accepted { return :left_out(commonest) }
+  if same_seed.is_empty() { :passed_with_other_seeds } else { :passed_again }
+}
+
+test "each point's causes match a plain model, however its tests' models changed" (
+  before: Jobs,
+  now: Jobs,
+) {
+  names = ["a", "b", "c"]
+  (earlier, later) = (night_of(before), night_of(now))
+  traces = Traces.of(names.map(name => sample_point(name)), [earlier], later)
+  for at, explanation in explain(traces, [0, 0, 0], [earlier], later) {
+    var expected = Map<Fate, Set<TestName>>()
+    for job in before {
+      if job.outcome() is :accepted and not job.is_idle and job.build.points.contains(names[at]) {
+        expected.get_or_insert(fate_in_model(job, names[at], before, now), Set()).add(job.name)
+      }
+    }
+
+    expect Set.of(explanation.causes) == Set.of(expected.map((fate, tests) => {
+      Cause { fate, first_test: tests.key_at(0).name, test_count: tests.size }
+    }))
+  }
+}

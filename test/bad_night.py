@@ -95,15 +95,22 @@ def rebuilt_models():
     serve_uploads(NIGHTS[1], ((f"old{i % 40}", rng.sample(points[i % 40], len(names) // 25)) for i in range(5000)))
     serve_uploads(NIGHTS[0], [])
 
-    def runs(first_seed, build):
-        return [(f"t{i // 40 % 2}", first_seed + i, f"{build}{i % 40}") for i in range(5000)]
+    def runs(test_count, seeds, build):
+        return [(f"t{i // 40 % test_count}", seed, f"{build}{i % 40}") for i, seed in enumerate(seeds)]
 
-    serve_runs(NIGHTS[1], runs(0, "old"))
-    for status, exit_code in ("passed", 3), ("failed", 1):
-        serve_runs(NIGHTS[0], runs(5000, "old"), status)
-        plain = measure(exit_code)
-        serve_runs(NIGHTS[0], runs(5000, "new"), status)
-        compare(f"rebuilt models, {status}", plain, measure(exit_code))
+    # A run's cause is looked up by its test and its seed, so these vary.
+    for test_count, old_seeds, new_seeds, title in [
+        (2, range(5000), range(5000, 10_000), "2 tests with other seeds"),
+        (1, [None] * 5000, [None] * 5000, "a test with no seeds"),
+        (25, range(5000), range(5000), "25 tests with the same seeds"),
+        (125, [1] * 5000, [1] * 5000, "125 tests with one seed"),
+    ]:
+        serve_runs(NIGHTS[1], runs(test_count, old_seeds, "old"))
+        for status, exit_code in ("passed", 3), ("failed", 1):
+            serve_runs(NIGHTS[0], runs(test_count, new_seeds, "old"), status)
+            plain = measure(exit_code)
+            serve_runs(NIGHTS[0], runs(test_count, new_seeds, "new"), status)
+            compare(f"rebuilt models, {title}, {status}", plain, measure(exit_code))
 
 
 def divided_models():
