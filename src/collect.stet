@@ -1,6 +1,5 @@
 // Gathers a night from the farm, and downloads only the counts that can be accepted.
 import io
-import system
 import tasks
 import time
 import ./arrivals { Arrivals, Source }
@@ -11,9 +10,8 @@ import ./counts { come_from, has_checksum, is_json_of, read_counts }
 import ./farm { Checksum, Farm, Unavailable, Upload, matches }
 import ./models { Models, are_numbers_of, is_missing, read_models }
 import ./nights { Download, Night, Run }
+import ./patience { Patience }
 import ./uploads { Uploads, has_only_checksum }
-
-const poll_interval: Duration = 30s
 
 pub data Collector { farm: Farm, max_calls: Int, cache_folder: Path? }
 
@@ -69,31 +67,31 @@ spec fn belong_to(hits: [Hit], attempt: Attempt, uploads: Uploads, models: Model
     and come_from(hits, checksum, attempt.model, numbering.model, models.catalog)
 }
 
-// Gives unfinished runs and uploads until the deadline to finish, and the servers to recover.
+// Gives unfinished runs and uploads time to finish, and the servers to recover.
 pub fn Collector.awaited_night(
   self,
   date: time.Date,
-  deadline: MonotonicTime,
+  edit patience: Patience,
   edit arrivals: Arrivals,
 ) -> Night {
   loop {
-    night = @night(date, deadline, edit arrivals) catch Unavailable(outage) {
-      wait_out(outage, deadline)
+    night = @night(date, edit patience, edit arrivals) catch Unavailable(outage) {
+      patience.wait_out(outage)
       continue
     }
 
     // An upload can be listed before its counts can be fetched.
     is_waiting = night.runs.any(run => run.outcome is :late)
-    if not is_waiting or not wait_to_ask_again(deadline) { return night }
+    if not is_waiting or not patience.wait_to_ask_again() { return night }
   }
 }
 
-// Reads both lists until they leave nothing outstanding or the deadline comes, and then asks once
+// Reads both lists until they leave nothing outstanding or the time is up, and then asks once
 // for whatever they name that isn't among the `arrivals`.
 pub fn Collector.night(
   self,
   date: time.Date,
-  deadline: MonotonicTime,
+  edit patience: Patience,
   edit arrivals: Arrivals,
 ) -> Night {
   // Its runs are the last attempts in the scheduler's latest list for this date.
@@ -157,7 +155,7 @@ pub fn Collector.night(
       and Farm.counts never failed
   }
 
-  Listing { latest, rows, uploads } = @settled_listing(date, deadline)
+  Listing { latest, rows, uploads } = @settled_listing(date, edit patience)
   arrivals.switch_to(@models(latest, arrivals.models))
   runs = @runs(latest, rows, uploads, edit arrivals, Cache.open(@cache_folder, date))
   models = arrivals.models
@@ -230,7 +228,7 @@ fn Collector.runs(
   runs
 }
 
-fn Collector.settled_listing(self, date: time.Date, deadline: MonotonicTime) -> Listing {
+fn Collector.settled_listing(self, date: time.Date, edit patience: Patience) -> Listing {
   claim if succeeds { Farm.attempts never failed and Farm.uploads never failed }
   claim if succeeds {
     last Farm.attempts(_, night) returned listed
@@ -254,21 +252,8 @@ fn Collector.settled_listing(self, date: time.Date, deadline: MonotonicTime) -> 
     }
 
     is_settled = not listing.latest.any(attempt => listing.awaits(attempt))
-    if is_settled or not wait_to_ask_again(deadline) { return listing }
+    if is_settled or not patience.wait_to_ask_again() { return listing }
   }
-}
-
-// Returns false if there's no time left.
-fn wait_to_ask_again(deadline: MonotonicTime) -> Bool {
-  left = deadline - Clock.monotonic()
-  left > 0s and tasks.sleep(min(left, poll_interval)) is :woke
-}
-
-// Waits until it's time to ask again, or fails with the outage if that's no use.
-pub fn wait_out(outage: Unavailable, deadline: MonotonicTime) {
-  if not outage.is_temporary or Clock.monotonic() >= deadline { fail outage }
-  Log.line("coverage: {system.unquoted_line(outage.message)}; will ask again")
-  _ = wait_to_ask_again(deadline)
 }
 
 // This includes the models of runs that failed, since their points still have to be reached.

@@ -9,11 +9,12 @@ import system
 import time
 import zone
 import ./arrivals { Arrivals }
-import ./collect { Collector, wait_out }
+import ./collect { Collector }
 import ./farm
 import ./history { History }
 import ./json_report
 import ./nights { Night, is_trimmed }
+import ./patience { Patience }
 import ./plans { Plan, PlanFile }
 import ./reports { Report, has_gap }
 import ./text_report
@@ -87,24 +88,26 @@ fn collect_nights(
   past_dates: [time.Date],
   plan: Plan,
   was_asked_for: Bool,
-  deadline: MonotonicTime,
+  edit patience: Patience,
 ) -> (History, Night) {
   var later_arrivals = Arrivals.new(), past_arrivals = Arrivals.new()
-  var now = collector.awaited_night(date, deadline, edit later_arrivals)
+  var now = collector.awaited_night(date, edit patience, edit later_arrivals)
+  if patience.is_spent { later_arrivals = Arrivals.new() }  // Its models can take a lot of memory.
+
   var so_far: History? = none
   loop {
     if now.runs.is_empty() { fail no_report("the scheduler has no runs for {date}") }
     if so_far is some(history) and history.nights.size == past_dates.size { return (history, now) }
 
-    // A past night's runs and uploads aren't waited for.
+    var no_patience = Patience.new(0s)  // A past night's runs and uploads aren't waited for.
     next_date = past_dates[so_far.map(history => history.nights.size) else 0]
     night = collector.night(
       next_date,
-      Clock.monotonic(),
+      edit no_patience,
       edit past_arrivals,
     ) catch farm.Unavailable(outage) {
-      wait_out(outage, deadline)
-      again = collector.awaited_night(date, deadline, edit later_arrivals)
+      patience.wait_out(outage)
+      again = collector.awaited_night(date, edit patience, edit later_arrivals)
 
       // The older nights have no counts of the points that `now` reached.
       if edit so_far is some(history) and not again.reaches_all_of(now) { history.forget_older() }
@@ -207,7 +210,7 @@ fn run(options: Options) -> Exit {
   claim before History.new(_, plan, _) { is_users_plan(plan, options) }
   claim before History.add_older(_, _, _, plan) { is_users_plan(plan, options) }
 
-  deadline = Clock.monotonic() + options.wait
+  var patience = Patience.new(options.wait)
   date = options.night else day_before(today())
   since = options.since else day_before(date)
   if since >= date { fail bad_usage("--since has to be before {date}") }
@@ -227,7 +230,7 @@ fn run(options: Options) -> Exit {
     past_dates,
     plan,
     options.history is not none,
-    deadline,
+    edit patience,
   ) catch e {
     match e {
       Failure(failure) => fail failure

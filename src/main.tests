@@ -2104,3 +2104,16 @@ test "with --wait, calls that fail at random change nothing in the report" {
     expect result.exit_code == 1 and result.stdout == usual.stdout
   })
 }
+
+test "counts that were late are asked for once more if the time ran out during other downloads" {
+  with_pq_farm([Entry { ..a_run, delivery: :vanished }, b_run], () => {
+    // The 404 comes at 6 s, and b's counts at 8 s.
+    set_peer("results", :slow(2s))
+    (result, _) = run_while("--wait 7s --jobs 1", () => {
+      _ = tasks.sleep(6.5s)
+      Peers.finish("a7")
+    })
+
+    expect result.exit_code == 0
+  })
+}
