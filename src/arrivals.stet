@@ -1,7 +1,7 @@
 // Remembers what has arrived of one night, so that asking again doesn't download it again.
 import ./attempts { Attempt }
 import ./catalog
-import ./counts { come_from }
+import ./counts { come_from, renumbering_keeps_counts }
 import ./farm { Checksum }
 import ./models { Models }
 import ./nights { Download }
@@ -17,29 +17,53 @@ pub fn Source.of(attempt: Attempt, checksum: Checksum) -> Source {
 pub spec fn is_from(download: Download, source: Source, models: Models) -> Bool {
   :complete(hits) = download else return true
   models.numberings.get(source.model) is some(numbering)
-    and come_from(hits.value, source.checksum, source.model, numbering.model, models.catalog)
+    and come_from(hits, source.checksum, source.model, numbering.model, models.catalog)
 }
 
 pub type Arrivals { pub readonly models: Models, pub readonly downloads: Map<Source, Download> }
   claim every source, download in @downloads { is_from(download, source, @models) }
 
-pub fn Arrivals.new() -> Arrivals { Arrivals { models: Models.new(), downloads: Map() } }
+pub fn Arrivals.new() -> Arrivals {
+  claim result.models.numberings.is_empty()
+
+  Arrivals { models: Models.new(), downloads: Map() }
+}
 
 pub fn Arrivals.add(edit self, take source: Source, take download: Download) {
   proved require is_from(download, source, @models)
+
+  claim identical(@models, old @models)
 
   @downloads[source] = download
 }
 
 // A retry can bring a new model, or be the end of an old one, and that moves the points' numbers.
 pub fn Arrivals.switch_to(edit self, take models: Models) {
+  proved require models.agree_with(@models)
+
+  claim identical(@models, old models)
+
   new_numbers = @models.catalog.numbers_in(models.catalog)
-  @downloads.retain((source, _) => models.numberings.has(source.model))
-  for _, edit download in @downloads {
-    if download is :complete(hits) {
-      download = :complete(Frozen.of(catalog.renumber(hits.value, new_numbers)))
+  var downloads = Map<Source, Download>()
+  for source, download in @downloads {
+    invariant every done, kept in downloads { is_from(kept, done, models) }
+
+    if not models.numberings.has(source.model) { continue }
+    downloads[source] = match download {
+      :complete(hits) => {
+        moved = catalog.renumber(hits, new_numbers)
+        proof renumbering_keeps_counts(
+          hits,
+          @models.catalog,
+          moved,
+          models.catalog,
+          @models.numberings[source.model],
+        )
+        :complete(Frozen.of(moved))
+      }
+      else => download
     }
   }
 
-  @models = models
+  self = Arrivals { models, downloads }
 }

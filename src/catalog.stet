@@ -81,6 +81,12 @@ pub fn Catalog.add_model(edit self, model: Model) -> Numbering {
 
 // Adds a model that's already in another catalog.
 pub fn Catalog.add_again(edit self, numbering: Numbering, other: Catalog) -> Numbering {
+  proved require numbering.fits(other)
+
+  claim identical(result.model, numbering.model) and result.fits(self)
+  claim every point in @points { (old @points).has(point) or defines(numbering.model, point) }
+  claim every number, point in old @points { @points.get(number) == point }
+
   var numbers = Map<Text, Size>()
   for name, number in numbering.numbers { numbers[name] = @add_point(other.points[number]) }
   Numbering { numbers, model: numbering.model }
@@ -134,12 +140,33 @@ pub fn Numbering.hits(self, counts: Map<Text, u64>) -> List<Hit> {
   hits
 }
 
+spec fn are_numbers_in(numbers: [Size?], from: Catalog, to: Catalog) -> Bool {
+  numbers.size == from.points.size
+    and every at, point in from.points { numbers[at] == to.number_of(point) }
+}
+
 // Returns the number that each point has in another catalog.
 pub fn Catalog.numbers_in(self, other: Catalog) -> List<Size?> {
+  claim are_numbers_in(result, self, other)
+
   @points.map(point => other.number_of(point))
 }
 
+pub spec fn are_same_counts(hits: [Hit], from: Catalog, moved: [Hit], to: Catalog) -> Bool {
+  every number, point in to.points {
+    count_in(moved, number)
+      == if from.number_of(point) is some(was) { count_in(hits, was) } else { 0 }
+  }
+}
+
 pub fn renumber(hits: [Hit], new_numbers: [Size?]) -> List<Hit> {
+  // Each count stays with its own point.
+  claim every from: Catalog {
+    every to: Catalog {
+      if are_numbers_in(new_numbers, from, to) { are_same_counts(hits, from, result, to) }
+    }
+  }
+
   hits.map(hit => Hit {
     point: new_numbers[hit.point] else panic("the other catalog has the run's model too"),
     count: hit.count,

@@ -1,5 +1,4 @@
 // Gathers a night from the farm, and downloads only the counts that can be accepted.
-import io
 import tasks
 import time
 import ./arrivals { Arrivals, Source }
@@ -19,6 +18,19 @@ spec fn was_served(id: Str, model: Model) -> Bool {
   any Farm.model(_, asked) returned some(body) { asked == id and is_json_of(body, model) }
 }
 
+// A model is either served now, or `known` from an earlier round.
+spec fn was_read(id: Str, model: Model, known: Models) -> Bool {
+  was_served(id, model) or known.has(id, model)
+}
+
+pub spec fn were_all_served(models: Models) -> Bool {
+  every id, numbering in models.numberings { was_served(id, numbering.model) }
+}
+
+spec fn were_all_read(models: Models, known: Models) -> Bool {
+  every id, numbering in models.numberings { was_read(id, numbering.model, known) }
+}
+
 spec fn heeds_rivals(run: Run, listed: [Attempt]) -> Bool {
   are_rivals(run.rivals, run.attempt, listed)
     and (run.rivals.is_empty() or run.attempt.status is not :passed or run.outcome is :damaged)
@@ -32,11 +44,11 @@ spec fn is_only_passed_row(attempt: Attempt, listed: [Attempt]) -> Bool {
   }
 }
 
-spec fn adds_its_own_counts(run: Run, uploads: [Upload], catalog: Catalog) -> Bool {
+spec fn adds_its_own_counts(run: Run, uploads: [Upload], catalog: Catalog, known: Models) -> Bool {
   any checksum: Checksum {
     any model: Model {
       has_only_checksum(uploads, run.attempt.run, run.attempt.number, checksum)
-        and was_served(run.attempt.model, model)
+        and was_read(run.attempt.model, model, known)
         and come_from(run.hits, checksum, run.attempt.model, model, catalog)
     }
   }
@@ -74,7 +86,18 @@ pub fn Collector.awaited_night(
   edit patience: Patience,
   edit arrivals: Arrivals,
 ) -> Night {
+  // The night is that of the last round, and so follows the lists that were read last.
+  claim if succeeds {
+    result.date == date and last Collector.night returned latest and identical(latest, result)
+  }
+
+  // The models that it keeps for the next round are as the server gave them.
+  claim were_all_read(arrivals.models, (old arrivals).models)
+  claim before Collector.night(_, _, _, kept) { were_all_read(kept.models, (old arrivals).models) }
+
   loop {
+    invariant were_all_read(arrivals.models, (old arrivals).models)
+
     night = @night(date, edit patience, edit arrivals) catch Unavailable(outage) {
       patience.wait_out(outage)
       continue
@@ -119,7 +142,9 @@ pub fn Collector.night(
   // its own model defines in this night's catalog.
   claim if succeeds {
     last Farm.uploads(_, night) returned listed and night == date and every run in result.runs {
-      if run.outcome is :accepted { adds_its_own_counts(run, listed, result.catalog) }
+      if run.outcome is :accepted {
+        adds_its_own_counts(run, listed, result.catalog, (old arrivals).models)
+      }
     }
   }
 
@@ -127,7 +152,8 @@ pub fn Collector.night(
   claim if succeeds {
     every run in result.runs {
       is_missing(run.attempt.model, result.missing_models) or any model: Model {
-        was_served(run.attempt.model, model) and has_points_of(result.catalog, model)
+        was_read(run.attempt.model, model, (old arrivals).models)
+          and has_points_of(result.catalog, model)
       }
     }
   }
@@ -136,7 +162,8 @@ pub fn Collector.night(
   claim if succeeds {
     every id, numbers in result.models {
       any model: Model {
-        was_served(id, model) and are_numbers_of(numbers, model, result.catalog)
+        was_read(id, model, (old arrivals).models)
+          and are_numbers_of(numbers, model, result.catalog)
       }
     }
   }
@@ -155,6 +182,11 @@ pub fn Collector.night(
       and Farm.counts never failed
   }
 
+  // The models that are kept for the next round are as the server gave them, even if this one
+  // fails.
+  claim were_all_read(arrivals.models, (old arrivals).models)
+
+  spec known = arrivals.models
   Listing { latest, rows, uploads } = @settled_listing(date, edit patience)
   arrivals.switch_to(@models(latest, arrivals.models))
   runs = @runs(latest, rows, uploads, edit arrivals, Cache.open(@cache_folder, date))
@@ -167,13 +199,15 @@ pub fn Collector.night(
 
   prove every _, numbering in models.numberings { has_points_of(models.catalog, numbering.model) }
   prove every run in runs {
-    if run.outcome is :accepted { adds_its_own_counts(run, uploads.listed, models.catalog) }
+    if run.outcome is :accepted {
+      adds_its_own_counts(run, uploads.listed, models.catalog, known)
+    }
   } by {
     prove if run.outcome is :accepted {
       models.numberings.get(run.attempt.model) is some(numbering)
         and uploads.state_of(run.attempt) is :complete(checksum)
         and has_only_checksum(uploads.listed, run.attempt.run, run.attempt.number, checksum)
-        and was_served(run.attempt.model, numbering.model)
+        and was_read(run.attempt.model, numbering.model, known)
         and come_from(run.hits, checksum, run.attempt.model, numbering.model, models.catalog)
     }
   }
@@ -189,6 +223,7 @@ fn Collector.runs(
   edit arrivals: Arrivals,
   saved: Cache,
 ) -> List<Run> {
+  claim identical(arrivals.models, (old arrivals).models)
   claim if succeeds { Farm.counts never failed }
   claim if succeeds { result.map(run => run.attempt) == latest }
   claim if succeeds {
@@ -202,30 +237,40 @@ fn Collector.runs(
   }
 
   fetches = tasks.map(latest, max_tasks: @max_calls, attempt => {
-    cancel_others_if_failed(
-      () => @download(attempt, rows.rivals_of(attempt), uploads, arrivals, saved)
-    )
+    @fetch(attempt, rows.rivals_of(attempt), uploads, arrivals, saved)
   })
 
-  var runs = List<Run>()
+  prove every at, attempt in latest {
+    if fetches[at] is :done(:complete(hits)) { belong_to(hits, attempt, uploads, arrivals.models) }
+  }
+
+  prove every at, attempt in latest {
+    if fetches[at] is :done(download) and attempt.status is :passed {
+      rows.rivals_of(attempt).is_empty() or download is :damaged(_)
+    }
+  }
+
+  prove if fetches.all(fetch => fetch is :done(_)) { Farm.counts never failed }
+
   for at, attempt in latest {
-    :done(download) = fetches[at] else continue
-    rivals = rows.rivals_of(attempt)
-    if rivals.is_empty()
-        and uploads.state_of(attempt) is :complete(checksum)
-        and download is :complete(_) | :damaged(_) {
+    invariant identical(arrivals.models, (old arrivals).models)
+
+    if fetches[at] is :done(download)
+        and download is :complete(_) | :damaged(_)
+        and rows.rivals_of(attempt).is_empty()
+        and uploads.state_of(attempt) is :complete(checksum) {
       arrivals.add(Source.of(attempt, checksum), download)
     }
-
-    runs.push(Run.new(attempt, rivals, download))
   }
 
   for fetch in fetches {
     if fetch is :failed(outage) { fail outage }
   }
 
-  if runs.size < latest.size { panic("a download is only canceled by one that failed") }
-  runs
+  List.filled_by(latest.size, at => {
+    :done(download) = fetches[at] else panic("a download is only canceled by one that failed")
+    Run.new(latest[at], rows.rivals_of(latest[at]), download)
+  })
 }
 
 fn Collector.settled_listing(self, date: time.Date, edit patience: Patience) -> Listing {
@@ -259,9 +304,7 @@ fn Collector.settled_listing(self, date: time.Date, edit patience: Patience) -> 
 // This includes the models of runs that failed, since their points still have to be reached.
 fn Collector.models(self, latest: [Attempt], known: Models) -> Models {
   claim if succeeds { Farm.model never failed }
-  claim if succeeds {
-    every id, numbering in result.numberings { was_served(id, numbering.model) }
-  }
+  claim if succeeds { were_all_read(result, known) and result.agree_with(known) }
 
   claim if succeeds {
     every attempt in latest {
@@ -275,7 +318,8 @@ fn Collector.models(self, latest: [Attempt], known: Models) -> Models {
   })
 
   prove every at, id in ids {
-    any Farm.model(_, asked) returned answer { asked == id and answer == bodies[at] }
+    known.numberings.has(id)
+      or any Farm.model(_, asked) returned answer { asked == id and answer == bodies[at] }
   }
 
   read_models(ids, bodies, known)
@@ -286,8 +330,24 @@ type Fetch = done(Download) | failed(Unavailable) | canceled
 
 // Returns a server's failure and doesn't fail with it, since `tasks.map` would then drop the
 // downloads that had arrived.
-fn cancel_others_if_failed(download: fn() -> Download fails Unavailable | io.Error) -> Fetch {
-  :done(download() catch failure {
+fn Collector.fetch(
+  self,
+  attempt: Attempt,
+  rivals: [Attempt],
+  uploads: Uploads,
+  arrivals: Arrivals,
+  saved: Cache,
+) -> Fetch {
+  claim if succeeds and result is :done(_) { Farm.counts never failed }
+  claim if succeeds and result is :done(:complete(hits)) {
+    belong_to(hits, attempt, uploads, arrivals.models)
+  }
+
+  claim if succeeds and result is :done(download) and attempt.status is :passed {
+    rivals.is_empty() or download is :damaged(_)
+  }
+
+  :done(@download(attempt, rivals, uploads, arrivals, saved) catch failure {
     if tasks.is_canceled() { return :canceled }
     Unavailable(outage) = failure else fail failure
     tasks.cancel_siblings()
@@ -310,12 +370,18 @@ fn Collector.download(
 
   claim if succeeds { Farm.counts never failed }
 
+  // An upload that has arrived isn't downloaded again.
+  claim if uploads.state_of(attempt) is :complete(checksum)
+      and arrivals.downloads.has(Source.of(attempt, checksum)) {
+    Farm.counts never called
+  }
+
   // Counts are only taken from this attempt's complete upload, and only if they match its checksum.
   claim if succeeds and result is :complete(hits) {
     belong_to(hits, attempt, uploads, arrivals.models)
   }
 
-  // Counts that can be accepted are fetched, and are read if they match.
+  // Counts that can be accepted are fetched unless they have arrived, and are read if they match.
   claim if succeeds
       and attempt.status is :passed
       and rivals.is_empty()
@@ -326,6 +392,7 @@ fn Collector.download(
     }
 
     is_from_cache
+      or arrivals.downloads.get(Source.of(attempt, checksum)) == result
       or any Farm.counts(_, asked, _) returned answer {
         asked == attempt and match answer {
           none => result is :absent

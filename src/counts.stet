@@ -2,7 +2,7 @@
 import codec
 import json
 import sha256
-import ./catalog { Catalog, Hit, Model, Numbering, are_counts_of }
+import ./catalog { Catalog, Hit, Model, Numbering, are_counts_of, are_same_counts }
 import ./farm { Checksum }
 import ./nights { Download }
 
@@ -37,6 +37,33 @@ spec fn are_in(hits: [Hit], body: [u8], id: Str, model: Model, catalog: Catalog)
     is_json_of(body, uploaded)
       and uploaded.model == id
       and are_counts_of(hits, uploaded.counts, model, catalog)
+  }
+}
+
+// Hits that move to another catalog still come from their upload.
+pub proof fn renumbering_keeps_counts(
+  hits: [Hit],
+  from: Catalog,
+  moved: [Hit],
+  to: Catalog,
+  numbering: Numbering,
+) {
+  claim every checksum: Checksum {
+    every id: Text {
+      if numbering.fits(from)
+          and are_same_counts(hits, from, moved, to)
+          and come_from(hits, checksum, id, numbering.model, from) {
+        come_from(moved, checksum, id, numbering.model, to)
+      }
+    }
+  }
+
+  prove every counts: Map<Text, u64> {
+    if numbering.fits(from)
+        and are_same_counts(hits, from, moved, to)
+        and are_counts_of(hits, counts, numbering.model, from) {
+      are_counts_of(moved, counts, numbering.model, to)
+    }
   }
 }
 

@@ -9,11 +9,11 @@ import system
 import time
 import zone
 import ./arrivals { Arrivals }
-import ./collect { Collector }
+import ./collect { Collector, were_all_served }
 import ./farm
 import ./history { History }
 import ./json_report
-import ./nights { Night, is_trimmed }
+import ./nights { Night, is_trimmed, reaches_all }
 import ./patience { Patience }
 import ./plans { Plan, PlanFile }
 import ./reports { Report, has_gap }
@@ -90,12 +90,35 @@ fn collect_nights(
   was_asked_for: Bool,
   edit patience: Patience,
 ) -> (History, Night) {
+  claim if succeeds {
+    (history, now) = result
+    now.date == date
+      and not now.runs.is_empty()
+      and was_collected(now)
+      and is_latest(now)
+      and history.was_asked_for == was_asked_for
+      and history.nights.size == past_dates.size
+      and is_history_of(history, past_dates, now)
+  }
+
+  // A model that a night takes from an earlier round is one that the server gave under that id.
+  claim before Collector.night(_, _, _, arrivals) { were_all_served(arrivals.models) }
+
+  claim before History.new(_, used, _) { identical(used, plan) }
+  claim before History.add_older(_, _, _, used) { identical(used, plan) }
+
   var later_arrivals = Arrivals.new(), past_arrivals = Arrivals.new()
   var now = collector.awaited_night(date, edit patience, edit later_arrivals)
   if patience.is_spent { later_arrivals = Arrivals.new() }  // Its models can take a lot of memory.
 
   var so_far: History? = none
   loop {
+    invariant were_all_served(later_arrivals.models) and were_all_served(past_arrivals.models)
+    invariant now.date == date and was_collected(now) and is_latest(now)
+    invariant if so_far is some(history) {
+      history.was_asked_for == was_asked_for and is_history_of(history, past_dates, now)
+    }
+
     if now.runs.is_empty() { fail no_report("the scheduler has no runs for {date}") }
     if so_far is some(history) and history.nights.size == past_dates.size { return (history, now) }
 
@@ -162,11 +185,28 @@ spec fn sums_up_printed_report(code: u8) -> Bool {
 }
 
 spec fn was_collected(night: Night) -> Bool {
-  any Collector.night(_, _, _, _) returned collected { identical(collected, night) }
+  any Collector.night returned collected { identical(collected, night) }
 }
 
+// It may have been trimmed for an earlier reading of the later night, if that reached no more.
 spec fn was_trimmed(night: Night, now: Night) -> Bool {
-  any Collector.night(_, _, _, _) returned collected { is_trimmed(night, collected, now) }
+  any Collector.night returned collected {
+    any Collector.night returned later {
+      is_trimmed(night, collected, later) and reaches_all(now, later)
+    }
+  }
+}
+
+spec fn is_latest(now: Night) -> Bool {
+  last Collector.awaited_night returned latest and identical(latest, now)
+}
+
+spec fn is_history_of(history: History, dates: [time.Date], now: Night) -> Bool {
+  history.nights.size <= dates.size
+    and was_collected(history.earlier())
+    and every age, night in history.nights {
+      night.date == dates[age] and (age == 0 or was_trimmed(night, now))
+    }
 }
 
 spec fn is_users_plan(plan: Plan, options: Options) -> Bool {
@@ -189,6 +229,7 @@ fn run(options: Options) -> Exit {
   claim before Report.new(history, now, _) {
     was_collected(history.earlier())
       and was_collected(now)
+      and is_latest(now)
       and history.earlier().date < now.date
       and not now.runs.is_empty()
       and (options.night is none or options.night == now.date)

@@ -19,7 +19,22 @@ pub type Models {
 }
   claim every _, numbering in @numberings { numbering.fits(@catalog) }
 
-pub fn Models.new() -> Models { Models {} }
+pub fn Models.new() -> Models {
+  claim result.numberings.is_empty()
+
+  Models {}
+}
+
+pub spec fn Models.has(self, id: Str, model: Model) -> Bool {
+  @numberings.get(id) is some(numbering) and identical(numbering.model, model)
+}
+
+// Whether each id that both have stands for the same model in both.
+pub spec fn Models.agree_with(self, other: Models) -> Bool {
+  every id, numbering in @numberings {
+    not other.numberings.has(id) or other.has(id, numbering.model)
+  }
+}
 
 pub fn Models.point_numbers(self) -> Map<Text, List<Size>> {
   claim every id: Text { result.has(id) == @numberings.has(id) }
@@ -36,14 +51,23 @@ pub fn read_models(ids: [Text], bodies: [List<u8>?], known: Models) -> Models {
   proved require ids.all_distinct(id => id)
 
   claim every id in ids { result.numberings.has(id) != is_missing(id, result.missing) }
+  claim result.agree_with(known)
   claim every id, numbering in result.numberings {
-    any at, listed in ids {
+    known.numberings.has(id) or any at, listed in ids {
       listed == id and bodies[at] is some(body) and is_json_of(body, numbering.model)
     }
   }
 
   var models = Models {}
   for position, id in ids {
+    invariant every name: Text {
+      if ids[..position].has(name) {
+        models.numberings.has(name) != is_missing(name, models.missing)
+      } else {
+        not models.numberings.has(name) and not is_missing(name, models.missing)
+      }
+    }
+
     if known.numberings.get(id) is some(numbering) {
       models.numberings[id] = models.catalog.add_again(numbering, known.catalog)
       continue

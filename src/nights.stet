@@ -120,7 +120,13 @@ pub fn Night.reaches(self, point: Point) -> Bool {
   @total(point) is some(total) and total > 0
 }
 
+pub spec fn reaches_all(night: Night, other: Night) -> Bool {
+  every point: Point { not is_reached(other, point) or is_reached(night, point) }
+}
+
 pub fn Night.reaches_all_of(self, other: Night) -> Bool {
+  claim result == reaches_all(self, other)
+
   other.catalog.points.all(point => not other.reaches(point) or @reaches(point))
 }
 
