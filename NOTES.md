@@ -2,7 +2,6 @@
 
 ## Open questions
 - May an older night's uploads be downloaded twice in this one case? `--wait` sits out a failed call for the history, and meanwhile a retry makes the later night lose a point. The nights before the earlier one kept no counts of that point, so they're read again, from the cache if there is one. The ticket says that an upload that has arrived isn't downloaded again, but rule 10 needs those counts, and keeping them all would take gigabytes.
-- Should the short set keep a slow test's run when only slow tests reached some point? The ticket says to do without such runs, but rule 4 says that every reached point is in the set's reach. Here rule 4 wins, so that run stays, and the report doesn't remark on it.
 
 ## Rules that always hold
 1. A failed run adds nothing to any count.
@@ -29,7 +28,7 @@
 - Definitions are compatible only if they have the same name and exactly the same text. A name with two definitions is two points, and both are scored.
 - A model's id has to stand for the same definitions always, since an upload names only the id. If the farm changed a model in place, older counts would be read by the new definitions, and an unreached new point would pass for an old hole, with exit code 0.
 - A "test" is a name, however many of its seeds reached a point. The short set lists names with seeds, since another seed may reach other points.
-- Slow runs that the short set can't do without come last in it.
+- Slow runs that the short set can't do without come last in it, and the report doesn't remark on them.
 - A slow test has had a run if any row for a run's last attempt names it with that attempt's status, even if the rows disagree. An attempt that was retried doesn't count.
 - Every night is read from the servers each time and judged by the same plan, on its own date. So an expired exemption makes new holes, and one that's deleted from the plan doesn't.
 - A night's points are those of the models that its runs' last attempts name. A model that's absent or unreadable is listed as missing, and its points aren't scored, which can raise the score. One with half of a surrogate pair counts as unreadable. In a list such a half is read as U+FFFD, so runs whose ids differ only there are taken for one.
