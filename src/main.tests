@@ -2049,7 +2049,13 @@ test "after any outage that ends in time, the report is the one that a new comma
     outage.begin()
     (result, _) = run_while("--history 3 --wait 100s --json", () => {
       if tasks.sleep(15s) is not :woke { return }
-      for event in meanwhile { event.happen(7) }
+
+      // A past night that has been read isn't read again for a model that comes later.
+      is_model_past = Peers.entries.any(entry => entry.day < 7 and entry.model == "unknown")
+      for event in meanwhile {
+        if not (event is :upload_model and is_model_past) { event.happen(7) }
+      }
+
       if is_long { _ = tasks.sleep(80s) }
       end_outage()
     })
