@@ -39,7 +39,7 @@
 - The later night's missing results leave a new point or an expired exemption confirmed.
 - If one upload is listed several times, complete beats partial, and two different checksums make it damaged. The order never matters, and `--wait` doesn't wait for a damaged upload.
 - A 404 for counts or a model means that it's late. A 404 for a list, or any other failed call, means no report, unless `--wait` outlasts it. A call that may succeed later gets up to five tries of 60 s each. That's one with no answer, one whose answer broke off, or a 408, 429, 500, 502, 503 or 504. The tries go on past the end of `--wait`, and its 30 s begin after the last.
-- A call has also failed if its status is a 2xx other than 200, or its body is a web page. A body with no length that isn't whole JSON is taken for a dropped connection, and is asked for again, unless it's an upload that matches its checksum. So on a server that sends no lengths, an upload that's stored cut short and listed with the checksum of the whole means no report.
+- A call has also failed if its status is a 2xx other than 200, or its body is a web page. A body with no length that isn't whole JSON is taken for a dropped connection, and is asked for again, unless it's an upload that matches its checksum. So on a server that sends no lengths, an upload that's stored cut short and listed with the checksum of the whole means no report, and `--wait` waits out a web page.
 - A hole is new if it was reached on the earlier night, wasn't defined then, or was exempt then.
 - A cause is what became of a run that used to reach the point. It's matched with its test's later runs on the same model. If there are none, it's matched with those on a model that's new to the test and has the point, or failing that is missing. Runs with the same seed come first, and their commonest outcome is given. With no match, the test "only ran on other models" or "had no run scheduled".
 - If the earlier night has no runs, the report says so and is incomplete, even with a history. An older date with no runs isn't missing anything.
@@ -51,7 +51,7 @@
 - An exempt point that's reached anyway counts as reached.
 - A weight is a whole number from 0 to 4,294,967,295. A weight of 0 affects only the score, and its holes are still reported.
 - Scores are rounded to a hundredth of a percent, and one that would round up to 100% is shown as 99.99%.
-- `--wait` asks every 30 s, and reads both of the later night's lists each time, even if it was a call for another night that failed. It waits for the runs and counts that they leave outstanding, including counts that are listed and get a 404. It doesn't wait for models, or for a night that has no runs yet.
+- `--wait` asks every 30 s, and reads both of the later night's lists each time, even if it was a call for another night that failed. It waits for the runs and counts that they leave outstanding, including counts that are listed and get a 404. It doesn't wait for models, for a night that has no runs yet, or for a past night's missing results.
 - Models and counts are only fetched once the lists leave nothing outstanding, or the time is up. A model that was read isn't fetched again. Nor is an upload that has arrived, even if it's damaged, unless the lists give it another checksum or model.
 - "Yesterday" is by the local time zone.
 - The cache has a folder for each night. Nothing is removed from it, and any night's folder can be deleted between runs.

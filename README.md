@@ -56,7 +56,7 @@ Memory grows if the later night reaches little, since an older night's counts ar
 
 A night is named by the date on which it began, and the default is yesterday. `--cache` keeps the counts, so that each upload is downloaded once. `--json` adds every point's merged count, and leaves out the warnings about the plan. `--help` has the rest. If SCHEDULER_TOKEN or RESULTS_TOKEN is set, it goes to that server as a bearer token, which needs https unless the server is on this machine.
 
-`--wait` gives the later night's runs and uploads time to finish, counted from the command's start. It asks every 30 s, and the report follows that night's lists as they were last read, so a retry during the wait is seen. It also outlasts a server's restart. While there's time left, a call that gets no answer, or one such as a 503, is noted on standard error and made again, whichever night it's for. If it still fails when the time is up, there's no report. Other failures, such as a 403 or a web page, end the command at once.
+`--wait` gives the later night's runs and uploads time to finish, counted from the command's start. It asks every 30 s, and the report follows that night's lists as they were last read, so a retry during the wait is seen. It also outlasts a server's restart. While there's time left, a call that gets no answer, or one such as a 503, is noted on standard error and made again, whichever night it's for. If it still fails when the time is up, there's no report. Other failures, such as a 403, end the command at once.
 
 | Exit code | Meaning |
 |-|-|
@@ -95,12 +95,12 @@ A run is *accepted* if its last attempt passed, and that attempt's upload is com
 
 Bytes that match the listed checksum are that run's upload, whatever they look like, and whether or not they come with a length. If they aren't sound counts, the run is damaged and the report goes on. Any other body is a *web page* if it begins with `<`, after any UTF-8 byte order marks and white space. A web page means that the server is in trouble, so there's no report. That rule has two limits:
 - A model has no checksum, so one in XML passes for a web page.
-- A server that answers 200 with anything else, such as plain text or a JSON error, makes the run damaged or the model unreadable.
+- A server that answers 200 with anything else, such as plain text or a JSON error, makes the run damaged or the model unreadable. But a body that has no length and isn't whole JSON is taken for a dropped connection.
 
 ## What's proved and what's tested
 Proved, whatever the servers list and serve:
-- **Runs.** A night has each listed run once, by its last attempt, and only a run that passed is accepted. A run is never accepted if that attempt is listed as passed with two different tests, seeds or models.
-- **Uploads.** A run is accepted only if that attempt's upload is listed as complete, with just one checksum, and the counts match that checksum and name the run's model. That holds for cached counts too, and for any order of the list.
+- **Runs.** A night has each listed run once, by its last attempt in the list that was read last, and only a run that passed is accepted. After a wait, the report is on the last reading of the later night. A run is never accepted if that attempt is listed as passed with two different tests, seeds or models.
+- **Uploads.** A run is accepted only if that attempt's upload is listed as complete, with just one checksum, and the counts match that checksum and name the run's model. That holds for cached counts too, for those that `--wait` kept from an earlier round, and for any order of the list.
 - **Counts.** An accepted run adds exactly the counts in its upload, each to the point with that name and its own model's definition, and adds nothing to any other point. A point's total is exactly the sum of those.
 - **Models.** Each run's model is either listed as missing, or has all of its points among the night's.
 - **Findings.** The report lists every new hole, and every point that was reached and is in no model now, unless it's exempt or replaced. With a history it still lists all of those points, and also each older loss that isn't chance. It lists nothing else. Each finding is there once, with the right kind. A loss has the last night that reached it, and the number of nights that did.
@@ -112,20 +112,20 @@ Proved, whatever the servers list and serve:
 - **The short set** has only accepted runs, and they reach every point whose total is above 0. Each of them reaches a point that no other in the set does.
 - **Slow tests.** A slow test's run is in the short set only if it's the set's one run to reach some point that only slow tests reached. Calling a test slow changes no finding, no exit code, and none of the later night's counts or scores.
 - **Printing.** Both formats have every finding and whether it's confirmed, the short set, and each run or model that any night lacks. Both say whether a confirmed finding is chance. The JSON also has each point's total, and with a history, every finding's `is_chance` and each loss's nights.
-- **Exit codes.** Once the options have been read, 0, 1, 3 and 5 mean that a report on the collected nights was written. A night isn't collected if a call for a list, a model or counts finally fails. The code is the first of these that fits:
+- **Exit codes.** Once the options have been read, 0, 1, 3 and 5 mean that a report on the collected nights was written. A reading of a night isn't used if one of its calls for a list, a model or counts finally fails. The code is the first of these that fits:
   - 1, if a confirmed finding isn't chance.
   - 3, if any night has a missing run or model, or the earlier night had no runs.
   - 0, if there's no finding.
   - 5, and then every finding is chance.
 
 Where the proofs stop, and tests go on:
-- They begin at what the four calls in src/farm.stet return. The addresses, paging, retries, reading the lists, and which answers count as a failed call are tested. So are reading the options and the plan, and the default dates.
+- They begin at what the four calls in src/farm.stet return. The addresses, paging, retries, reading the lists, which answers count as a failed call, and which failures `--wait` sits out are tested. So are reading the options and the plan, and the default dates. Telling a web page from an upload is part of those calls, so it's only tested that no upload that matches its checksum stops the report.
 - They end at the JSON text, and at the rows that are given to the text report's tables. Laying out a table, which heading a confirmed finding that isn't chance is under, that no finding has a second row, and the report's other words are tested.
 - That a sound upload is fetched and accepted is proved for each step, and only tested for the whole command. That a sound model is read, that a night has no point but its models', and that a report is given when the servers are well, are only tested.
 - No score is proved right. Working out the scores from the weights and exemptions, printing them in either format, and that slow tests leave the earlier nights' scores alone are only tested.
-- These are only tested too: the causes, the warnings about the plan, `--wait`, that the short set lists no run twice, that a run whose rows disagree is shown by the first, and that the cache saves downloads and survives a crash.
+- These are only tested too: the causes, the warnings about the plan, when `--wait` asks again and when it stops, that it keeps each upload that has arrived, that the short set lists no run twice, that a run whose rows disagree is shown by the first, and that the cache saves downloads and survives a crash.
 - They say nothing of a run that panics, and they rely on Stet's own libraries, such as those for JSON, SHA-256 and tasks.
 
-The program checks each upload's checksum and names, and the form of each answer and of the plan, as it runs. The tests include plain models, simulated failures, and the built program against farms of 3,000 runs a night, with and without a history, and against large plans.
+The program checks each upload's checksum and names, and the form of each answer and of the plan, as it runs. The tests include plain models, simulated failures, and the built program against farms of 3,000 runs a night, with and without a history, against large plans, and on bad nights with many models.
 
-The short set isn't always the shortest. Two nights of 5,000 runs, with 790 MB of counts on 50,000 points, took about 10 s and 390 MB of memory.
+The short set isn't always the shortest. Two nights of 5,000 runs, with 790 MB of counts on 50,000 points, took about 10 s and 390 MB of memory. A night that loses all of those points takes about 5 s, whether or not its 40 models have new ids (`slow/bad_night.sh`).
