@@ -2056,7 +2056,7 @@ test "after any outage that ends in time, the report is the one that a new comma
         if not (event is :upload_model and is_model_past) { event.happen(7) }
       }
 
-      if is_long { _ = tasks.sleep(80s) }
+      if is_long and tasks.sleep(80s) is not :woke { return }
       end_outage()
     })
 
