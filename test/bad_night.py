@@ -64,8 +64,7 @@ def serve_uploads(night, uploads):
     serve(f"/nights/{night}/uploads", {"items": items})
 
 
-def measure(exit_code, *options):
-    """Returns the processor time and the report."""
+def measure_once(exit_code, options):
     url = f"http://127.0.0.1:{os.environ['PORT']}"
     started = resource.getrusage(resource.RUSAGE_CHILDREN).ru_utime
     result = subprocess.run(
@@ -76,6 +75,12 @@ def measure(exit_code, *options):
     )
     assert result.returncode == exit_code, result.returncode
     return resource.getrusage(resource.RUSAGE_CHILDREN).ru_utime - started, result.stdout
+
+
+def measure(exit_code, *options):
+    """Returns the processor time and the report. A short time is noisy, so it's the better of two."""
+    first = measure_once(exit_code, options)
+    return first if first[0] > 2 else min(first, measure_once(exit_code, options))
 
 
 def compare(title, plain, harder):
