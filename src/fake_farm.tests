@@ -57,7 +57,6 @@ fn Entry.as_uploads(self) -> List<Text> {
 pub shared data FakeFarm {
   entries: List<Entry> = [],
   models: Map<Text, Text> = Map(),
-  forgotten_night: Text? = none,  // The scheduler answers 404 for it.
   downloads: List<Text> = [],  // The path of each call that was answered with counts.
   overrides: Map<Text, (Int, Text)> = Map(),  // A status and a body, by the start of a path.
 }
@@ -65,31 +64,27 @@ pub shared data FakeFarm {
 pub fn FakeFarm.add(edit self, entries: [Entry]) { @entries.extend(entries) }
 pub fn FakeFarm.define(edit self, model: Str, points: Str) { @models[model] = points }
 
-pub fn FakeFarm.forget(edit self, night: Str) { @forgotten_night = night }
-
 // Both servers give this answer to every call whose path begins with `prefix`.
 pub fn FakeFarm.override(edit self, prefix: Str, status: Int, body: Str = "") {
   @overrides[prefix] = (status, body)
 }
 
-pub fn FakeFarm.finish_everything(edit self) {
-  for edit entry in @entries {
-    if entry.status is not :failed {
-      entry.status = :passed
-      entry.delivery = :complete
-    }
-  }
-}
-
 pub fn FakeFarm.recover(edit self) { @overrides.clear() }
 
-// Brings whatever the run has yet to deliver.
-pub fn FakeFarm.finish(edit self, run: Str) {
+// Brings whatever the run has yet to deliver, or whatever any run has if none is named. An upload
+// that has been delivered stays as it is, even if it's damaged.
+pub fn FakeFarm.finish(edit self, run: Str? = none) {
   for edit entry in @entries {
-    if entry.run != run { continue }
+    if run is some(named) and entry.run != named { continue }
     if entry.status is not :failed { entry.status = :passed }
     if entry.delivery is :late | :partial | :vanished { entry.delivery = :complete }
   }
+}
+
+// Puts the entry in place of the one for the same attempt.
+pub fn FakeFarm.replace(edit self, entry: Entry) {
+  at = @entries.find_where(known => known.run == entry.run and known.attempt == entry.attempt)
+  @entries[at else panic("nobody listed this attempt")] = entry
 }
 
 pub FakeFarm is Peers {
@@ -101,7 +96,7 @@ pub FakeFarm is Peers {
 
     is_scheduler = request.peer == "scheduler"
     match request.route {
-      ["GET", "nights", night, "attempts"] if is_scheduler and @forgotten_night != night =>
+      ["GET", "nights", night, "attempts"] if is_scheduler =>
         page(of_night(@entries, night).map(entry => entry.as_attempt()), request)
       ["GET", "nights", night, "uploads"] if not is_scheduler =>
         page(of_night(@entries, night).flat_map(entry => entry.as_uploads()), request)

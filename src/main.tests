@@ -413,7 +413,7 @@ test "--wait ends once the stragglers have arrived, and doesn't wait for a run t
       () => run_command("--wait 1h"),
       () => {
         wait(100s)
-        Peers.finish_everything()
+        Peers.finish()
       },
     )
     expect result.exit_code == 0 and Clock.monotonic() - started < 131s
@@ -430,7 +430,7 @@ test "--wait waits for counts that are listed before they can be fetched" {
       () => run_command("--wait 1h"),
       () => {
         wait(100s)
-        Peers.finish_everything()
+        Peers.finish()
       },
     )
     expect result.exit_code == 0
@@ -467,7 +467,7 @@ test "--wait gives up on no run early, ends on time, and downloads nothing twice
       },
       () => {
         wait(50s)
-        if is_in_time { Peers.finish_everything() }
+        if is_in_time { Peers.finish() }
       },
     )
 
@@ -495,7 +495,7 @@ test "with a cache, only counts that are new or damaged on disk are downloaded" 
     expect downloads_with_cache() == 7
     expect downloads_with_cache() == 0
 
-    Peers.finish_everything()
+    Peers.finish()
     expect downloads_with_cache() == 1
 
     write_file("kept/2027-02-27/{Peers.entries[0].checksum()}.json", `{"model":"cpu","counts":{}}`)
@@ -1054,7 +1054,7 @@ test "an older night's missing results make the report incomplete, and aren't wa
     expect result.exit_code == 3 and Clock.monotonic() - started < 30s
     expect result.stdout.contains("Runs missing from 2027-01-01 (1)\n  d1  d  late\n")
 
-    Peers.finish_everything()
+    Peers.finish()
     expect run_command(with_history).exit_code == 0
 
     Peers.add([Entry { month: 1, day: 2, run: "x", model: "gpu", status: :failed }])
@@ -1073,7 +1073,7 @@ test "an earlier night with no runs is still a gap when there's a history" {
 
 test "there's no report if a call for an older night fails" {
   with_alu_farm(runs_of_a() + runs_of("d", "RRRR"), () => {
-    Peers.forget("2027-01-01")
+    Peers.override("/nights/2027-01-01/attempts", 404)
     result = run_command(with_history)
     expect result.exit_code == 4 and result.stdout == ""
     expect result.stderr.contains("the runs of 2027-01-01 from the scheduler")
@@ -1855,7 +1855,7 @@ test "--wait sees another run's retry while it waits for counts" {
   with_pq_farm([Entry { ..a_run, delivery: :vanished }, b_run], () => {
     (result, _) = run_while("--wait 8s --json", () => {
       wait(2s)
-      Peers.finish_everything()
+      Peers.finish()
       Peers.add([Entry { ..b_run, attempt: 2, status, counts: `"q": 5` }])
     })
 
@@ -1883,6 +1883,24 @@ test "--wait stops waiting for an attempt that has been retried" {
     expect result.exit_code == if status is :passed { 0 } else { 1 }
     expect result.stdout.contains("{lost_only_test} (1)\n  p  v1  a failed\n")
       == (status is :failed)
+  })
+}
+
+test "a damaged upload that the server mends counts only if it hadn't arrived by then" {
+  damaged = Entry { ..b_run, delivery: each(:torn, :maintenance) }
+
+  // Nothing is downloaded while a run is unfinished.
+  (awaited, exit_code) =
+    each((Entry { ..a_run, delivery: :vanished }, 3), (Entry { ..a_run, status: :running }, 0))
+  with_pq_farm([awaited, damaged], () => {
+    (result, took) = run_while("--wait 2m", () => {
+      wait(2s)
+      Peers.finish()
+      Peers.replace(b_run)
+    })
+
+    expect result.exit_code == exit_code and 30s <= took < 31s
+    expect Peers.downloads.count(path => path.starts_with("/runs/b7")) == 1
   })
 }
 
