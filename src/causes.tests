@@ -1,7 +1,4 @@
-import ./attempts { Name, Status }
-import ./catalog { Catalog, Hit, Model }
-import ./nights { Download, MissingModel }
-import ./samples { SampleRun, january, ran, sample_night, sample_point }
+import ./samples { SampleRun, night_of_models, ran, sample_night, sample_point }
 
 fn explained(before: [SampleRun], now: [SampleRun]) -> Explanation {
   earlier = sample_night(6, "b a", before)
@@ -74,33 +71,20 @@ fn Job.outcome(self) -> Outcome {
   }
 }
 
-fn night_of(jobs: [Job]) -> Night {
-  var known = Catalog.new(), models = Map<Text, List<Size>>(), runs = List<Run>()
-  for at, job in jobs {
-    points = Map.of(job.build.points.words().list(), name => (Text(name), Text("v1")))
-    numbers = known.add_model(Model { points }).numbers.values()
-    if job.build is not :unknown { models[job.build.name] = numbers }
-    hits = numbers.filter(_ => not job.is_idle).map(point => Hit { point, count: 1 })
-    download: Download = match job.outcome() {
-      :accepted => :complete(Frozen.of(hits))
-      :partial => :partial
-      :no_model => :no_model
-      else => :absent
-    }
-
-    attempt = Attempt {
-      run: Name("r{at}"),
-      number: 1,
-      test_name: Name(job.name.name),
-      seed: job.seed,
-      model: Name(job.build.name),
-      status: if job.trouble == :failed { :failed } else { :passed },
-    }
-
-    runs.push(Run.new(attempt, [], download))
+fn Job.sample(self) -> SampleRun {
+  SampleRun {
+    name: @name.name,
+    reaches: if @is_idle { "" } else { @build.points },
+    outcome: @outcome(),
+    seed: @seed,
+    model: @build.name,
   }
+}
 
-  nights.merge(january(7), known, models, [MissingModel { model: "unknown", reason: "" }], runs)
+fn night_of(jobs: [Job]) -> Night {
+  builds = jobs.map(job => job.build).filter(build => build is not :unknown)
+  points = Map.of(builds, build => (Text(build.name), Text(build.points)))
+  night_of_models(7, points, jobs.map(job => job.sample()))
 }
 
 // This follows the rule in NOTES.md.

@@ -2,7 +2,7 @@
 import time
 import ./attempts { Attempt, Name, Status }
 import ./catalog { Catalog, Hit, Model, Point }
-import ./nights { Download, Night, Outcome, Run }
+import ./nights { Download, MissingModel, Night, Outcome, Run }
 
 // `reaches` has a word for each point, which the run reaches once.
 pub data SampleRun {
@@ -10,6 +10,7 @@ pub data SampleRun {
   reaches: Text = "",
   outcome: Outcome = :accepted,
   seed: u64? = none,
+  model: Text = "m",
 }
 
 pub fn ran(
@@ -29,11 +30,20 @@ pub fn sample_point(word: Str) -> Point {
   Point { name, definition: definition else "v1" }
 }
 
+// Its one model is m, which has these points.
 pub fn sample_night(day: Int, points: Str, samples: [SampleRun]) -> Night {
-  var known = Catalog.new(), runs = List<Run>()
-  for word in points.words() {
-    point = sample_point(word)
-    _ = known.add_model(Model { points: Map.of_pairs([(point.name, point.definition)]) })
+  night_of_models(day, Map.of_pairs([("m", Text(points))]), samples)
+}
+
+// `points` has the points of each model. Any other model that a run names is missing.
+pub fn night_of_models(day: Int, points: Map<Text, Text>, samples: [SampleRun]) -> Night {
+  var known = Catalog.new(), models = Map<Text, List<Size>>(), runs = List<Run>()
+  for id, words in points {
+    models[id] = words.words().list().flat_map(word => {
+      point = sample_point(word)
+      known.add_model(Model { points: Map.of_pairs([(point.name, point.definition)]) }).numbers
+        .values()
+    })
   }
 
   for index, sample in samples {
@@ -48,16 +58,16 @@ pub fn sample_night(day: Int, points: Str, samples: [SampleRun]) -> Night {
       number: 1,
       test_name: Name(sample.name),
       seed: sample.seed,
-      model: "m",
+      model: Name(sample.model),
       status,
     }
 
     runs.push(Run.new(attempt, [], sample_download(sample, known)))
   }
 
-  var models = Map<Text, List<Size>>()
-  models["m"] = List.filled_by(known.points.size, number => number)
-  nights.merge(january(day), known, models, [], runs)
+  named = Set.of(samples.map(sample => sample.model))
+  missing = named.filter(id => not models.has(id)).map(id => MissingModel { model: id, reason: "" })
+  nights.merge(january(day), known, models, missing, runs)
 }
 
 fn sample_download(sample: SampleRun, known: Catalog) -> Download {
