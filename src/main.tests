@@ -5,70 +5,33 @@ import server/scenarios {
 }
 import ./attempts { Status }
 import ./fake_farm { Delivery, Entry, FakeFarm }
+import ./scenes/reading {
+  Finding, counts_in, expect_findings, expect_no_report, findings_in, headings_over, lost_only_test,
+}
+import ./scenes/sample_farms {
+  Call, SampleModel, a_run, add_two_nights, alu_model, b_run, cpu_model, earlier_run, html,
+  later_run, pq_model, report_of_two_nights, seventh, usual_runs,
+}
 
 with scenarios
 with Peers = FakeFarm {}
 
-fn with_farm(extra_settings: [Str] = [], scene: fn()) {
+// Every call of the command in the scene goes to the fake farm, which begins with this model and
+// these runs.
+pub fn with_farm(
+  model: SampleModel = cpu_model,
+  runs: [Entry] = [],
+  settings: [Str] = [],
+  scene: fn(),
+) {
   scheduler = "SCHEDULER_URL={peer_address("scheduler")}"
   results = "RESULTS_URL={peer_address("results")}"
   var variables: List<Str> = [scheduler, results]
-  variables.extend(extra_settings)
-  Peers.define("cpu", `"alu/add": "v1", "alu/carry": "v1", "fpu/nan": "v1"`)
+  variables.extend(settings)
+  Peers.define(model.id, model.points)
+  Peers.add(runs)
   scenarios.run(main, autostart: false, settings: variables, scene)
 }
-
-fn add_two_nights() {
-  Peers.define("cpu2", `"alu/add": "v1", "alu/carry": "v1", "fpu/nan": "v2", "fpu/inf": "v1"`)
-  Peers.define("dma", `"dma/burst": "v1", "dma/abort": "v1", "dma/idle": "v1"`)
-  Peers.define("usb", `"usb/reset": "v1"`)
-  Peers.add([
-    Entry { day: 27, run: "r1", counts: `"alu/add": 4, "fpu/nan": 1` },
-    Entry { day: 27, run: "r2", name: "alu_random", seed: 7, counts: `"alu/carry": 2` },
-    Entry { day: 27, run: "r3", name: "dma_mix", seed: 8, model: "dma", counts: `"dma/abort": 1` },
-    Entry { day: 27, run: "r4", name: "dma_stop", model: "dma", counts: `"dma/abort": 9` },
-    Entry { day: 27, run: "r5", name: "usb_smoke", model: "usb", counts: `"usb/reset": 1` },
-    Entry { run: "r6", model: "cpu2", counts: `"alu/add": 5` },
-    Entry { run: "r7", name: "alu_random", seed: 9, model: "cpu2", status: :failed },
-    Entry { run: "r8", name: "dma_mix", seed: 3, model: "dma", counts: `"dma/burst": 6` },
-    Entry { run: "r9", name: "dma_stop", model: "dma", delivery: :late, counts: `"dma/abort": 9` },
-  ])
-}
-
-const report_of_two_nights = """
-  Night of 2027-02-28: 4 runs, 2 accepted, 1 failed, 1 late
-  Compared with 2027-02-27: 5 runs, 5 accepted
-  Score 27.78%, was 83.33%.
-  Some results are missing, so this may change.
-
-  New holes that lost their only test (1)
-    alu/carry  v1  alu_random failed
-
-  Other new holes (2)
-    fpu/inf  v1  it's a new point
-    fpu/nan  v2  its definition is new
-
-  Reached before, and in no model now (1)
-    usb/reset  v1  usb_smoke had no run scheduled
-
-  Unconfirmed while results are missing (1)
-    dma/abort  v1  dma_mix passed with other seeds, so it may be chance; dma_stop couldn't be counted (late)
-
-  Scores
-    group   score  reached  holes  exempt
-    (all)  27.78%        2      5       0
-    alu    50.00%        1      1       0
-    dma    33.33%        1      2       0
-    fpu     0.00%        0      2       0
-
-  Runs missing from 2027-02-28 (1)
-    r9  dma_stop  late
-
-  Short set that reaches every point reached (2)
-    smoke    no seed  model cpu2  run r6
-    dma_mix  seed 3   model dma   run r8
-
-  """
 
 test "the report names each new hole and its likely cause" {
   with_farm(() => {
@@ -205,7 +168,7 @@ test "a server that's down gives no report" {
 }
 
 test "each token goes only to its own server" {
-  with_farm(["SCHEDULER_TOKEN=for-scheduler", "RESULTS_TOKEN=for-results"], () => {
+  with_farm(settings: ["SCHEDULER_TOKEN=for-scheduler", "RESULTS_TOKEN=for-results"], () => {
     since = checkpoint()
     _ = run_command("")
     [to_scheduler] = since.outgoing_calls("GET /nights/2027-02-28/attempts") else panic("one call")
@@ -230,7 +193,7 @@ test "a server's text can't send control characters to the terminal" {
 }
 
 test "yesterday is by the local clock" {
-  with_farm(["TZ=HST10"], () => {
+  with_farm(settings: ["TZ=HST10"], () => {
     Peers.add([Entry { day: 27, run: "a" }])
     expect run_command("").stdout.starts_with("Night of 2027-02-27: 1 run, 1 accepted\n")
   })
@@ -273,9 +236,9 @@ test "the plan shapes the scores, and failed or retried attempts add nothing" {
 }
 
 test "a weight counts in the score of a night with a confirmed loss" {
-  with_alu_farm([earlier_run, Entry { ..later_run, counts: `"alu/add": 1` }], () => {
+  with_farm(alu_model, [earlier_run, Entry { ..later_run, counts: `"alu/add": 1` }], () => {
     write_file("plan.json", `{"weights": {"alu/carry": 3}}`)
-    expect_findings(1, ["alu/carry v1 lost"], "--plan plan.json")
+    expect_findings(1, ["alu/carry@v1 lost"], "--plan plan.json")
     expect run_command("--plan plan.json").stdout.contains("Score 25.00%, was 100.00%.\n")
   })
 }
@@ -552,7 +515,7 @@ fn Drawn.condition(self) -> (Status, Delivery) { @trouble else (:passed, :comple
 fn Drawn.run(self) -> Text { "{@slot.name}-{@is_last_night}" }
 
 fn Drawn.counts(self) -> List<(Text, Int)> {
-  [("same v1", @same), ("differs {@build.name}", @differs)]
+  [("same@v1", @same), ("differs@{@build.name}", @differs)]
 }
 
 // Has a key for each point of the night. An attempt that's drawn later is a retry.
@@ -575,10 +538,6 @@ fn model_totals(schedule: [Drawn], is_last_night: Bool) -> Map<Text, Int> {
 
 fn reached(totals: Map<Text, Int>) -> Set<Text> {
   Set.of(totals.filter((_, total) => total > 0).keys())
-}
-
-fn point_key(entry: json.Node) -> Text {
-  "{entry.at("name").text()} {entry.at("definition").text()}"
 }
 
 fn add_schedule(schedule: [Drawn]) {
@@ -605,22 +564,14 @@ test "counts, losses and the short set match a plain model" (earlier: Schedule, 
   totals = model_totals(schedule, true)
   with_farm(() => {
     add_schedule(schedule)
-    report = json.parse(run_command("--json").stdout)
+    result = run_command("--json")
+    lost = Set.of(findings_in(result).filter((_, finding) => finding.kind == "lost").keys())
+    short_set =
+      json.parse(result.stdout).at("short_set").items().map(run => Text(run.at("run").text()))
 
-    var counts = Map<Text, Int>(), lost = Set<Text>(), chosen = Set<Text>()
-    for point in report.at("points").items() {
-      counts[point_key(point)] = point.at("count").text().to_int() else panic("it's a number")
-    }
-
-    for finding in report.at("findings").items() {
-      if finding.at("kind").text() == "lost" { lost.add(point_key(finding)) }
-    }
-
-    for attempt in report.at("short_set").items() { chosen.add(attempt.at("run").text()) }
-
-    expect counts == totals
+    expect counts_in(result) == totals
     expect lost == reached(model_totals(schedule, false)).filter(point => totals.get(point) == 0)
-    expect reached(model_totals(schedule.filter(drawn => chosen.has(drawn.run())), true))
+    expect reached(model_totals(schedule.filter(drawn => short_set.has(drawn.run())), true))
       == reached(totals)
   })
 }
@@ -673,36 +624,12 @@ test "a cause is what became of the run that reached the point, whatever ran on 
       some(rerun) => if rerun.has_new_seed { "passed_with_other_seeds" } else { "passed_again" }
     }
 
-    report = json.parse(run_command("--json").stdout)
-    finding = report.at("findings").items().first_where(entry => point_key(entry) == "dma/x v1")
-    expect finding.map(entry => entry.at("causes").item(0).at("cause").text()) == expected
+    findings = findings_in(run_command("--json"))
+    expect findings["dma/x@v1"].causes[0].cause == expected
   })
 }
 
 // ## Findings that a missing result could explain
-
-const both_points = `"alu/add": 1, "alu/carry": 1`
-const earlier_run = Entry { day: 27, run: "old", name: "t", seed: 1, counts: both_points }
-const later_run = Entry { ..earlier_run, day: 28, run: "new" }
-
-// Runs the scene on a farm with these runs, whose model cpu has just alu/add and alu/carry.
-fn with_alu_farm(entries: [Entry], scene: fn()) {
-  with_farm(() => {
-    Peers.define("cpu", `"alu/add": "v1", "alu/carry": "v1"`)
-    Peers.add(entries)
-    scene()
-  })
-}
-
-// Each finding is its name, its definition and its kind, with a question mark if it's unconfirmed.
-fn expect_findings(exit_code: Int, findings: [Text], options: Str = "") {
-  result = run_command("--json {options}")
-  expect result.exit_code == exit_code
-  expect findings == json.parse(result.stdout).at("findings").items().map(finding => {
-    mark = if finding.at("is_confirmed").bool() { "" } else { "?" }
-    "{point_key(finding)} {finding.at("kind").text()}{mark}"
-  })
-}
 
 test "a loss is unconfirmed while its test's run is missing" {
   (missing, outcome) = each(
@@ -711,8 +638,8 @@ test "a loss is unconfirmed while its test's run is missing" {
     (Entry { ..later_run, delivery: :partial }, "partial"),
     (Entry { ..later_run, status: :running }, "unfinished"),
   )
-  with_alu_farm([earlier_run, missing], () => {
-    expect_findings(3, ["alu/add v1 lost?", "alu/carry v1 lost?"])
+  with_farm(alu_model, [earlier_run, missing], () => {
+    expect_findings(3, ["alu/add@v1 lost?", "alu/carry@v1 lost?"])
     expect run_command("").stdout.starts_with("Night of 2027-02-28: 1 run, 1 {outcome}\n")
   })
 }
@@ -724,8 +651,8 @@ test "a confirmed loss gives exit code 1, and is listed before an unconfirmed on
     Entry { ..later_run, status: :failed },
     Entry { ..later_run, run: "new u", name: "u", delivery: :late },
   ]
-  with_alu_farm(entries, () => {
-    expect_findings(1, ["alu/add v1 lost", "alu/carry v1 lost?"])
+  with_farm(alu_model, entries, () => {
+    expect_findings(1, ["alu/add@v1 lost", "alu/carry@v1 lost?"])
     expect run_command("").stdout.contains("""
       Some results are missing, so this may change.
 
@@ -743,27 +670,28 @@ test "a confirmed loss gives exit code 1, and is listed before an unconfirmed on
 test "a missing run leaves only its own model's points unconfirmed" {
   on_dma = Entry { ..earlier_run, run: "old dma", model: "dma", counts: `"dma/go": 1` }
   late_on_dma = Entry { ..on_dma, day: 28, run: "new dma", delivery: :late }
-  with_alu_farm([earlier_run, on_dma, Entry { ..later_run, status: :failed }, late_on_dma], () => {
+  runs = [earlier_run, on_dma, Entry { ..later_run, status: :failed }, late_on_dma]
+  with_farm(alu_model, runs, () => {
     Peers.define("dma", `"dma/go": "v1"`)
-    expect_findings(1, ["alu/add v1 lost", "alu/carry v1 lost", "dma/go v1 lost?"])
+    expect_findings(1, ["alu/add@v1 lost", "alu/carry@v1 lost", "dma/go@v1 lost?"])
   })
 }
 
 test "points that are in no model now are unconfirmed while a missing run's model is missing" {
-  with_alu_farm([earlier_run, Entry { ..later_run, model: "cpu2" }], () => {
-    expect_findings(3, ["alu/add v1 dropped?", "alu/carry v1 dropped?"])
+  with_farm(alu_model, [earlier_run, Entry { ..later_run, model: "cpu2" }], () => {
+    expect_findings(3, ["alu/add@v1 dropped?", "alu/carry@v1 dropped?"])
   })
 }
 
 test "the missing model of a run that failed leaves them confirmed" {
-  with_alu_farm([earlier_run, Entry { ..later_run, model: "cpu2", status: :failed }], () => {
-    expect_findings(1, ["alu/add v1 dropped", "alu/carry v1 dropped"])
+  with_farm(alu_model, [earlier_run, Entry { ..later_run, model: "cpu2", status: :failed }], () => {
+    expect_findings(1, ["alu/add@v1 dropped", "alu/carry@v1 dropped"])
   })
 }
 
 test "a new point is unconfirmed while a model of the earlier night is missing" {
   entries = [Entry { ..earlier_run, model: "cpu1" }, Entry { ..later_run, counts: `"alu/add": 1` }]
-  with_alu_farm(entries, () => expect_findings(3, ["alu/carry v1 added?"]))
+  with_farm(alu_model, entries, () => expect_findings(3, ["alu/carry@v1 added?"]))
 }
 
 test "a hole whose exemption has expired is confirmed, whatever is missing" {
@@ -773,12 +701,12 @@ test "a hole whose exemption has expired is confirmed, whatever is missing" {
     Entry { ..later_run, delivery: :late },
     Entry { ..later_run, run: "new cpu2", model: "cpu2" },
   ]
-  with_alu_farm(entries, () => {
+  with_farm(alu_model, entries, () => {
     write_file(
       "plan.json",
       `{"exemptions": [{"path": "alu/add", "until": "2027-02-27", "reason": "r"}]}`,
     )
-    expect_findings(1, ["alu/add v1 exemption_expired"], "--plan plan.json")
+    expect_findings(1, ["alu/add@v1 exemption_expired"], "--plan plan.json")
   })
 }
 
@@ -865,18 +793,6 @@ fn is_unconfirmed_in_model(point: Str, kind: Str, earlier: [Job], later: [Job]) 
   }
 }
 
-// Returns the heading of each section of the text report, once for each row that it has for a
-// point.
-fn headings_over(report: Str, point: Str) -> List<Text> {
-  var headings = List<Text>(), heading = ""
-  for line in report.lines() {
-    if not line.starts_with(" ") { heading = line }
-    if line.starts_with("  {point.replace("@", "  ")}  ") { headings.push(heading) }
-  }
-
-  headings
-}
-
 test "each finding is listed once, and is confirmed unless a missing result could explain it" (
   earlier: Jobs,
   later: Jobs,
@@ -891,20 +807,16 @@ test "each finding is listed once, and is confirmed unless a missing result coul
     expect report.at("since").at("accepted").int() == earlier.count(job => job.is_accepted())
     expect report.at("night").at("accepted").int() == later.count(job => job.is_accepted())
 
-    findings = report.at("findings").items().map(finding => {
-      point = point_key(finding).replace(" ", "@")
-      (point, not is_unconfirmed_in_model(point, finding.at("kind").text(), earlier, later))
-    })
-
+    findings = findings_in(as_json)
     if findings.is_empty() { return }
     expect as_json.exit_code
-      == if findings.any(((_, is_confirmed)) => is_confirmed) { 1 } else { 3 }
+      == if findings.any((_, finding) => finding.is_confirmed) { 1 } else { 3 }
     expect as_text.exit_code == as_json.exit_code
-    for at, (point, is_confirmed) in findings {
-      expect report.at("findings").item(at).at("is_confirmed").bool() == is_confirmed
+    for point, finding in findings {
+      expect finding.is_confirmed != is_unconfirmed_in_model(point, finding.kind, earlier, later)
       expect headings_over(as_text.stdout, point)
           .map(heading => { heading.starts_with("Unconfirmed while results are missing") })
-        == [not is_confirmed]
+        == [not finding.is_confirmed]
     }
   })
 }
@@ -922,7 +834,7 @@ test "a build that stops running is reported, though another redefines its point
     add_build(27, "tn", "narrow", "n1")
     add_build(27, "tw", "wide", "w1")
     add_build(28, "tw", "wide2", "w2")
-    expect_findings(1, ["alu/carry n1 dropped", "alu/carry w1 dropped"])
+    expect_findings(1, ["alu/carry@n1 dropped", "alu/carry@w1 dropped"])
 
     add_build(28, "tn", "narrow2", "n2")
     expect_findings(0, [])
@@ -934,9 +846,10 @@ test "a build that stops running is reported, though another redefines its point
 const disputed_reason = "it's listed as passed with different tests, seeds or models"
 
 test "an attempt that passed with two seeds is damaged, and is in no short set" {
-  rows = [later_run, Entry { ..later_run, seed: each(2, none) }]
-  with_alu_farm([earlier_run] + if each(false, true) { rows.reversed() } else { rows }, () => {
-    expect_findings(3, ["alu/add v1 lost?", "alu/carry v1 lost?"])
+  var rows = [later_run, Entry { ..later_run, seed: each(2, none) }]
+  if each(false, true) { rows.reverse() }
+  with_farm(alu_model, [earlier_run] + rows, () => {
+    expect_findings(3, ["alu/add@v1 lost?", "alu/carry@v1 lost?"])
     report = run_command("").stdout
     expect report.contains("  new  t  damaged: {disputed_reason}\n")
     expect not report.contains("Short set")
@@ -949,7 +862,8 @@ test "an attempt is accepted if its passed rows agree, whatever its other rows s
     Entry { ..later_run, seed: 2, status: :running },
     Entry { ..later_run, seed: 2, attempt: 0 },
   )
-  with_alu_farm([earlier_run, other, Entry { ..other, attempt: 0, seed: 3 }, later_run], () => {
+  runs = [earlier_run, other, Entry { ..other, attempt: 0, seed: 3 }, later_run]
+  with_farm(alu_model, runs, () => {
     expect_findings(0, [])
     expect run_command("").stdout.ends_with("  t  seed 1  model cpu  run new\n")
   })
@@ -957,8 +871,8 @@ test "an attempt is accepted if its passed rows agree, whatever its other rows s
 
 test "an attempt that passed with two seeds has failed if it's also listed as failed" {
   rows = [later_run, Entry { ..later_run, seed: 2 }, Entry { ..later_run, status: :failed }]
-  with_alu_farm([earlier_run] + rows, () => {
-    expect_findings(1, ["alu/add v1 lost", "alu/carry v1 lost"])
+  with_farm(alu_model, [earlier_run] + rows, () => {
+    expect_findings(1, ["alu/add@v1 lost", "alu/carry@v1 lost"])
     expect run_command("").stdout.starts_with("Night of 2027-02-28: 1 run, 1 failed\n")
   })
 }
@@ -970,7 +884,7 @@ test "passed rows that disagree are shown by the first, and aren't downloaded or
     Entry { ..first, seed: 2 },
     Entry { ..first, model: "dma", uploaded_model: first.model },
   )
-  with_alu_farm([earlier_run, first, second], () => {
+  with_farm(alu_model, [earlier_run, first, second], () => {
     started = Clock.monotonic()
     since = checkpoint()
     expect run_command("--wait 1h").stdout.contains("  new  t  damaged: {disputed_reason}\n")
@@ -983,9 +897,9 @@ test "a loss is unconfirmed if only the second of a run's rows could have reache
     (Entry { ..later_run, name: "u" }, "lost"),
     (Entry { ..later_run, model: "empty" }, "dropped"),
   )
-  with_alu_farm([earlier_run, first, later_run], () => {
+  with_farm(alu_model, [earlier_run, first, later_run], () => {
     Peers.define("empty", "")
-    expect_findings(3, ["alu/add v1 {kind}?", "alu/carry v1 {kind}?"])
+    expect_findings(3, ["alu/add@v1 {kind}?", "alu/carry@v1 {kind}?"])
   })
 }
 
@@ -1020,7 +934,7 @@ fn runs_of_a(letters: Str = "RRRR") -> List<Entry> {
 }
 
 test "the history has each older night, and a date with no runs isn't missing anything" {
-  with_alu_farm(runs_of_a("R-RR") + runs_of("d", "R-RR"), () => {
+  with_farm(alu_model, runs_of_a("R-RR") + runs_of("d", "R-RR"), () => {
     result = run_command(with_history)
     expect result.exit_code == 0 and result.stdout.starts_with("""
       Night of 2027-01-04: 2 runs, 2 accepted
@@ -1038,7 +952,7 @@ test "the history has each older night, and a date with no runs isn't missing an
 }
 
 test "the history ends with the earlier night, and is in the JSON only if it's asked for" {
-  with_alu_farm(runs_of_a(), () => {
+  with_farm(alu_model, runs_of_a(), () => {
     since_second = run_command("{fourth} --since 2027-01-02 --history 30 --json").stdout
     dates = json.parse(since_second).at("history").items().map(night => night.at("date").text())
     expect dates.size == 29 and dates[0] == "2027-01-01" and dates[28] == "2026-12-04"
@@ -1048,7 +962,7 @@ test "the history ends with the earlier night, and is in the JSON only if it's a
 }
 
 test "an older night's missing results make the report incomplete, and aren't waited for" {
-  with_alu_farm(runs_of_a() + runs_of("d", "lRRR"), () => {
+  with_farm(alu_model, runs_of_a() + runs_of("d", "lRRR"), () => {
     started = Clock.monotonic()
     result = run_command("{with_history} --wait 1h")
     expect result.exit_code == 3 and Clock.monotonic() - started < 30s
@@ -1065,14 +979,12 @@ test "an older night's missing results make the report incomplete, and aren't wa
 }
 
 test "an earlier night with no runs is still a gap when there's a history" {
-  with_alu_farm(
-    runs_of_a("RR-R") + runs_of("d", "RR-R"),
-    () => expect_findings(3, [], with_history),
-  )
+  runs = runs_of_a("RR-R") + runs_of("d", "RR-R")
+  with_farm(alu_model, runs, () => expect_findings(3, [], with_history))
 }
 
 test "there's no report if a call for an older night fails" {
-  with_alu_farm(runs_of_a() + runs_of("d", "RRRR"), () => {
+  with_farm(alu_model, runs_of_a() + runs_of("d", "RRRR"), () => {
     Peers.override("/nights/2027-01-01/attempts", 404)
     result = run_command(with_history)
     expect result.exit_code == 4 and result.stdout == ""
@@ -1081,7 +993,7 @@ test "there's no report if a call for an older night fails" {
 }
 
 test "a history has from 1 to 30 dates" {
-  with_alu_farm(runs_of_a(), () => {
+  with_farm(alu_model, runs_of_a(), () => {
     options = each("--history 0", "--history 31", "--since 0000-01-02 --history 3")
     result = run_command("{fourth} {options}")
     expect result.exit_code == 2 and result.stdout == ""
@@ -1089,7 +1001,7 @@ test "a history has from 1 to 30 dates" {
 }
 
 test "the history is read through the cache" {
-  with_alu_farm(runs_of_a(), () => {
+  with_farm(alu_model, runs_of_a(), () => {
     first = run_command("{with_history} --cache kept")
     since = checkpoint()
     expect run_command("{with_history} --cache kept") == first
@@ -1097,19 +1009,18 @@ test "the history is read through the cache" {
   })
 }
 
-// Returns the one finding's kind, with a question mark if it's unconfirmed, and then its first
-// cause, the last night that reached it and how many did.
-fn only_loss(options: Str = with_history) -> Text {
-  report = json.parse(run_command("{options} --json").stdout)
-  [loss] = report.at("findings").items().list() else panic("there's one finding")
-  mark = if loss.at("is_confirmed").bool() { "" } else { "?" }
-  cause = loss.at("causes").item(0)
-  "{loss.at("kind").text()}{mark}, {cause.at("first_test").text()} {cause.at("cause").text()}, "
-    + "{loss.at("last_reached").text()}, {loss.at("nights_reached").int()}"
+// Returns the one finding's marked kind, and then its first cause, the last night that reached it
+// and how many did.
+fn only_loss() -> Text {
+  [loss] = findings_in(run_command("{with_history} --json")).values() else panic("there's one")
+  cause = loss.causes[0]
+  last_reached = loss.last_reached else panic("it's a loss")
+  nights_reached = loss.nights_reached else panic("it's a loss")
+  "{loss.marked_kind()}, {cause.first_test} {cause.cause}, {last_reached}, {nights_reached}"
 }
 
 test "a loss is unconfirmed while a test that reached it on any night has a missing run" {
-  with_alu_farm(runs_of_a() + runs_of("d", "Rffl") + runs_of("e", "ffRf"), () => {
+  with_farm(alu_model, runs_of_a() + runs_of("d", "Rffl") + runs_of("e", "ffRf"), () => {
     expect only_loss() == "lost?, e failed, 2027-01-03, 2"
     result = run_command(with_history)
     expect result.exit_code == 3 and result.stdout.contains("""
@@ -1117,7 +1028,7 @@ test "a loss is unconfirmed while a test that reached it on any night has a miss
         alu/carry  v1  e failed  reached on 2 nights, last on 2027-01-03
 
       """)
-    expect_findings(1, ["alu/carry v1 lost"], fourth)
+    expect_findings(1, ["alu/carry@v1 lost"], fourth)
   })
 }
 
@@ -1136,7 +1047,7 @@ fn exempting_carry(until: Int) -> Text {
 }
 
 test "a loss that nobody mends stays in view, until it's older than the history" {
-  with_alu_farm(runs_of_a() + runs_of("d", "Rfff"), () => {
+  with_farm(alu_model, runs_of_a() + runs_of("d", "Rfff"), () => {
     expect only_loss() == "lost, d failed, 2027-01-01, 1"
     expect_carry_under("Still lost", 1)
     expect_findings(0, [], "{fourth} --history 2")
@@ -1146,22 +1057,22 @@ test "a loss that nobody mends stays in view, until it's older than the history"
 }
 
 test "an older loss takes the place of an expired exemption" {
-  with_alu_farm(runs_of_a() + runs_of("d", "Rfff"), () => {
-    expect_findings(1, ["alu/carry v1 lost"], exempting_carry(3))
+  with_farm(alu_model, runs_of_a() + runs_of("d", "Rfff"), () => {
+    expect_findings(1, ["alu/carry@v1 lost"], exempting_carry(3))
     expect_carry_under("Still lost", 1, exempting_carry(3))
   })
 }
 
 test "an older loss that takes another finding's place is unconfirmed while its test is missing" {
-  with_alu_farm(runs_of_a() + runs_of("d", "Rffl"), () => {
-    expect_findings(3, ["alu/carry v1 lost?"], exempting_carry(3))
+  with_farm(alu_model, runs_of_a() + runs_of("d", "Rffl"), () => {
+    expect_findings(3, ["alu/carry@v1 lost?"], exempting_carry(3))
     expect_carry_under("Unconfirmed while results are missing", 3, exempting_carry(3))
-    expect_findings(1, ["alu/carry v1 exemption_expired"], "{fourth} --plan plan.json")
+    expect_findings(1, ["alu/carry@v1 exemption_expired"], "{fourth} --plan plan.json")
   })
 }
 
 test "an older loss has the causes of the last night that reached it" {
-  with_alu_farm(runs_of_a() + runs_of("d", "Rfff") + runs_of("e", "mRm-"), () => {
+  with_farm(alu_model, runs_of_a() + runs_of("d", "Rfff") + runs_of("e", "mRm-"), () => {
     expect only_loss() == "lost, e not_scheduled, 2027-01-02, 2"
   })
 }
@@ -1174,7 +1085,7 @@ test "an older loss is dropped if it's in no model now, unless it has been repla
     Entry { ..entry, model: "old", counts: entry.counts + extra }
   })
 
-  with_alu_farm(entries, () => {
+  with_farm(alu_model, entries, () => {
     extra = if has_dma { `, "dma/go": "v1"` } else { "" }
     Peers.define("old", `"alu/add": "v1", "alu/carry": "v0"` + extra)
     if not has_dma { return expect_findings(0, [], with_history) }
@@ -1206,10 +1117,8 @@ fn random_runs(run_count: Int, reaching: [Int]) -> List<Entry> {
   entries
 }
 
-const lost_only_test = "New holes that lost their only test"
-
 test "a rare point that its test often misses is probably chance" {
-  with_alu_farm(runs_of_a() + random_runs(2, [0, 0, 1, 0]), () => {
+  with_farm(alu_model, runs_of_a() + random_runs(2, [0, 0, 1, 0]), () => {
     expect_carry_under("Probably chance", 5)
     expect_carry_under("Probably chance", 5, "{fourth} --history 1")
     expect_carry_under(lost_only_test, 1, fourth)
@@ -1221,7 +1130,7 @@ test "a rare point that its test often misses is probably chance" {
 }
 
 test "an older loss that's chance is no finding, and takes no other's place" {
-  with_alu_farm(runs_of_a() + random_runs(2, [0, 1, 0, 0]), () => {
+  with_farm(alu_model, runs_of_a() + random_runs(2, [0, 1, 0, 0]), () => {
     expect_findings(0, [], with_history)
     expect_carry_under("New holes", 1, exempting_carry(3))
     expect json.parse(run_command("{exempting_carry(3)} --json").stdout).at("findings").json()
@@ -1236,7 +1145,7 @@ test "a loss isn't chance if its test failed, or passed with the seed that had r
     [Entry { ..first, status: :failed }, Entry { ..second, status: :failed }],
     [first, Entry { ..second, seed: 300 }],
   )
-  with_alu_farm(runs_of_a() + random_runs(2, [0, 0, 1]) + later, () => {
+  with_farm(alu_model, runs_of_a() + random_runs(2, [0, 0, 1]) + later, () => {
     expect_carry_under(lost_only_test, 1)
   })
 }
@@ -1247,7 +1156,7 @@ test "only a miss on or before a test's last reach makes a loss chance" {
     ([1, 1, 0, 0], "Still lost", 1, "2027-01-02, 2"),
     ([1, 0, 1, 0], "Probably chance", 5, "2027-01-03, 2"),
   )
-  with_alu_farm(runs_of_a() + random_runs(1, reaching), () => {
+  with_farm(alu_model, runs_of_a() + random_runs(1, reaching), () => {
     expect_carry_under(heading, exit_code)
     expect only_loss() == "lost, r passed_with_other_seeds, {nights}"
   })
@@ -1255,13 +1164,13 @@ test "only a miss on or before a test's last reach makes a loss chance" {
 
 test "a loss isn't chance if 10 runs a night reached it, over the nights when any did" {
   (on_third, heading, exit_code) = each((8, lost_only_test, 1), (7, "Probably chance", 5))
-  with_alu_farm(runs_of_a() + random_runs(20, [12, 0, on_third, 0]), () => {
+  with_farm(alu_model, runs_of_a() + random_runs(20, [12, 0, on_third, 0]), () => {
     expect_carry_under(heading, exit_code)
   })
 }
 
 test "a loss isn't chance if any test that reached it hadn't missed it by then" {
-  with_alu_farm(runs_of_a() + random_runs(2, [0, 0, 1, 0]) + runs_of("d", "Rmmm"), () => {
+  with_farm(alu_model, runs_of_a() + random_runs(2, [0, 0, 1, 0]) + runs_of("d", "Rmmm"), () => {
     expect_carry_under(lost_only_test, 1)
   })
 }
@@ -1273,14 +1182,14 @@ test "a run that wasn't accepted, or whose model lacks the point, is no miss" {
     Entry { ..run, delivery: :late },
     Entry { ..run, model: "revised" },
   )
-  with_alu_farm(runs_of_a() + random_runs(1, [1, 1, 1, 0]) + [other], () => {
+  with_farm(alu_model, runs_of_a() + random_runs(1, [1, 1, 1, 0]) + [other], () => {
     Peers.define("revised", `"alu/carry": "v2"`)
     expect_carry_under(lost_only_test, 1)
   })
 }
 
 test "chance alone gives exit code 3 while anything is missing" {
-  with_alu_farm(runs_of_a("lRRR") + random_runs(2, [0, 0, 1, 0]), () => {
+  with_farm(alu_model, runs_of_a("lRRR") + random_runs(2, [0, 0, 1, 0]), () => {
     expect_carry_under("Probably chance", 3)
   })
 }
@@ -1298,7 +1207,7 @@ test "older losses come before the unconfirmed findings, and chance comes last" 
   }
 
   entries.push(Entry { ..run, name: "stop", day: 4, run: "stop 5", seed: 5, delivery: :late })
-  with_alu_farm(entries, () => {
+  with_farm(alu_model, entries, () => {
     Peers.define("dma", `"dma/go": "v1", "dma/stop": "v1"`)
     result = run_command(with_history)
     expect result.exit_code == 1 and result.stdout.contains("""
@@ -1342,42 +1251,8 @@ fn jobs_of(draws: [Draw], has_seed: Bool) -> List<Job> {
 fn Job.could_reach(self, point: Str) -> Bool { @is_accepted() and @row.design.has(point) }
 fn Job.reaches(self, point: Str) -> Bool { @could_reach(point) and not @is_idle }
 
-// What a finding says with or without a history.
-data Verdict { kind: Text, only_test: Text?, causes: List<(Text, Text, Int)> }
-
-data Listed { verdict: Verdict, is_confirmed: Bool, is_chance: Bool?, reach: (Text, Int)? }
-
-fn listed_in(report: json.Node) -> Map<Text, Listed> {
-  var listed = Map<Text, Listed>()
-  for finding in report.at("findings").items() {
-    causes = finding.at("causes").items().map(cause => {
-      (
-        Text(cause.at("cause").text()),
-        Text(cause.at("first_test").text()),
-        cause.at("test_count").int(),
-      )
-    })
-
-    point = point_key(finding).replace(" ", "@")
-    expect not listed.has(point)
-    listed[point] = Listed {
-      verdict: Verdict {
-        kind: finding.at("kind").text(),
-        only_test: finding.get("only_test").map(name => name.text()),
-        causes,
-      },
-      is_confirmed: finding.at("is_confirmed").bool(),
-      is_chance: finding.get("is_chance").map(is_chance => is_chance.bool()),
-      reach: finding.get("last_reached")
-        .map(date => (date.text(), finding.at("nights_reached").int())),
-    }
-  }
-
-  listed
-}
-
 // `past` has the oldest night first. Its nights are too small for 10 runs to reach a point.
-fn is_chance_in_model(point: Str, verdict: Verdict, past: [List<Job>]) -> Bool {
+fn is_chance_in_model(point: Str, finding: Finding, past: [List<Job>]) -> Bool {
   each_has_missed = TestName.all.all(name => {
     last = past.find_last_where(
       jobs => jobs.any(job => job.row.name == name and job.reaches(point))
@@ -1387,40 +1262,41 @@ fn is_chance_in_model(point: Str, verdict: Verdict, past: [List<Job>]) -> Bool {
     })
   })
 
-  verdict.kind == "lost"
+  finding.kind == "lost"
     and each_has_missed
-    and verdict.causes.all(cause => cause.0 == "passed_with_other_seeds")
+    and finding.causes.all(cause => cause.cause == "passed_with_other_seeds")
 }
 
 // `since` has what the command finds with no history, when --since names each of the past nights.
-fn listed_in_model(
+fn finding_in_model(
   point: Str,
-  since: [Map<Text, Listed>],
+  since: [Map<Text, Finding>],
   past: [List<Job>],
   later: [Job],
-) -> Listed? {
+) -> Finding? {
   if past.find_last_where(jobs => jobs.any(job => job.reaches(point))) is some(last)
       and since[last].get(point) is some(plain) {
-    is_chance = is_chance_in_model(point, plain.verdict, past)
+    is_chance = is_chance_in_model(point, plain, past)
     if last == 2 or not is_chance {
       all_past = past.flat_map(jobs => jobs)
-      return Listed {
-        verdict: plain.verdict,
-        is_confirmed: not is_unconfirmed_in_model(point, plain.verdict.kind, all_past, later),
+      return Finding {
+        ..plain,
+        is_confirmed: not is_unconfirmed_in_model(point, plain.kind, all_past, later),
         is_chance,
-        reach: ("2027-02-{25 + last}", past.count(jobs => jobs.any(job => job.reaches(point)))),
+        last_reached: "2027-02-{25 + last}",
+        nights_reached: past.count(jobs => jobs.any(job => job.reaches(point))),
       }
     }
   }
 
-  since[2].get(point).map(plain => Listed { ..plain, is_chance: false })
+  since[2].get(point).map(plain => Finding { ..plain, is_chance: false })
 }
 
-fn heading_in_model(listed: Listed) -> Str {
-  if not listed.is_confirmed { return "Unconfirmed" }
-  if listed.is_chance == true { return "Probably chance" }
-  if listed.reach is some((date, _)) and date != "2027-02-27" { return "Still lost" }
-  if listed.verdict.kind == "dropped" { "Reached before" } else { "ew holes" }
+fn heading_in_model(finding: Finding) -> Str {
+  if not finding.is_confirmed { return "Unconfirmed" }
+  if finding.is_chance == true { return "Probably chance" }
+  if finding.last_reached is some(date) and date != "2027-02-27" { return "Still lost" }
+  if finding.kind == "dropped" { "Reached before" } else { "ew holes" }
 }
 
 test "findings with a history match a plain model, and the later night's numbers don't change" (
@@ -1439,38 +1315,36 @@ test "findings with a history match a plain model, and the later night's numbers
       `{"exemptions": [{"path": "x", "reason": "r", "until": "` + until + `"}]}`,
     )
 
-    plain = [25, 26, 27].map(day => {
-      json.parse(run_command("--plan plan.json --json --since 2027-02-{day}").stdout)
-    })
-
+    plain = [25, 26, 27].map(day => run_command("--plan plan.json --json --since 2027-02-{day}"))
+    plain_reports = plain.map(result => json.parse(result.stdout))
     as_json = run_command("--plan plan.json --history 3 --json")
     as_text = run_command("--plan plan.json --history 3")
     report = json.parse(as_json.stdout)
     for part in ["night", "since", "points", "groups", "short_set"] {
-      expect report.at(part).json() == plain[2].at(part).json()
+      expect report.at(part).json() == plain_reports[2].at(part).json()
     }
 
     for age in 1..3 {
-      expect report.at("history").item(age - 1).json() == plain[2 - age].at("since").json()
+      expect report.at("history").item(age - 1).json() == plain_reports[2 - age].at("since").json()
     }
 
-    since = plain.map(tree => listed_in(tree.root()))
-    var expected = Map<Text, Listed>()
+    since = plain.map(result => findings_in(result))
+    var expected = Map<Text, Finding>()
     for point in ["x@v1", "x@v2", "y@v1", "z@v1"] {
-      listed = listed_in_model(point, since, past, later) else continue
-      expected[point] = listed
+      finding = finding_in_model(point, since, past, later) else continue
+      expected[point] = finding
       expect headings_over(as_text.stdout, point)
-          .map(heading => heading.contains(heading_in_model(listed)))
+          .map(heading => heading.contains(heading_in_model(finding)))
         == [true]
     }
 
-    expect listed_in(report.root()) == expected
+    expect findings_in(as_json) == expected
 
     has_gap = past[2].is_empty() or (past + [later]).any(jobs => {
       jobs.any(job => job.is_missing() or job.row.design is :unknown)
     })
 
-    has_loss = expected.any((_, listed) => listed.is_confirmed and listed.is_chance == false)
+    has_loss = expected.any((_, finding) => finding.is_confirmed and finding.is_chance == false)
     expect as_text.exit_code == as_json.exit_code
     expect as_json.exit_code
       == if has_loss { 1 } else if has_gap { 3 } else if expected.is_empty() { 0 } else { 5 }
@@ -1479,9 +1353,13 @@ test "findings with a history match a plain model, and the later night's numbers
 
 // ## Slow tests
 
-const seventh = "--night 2027-01-07"
 const with_plan = "{seventh} --plan plan.json"
 const no_run = "Slow tests that had no run"
+
+const mul_model = SampleModel {
+  id: "cpu",
+  points: `"alu/add": "v1", "alu/carry": "v1", "alu/mul": "v1"`,
+}
 
 const soak = Entry {
   month: 1,
@@ -1497,21 +1375,13 @@ const quick_runs: List<Entry> = [
   Entry { ..soak, run: "c", name: "c", counts: `"alu/mul": 1` },
 ]
 
-fn call_slow(names: Str) { write_file("plan.json", `{"slow_tests": ` + names + "}") }
-
-// The 6th has the `usual` runs, and so does the 7th unless it has `later` ones. soak is slow.
-fn with_soak_farm(usual: [Entry], later: List<Entry>? = none, scene: fn()) {
-  with_farm(() => {
-    for model in ["cpu", "cpu2"] {
-      Peers.define(model, `"alu/add": "v1", "alu/carry": "v1", "alu/mul": "v1"`)
-    }
-
-    Peers.add(usual.map(entry => Entry { ..entry, day: 6, run: "old {entry.run}" }))
-    Peers.add(later else usual)
-    call_slow(`["soak"]`)
-    scene()
-  })
+fn on_sixth(runs: [Entry]) -> List<Entry> {
+  runs.map(entry => Entry { ..entry, day: 6, run: "old {entry.run}" })
 }
+
+fn on_both_nights(runs: [Entry]) -> List<Entry> { on_sixth(runs) + runs }
+
+fn call_slow(names: Str) { write_file("plan.json", `{"slow_tests": ` + names + "}") }
 
 // Checks the exit code and the short set's tests in both formats.
 fn expect_short_set(exit_code: Int, names: [Text], options: Str = with_plan) {
@@ -1526,26 +1396,27 @@ fn expect_short_set(exit_code: Int, names: [Text], options: Str = with_plan) {
   expect names == rows.lines().map(row => Text(row.trim().cut(' ').0))
 }
 
-fn expect_all_reached(count: Str, options: Str = with_plan) {
-  report = json.parse(run_command("{options} --json").stdout)
-  expect report.at("points").items().map(point => point.at("count").text()) == [count; 3]
-  expect report.at("night").at("score").json() == "100.00"
+fn expect_all_reached(count: Int, options: Str = with_plan) {
+  result = run_command("{options} --json")
+  expect counts_in(result).values() == [count; 3]
+  expect json.parse(result.stdout).at("night").at("score").json() == "100.00"
 }
 
 test "the short set does without a slow test, whose runs are still counted" {
-  with_soak_farm([soak] + quick_runs, () => {
+  with_farm(mul_model, on_both_nights([soak] + quick_runs), () => {
+    call_slow(`["soak"]`)
     options = with_plan + each("", " --history 3")
     expect_short_set(0, ["a", "b", "c"], options)
-    expect_all_reached("2", options)
+    expect_all_reached(2, options)
   })
 }
 
 test "with no slow tests, the run that reaches most is chosen" {
-  with_soak_farm([soak] + quick_runs, () => {
+  with_farm(mul_model, on_both_nights([soak] + quick_runs), () => {
     call_slow("[]")
     options = each(seventh, with_plan)
     expect_short_set(0, ["soak"], options)
-    expect_all_reached("2", options)
+    expect_all_reached(2, options)
   })
 }
 
@@ -1555,14 +1426,17 @@ test "a slow test's name covers all of its seeds and models" {
     Entry { ..soak, run: "soak2", seed: 2 },
     Entry { ..soak, run: "soak3", seed: 3, model: "cpu2" },
   ]
-  with_soak_farm(soaks + quick_runs, () => {
+  with_farm(mul_model, on_both_nights(soaks + quick_runs), () => {
+    call_slow(`["soak"]`)
+    Peers.define("cpu2", mul_model.points)
     expect_short_set(0, ["a", "b", "c"])
-    expect_all_reached("4")
+    expect_all_reached(4)
   })
 }
 
 test "a longer name isn't slow, and a repeated one counts once" {
-  with_soak_farm([soak] + quick_runs + [Entry { ..soak, run: "lite", name: "soak_lite" }], () => {
+  runs = on_both_nights([soak] + quick_runs + [Entry { ..soak, run: "lite", name: "soak_lite" }])
+  with_farm(mul_model, runs, () => {
     call_slow(`["soak", "soak"]`)
     expect_short_set(0, ["soak_lite"])
     expect not run_command(with_plan).stdout.contains(no_run)
@@ -1570,7 +1444,7 @@ test "a longer name isn't slow, and a repeated one counts once" {
 }
 
 test "a slow test's name has to match exactly" {
-  with_soak_farm([soak] + quick_runs, () => {
+  with_farm(mul_model, on_both_nights([soak] + quick_runs), () => {
     call_slow(`["soa", "Soak", "soa"]`)
     expect_short_set(0, ["soak"])
     expect run_command(with_plan).stdout.contains("\n{no_run} (2)\n  soa\n  Soak\n\n")
@@ -1579,12 +1453,16 @@ test "a slow test's name has to match exactly" {
 }
 
 test "the short set keeps a slow test that alone reached a point" {
-  with_soak_farm([soak] + quick_runs[..2], () => expect_short_set(0, ["soak"]))
+  with_farm(mul_model, on_both_nights([soak] + quick_runs[..2]), () => {
+    call_slow(`["soak"]`)
+    expect_short_set(0, ["soak"])
+  })
 }
 
 test "a point that only a slow test reached is lost when that test fails" {
   later = [Entry { ..soak, status: :failed }] + quick_runs[..2]
-  with_soak_farm([soak] + quick_runs[..2], later, () => {
+  with_farm(mul_model, on_sixth([soak] + quick_runs[..2]) + later, () => {
+    call_slow(`["soak"]`)
     expect_short_set(1, ["a", "b"])
     report = run_command(with_plan).stdout
     expect report.contains("{lost_only_test} (1)\n  alu/mul  v1  soak failed\n")
@@ -1593,7 +1471,9 @@ test "a point that only a slow test reached is lost when that test fails" {
 }
 
 test "a slow test's late upload is missing like any other" {
-  with_soak_farm([soak] + quick_runs, [Entry { ..soak, delivery: :late }] + quick_runs, () => {
+  runs = on_sixth([soak] + quick_runs) + [Entry { ..soak, delivery: :late }] + quick_runs
+  with_farm(mul_model, runs, () => {
+    call_slow(`["soak"]`)
     expect_short_set(3, ["a", "b", "c"])
     report = run_command(with_plan).stdout
     expect report.contains("Runs missing from 2027-01-07 (1)\n  soak  soak  late\n")
@@ -1602,7 +1482,7 @@ test "a slow test's late upload is missing like any other" {
 }
 
 test "a plan whose slow tests aren't a list of strings is refused" {
-  with_soak_farm([soak] + quick_runs, () => {
+  with_farm(mul_model, on_both_nights([soak] + quick_runs), () => {
     call_slow(each(`"soak"`, "[3]", "null", "[null]", `{"soak": true}`, `["soak", ["a"]]`))
     result = run_command(with_plan)
     expect result.exit_code == 2 and result.stdout == ""
@@ -1611,14 +1491,16 @@ test "a plan whose slow tests aren't a list of strings is refused" {
 }
 
 test "a slow test that ran only on an earlier night is listed, and the exit code is still 0" {
-  with_soak_farm([soak] + quick_runs, quick_runs, () => {
+  with_farm(mul_model, on_sixth([soak] + quick_runs) + quick_runs, () => {
+    call_slow(`["soak"]`)
     result = run_command(with_plan + each("", " --history 3"))
     expect result.exit_code == 0 and result.stdout.contains("\n{no_run} (1)\n  soak\n\n")
   })
 }
 
 test "slow tests that had no run come just after the plan's other warnings" {
-  with_soak_farm([soak] + quick_runs, [Entry { ..soak, status: :queued }] + quick_runs, () => {
+  runs = on_sixth([soak] + quick_runs) + [Entry { ..soak, status: :queued }] + quick_runs
+  with_farm(mul_model, runs, () => {
     write_file("plan.json", `{"slow_tests": ["zip", "soak", "boot", "zip"], "weights": {"lau": 2}}`)
     expect run_command(with_plan).stdout.contains("""
       Paths in the plan that match no point (1)
@@ -1635,18 +1517,16 @@ test "slow tests that had no run come just after the plan's other warnings" {
 
 test "a slow test had a run if any of that run's rows names it" {
   rows = [soak, Entry { ..soak, name: "other" }]
-  with_soak_farm(
-    quick_runs,
-    quick_runs + if each(false, true) { rows.reversed() } else { rows },
-    () => {
-      expect_short_set(3, ["a", "b", "c"])
-      expect not run_command(with_plan).stdout.contains(no_run)
-    },
-  )
+  later = quick_runs + if each(false, true) { rows.reversed() } else { rows }
+  with_farm(mul_model, on_sixth(quick_runs) + later, () => {
+    call_slow(`["soak"]`)
+    expect_short_set(3, ["a", "b", "c"])
+    expect not run_command(with_plan).stdout.contains(no_run)
+  })
 }
 
 test "any string can be a slow test's name, and has one safe row" {
-  with_soak_farm(quick_runs, () => {
+  with_farm(mul_model, on_both_nights(quick_runs), () => {
     name = each(`""`, `" "`, `"a\nb"`, `"\u001b[2J"`, `"\u200e"`)
     call_slow("[{name}]")
     result = run_command(with_plan)
@@ -1696,29 +1576,12 @@ test "calling tests slow changes only the short set and the warning" (
 
 // ## Stray uploads and maintenance pages
 
-const a_run = Entry { month: 1, day: 7, run: "a7", name: "a", model: "m", counts: `"p": 1` }
-const b_run = Entry { ..a_run, run: "b7", name: "b", counts: `"q": 1` }
-
-fn usual_runs(day: Int) -> List<Entry> {
-  [a_run, b_run].map(entry => Entry { ..entry, day, run: "{entry.name}{day}" })
-}
-
-// The model m has p and q. On the 6th, a reaches p and b reaches q, and the 7th has these runs.
-fn with_pq_farm(later: [Entry], scene: fn()) {
-  with_farm(() => {
-    Peers.define("m", `"p": "v1", "q": "v1"`)
-    Peers.add(usual_runs(6) + later)
-    scene()
-  })
-}
-
 const xml = `<?xml version="1.0"?><UCIS><bin name="p" count="1"/></UCIS>`
-const html = "<!DOCTYPE html><html><body>Down for maintenance</body></html>"
 
 // b fails, and a third run uploads these bytes.
 fn runs_with_stray(upload: [u8]) -> List<Entry> {
   odd = Entry { ..a_run, run: "odd", name: "odd", stray: copy upload }
-  [a_run, Entry { ..b_run, status: :failed }, odd]
+  usual_runs(6) + [a_run, Entry { ..b_run, status: :failed }, odd]
 }
 
 fn expect_only_odd_is_damaged(options: Str) {
@@ -1729,13 +1592,13 @@ fn expect_only_odd_is_damaged(options: Str) {
 }
 
 test "an upload in XML or HTML is damaged, whether it's downloaded or in the cache" {
-  with_pq_farm(runs_with_stray(each(xml, html)), () => {
+  with_farm(pq_model, runs_with_stray(each(xml, html)), () => {
     for options in ["", "--cache kept", "--cache kept"] { expect_only_odd_is_damaged(options) }
   })
 }
 
 test "an upload in XML leaves the reports incomplete while its night is in the history" {
-  with_pq_farm(runs_with_stray(xml), () => {
+  with_farm(pq_model, runs_with_stray(xml), () => {
     for day in 8..=15 {
       Peers.add(usual_runs(day))
       expect run_command("--night 2027-01-{day.zero_pad(2)} --history 7").exit_code
@@ -1763,19 +1626,15 @@ test "nothing in an upload that matches its checksum can stop the report" (
 ) {
   ending = if not is_closed { "" } else if opening is :count_name { `?":1}}` } else { `?"}` }
   upload = concat([opening.text, middle, "[".repeat(nesting), ending])
-  with_pq_farm(runs_with_stray(upload), () => {
+  with_farm(pq_model, runs_with_stray(upload), () => {
     expect_only_odd_is_damaged("")
     as_json = json.parse(run_command("{seventh} --json").stdout)
     expect as_json.at("night").at("left_out").item(1).at("outcome").text() == "damaged"
   })
 }
 
-fn expect_no_report(result: CommandResult, reason: Str) {
-  expect result.exit_code == 4 and result.stdout == "" and result.stderr.contains(reason)
-}
-
 test "a maintenance page with a byte order mark isn't blamed on the uploads or the model" {
-  with_pq_farm([a_run, b_run], () => {
+  with_farm(pq_model, usual_runs(6) + [a_run, b_run], () => {
     page = "\u{feff}" + each("", "\n") + html
     for prefix in each(["/runs/a7", "/runs/b7"], ["/models/m"][..]) {
       Peers.override(prefix, 200, page)
@@ -1786,10 +1645,10 @@ test "a maintenance page with a byte order mark isn't blamed on the uploads or t
 }
 
 test "a maintenance answer in plain text or JSON makes the runs damaged, or the model unreadable" {
-  with_pq_farm([a_run, b_run], () => {
+  with_farm(pq_model, usual_runs(6) + [a_run, b_run], () => {
     answer = each("", "\u{feff}") + each("Down for maintenance", `{"error":"<down>"}`)
     for run in ["a7", "b7"] { Peers.override("/runs/{run}", 200, answer) }
-    expect_findings(3, ["p v1 lost?", "q v1 lost?"], seventh)
+    expect_findings(3, ["p@v1 lost?", "q@v1 lost?"], seventh)
     expect run_command(seventh).stdout.starts_with("Night of 2027-01-07: 2 runs, 2 damaged\n")
 
     Peers.override("/models/m", 200, answer)
@@ -1808,23 +1667,12 @@ table Padding     | text: Str {
   carriage_return | "\r"
 }
 
-// Every kind of call, for both nights.
-table Call     | prefix: Str {
-  old_attempts | "/nights/2027-01-06/attempts"
-  new_attempts | "/nights/2027-01-07/attempts"
-  old_uploads  | "/nights/2027-01-06/uploads"
-  new_uploads  | "/nights/2027-01-07/uploads"
-  model        | "/models/m"
-  old_counts   | "/runs/b6"
-  new_counts   | "/runs/b7"
-}
-
 test "no web page looks like lost coverage, whichever call gets it" (
   call: Call,
   padding: List<Padding>,
   rest: Text,
 ) {
-  with_pq_farm([a_run, b_run], () => {
+  with_farm(pq_model, usual_runs(6) + [a_run, b_run], () => {
     Peers.override(call.prefix, 200, padding.map(part => part.text).join("") + "<" + rest)
     expect_no_report(run_command(seventh), "it responded with a web page")
   })
@@ -1846,33 +1694,28 @@ fn run_while(options: Str, meanwhile: concurrent fn()) -> (CommandResult, Durati
   (result, Clock.monotonic() - started)
 }
 
-fn counts_in(result: CommandResult) -> List<Text> {
-  json.parse(result.stdout).at("points").items().map(point => point.at("count").text())
-}
-
 test "--wait sees another run's retry while it waits for counts" {
-  (status, counts, lost) = each((Status.failed, "0", 1), (Status.passed, "5", 0))
-  with_pq_farm([Entry { ..a_run, delivery: :vanished }, b_run], () => {
+  (status, count, lost) = each((Status.failed, 0, 1), (Status.passed, 5, 0))
+  with_farm(pq_model, usual_runs(6) + [Entry { ..a_run, delivery: :vanished }, b_run], () => {
     (result, _) = run_while("--wait 8s --json", () => {
       wait(2s)
       Peers.finish()
       Peers.add([Entry { ..b_run, attempt: 2, status, counts: `"q": 5` }])
     })
 
-    expect result.exit_code == lost and counts_in(result) == ["1", counts]
-    findings = json.parse(result.stdout).at("findings").items().map(finding => Text(finding.json()))
+    expect result.exit_code == lost and counts_in(result).values() == [1, count]
+    findings = findings_in(result)
     expect findings.size == lost
-      and findings.all(
-        finding => finding.starts_with(
-          `{"name":"q","definition":"v1","kind":"lost","is_confirmed":true,"only_test":"b",`
-        )
-      )
+    for point, finding in findings {
+      expect point == "q@v1" and finding.marked_kind() == "lost" and finding.only_test == "b"
+      expect finding.is_chance is none and finding.last_reached is none
+    }
   })
 }
 
 test "--wait stops waiting for an attempt that has been retried" {
   status: Status = each(:passed, :failed)
-  with_pq_farm([Entry { ..a_run, delivery: :vanished }, b_run], () => {
+  with_farm(pq_model, usual_runs(6) + [Entry { ..a_run, delivery: :vanished }, b_run], () => {
     since = checkpoint()
     (result, took) = run_while("--wait 2m", () => {
       wait(2s)
@@ -1892,7 +1735,7 @@ test "a damaged upload that the server mends counts only if it hadn't arrived by
   // Nothing is downloaded while a run is unfinished.
   (awaited, exit_code) =
     each((Entry { ..a_run, delivery: :vanished }, 3), (Entry { ..a_run, status: :running }, 0))
-  with_pq_farm([awaited, damaged], () => {
+  with_farm(pq_model, usual_runs(6) + [awaited, damaged], () => {
     (result, took) = run_while("--wait 2m", () => {
       wait(2s)
       Peers.finish()
@@ -1978,7 +1821,7 @@ test "after a wait, the report is the one that a new command would give, and it 
 
 test "--wait outlasts a restart of both servers, but not an outage that never ends" {
   does_recover = each(true, false)
-  with_pq_farm([a_run, Entry { ..b_run, status: :running }], () => {
+  with_farm(pq_model, usual_runs(6) + [a_run, Entry { ..b_run, status: :running }], () => {
     (result, took) = run_while("--wait 2m", () => {
       _ = tasks.sleep(29s)
       Peers.override("/", 503)
@@ -1999,7 +1842,7 @@ test "--wait outlasts a restart of both servers, but not an outage that never en
 
 test "ten seconds without counts end the command only if it has no --wait" {
   (options, exit_code) = each(("--wait 2m", 0), ("", 4))
-  with_pq_farm([a_run, b_run], () => {
+  with_farm(pq_model, usual_runs(6) + [a_run, b_run], () => {
     prefixes = each(["/runs"][..], ["/runs/a6", "/runs/b6"], [])
     for prefix in prefixes { Peers.override(prefix, 503) }
     if prefixes.is_empty() { set_peer("results", :down) }
@@ -2014,7 +1857,7 @@ test "ten seconds without counts end the command only if it has no --wait" {
 }
 
 test "a call that's refused ends the command at once, even with --wait" {
-  with_pq_farm([a_run, b_run], () => {
+  with_farm(pq_model, usual_runs(6) + [a_run, b_run], () => {
     (status, body) = each((403, ""), (501, ""), (200, html))
     Peers.override(each(Call.all).prefix, status, body)
     (result, took) = run_while("--wait 2m", () => {})
@@ -2090,7 +1933,7 @@ test "after any outage that ends in time, the report is the one that a new comma
 
 test "a retry is seen during an outage that only touches the oldest night" {
   (status, exit_code, downloads) = each((Status.passed, 0, 1), (Status.failed, 1, 2))
-  with_pq_farm(usual_runs(4) + usual_runs(5) + usual_runs(7), () => {
+  with_farm(pq_model, usual_runs(6) + usual_runs(4) + usual_runs(5) + usual_runs(7), () => {
     Peers.override("/runs/b4", 503)
     (result, _) = run_while("--history 3 --wait 2m", () => {
       _ = tasks.sleep(10s)
@@ -2108,7 +1951,7 @@ test "a retry is seen during an outage that only touches the oldest night" {
 
 test "a download that fails stops the others at once, and those that had arrived are kept" {
   runs = List.filled_by(9, at => Entry { ..a_run, run: "r{at}", counts: "\"p\": {at + 1}" })
-  with_pq_farm(runs + [b_run], () => {
+  with_farm(pq_model, usual_runs(6) + runs + [b_run], () => {
     for at in 4..9 { Peers.override("/runs/r{at}", 503) }
     (result, took) = run_while("--wait 2m --jobs 2 " + each("", "--cache kept"), () => {
       _ = tasks.sleep(20s)
@@ -2121,7 +1964,7 @@ test "a download that fails stops the others at once, and those that had arrived
 }
 
 test "with --wait, calls that fail at random change nothing in the report" {
-  with_pq_farm([a_run, Entry { ..b_run, status: :failed }], () => {
+  with_farm(pq_model, usual_runs(6) + [a_run, Entry { ..b_run, status: :failed }], () => {
     usual = run_command(seventh)
     set_peer(each("scheduler", "results"), :flaky(60))
     result = simulate(only: [], () => run_command("{seventh} --wait 24h --cache kept"))
@@ -2130,7 +1973,7 @@ test "with --wait, calls that fail at random change nothing in the report" {
 }
 
 test "counts that were late are asked for once more if the time ran out during other downloads" {
-  with_pq_farm([Entry { ..a_run, delivery: :vanished }, b_run], () => {
+  with_farm(pq_model, usual_runs(6) + [Entry { ..a_run, delivery: :vanished }, b_run], () => {
     // The 404 comes at 6 s, and b's counts at 8 s.
     set_peer("results", :slow(2s))
     (result, _) = run_while("--wait 7s --jobs 1", () => {

@@ -41,8 +41,8 @@ pub fn night_of_models(day: Int, points: Map<Text, Text>, samples: [SampleRun]) 
   for id, words in points {
     models[id] = words.words().list().flat_map(word => {
       point = sample_point(word)
-      known.add_model(Model { points: Map.of_pairs([(point.name, point.definition)]) }).numbers
-        .values()
+      model = Model { points: Map.of_pairs([(point.name, point.definition)]) }
+      known.add_model(model).numbers.values()
     })
   }
 
