@@ -1,10 +1,11 @@
 // These tests run the real main against a fake farm. Each begins on 2027-03-01 at 09:00 UTC.
 import tasks
 import server/scenarios {
-  CommandResult, Peers, checkpoint, peer_address, run_command, set_peer, wait, write_file,
+  CommandResult, Peers, checkpoint, peer_address, run_command, set_peer, write_file,
 }
 import ./attempts { Status }
 import ./fake_farm { Delivery, Entry, FakeFarm }
+import ./scenes/generated_farms { Draws, Job, Slot, TestName, add_jobs, define_designs, jobs_of }
 import ./scenes/reading {
   Finding, counts_in, expect_findings, expect_no_report, findings_in, headings_over, lost_only_test,
 }
@@ -31,6 +32,13 @@ pub fn with_farm(
   Peers.define(model.id, model.points)
   Peers.add(runs)
   scenarios.run(main, autostart: false, settings: variables, scene)
+}
+
+// Runs the command, and also returns how long it took.
+pub fn run_timed(arguments: Str) -> (CommandResult, Duration) {
+  started = Clock.monotonic()
+  result = run_command(arguments)
+  (result, Clock.monotonic() - started)
 }
 
 test "the report names each new hole and its likely cause" {
@@ -139,8 +147,8 @@ test "an upload that's listed as partial and as complete is counted, in either o
       Entry { ..entry, day: 27, run: "a" },
       Entry { ..entry, listed_checksums: checksums },
     ])
-    started = Clock.monotonic()
-    expect run_command("--wait 1h").exit_code == 0 and Clock.monotonic() - started < 30s
+    (result, took) = run_timed("--wait 1h")
+    expect result.exit_code == 0 and took < 30s
   })
 }
 
@@ -363,86 +371,6 @@ test "the JSON report has the findings, the runs left out and the short set" {
   })
 }
 
-test "--wait ends once the stragglers have arrived, and doesn't wait for a run that failed" {
-  with_farm(() => {
-    late = Entry { run: "b", counts: `"alu/add": 1`, delivery: :late }
-    Peers.add([
-      Entry { day: 27, run: "a", counts: `"alu/add": 1` },
-      each(late, Entry { ..late, delivery: :partial }, Entry { ..late, status: :queued }),
-      Entry { run: "c", status: :failed, delivery: :late },
-    ])
-    started = Clock.monotonic()
-    (result, _) = tasks.all(
-      () => run_command("--wait 1h"),
-      () => {
-        wait(100s)
-        Peers.finish()
-      },
-    )
-    expect result.exit_code == 0 and Clock.monotonic() - started < 131s
-  })
-}
-
-test "--wait waits for counts that are listed before they can be fetched" {
-  with_farm(() => {
-    Peers.add([
-      Entry { day: 27, run: "a", counts: `"alu/add": 1` },
-      Entry { run: "b", counts: `"alu/add": 1`, delivery: :vanished },
-    ])
-    (result, _) = tasks.all(
-      () => run_command("--wait 1h"),
-      () => {
-        wait(100s)
-        Peers.finish()
-      },
-    )
-    expect result.exit_code == 0
-  })
-}
-
-test "--wait reports what there is when the time is up" {
-  with_farm(() => {
-    add_two_nights()
-    started = Clock.monotonic()
-    expect run_command("--wait 40s").stdout == report_of_two_nights
-    expect 40s <= Clock.monotonic() - started < 41s
-  })
-}
-
-type Conditions = List<(Status, Delivery)> where it.size <= 4
-
-test "--wait gives up on no run early, ends on time, and downloads nothing twice" (
-  conditions: Conditions,
-  is_in_time: Bool,
-) {
-  with_farm(() => {
-    Peers.add([Entry { day: 27, run: "old" }, Entry { run: "prompt" }])
-    for at, (status, delivery) in conditions {
-      Peers.add([Entry { run: "r{at}", status, delivery }])
-    }
-
-    started = Clock.monotonic()
-    since = checkpoint()
-    ((report, took), _) = tasks.all(
-      () => {
-        output = run_command("--wait 100s --jobs 2 --json").stdout
-        (json.parse(output), Clock.monotonic() - started)
-      },
-      () => {
-        wait(50s)
-        if is_in_time { Peers.finish() }
-      },
-    )
-
-    is_waiting = report.at("night").at("left_out").items().any(run => {
-      run.at("outcome").text() is "unfinished" | "late" | "partial"
-    })
-
-    expect if is_waiting { not is_in_time and 100s <= took < 101s } else { took < 61s }
-    expect since.outgoing_calls("GET /runs/prompt").size == 1
-  })
-}
-
 // Runs the command with a cache, and returns how many runs' counts it downloaded.
 fn downloads_with_cache() -> Int {
   since = checkpoint()
@@ -496,7 +424,6 @@ test "a cache that can't be used is reported" {
 
 // Both builds define "same" alike, and each has its own definition of "differs".
 type Build = first | second
-type Slot = a | b | c
 
 // `trouble` is optional so that plenty of attempts are sound, and there are counts to add.
 data Drawn {
@@ -712,67 +639,7 @@ test "a hole whose exemption has expired is confirmed, whatever is missing" {
 
 // ## A plain model of which findings are confirmed
 
-// The server doesn't have the model `unknown`.
-table Design | points: Str {
-  core       | "x@v1 y@v1"
-  revised    | "x@v2 y@v1"
-  extra      | "z@v1"
-  unknown    | ""
-}
-
-type TestName = t | u
-data Row { name: TestName, design: Design, has_seed: Bool }
-
-// A job reaches all of its design's points, or none. The scheduler may list it a `second` time.
-data Job { row: Row, second: Row?, trouble: (Status, Delivery)?, is_idle: Bool }
 type Jobs = List<Job> where 1 <= it.size <= 4
-
-fn Design.has(self, point: Str) -> Bool { @points.words().has(point) }
-
-// Returns the members of a JSON object, with a value for each of the design's points.
-fn Design.members(self, value: fn(Str) -> Text) -> Text {
-  @points.words().map(word => "\"{word[..1]}\": {value(word[2..])}").join(", ")
-}
-
-fn Job.condition(self) -> (Status, Delivery) { @trouble else (:passed, :complete) }
-
-fn Job.rows(self) -> List<Row> {
-  if @second is some(second) { [@row, second] } else { [@row] }
-}
-
-fn Job.is_accepted(self) -> Bool {
-  @condition() is (:passed, :complete)
-    and @row.design is not :unknown
-    and @rows().all(row => row == @row)
-}
-
-fn Job.is_missing(self) -> Bool { not @is_accepted() and @condition().0 is not :failed }
-
-fn define_designs() {
-  for design in [Design.core, :revised, :extra] {
-    Peers.define(design.name, design.members(definition => "\"{definition}\""))
-  }
-}
-
-fn add_jobs(day: Int, jobs: [Job]) {
-  for at, job in jobs {
-    (status, delivery) = job.condition()
-    for position, row in job.rows() {
-      Peers.add([
-        Entry {
-          day,
-          run: "{day}.{at}",
-          name: row.name.name,
-          seed: if row.has_seed { 0 } else { none },
-          model: row.design.name,
-          status,
-          delivery: if position == 0 { delivery } else { :late },  // There's only one upload.
-          counts: row.design.members(_ => if job.is_idle { "0" } else { "1" }),
-        },
-      ])
-    }
-  }
-}
 
 fn is_unconfirmed_in_model(point: Str, kind: Str, earlier: [Job], later: [Job]) -> Bool {
   missing = later.filter(job => job.is_missing())
@@ -885,10 +752,10 @@ test "passed rows that disagree are shown by the first, and aren't downloaded or
     Entry { ..first, model: "dma", uploaded_model: first.model },
   )
   with_farm(alu_model, [earlier_run, first, second], () => {
-    started = Clock.monotonic()
     since = checkpoint()
-    expect run_command("--wait 1h").stdout.contains("  new  t  damaged: {disputed_reason}\n")
-    expect Clock.monotonic() - started < 30s and since.outgoing_calls("GET /runs/new").is_empty()
+    (result, took) = run_timed("--wait 1h")
+    expect result.stdout.contains("  new  t  damaged: {disputed_reason}\n")
+    expect took < 30s and since.outgoing_calls("GET /runs/new").is_empty()
   })
 }
 
@@ -963,9 +830,8 @@ test "the history ends with the earlier night, and is in the JSON only if it's a
 
 test "an older night's missing results make the report incomplete, and aren't waited for" {
   with_farm(alu_model, runs_of_a() + runs_of("d", "lRRR"), () => {
-    started = Clock.monotonic()
-    result = run_command("{with_history} --wait 1h")
-    expect result.exit_code == 3 and Clock.monotonic() - started < 30s
+    (result, took) = run_timed("{with_history} --wait 1h")
+    expect result.exit_code == 3 and took < 30s
     expect result.stdout.contains("Runs missing from 2027-01-01 (1)\n  d1  d  late\n")
 
     Peers.finish()
@@ -1230,26 +1096,7 @@ test "older losses come before the unconfirmed findings, and chance comes last" 
 
 // ## A plain model of the history
 
-// Any job at all is possible, but most are sound, so that plenty of losses are chance.
-type Draw = hit(TestName) | miss(TestName) | odd(Job)
-type Draws = List<Draw> where it.size <= 4
 type ExemptNights = Int where 0 <= it <= 4
-
-// A sound job has a seed on the later night alone, so there it passes with another seed.
-fn jobs_of(draws: [Draw], has_seed: Bool) -> List<Job> {
-  draws.map(draw => match draw {
-    :hit(name) | :miss(name) => Job {
-      row: Row { name, design: :core, has_seed },
-      second: none,
-      trouble: none,
-      is_idle: draw is :miss(_),
-    }
-    :odd(job) => job
-  })
-}
-
-fn Job.could_reach(self, point: Str) -> Bool { @is_accepted() and @row.design.has(point) }
-fn Job.reaches(self, point: Str) -> Bool { @could_reach(point) and not @is_idle }
 
 // `past` has the oldest night first. Its nights are too small for 10 runs to reach a point.
 fn is_chance_in_model(point: Str, finding: Finding, past: [List<Job>]) -> Bool {
@@ -1675,312 +1522,5 @@ test "no web page looks like lost coverage, whichever call gets it" (
   with_farm(pq_model, usual_runs(6) + [a_run, b_run], () => {
     Peers.override(call.prefix, 200, padding.map(part => part.text).join("") + "<" + rest)
     expect_no_report(run_command(seventh), "it responded with a web page")
-  })
-}
-
-// ## Retries during --wait
-
-// Runs the command for the 7th, and also returns how long it took. `meanwhile` is canceled then.
-fn run_while(options: Str, meanwhile: concurrent fn()) -> (CommandResult, Duration) {
-  started = Clock.monotonic()
-  result = tasks.cancel_when(
-    () => run_command("{seventh} {options}"),
-    () => {
-      meanwhile()
-      _ = tasks.sleep(forever)
-    },
-  )
-
-  (result, Clock.monotonic() - started)
-}
-
-test "--wait sees another run's retry while it waits for counts" {
-  (status, count, lost) = each((Status.failed, 0, 1), (Status.passed, 5, 0))
-  with_farm(pq_model, usual_runs(6) + [Entry { ..a_run, delivery: :vanished }, b_run], () => {
-    (result, _) = run_while("--wait 8s --json", () => {
-      wait(2s)
-      Peers.finish()
-      Peers.add([Entry { ..b_run, attempt: 2, status, counts: `"q": 5` }])
-    })
-
-    expect result.exit_code == lost and counts_in(result).values() == [1, count]
-    findings = findings_in(result)
-    expect findings.size == lost
-    for point, finding in findings {
-      expect point == "q@v1" and finding.marked_kind() == "lost" and finding.only_test == "b"
-      expect finding.is_chance is none and finding.last_reached is none
-    }
-  })
-}
-
-test "--wait stops waiting for an attempt that has been retried" {
-  status: Status = each(:passed, :failed)
-  with_farm(pq_model, usual_runs(6) + [Entry { ..a_run, delivery: :vanished }, b_run], () => {
-    since = checkpoint()
-    (result, took) = run_while("--wait 2m", () => {
-      wait(2s)
-      Peers.add([Entry { ..a_run, attempt: 2, status }])
-    })
-
-    expect 30s <= took < 31s and since.outgoing_calls("GET /runs/b7").size == 1
-    expect result.exit_code == if status is :passed { 0 } else { 1 }
-    expect result.stdout.contains("{lost_only_test} (1)\n  p  v1  a failed\n")
-      == (status is :failed)
-  })
-}
-
-test "a damaged upload that the server mends counts only if it hadn't arrived by then" {
-  damaged = Entry { ..b_run, delivery: each(:torn, :maintenance) }
-
-  // Nothing is downloaded while a run is unfinished.
-  (awaited, exit_code) =
-    each((Entry { ..a_run, delivery: :vanished }, 3), (Entry { ..a_run, status: :running }, 0))
-  with_farm(pq_model, usual_runs(6) + [awaited, damaged], () => {
-    (result, took) = run_while("--wait 2m", () => {
-      wait(2s)
-      Peers.finish()
-      Peers.replace(b_run)
-    })
-
-    expect result.exit_code == exit_code and 30s <= took < 31s
-    expect Peers.downloads.count(path => path.starts_with("/runs/b7")) == 1
-  })
-}
-
-// ## A farm that changes during --wait
-
-// A new attempt at the run in this slot, which may be its first. It counts all of its points.
-data Try { slot: Slot, design: Design, trouble: (Status, Delivery)?, count: u8 }
-
-type Event = attempt(Try) | finish(Slot) | upload_model
-type Events = List<Event> where it.size <= 3
-
-fn Event.happen(self, day: Int) {
-  match self {
-    :attempt(Try { slot, design, trouble, count }) => {
-      (status, delivery) = trouble else (:passed, :complete)
-      Peers.add([
-        Entry {
-          month: 1,
-          day,
-          run: "{slot.name}{day}",
-          attempt: Peers.entries.size,
-          name: slot.name,
-          model: design.name,
-          status,
-          delivery,
-          counts: design.members(_ => "{count}"),
-        },
-      ])
-    }
-    :finish(slot) => Peers.finish("{slot.name}{day}")
-    :upload_model => Peers.define(Design.unknown.name, `"z": "v2"`)
-  }
-}
-
-// Whether a last attempt of the 7th is unfinished, or has counts that are yet to come.
-fn is_outstanding() -> Bool {
-  Peers.entries.any(entry => {
-    is_retried =
-      Peers.entries.any(other => other.run == entry.run and other.attempt > entry.attempt)
-    entry.day == 7 and not is_retried and match (entry.status, entry.delivery) {
-      (:queued | :running, _) | (:passed, :late | :partial) => true
-      (:passed, :vanished) => Peers.models.has(entry.model)
-      else => false
-    }
-  })
-}
-
-test "after a wait, the report is the one that a new command would give, and it came on time" (
-  earlier: Events,
-  at_first: Events,
-  between_polls: [Events; 3],
-) {
-  with_farm(() => {
-    define_designs()
-    for event in earlier { event.happen(6) }
-    sound = Try { slot: :a, design: :core, trouble: none, count: 1 }
-    awaited = Try { slot: :b, design: :revised, trouble: (:passed, :vanished), count: 2 }
-    for event in [Event.attempt(sound), :attempt(awaited)] + at_first { event.happen(7) }
-
-    (result, took) = run_while("--wait 100s --jobs 2 --json", () => {
-      for poll, events in between_polls {
-        if tasks.sleep(if poll == 0 { 15s } else { 30s }) is not :woke { return }
-        expect is_outstanding()
-        for event in events { event.happen(7) }
-      }
-    })
-
-    expect if is_outstanding() { 100s <= took < 101s } else { took < 91s }
-    expect Set.of(Peers.downloads).size == Peers.downloads.size
-    expect result == run_command("{seventh} --json")
-  })
-}
-
-// ## Outages during --wait
-
-test "--wait outlasts a restart of both servers, but not an outage that never ends" {
-  does_recover = each(true, false)
-  with_farm(pq_model, usual_runs(6) + [a_run, Entry { ..b_run, status: :running }], () => {
-    (result, took) = run_while("--wait 2m", () => {
-      _ = tasks.sleep(29s)
-      Peers.override("/", 503)
-      _ = tasks.sleep(10s)
-      if does_recover { Peers.recover() }
-      _ = tasks.sleep(6s)
-      Peers.finish("b7")
-    })
-
-    expect result.stderr.contains("can't get the runs of 2027-01-07 from the scheduler")
-    if does_recover {
-      expect result.exit_code == 0 and 60s <= took < 67s
-    } else {
-      expect result.exit_code == 4 and result.stdout == "" and 120s <= took < 127s
-    }
-  })
-}
-
-test "ten seconds without counts end the command only if it has no --wait" {
-  (options, exit_code) = each(("--wait 2m", 0), ("", 4))
-  with_farm(pq_model, usual_runs(6) + [a_run, b_run], () => {
-    prefixes = each(["/runs"][..], ["/runs/a6", "/runs/b6"], [])
-    for prefix in prefixes { Peers.override(prefix, 503) }
-    if prefixes.is_empty() { set_peer("results", :down) }
-    (result, _) = run_while(options, () => {
-      if tasks.sleep(10s) is not :woke { return }
-      Peers.recover()
-      set_peer("results", :ok)
-    })
-
-    expect result.exit_code == exit_code and result.stderr.contains("from the results server")
-  })
-}
-
-test "a call that's refused ends the command at once, even with --wait" {
-  with_farm(pq_model, usual_runs(6) + [a_run, b_run], () => {
-    (status, body) = each((403, ""), (501, ""), (200, html))
-    Peers.override(each(Call.all).prefix, status, body)
-    (result, took) = run_while("--wait 2m", () => {})
-    expect result.exit_code == 4 and result.stdout == "" and took < 1s
-  })
-}
-
-type Day = Int where 4 <= it <= 7
-
-// The calls that fail, and how.
-type Outage = answers(Target, status: u8) | refuses(is_scheduler: Bool) | drops(is_scheduler: Bool)
-type Target = attempts(Day) | uploads(Day) | model(Design) | counts(Slot, Day)
-
-fn Outage.begin(self) {
-  match self {
-    :answers(target, status) => {
-      prefix = match target {
-        :attempts(day) => "/nights/2027-01-0{day}/attempts"
-        :uploads(day) => "/nights/2027-01-0{day}/uploads"
-        :model(design) => "/models/{design.name}"
-        :counts(slot, day) => "/runs/{slot.name}{day}"
-      }
-
-      Peers.override(prefix, [408, 429, 500, 502, 503, 504][status % 6])
-    }
-    :refuses(is_scheduler) => set_peer(if is_scheduler { "scheduler" } else { "results" }, :down)
-    :drops(is_scheduler) => set_peer(if is_scheduler { "scheduler" } else { "results" }, :drop)
-  }
-}
-
-fn end_outage() {
-  Peers.recover()
-  for server in ["scheduler", "results"] { set_peer(server, :ok) }
-}
-
-test "after any outage that ends in time, the report is the one that a new command would give" (
-  nights: [Events; 4],
-  outage: Outage,
-  meanwhile: Events,
-  is_long: Bool,
-) {
-  with_farm(() => {
-    define_designs()
-    for at, events in nights {
-      first = Try { slot: :a, design: :core, trouble: none, count: 1 }
-      second = Try { ..first, slot: :b, design: :extra }
-      for event in [Event.attempt(first), :attempt(second)] + events { event.happen(4 + at) }
-    }
-
-    outage.begin()
-    (result, _) = run_while("--history 3 --wait 100s --json", () => {
-      if tasks.sleep(15s) is not :woke { return }
-
-      // A past night that has been read isn't read again for a model that comes later.
-      is_model_past = Peers.entries.any(entry => entry.day < 7 and entry.model == "unknown")
-      for event in meanwhile {
-        if not (event is :upload_model and is_model_past) { event.happen(7) }
-      }
-
-      if is_long and tasks.sleep(80s) is not :woke { return }
-      end_outage()
-    })
-
-    // A night before the 6th may be read again if the later one changes.
-    once = Peers.downloads.filter(path => meanwhile.is_empty() or path[7] >= '6')
-    expect Set.of(once).size == once.size
-
-    end_outage()
-    anew = run_command("{seventh} --history 3 --json")
-    expect result.exit_code == anew.exit_code and result.stdout == anew.stdout
-  })
-}
-
-test "a retry is seen during an outage that only touches the oldest night" {
-  (status, exit_code, downloads) = each((Status.passed, 0, 1), (Status.failed, 1, 2))
-  with_farm(pq_model, usual_runs(6) + usual_runs(4) + usual_runs(5) + usual_runs(7), () => {
-    Peers.override("/runs/b4", 503)
-    (result, _) = run_while("--history 3 --wait 2m", () => {
-      _ = tasks.sleep(10s)
-      Peers.add([Entry { ..b_run, attempt: 2, status }])
-      Peers.recover()
-    })
-
-    // The 5th's counts of q weren't kept, since q had been reached on the 7th.
-    expect Peers.downloads.count(path => path.starts_with("/runs/b5")) == downloads
-    expect Peers.downloads.count(path => path.starts_with("/runs/a7")) == 1
-    expect result.exit_code == exit_code
-    expect result.stdout.contains("b failed  reached on 3 nights") == (status is :failed)
-  })
-}
-
-test "a download that fails stops the others at once, and those that had arrived are kept" {
-  runs = List.filled_by(9, at => Entry { ..a_run, run: "r{at}", counts: "\"p\": {at + 1}" })
-  with_farm(pq_model, usual_runs(6) + runs + [b_run], () => {
-    for at in 4..9 { Peers.override("/runs/r{at}", 503) }
-    (result, took) = run_while("--wait 2m --jobs 2 " + each("", "--cache kept"), () => {
-      _ = tasks.sleep(20s)
-      Peers.recover()
-    })
-
-    expect result.exit_code == 0 and took < 37s and Peers.downloads.size == 12
-    expect result.stderr.count("can't get") == 1 and result.stderr.contains("503")
-  })
-}
-
-test "with --wait, calls that fail at random change nothing in the report" {
-  with_farm(pq_model, usual_runs(6) + [a_run, Entry { ..b_run, status: :failed }], () => {
-    usual = run_command(seventh)
-    set_peer(each("scheduler", "results"), :flaky(60))
-    result = simulate(only: [], () => run_command("{seventh} --wait 24h --cache kept"))
-    expect result.exit_code == 1 and result.stdout == usual.stdout
-  })
-}
-
-test "counts that were late are asked for once more if the time ran out during other downloads" {
-  with_farm(pq_model, usual_runs(6) + [Entry { ..a_run, delivery: :vanished }, b_run], () => {
-    // The 404 comes at 6 s, and b's counts at 8 s.
-    set_peer("results", :slow(2s))
-    (result, _) = run_while("--wait 7s --jobs 1", () => {
-      _ = tasks.sleep(6.5s)
-      Peers.finish("a7")
-    })
-
-    expect result.exit_code == 0
   })
 }
