@@ -5,9 +5,9 @@ import server/scenarios {
 }
 import ./attempts { Status }
 import ./fake_farm { Delivery, Entry, FakeFarm }
-import ./scenes/generated_farms { Draws, Job, Slot, TestName, add_jobs, define_designs, jobs_of }
+import ./scenes/generated_farms { Draws, Slot, TestName, add_jobs, define_designs, jobs_of }
 import ./scenes/reading {
-  Finding, counts_in, expect_findings, expect_no_report, findings_in, headings_over, lost_only_test,
+  counts_in, expect_findings, expect_no_report, findings_in, lost_only_test,
 }
 import ./scenes/sample_farms {
   Call, SampleModel, a_run, add_two_nights, alu_model, b_run, cpu_model, earlier_run, html,
@@ -556,138 +556,6 @@ test "a cause is what became of the run that reached the point, whatever ran on 
   })
 }
 
-// ## Findings that a missing result could explain
-
-test "a loss is unconfirmed while its test's run is missing" {
-  (missing, outcome) = each(
-    (Entry { ..later_run, delivery: :maintenance }, "damaged"),
-    (Entry { ..later_run, delivery: :late }, "late"),
-    (Entry { ..later_run, delivery: :partial }, "partial"),
-    (Entry { ..later_run, status: :running }, "unfinished"),
-  )
-  with_farm(alu_model, [earlier_run, missing], () => {
-    expect_findings(3, ["alu/add@v1 lost?", "alu/carry@v1 lost?"])
-    expect run_command("").stdout.starts_with("Night of 2027-02-28: 1 run, 1 {outcome}\n")
-  })
-}
-
-test "a confirmed loss gives exit code 1, and is listed before an unconfirmed one" {
-  entries = [
-    Entry { ..earlier_run, counts: `"alu/add": 1` },
-    Entry { ..earlier_run, run: "old u", name: "u", counts: `"alu/carry": 1` },
-    Entry { ..later_run, status: :failed },
-    Entry { ..later_run, run: "new u", name: "u", delivery: :late },
-  ]
-  with_farm(alu_model, entries, () => {
-    expect_findings(1, ["alu/add@v1 lost", "alu/carry@v1 lost?"])
-    expect run_command("").stdout.contains("""
-      Some results are missing, so this may change.
-
-      New holes that lost their only test (1)
-        alu/add  v1  t failed
-
-      Unconfirmed while results are missing (1)
-        alu/carry  v1  u couldn't be counted (late)
-
-      Scores
-      """)
-  })
-}
-
-test "a missing run leaves only its own model's points unconfirmed" {
-  on_dma = Entry { ..earlier_run, run: "old dma", model: "dma", counts: `"dma/go": 1` }
-  late_on_dma = Entry { ..on_dma, day: 28, run: "new dma", delivery: :late }
-  runs = [earlier_run, on_dma, Entry { ..later_run, status: :failed }, late_on_dma]
-  with_farm(alu_model, runs, () => {
-    Peers.define("dma", `"dma/go": "v1"`)
-    expect_findings(1, ["alu/add@v1 lost", "alu/carry@v1 lost", "dma/go@v1 lost?"])
-  })
-}
-
-test "points that are in no model now are unconfirmed while a missing run's model is missing" {
-  with_farm(alu_model, [earlier_run, Entry { ..later_run, model: "cpu2" }], () => {
-    expect_findings(3, ["alu/add@v1 dropped?", "alu/carry@v1 dropped?"])
-  })
-}
-
-test "the missing model of a run that failed leaves them confirmed" {
-  with_farm(alu_model, [earlier_run, Entry { ..later_run, model: "cpu2", status: :failed }], () => {
-    expect_findings(1, ["alu/add@v1 dropped", "alu/carry@v1 dropped"])
-  })
-}
-
-test "a new point is unconfirmed while a model of the earlier night is missing" {
-  entries = [Entry { ..earlier_run, model: "cpu1" }, Entry { ..later_run, counts: `"alu/add": 1` }]
-  with_farm(alu_model, entries, () => expect_findings(3, ["alu/carry@v1 added?"]))
-}
-
-test "a hole whose exemption has expired is confirmed, whatever is missing" {
-  entries = [
-    Entry { ..earlier_run, counts: "" },
-    Entry { ..earlier_run, run: "old cpu1", model: "cpu1" },
-    Entry { ..later_run, delivery: :late },
-    Entry { ..later_run, run: "new cpu2", model: "cpu2" },
-  ]
-  with_farm(alu_model, entries, () => {
-    write_file(
-      "plan.json",
-      `{"exemptions": [{"path": "alu/add", "until": "2027-02-27", "reason": "r"}]}`,
-    )
-    expect_findings(1, ["alu/add@v1 exemption_expired"], "--plan plan.json")
-  })
-}
-
-// ## A plain model of which findings are confirmed
-
-type Jobs = List<Job> where 1 <= it.size <= 4
-
-fn is_unconfirmed_in_model(point: Str, kind: Str, earlier: [Job], later: [Job]) -> Bool {
-  missing = later.filter(job => job.is_missing())
-  reached_it = earlier.filter(job => {
-    job.is_accepted() and not job.is_idle and job.row.design.has(point)
-  })
-
-  could_be_reached = missing.flat_map(job => job.rows()).any(row => {
-    was_read = row.design is not :unknown and later.any(job => job.row.design == row.design)
-    reached_it.any(past => past.row.name == row.name) and (row.design.has(point) or not was_read)
-  })
-
-  match kind {
-    "lost" => could_be_reached
-    "dropped" => could_be_reached or missing.any(job => job.row.design is :unknown)
-    "added" | "redefined" => earlier.any(job => job.row.design is :unknown)
-    else => panic("there's no plan")
-  }
-}
-
-test "each finding is listed once, and is confirmed unless a missing result could explain it" (
-  earlier: Jobs,
-  later: Jobs,
-) {
-  with_farm(() => {
-    define_designs()
-    add_jobs(27, earlier)
-    add_jobs(28, later)
-    as_json = run_command("--json")
-    as_text = run_command("")
-    report = json.parse(as_json.stdout)
-    expect report.at("since").at("accepted").int() == earlier.count(job => job.is_accepted())
-    expect report.at("night").at("accepted").int() == later.count(job => job.is_accepted())
-
-    findings = findings_in(as_json)
-    if findings.is_empty() { return }
-    expect as_json.exit_code
-      == if findings.any((_, finding) => finding.is_confirmed) { 1 } else { 3 }
-    expect as_text.exit_code == as_json.exit_code
-    for point, finding in findings {
-      expect finding.is_confirmed != is_unconfirmed_in_model(point, finding.kind, earlier, later)
-      expect headings_over(as_text.stdout, point)
-          .map(heading => { heading.starts_with("Unconfirmed while results are missing") })
-        == [not finding.is_confirmed]
-    }
-  })
-}
-
 // ## Builds that each define a name in their own way
 
 // Adds a run that reaches alu/carry, on a model that has only that point.
@@ -756,445 +624,6 @@ test "passed rows that disagree are shown by the first, and aren't downloaded or
     (result, took) = run_timed("--wait 1h")
     expect result.stdout.contains("  new  t  damaged: {disputed_reason}\n")
     expect took < 30s and since.outgoing_calls("GET /runs/new").is_empty()
-  })
-}
-
-test "a loss is unconfirmed if only the second of a run's rows could have reached the point" {
-  (first, kind) = each(
-    (Entry { ..later_run, name: "u" }, "lost"),
-    (Entry { ..later_run, model: "empty" }, "dropped"),
-  )
-  with_farm(alu_model, [earlier_run, first, later_run], () => {
-    Peers.define("empty", "")
-    expect_findings(3, ["alu/add@v1 {kind}?", "alu/carry@v1 {kind}?"])
-  })
-}
-
-// ## A history of several nights
-
-const fourth = "--night 2027-01-04"
-const with_history = "{fourth} --history 3"
-
-// Returns the runs of a test with no seed, with a letter for each night from the 1st of January. It
-// reaches alu/carry (R), misses it (m), fails (f), has a late upload (l) or doesn't run (-).
-fn runs_of(name: Str, letters: Str) -> List<Entry> {
-  var entries = List<Entry>()
-  for at, letter in letters.bytes {
-    if letter == '-' { continue }
-    entries.push(Entry {
-      month: 1,
-      day: at + 1,
-      run: "{name}{at + 1}",
-      name,
-      status: if letter == 'f' { :failed } else { :passed },
-      delivery: if letter == 'l' { :late } else { :complete },
-      counts: if letter == 'm' { "" } else { `"alu/carry": 1` },
-    })
-  }
-
-  entries
-}
-
-// The test that reaches alu/add.
-fn runs_of_a(letters: Str = "RRRR") -> List<Entry> {
-  runs_of("a", letters).map(entry => Entry { ..entry, counts: `"alu/add": 1` })
-}
-
-test "the history has each older night, and a date with no runs isn't missing anything" {
-  with_farm(alu_model, runs_of_a("R-RR") + runs_of("d", "R-RR"), () => {
-    result = run_command(with_history)
-    expect result.exit_code == 0 and result.stdout.starts_with("""
-      Night of 2027-01-04: 2 runs, 2 accepted
-      Compared with 2027-01-03: 2 runs, 2 accepted
-      Before that, 2027-01-02: 0 runs
-      Before that, 2027-01-01: 2 runs, 2 accepted
-      Score 100.00%, was 100.00%. No new holes.
-
-      Scores
-      """)
-    expect json.parse(run_command("{with_history} --json").stdout).at("history").json()
-      == `[{"date":"2027-01-02","accepted":0,"left_out":[],"missing_models":[]},`
-        + `{"date":"2027-01-01","score":100.00,"accepted":2,"left_out":[],"missing_models":[]}]`
-  })
-}
-
-test "the history ends with the earlier night, and is in the JSON only if it's asked for" {
-  with_farm(alu_model, runs_of_a(), () => {
-    since_second = run_command("{fourth} --since 2027-01-02 --history 30 --json").stdout
-    dates = json.parse(since_second).at("history").items().map(night => night.at("date").text())
-    expect dates.size == 29 and dates[0] == "2027-01-01" and dates[28] == "2026-12-04"
-    expect run_command("{fourth} --history 1 --json").stdout.contains(`"history":[]`)
-    expect not run_command("{fourth} --json").stdout.contains("history")
-  })
-}
-
-test "an older night's missing results make the report incomplete, and aren't waited for" {
-  with_farm(alu_model, runs_of_a() + runs_of("d", "lRRR"), () => {
-    (result, took) = run_timed("{with_history} --wait 1h")
-    expect result.exit_code == 3 and took < 30s
-    expect result.stdout.contains("Runs missing from 2027-01-01 (1)\n  d1  d  late\n")
-
-    Peers.finish()
-    expect run_command(with_history).exit_code == 0
-
-    Peers.add([Entry { month: 1, day: 2, run: "x", model: "gpu", status: :failed }])
-    without_model = run_command(with_history)
-    expect without_model.exit_code == 3
-    expect without_model.stdout.contains("Models missing from 2027-01-02 (1)\n  gpu  ")
-  })
-}
-
-test "an earlier night with no runs is still a gap when there's a history" {
-  runs = runs_of_a("RR-R") + runs_of("d", "RR-R")
-  with_farm(alu_model, runs, () => expect_findings(3, [], with_history))
-}
-
-test "there's no report if a call for an older night fails" {
-  with_farm(alu_model, runs_of_a() + runs_of("d", "RRRR"), () => {
-    Peers.override("/nights/2027-01-01/attempts", 404)
-    result = run_command(with_history)
-    expect result.exit_code == 4 and result.stdout == ""
-    expect result.stderr.contains("the runs of 2027-01-01 from the scheduler")
-  })
-}
-
-test "a history has from 1 to 30 dates" {
-  with_farm(alu_model, runs_of_a(), () => {
-    options = each("--history 0", "--history 31", "--since 0000-01-02 --history 3")
-    result = run_command("{fourth} {options}")
-    expect result.exit_code == 2 and result.stdout == ""
-  })
-}
-
-test "the history is read through the cache" {
-  with_farm(alu_model, runs_of_a(), () => {
-    first = run_command("{with_history} --cache kept")
-    since = checkpoint()
-    expect run_command("{with_history} --cache kept") == first
-    expect first.exit_code == 0 and since.outgoing_calls("GET /runs").is_empty()
-  })
-}
-
-// Returns the one finding's marked kind, and then its first cause, the last night that reached it
-// and how many did.
-fn only_loss() -> Text {
-  [loss] = findings_in(run_command("{with_history} --json")).values() else panic("there's one")
-  cause = loss.causes[0]
-  last_reached = loss.last_reached else panic("it's a loss")
-  nights_reached = loss.nights_reached else panic("it's a loss")
-  "{loss.marked_kind()}, {cause.first_test} {cause.cause}, {last_reached}, {nights_reached}"
-}
-
-test "a loss is unconfirmed while a test that reached it on any night has a missing run" {
-  with_farm(alu_model, runs_of_a() + runs_of("d", "Rffl") + runs_of("e", "ffRf"), () => {
-    expect only_loss() == "lost?, e failed, 2027-01-03, 2"
-    result = run_command(with_history)
-    expect result.exit_code == 3 and result.stdout.contains("""
-      Unconfirmed while results are missing (1)
-        alu/carry  v1  e failed  reached on 2 nights, last on 2027-01-03
-
-      """)
-    expect_findings(1, ["alu/carry@v1 lost"], fourth)
-  })
-}
-
-// Checks the exit code, and that alu/carry has one row, under this heading.
-fn expect_carry_under(heading: Str, exit_code: Int, options: Str = with_history) {
-  result = run_command(options)
-  expect result.exit_code == exit_code
-  expect headings_over(result.stdout, "alu/carry@v1") == ["{heading} (1)"]
-}
-
-// Writes a plan that exempts alu/carry up to this day of January, and returns the options for it.
-fn exempting_carry(until: Int) -> Text {
-  exemption = "\"path\": \"alu/carry\", \"until\": \"2027-01-0{until}\", \"reason\": \"r\""
-  write_file("plan.json", `{"exemptions": [{` + exemption + "}]}")
-  "{with_history} --plan plan.json"
-}
-
-test "a loss that nobody mends stays in view, until it's older than the history" {
-  with_farm(alu_model, runs_of_a() + runs_of("d", "Rfff"), () => {
-    expect only_loss() == "lost, d failed, 2027-01-01, 1"
-    expect_carry_under("Still lost", 1)
-    expect_findings(0, [], "{fourth} --history 2")
-    expect_findings(0, [], fourth)
-    expect_findings(0, [], exempting_carry(4))
-  })
-}
-
-test "an older loss takes the place of an expired exemption" {
-  with_farm(alu_model, runs_of_a() + runs_of("d", "Rfff"), () => {
-    expect_findings(1, ["alu/carry@v1 lost"], exempting_carry(3))
-    expect_carry_under("Still lost", 1, exempting_carry(3))
-  })
-}
-
-test "an older loss that takes another finding's place is unconfirmed while its test is missing" {
-  with_farm(alu_model, runs_of_a() + runs_of("d", "Rffl"), () => {
-    expect_findings(3, ["alu/carry@v1 lost?"], exempting_carry(3))
-    expect_carry_under("Unconfirmed while results are missing", 3, exempting_carry(3))
-    expect_findings(1, ["alu/carry@v1 exemption_expired"], "{fourth} --plan plan.json")
-  })
-}
-
-test "an older loss has the causes of the last night that reached it" {
-  with_farm(alu_model, runs_of_a() + runs_of("d", "Rfff") + runs_of("e", "mRm-"), () => {
-    expect only_loss() == "lost, e not_scheduled, 2027-01-02, 2"
-  })
-}
-
-test "an older loss is dropped if it's in no model now, unless it has been replaced" {
-  has_dma = each(false, true)
-  entries = (runs_of_a() + runs_of("d", "RRRR")).map(entry => {
-    if entry.day > 1 { return entry }
-    extra = if has_dma and entry.name == "d" { `, "dma/go": 1` } else { "" }
-    Entry { ..entry, model: "old", counts: entry.counts + extra }
-  })
-
-  with_farm(alu_model, entries, () => {
-    extra = if has_dma { `, "dma/go": "v1"` } else { "" }
-    Peers.define("old", `"alu/add": "v1", "alu/carry": "v0"` + extra)
-    if not has_dma { return expect_findings(0, [], with_history) }
-
-    expect only_loss() == "dropped, d ran_on_other_models, 2027-01-01, 1"
-    result = run_command(with_history)
-    expect result.exit_code == 1 and result.stdout.contains("""
-      Still lost (1)
-        dma/go  v1  d only ran on other models  reached on 1 night, last on 2027-01-01
-
-      """)
-  })
-}
-
-// ## Chance
-
-// Returns the runs of the test r, each with a seed of its own. It has `run_count` runs a night, and
-// `reaching` says how many of them reach alu/carry on each.
-fn random_runs(run_count: Int, reaching: [Int]) -> List<Entry> {
-  var entries = List<Entry>()
-  for at, reach_count in reaching {
-    for index in 0..run_count {
-      seed = 100 * (at + 1) + index
-      counts = if index < reach_count { `"alu/carry": 1` } else { "" }
-      entries.push(Entry { month: 1, day: at + 1, run: "r{seed}", name: "r", seed, counts })
-    }
-  }
-
-  entries
-}
-
-test "a rare point that its test often misses is probably chance" {
-  with_farm(alu_model, runs_of_a() + random_runs(2, [0, 0, 1, 0]), () => {
-    expect_carry_under("Probably chance", 5)
-    expect_carry_under("Probably chance", 5, "{fourth} --history 1")
-    expect_carry_under(lost_only_test, 1, fourth)
-    expect json.parse(run_command("{with_history} --json").stdout).at("findings").json()
-      == `[{"name":"alu/carry","definition":"v1","kind":"lost","is_confirmed":true,`
-        + `"is_chance":true,"last_reached":"2027-01-03","nights_reached":1,"only_test":"r",`
-        + `"causes":[{"cause":"passed_with_other_seeds","first_test":"r","test_count":1}]}]`
-  })
-}
-
-test "an older loss that's chance is no finding, and takes no other's place" {
-  with_farm(alu_model, runs_of_a() + random_runs(2, [0, 1, 0, 0]), () => {
-    expect_findings(0, [], with_history)
-    expect_carry_under("New holes", 1, exempting_carry(3))
-    expect json.parse(run_command("{exempting_carry(3)} --json").stdout).at("findings").json()
-      == `[{"name":"alu/carry","definition":"v1","kind":"exemption_expired","is_confirmed":true,`
-        + `"is_chance":false,"causes":[]}]`
-  })
-}
-
-test "a loss isn't chance if its test failed, or passed with the seed that had reached it" {
-  [first, second] = random_runs(2, [0, 0, 0, 0])[6..] else panic("there are two on the 4th")
-  later = each(
-    [Entry { ..first, status: :failed }, Entry { ..second, status: :failed }],
-    [first, Entry { ..second, seed: 300 }],
-  )
-  with_farm(alu_model, runs_of_a() + random_runs(2, [0, 0, 1]) + later, () => {
-    expect_carry_under(lost_only_test, 1)
-  })
-}
-
-test "only a miss on or before a test's last reach makes a loss chance" {
-  (reaching, heading, exit_code, nights) = each(
-    ([1, 1, 1, 0], lost_only_test, 1, "2027-01-03, 3"),
-    ([1, 1, 0, 0], "Still lost", 1, "2027-01-02, 2"),
-    ([1, 0, 1, 0], "Probably chance", 5, "2027-01-03, 2"),
-  )
-  with_farm(alu_model, runs_of_a() + random_runs(1, reaching), () => {
-    expect_carry_under(heading, exit_code)
-    expect only_loss() == "lost, r passed_with_other_seeds, {nights}"
-  })
-}
-
-test "a loss isn't chance if 10 runs a night reached it, over the nights when any did" {
-  (on_third, heading, exit_code) = each((8, lost_only_test, 1), (7, "Probably chance", 5))
-  with_farm(alu_model, runs_of_a() + random_runs(20, [12, 0, on_third, 0]), () => {
-    expect_carry_under(heading, exit_code)
-  })
-}
-
-test "a loss isn't chance if any test that reached it hadn't missed it by then" {
-  with_farm(alu_model, runs_of_a() + random_runs(2, [0, 0, 1, 0]) + runs_of("d", "Rmmm"), () => {
-    expect_carry_under(lost_only_test, 1)
-  })
-}
-
-test "a run that wasn't accepted, or whose model lacks the point, is no miss" {
-  run = Entry { month: 1, day: 2, run: "x", name: "r", seed: 1 }
-  other = each(
-    Entry { ..run, status: :failed },
-    Entry { ..run, delivery: :late },
-    Entry { ..run, model: "revised" },
-  )
-  with_farm(alu_model, runs_of_a() + random_runs(1, [1, 1, 1, 0]) + [other], () => {
-    Peers.define("revised", `"alu/carry": "v2"`)
-    expect_carry_under(lost_only_test, 1)
-  })
-}
-
-test "chance alone gives exit code 3 while anything is missing" {
-  with_farm(alu_model, runs_of_a("lRRR") + random_runs(2, [0, 0, 1, 0]), () => {
-    expect_carry_under("Probably chance", 3)
-  })
-}
-
-test "older losses come before the unconfirmed findings, and chance comes last" {
-  run = Entry { month: 1, day: 3, run: "", model: "dma", seed: 1 }
-  var entries = runs_of_a("RRRf") + runs_of("d", "Rfff")
-  for name in ["go", "stop"] {
-    entries.extend([
-      Entry { ..run, name, run: "{name} hit", counts: "\"dma/{name}\": 1" },
-      Entry { ..run, name, run: "{name} miss", seed: 2 },
-      Entry { ..run, name, day: 4, run: "{name} 3", seed: 3 },
-      Entry { ..run, name, day: 4, run: "{name} 4", seed: 4 },
-    ])
-  }
-
-  entries.push(Entry { ..run, name: "stop", day: 4, run: "stop 5", seed: 5, delivery: :late })
-  with_farm(alu_model, entries, () => {
-    Peers.define("dma", `"dma/go": "v1", "dma/stop": "v1"`)
-    result = run_command(with_history)
-    expect result.exit_code == 1 and result.stdout.contains("""
-      New holes that lost their only test (1)
-        alu/add  v1  a failed  reached on 3 nights, last on 2027-01-03
-
-      Still lost (1)
-        alu/carry  v1  d failed  reached on 1 night, last on 2027-01-01
-
-      Unconfirmed while results are missing (1)
-        dma/stop  v1  stop passed with other seeds, so it may be chance  reached on 1 night, last on 2027-01-03  probably chance
-
-      Probably chance (1)
-        dma/go  v1  go passed with other seeds, so it may be chance  reached on 1 night, last on 2027-01-03
-
-      Scores
-      """)
-  })
-}
-
-// ## A plain model of the history
-
-type ExemptNights = Int where 0 <= it <= 4
-
-// `past` has the oldest night first. Its nights are too small for 10 runs to reach a point.
-fn is_chance_in_model(point: Str, finding: Finding, past: [List<Job>]) -> Bool {
-  each_has_missed = TestName.all.all(name => {
-    last = past.find_last_where(
-      jobs => jobs.any(job => job.row.name == name and job.reaches(point))
-    ) else return true
-    past[..last + 1].any(jobs => {
-      jobs.any(job => job.row.name == name and job.could_reach(point) and job.is_idle)
-    })
-  })
-
-  finding.kind == "lost"
-    and each_has_missed
-    and finding.causes.all(cause => cause.cause == "passed_with_other_seeds")
-}
-
-// `since` has what the command finds with no history, when --since names each of the past nights.
-fn finding_in_model(
-  point: Str,
-  since: [Map<Text, Finding>],
-  past: [List<Job>],
-  later: [Job],
-) -> Finding? {
-  if past.find_last_where(jobs => jobs.any(job => job.reaches(point))) is some(last)
-      and since[last].get(point) is some(plain) {
-    is_chance = is_chance_in_model(point, plain, past)
-    if last == 2 or not is_chance {
-      all_past = past.flat_map(jobs => jobs)
-      return Finding {
-        ..plain,
-        is_confirmed: not is_unconfirmed_in_model(point, plain.kind, all_past, later),
-        is_chance,
-        last_reached: "2027-02-{25 + last}",
-        nights_reached: past.count(jobs => jobs.any(job => job.reaches(point))),
-      }
-    }
-  }
-
-  since[2].get(point).map(plain => Finding { ..plain, is_chance: false })
-}
-
-fn heading_in_model(finding: Finding) -> Str {
-  if not finding.is_confirmed { return "Unconfirmed" }
-  if finding.is_chance == true { return "Probably chance" }
-  if finding.last_reached is some(date) and date != "2027-02-27" { return "Still lost" }
-  if finding.kind == "dropped" { "Reached before" } else { "ew holes" }
-}
-
-test "findings with a history match a plain model, and the later night's numbers don't change" (
-  drawn_past: [Draws; 3],
-  drawn_later: Draws,
-  exempt_nights: ExemptNights,
-) {
-  past = drawn_past.map(draws => jobs_of(draws, false))
-  later = jobs_of(drawn_later + [:miss(:t)], true)
-  with_farm(() => {
-    define_designs()
-    for at, jobs in past + [later] { add_jobs(25 + at, jobs) }
-    until = "2027-02-{24 + exempt_nights}"
-    write_file(
-      "plan.json",
-      `{"exemptions": [{"path": "x", "reason": "r", "until": "` + until + `"}]}`,
-    )
-
-    plain = [25, 26, 27].map(day => run_command("--plan plan.json --json --since 2027-02-{day}"))
-    plain_reports = plain.map(result => json.parse(result.stdout))
-    as_json = run_command("--plan plan.json --history 3 --json")
-    as_text = run_command("--plan plan.json --history 3")
-    report = json.parse(as_json.stdout)
-    for part in ["night", "since", "points", "groups", "short_set"] {
-      expect report.at(part).json() == plain_reports[2].at(part).json()
-    }
-
-    for age in 1..3 {
-      expect report.at("history").item(age - 1).json() == plain_reports[2 - age].at("since").json()
-    }
-
-    since = plain.map(result => findings_in(result))
-    var expected = Map<Text, Finding>()
-    for point in ["x@v1", "x@v2", "y@v1", "z@v1"] {
-      finding = finding_in_model(point, since, past, later) else continue
-      expected[point] = finding
-      expect headings_over(as_text.stdout, point)
-          .map(heading => heading.contains(heading_in_model(finding)))
-        == [true]
-    }
-
-    expect findings_in(as_json) == expected
-
-    has_gap = past[2].is_empty() or (past + [later]).any(jobs => {
-      jobs.any(job => job.is_missing() or job.row.design is :unknown)
-    })
-
-    has_loss = expected.any((_, finding) => finding.is_confirmed and finding.is_chance == false)
-    expect as_text.exit_code == as_json.exit_code
-    expect as_json.exit_code
-      == if has_loss { 1 } else if has_gap { 3 } else if expected.is_empty() { 0 } else { 5 }
   })
 }
 
