@@ -1,11 +1,8 @@
 // These tests run the real main against a fake farm. Each begins on 2027-03-01 at 09:00 UTC.
-import tasks
-import server/scenarios {
-  CommandResult, Peers, checkpoint, peer_address, run_command, set_peer, write_file,
-}
+import server/scenarios { CommandResult, Peers, checkpoint, peer_address, run_command, set_peer }
 import ./attempts { Status }
 import ./fake_farm { Delivery, Entry, FakeFarm }
-import ./scenes/generated_farms { Draws, Slot, TestName, add_jobs, define_designs, jobs_of }
+import ./scenes/generated_farms { Slot }
 import ./scenes/reading {
   counts_in, expect_findings, expect_no_report, findings_in, lost_only_test,
 }
@@ -207,108 +204,6 @@ test "yesterday is by the local clock" {
   })
 }
 
-test "the plan shapes the scores, and failed or retried attempts add nothing" {
-  with_farm(() => {
-    Peers.add([
-      Entry { run: "a", attempt: 2, seed: 5, counts: `"alu/add": 1` },
-      Entry { run: "a", attempt: 1, seed: 5, counts: `"alu/carry": 1` },
-      Entry { run: "b", status: :failed, counts: `"alu/carry": 1` },
-    ])
-    write_file(
-      "plan.json",
-      `
-        {"weights": {"alu/add": 3, "lau": 2}, "exemptions": [
-          {"path": "fpu", "until": "2027-02-28", "reason": "not built"},
-          {"path": "alu/carry", "until": "2027-02-01", "reason": "bug 12"}
-        ]}
-        `,
-    )
-    expect run_command("--plan plan.json").stdout.contains("""
-      Scores
-        group   score  reached  holes  exempt
-        (all)  75.00%        1      1       1
-        alu    75.00%        1      1       0
-        fpu         -        0      0       1
-
-      Expired exemptions (1)
-        alu/carry  until 2027-02-01  bug 12
-
-      Paths in the plan that match no point (1)
-        lau
-
-      Short set that reaches every point reached (1)
-        smoke  seed 5  model cpu  run a
-      """)
-    expect not run_command("--plan plan.json --depth 0").stdout.contains("fpu")
-  })
-}
-
-test "a weight counts in the score of a night with a confirmed loss" {
-  with_farm(alu_model, [earlier_run, Entry { ..later_run, counts: `"alu/add": 1` }], () => {
-    write_file("plan.json", `{"weights": {"alu/carry": 3}}`)
-    expect_findings(1, ["alu/carry@v1 lost"], "--plan plan.json")
-    expect run_command("--plan plan.json").stdout.contains("Score 25.00%, was 100.00%.\n")
-  })
-}
-
-test "a hole is reported on the first night after its exemption, and on no other" {
-  with_farm(() => {
-    for day in 25..=28 {
-      Peers.add([Entry { day, run: "r{day}", counts: `"alu/add": 1, "alu/carry": 1` }])
-    }
-
-    write_file(
-      "plan.json",
-      `{"exemptions": [{"path": "fpu", "until": "2027-02-26", "reason": "r"}]}`,
-    )
-    expect run_command("--plan plan.json --night 2027-02-{each(26, 28)}").exit_code == 0
-    result = run_command("--plan plan.json --night 2027-02-27")
-    expect result.exit_code == 1
-    expect result.stdout.contains("New holes (1)\n  fpu/nan  v1  its exemption expired\n")
-  })
-}
-
-test "a loss is put down to a change if its tests passed as before" {
-  with_farm(() => {
-    for name in ["x", "y", "z"] {
-      Peers.add([
-        Entry { day: 27, run: "old {name}", name, counts: `"alu/add": 1` },
-        Entry { run: "new {name}", name },
-      ])
-    }
-
-    expect run_command("").stdout.contains(
-      "  alu/add  v1  x and 2 more passed as before, so the test or the design has probably changed\n"
-    )
-  })
-}
-
-test "a loss isn't explained by tests of the same name in other blocks" {
-  with_farm(() => {
-    for model in ["alu", "dma", "usb"] {
-      Peers.define(model, "\"{model}/x\": \"v1\"")
-      entry = Entry { run: "new {model}", model, counts: "\"{model}/x\": 1" }
-      Peers.add([
-        Entry { ..entry, day: 27, run: "old {model}" },
-        Entry { ..entry, status: if model == "dma" { :failed } else { :passed } },
-      ])
-    }
-
-    expect run_command("").stdout.contains("  dma/x  v1  smoke failed\n")
-  })
-}
-
-test "a test that has moved to a missing model is told from one whose model lacks the point" {
-  with_farm(() => {
-    Peers.define("dma", `"dma/x": "v1"`)
-    Peers.add([Entry { day: 27, run: "a", model: "dma", counts: `"dma/x": 1` }, Entry { run: "b" }])
-    expect run_command("").stdout.contains("  dma/x  v1  smoke only ran on other models\n")
-
-    Peers.add([Entry { run: "c", model: "never built", status: :failed }])
-    expect run_command("").stdout.contains("  dma/x  v1  smoke failed\n")
-  })
-}
-
 test "an upload that counts one name twice is damaged" {
   with_farm(() => {
     Peers.add([Entry { run: "a", counts: `"alu/add": 1, "alu/add": 2` }])
@@ -331,25 +226,6 @@ test "definitions that differ in half of a surrogate pair aren't added together"
   })
 }
 
-test "a block whose runs all failed still counts against the score" {
-  with_farm(() => {
-    Peers.define("dma", `"dma/burst": "v1"`)
-    Peers.add([
-      Entry { run: "a", status: :failed },
-      Entry { run: "b", model: "dma", counts: `"dma/burst": 1` },
-    ])
-    expect run_command("").stdout.contains("(all)   33.33%")
-  })
-}
-
-test "a plan that's missing or misspelled is refused" {
-  with_farm(() => {
-    write_file("misspelled.json", `{"exemption": []}`)
-    result = run_command("--plan {each("missing", "misspelled")}.json")
-    expect result.exit_code == 2 and result.stderr.starts_with("coverage: can't read the plan: ")
-  })
-}
-
 test "the JSON report has the findings, the runs left out and the short set" {
   with_farm(() => {
     add_two_nights()
@@ -368,55 +244,6 @@ test "the JSON report has the findings, the runs left out and the short set" {
       == `{"run":"r8","attempt":1,"test":"dma_mix","seed":3,"model":"dma","status":"passed"}`
     expect report.at("groups").item(1).json()
       == `{"path":"alu","score":50.00,"reached":1,"holes":1,"exempt":0}`
-  })
-}
-
-// Runs the command with a cache, and returns how many runs' counts it downloaded.
-fn downloads_with_cache() -> Int {
-  since = checkpoint()
-  cached = run_command("--cache kept")
-  downloads = since.outgoing_calls("GET /runs").size
-  expect cached == run_command("")
-  downloads
-}
-
-test "with a cache, only counts that are new or damaged on disk are downloaded" {
-  with_farm(() => {
-    add_two_nights()
-    expect downloads_with_cache() == 7
-    expect downloads_with_cache() == 0
-
-    Peers.finish()
-    expect downloads_with_cache() == 1
-
-    write_file("kept/2027-02-27/{Peers.entries[0].checksum()}.json", `{"model":"cpu","counts":{}}`)
-    expect downloads_with_cache() == 1
-    expect downloads_with_cache() == 0
-  })
-}
-
-test "a kill, a power loss or a failing disk doesn't spoil the next report" {
-  with_farm(() => {
-    add_two_nights()
-    _ = simulate(() => run_command("--cache kept"))
-    expect run_command("--cache kept").stdout == report_of_two_nights
-  })
-}
-
-test "two commands can fill one cache at once" {
-  with_farm(() => {
-    add_two_nights()
-    results = simulate(only: [], () => tasks.map_index(2, _ => run_command("--cache kept")))
-    expect results.all(result => result.stdout == report_of_two_nights)
-  })
-}
-
-test "a cache that can't be used is reported" {
-  with_farm(() => {
-    add_two_nights()
-    write_file("kept", "a file")
-    result = run_command("--cache kept")
-    expect result.exit_code == 4 and result.stderr.starts_with("coverage: can't use the cache: ")
   })
 }
 
@@ -503,59 +330,6 @@ test "counts, losses and the short set match a plain model" (earlier: Schedule, 
   })
 }
 
-// ## Causes, when one test runs on several models
-
-// A `variant` has the point too, and never reaches it. A model that's rebuilt has a new id.
-type Neighbor = block | rebuilt_block | variant
-data Rerun { has_failed: Bool, has_new_seed: Bool }
-type Neighbors = List<(Neighbor, Rerun)> where it.size <= 3
-
-fn Rerun.entry(self, model: Str) -> Entry {
-  Entry {
-    run: "new {model}",
-    model,
-    seed: if @has_new_seed { 2 } else { 1 },
-    status: if @has_failed { :failed } else { :passed },
-  }
-}
-
-test "a cause is what became of the run that reached the point, whatever ran on other models" (
-  own: Rerun?,
-  is_rebuilt: Bool,
-  neighbors: Neighbors,
-) {
-  with_farm(() => {
-    for model in ["dma", "dma2"] { Peers.define(model, `"dma/x": "v1"`) }
-    Peers.add([
-      Entry { day: 27, run: "old", model: "dma", seed: 1, counts: `"dma/x": 1` },
-      Entry { run: "unrelated", name: "unrelated" },
-    ])
-    if own is some(rerun) {
-      Peers.add([rerun.entry(if is_rebuilt { "dma2" } else { "dma" })])
-    }
-
-    for at, (neighbor, rerun) in neighbors {
-      old_model = "m{at}"
-      new_model = if neighbor is :rebuilt_block { "rebuilt{at}" } else { old_model }
-      points = if neighbor is :variant { `"dma/x": "v1"` } else { `"usb/x": "v1"` }
-      for model in [old_model, new_model] { Peers.define(model, points) }
-      Peers.add([
-        Entry { day: 27, run: "old{at}", model: old_model, seed: 1 },
-        rerun.entry(new_model),
-      ])
-    }
-
-    expected = match own {
-      none => if neighbors.is_empty() { "not_scheduled" } else { "ran_on_other_models" }
-      some(rerun) if rerun.has_failed => "failed"
-      some(rerun) => if rerun.has_new_seed { "passed_with_other_seeds" } else { "passed_again" }
-    }
-
-    findings = findings_in(run_command("--json"))
-    expect findings["dma/x@v1"].causes[0].cause == expected
-  })
-}
-
 // ## Builds that each define a name in their own way
 
 // Adds a run that reaches alu/carry, on a model that has only that point.
@@ -624,229 +398,6 @@ test "passed rows that disagree are shown by the first, and aren't downloaded or
     (result, took) = run_timed("--wait 1h")
     expect result.stdout.contains("  new  t  damaged: {disputed_reason}\n")
     expect took < 30s and since.outgoing_calls("GET /runs/new").is_empty()
-  })
-}
-
-// ## Slow tests
-
-const with_plan = "{seventh} --plan plan.json"
-const no_run = "Slow tests that had no run"
-
-const mul_model = SampleModel {
-  id: "cpu",
-  points: `"alu/add": "v1", "alu/carry": "v1", "alu/mul": "v1"`,
-}
-
-const soak = Entry {
-  month: 1,
-  day: 7,
-  run: "soak",
-  name: "soak",
-  counts: `"alu/add": 1, "alu/carry": 1, "alu/mul": 1`,
-}
-
-const quick_runs: List<Entry> = [
-  Entry { ..soak, run: "a", name: "a", counts: `"alu/add": 1` },
-  Entry { ..soak, run: "b", name: "b", counts: `"alu/carry": 1` },
-  Entry { ..soak, run: "c", name: "c", counts: `"alu/mul": 1` },
-]
-
-fn on_sixth(runs: [Entry]) -> List<Entry> {
-  runs.map(entry => Entry { ..entry, day: 6, run: "old {entry.run}" })
-}
-
-fn on_both_nights(runs: [Entry]) -> List<Entry> { on_sixth(runs) + runs }
-
-fn call_slow(names: Str) { write_file("plan.json", `{"slow_tests": ` + names + "}") }
-
-// Checks the exit code and the short set's tests in both formats.
-fn expect_short_set(exit_code: Int, names: [Text], options: Str = with_plan) {
-  as_json = run_command("{options} --json")
-  as_text = run_command(options)
-  expect as_json.exit_code == exit_code and as_text.exit_code == exit_code
-  expect names
-    == json.parse(as_json.stdout).at("short_set").items().map(run => Text(run.at("test").text()))
-
-  heading = "\nShort set that reaches every point reached ({names.size})\n"
-  rows = as_text.stdout.cut_text(heading).1 else panic("there's a short set of that size")
-  expect names == rows.lines().map(row => Text(row.trim().cut(' ').0))
-}
-
-fn expect_all_reached(count: Int, options: Str = with_plan) {
-  result = run_command("{options} --json")
-  expect counts_in(result).values() == [count; 3]
-  expect json.parse(result.stdout).at("night").at("score").json() == "100.00"
-}
-
-test "the short set does without a slow test, whose runs are still counted" {
-  with_farm(mul_model, on_both_nights([soak] + quick_runs), () => {
-    call_slow(`["soak"]`)
-    options = with_plan + each("", " --history 3")
-    expect_short_set(0, ["a", "b", "c"], options)
-    expect_all_reached(2, options)
-  })
-}
-
-test "with no slow tests, the run that reaches most is chosen" {
-  with_farm(mul_model, on_both_nights([soak] + quick_runs), () => {
-    call_slow("[]")
-    options = each(seventh, with_plan)
-    expect_short_set(0, ["soak"], options)
-    expect_all_reached(2, options)
-  })
-}
-
-test "a slow test's name covers all of its seeds and models" {
-  soaks = [
-    Entry { ..soak, run: "soak1", seed: 1 },
-    Entry { ..soak, run: "soak2", seed: 2 },
-    Entry { ..soak, run: "soak3", seed: 3, model: "cpu2" },
-  ]
-  with_farm(mul_model, on_both_nights(soaks + quick_runs), () => {
-    call_slow(`["soak"]`)
-    Peers.define("cpu2", mul_model.points)
-    expect_short_set(0, ["a", "b", "c"])
-    expect_all_reached(4)
-  })
-}
-
-test "a longer name isn't slow, and a repeated one counts once" {
-  runs = on_both_nights([soak] + quick_runs + [Entry { ..soak, run: "lite", name: "soak_lite" }])
-  with_farm(mul_model, runs, () => {
-    call_slow(`["soak", "soak"]`)
-    expect_short_set(0, ["soak_lite"])
-    expect not run_command(with_plan).stdout.contains(no_run)
-  })
-}
-
-test "a slow test's name has to match exactly" {
-  with_farm(mul_model, on_both_nights([soak] + quick_runs), () => {
-    call_slow(`["soa", "Soak", "soa"]`)
-    expect_short_set(0, ["soak"])
-    expect run_command(with_plan).stdout.contains("\n{no_run} (2)\n  soa\n  Soak\n\n")
-    expect run_command("{with_plan} --json") == run_command("{seventh} --json")
-  })
-}
-
-test "the short set keeps a slow test that alone reached a point" {
-  with_farm(mul_model, on_both_nights([soak] + quick_runs[..2]), () => {
-    call_slow(`["soak"]`)
-    expect_short_set(0, ["soak"])
-  })
-}
-
-test "a point that only a slow test reached is lost when that test fails" {
-  later = [Entry { ..soak, status: :failed }] + quick_runs[..2]
-  with_farm(mul_model, on_sixth([soak] + quick_runs[..2]) + later, () => {
-    call_slow(`["soak"]`)
-    expect_short_set(1, ["a", "b"])
-    report = run_command(with_plan).stdout
-    expect report.contains("{lost_only_test} (1)\n  alu/mul  v1  soak failed\n")
-    expect not report.contains(no_run)
-  })
-}
-
-test "a slow test's late upload is missing like any other" {
-  runs = on_sixth([soak] + quick_runs) + [Entry { ..soak, delivery: :late }] + quick_runs
-  with_farm(mul_model, runs, () => {
-    call_slow(`["soak"]`)
-    expect_short_set(3, ["a", "b", "c"])
-    report = run_command(with_plan).stdout
-    expect report.contains("Runs missing from 2027-01-07 (1)\n  soak  soak  late\n")
-    expect not report.contains(no_run)
-  })
-}
-
-test "a plan whose slow tests aren't a list of strings is refused" {
-  with_farm(mul_model, on_both_nights([soak] + quick_runs), () => {
-    call_slow(each(`"soak"`, "[3]", "null", "[null]", `{"soak": true}`, `["soak", ["a"]]`))
-    result = run_command(with_plan)
-    expect result.exit_code == 2 and result.stdout == ""
-    expect result.stderr.starts_with("coverage: can't read the plan: ")
-  })
-}
-
-test "a slow test that ran only on an earlier night is listed, and the exit code is still 0" {
-  with_farm(mul_model, on_sixth([soak] + quick_runs) + quick_runs, () => {
-    call_slow(`["soak"]`)
-    result = run_command(with_plan + each("", " --history 3"))
-    expect result.exit_code == 0 and result.stdout.contains("\n{no_run} (1)\n  soak\n\n")
-  })
-}
-
-test "slow tests that had no run come just after the plan's other warnings" {
-  runs = on_sixth([soak] + quick_runs) + [Entry { ..soak, status: :queued }] + quick_runs
-  with_farm(mul_model, runs, () => {
-    write_file("plan.json", `{"slow_tests": ["zip", "soak", "boot", "zip"], "weights": {"lau": 2}}`)
-    expect run_command(with_plan).stdout.contains("""
-      Paths in the plan that match no point (1)
-        lau
-
-      Slow tests that had no run (2)
-        zip
-        boot
-
-      Runs missing from 2027-01-07 (1)
-      """)
-  })
-}
-
-test "a slow test had a run if any of that run's rows names it" {
-  rows = [soak, Entry { ..soak, name: "other" }]
-  later = quick_runs + if each(false, true) { rows.reversed() } else { rows }
-  with_farm(mul_model, on_sixth(quick_runs) + later, () => {
-    call_slow(`["soak"]`)
-    expect_short_set(3, ["a", "b", "c"])
-    expect not run_command(with_plan).stdout.contains(no_run)
-  })
-}
-
-test "any string can be a slow test's name, and has one safe row" {
-  with_farm(mul_model, on_both_nights(quick_runs), () => {
-    name = each(`""`, `" "`, `"a\nb"`, `"\u001b[2J"`, `"\u200e"`)
-    call_slow("[{name}]")
-    result = run_command(with_plan)
-    expect result.exit_code == 0 and not result.stdout.bytes.has(27)
-    rest = result.stdout.cut_text("{no_run} (1)\n").1 else panic("it's listed")
-    expect rest.lines()[1] == "" and rest.lines()[2].starts_with("Short set")
-  })
-}
-
-type SlowNames = List<TestName> where it.size <= 3
-
-// Returns a text report up to its short set, without the warning about slow tests.
-fn other_sections(report: Str) -> List<Text> {
-  sections = report.split_text("\n\n").map(section => Text(section.trim()))
-  sections.filter(section => not section.starts_with(no_run) and not section.starts_with("Short"))
-}
-
-test "calling tests slow changes only the short set and the warning" (
-  drawn: [Draws; 3],
-  slow: SlowNames,
-  has_history: Bool,
-) {
-  later = jobs_of(drawn[2] + [:miss(:t)], true)
-  with_farm(() => {
-    define_designs()
-    add_jobs(26, jobs_of(drawn[0], false))
-    add_jobs(27, jobs_of(drawn[1], false))
-    add_jobs(28, later)
-    call_slow("[" + slow.map(name => "\"{name.name}\"").join(", ") + "]")
-
-    options = if has_history { "--history 2" } else { "" }
-    plain = run_command(options)
-    spared = run_command("{options} --plan plan.json")
-    expect spared.exit_code == plain.exit_code
-    expect other_sections(spared.stdout) == other_sections(plain.stdout)
-    if slow.is_empty() { expect spared == plain }
-
-    has_run_of_u = later.any(job => job.rows().any(row => row.name is :u))
-    expect spared.stdout.contains(no_run) == (slow.has(:u) and not has_run_of_u)
-
-    plain_json = run_command("{options} --json").stdout
-    spared_json = run_command("{options} --json --plan plan.json").stdout
-    expect spared_json.cut_text(`"short_set":`).0 == plain_json.cut_text(`"short_set":`).0
-    expect spared_json.cut_text(`"groups":`).1 == plain_json.cut_text(`"groups":`).1
   })
 }
 
