@@ -16,7 +16,7 @@ pub data Entry {
   run: Text,
   attempt: Int = 1,
   name: Text = "smoke",
-  seed: Int? = none,
+  seed: u64? = none,
   model: Text = "cpu",
   status: Status = :passed,
   delivery: Delivery = :complete,

@@ -3,7 +3,10 @@
 import server/scenarios { CommandResult, Peers, peer_address, run_command }
 import ./fake_farm { Entry, FakeFarm }
 import ./scenes/reading { expect_findings }
-import ./scenes/sample_farms { SampleModel, add_two_nights, cpu_model, report_of_two_nights }
+import ./scenes/sample_farms {
+  SampleModel, a_run, add_two_nights, b_run, cpu_model, pq_model, report_of_two_nights, seventh,
+  usual_runs,
+}
 
 with scenarios
 with Peers = FakeFarm {}
@@ -59,6 +62,14 @@ test "the JSON report has the findings, the runs left out and the short set" {
       == `{"run":"r8","attempt":1,"test":"dma_mix","seed":3,"model":"dma","status":"passed"}`
     expect report.at("groups").item(1).json()
       == `{"path":"alu","score":50.00,"reached":1,"holes":1,"exempt":0}`
+  })
+}
+
+test "the largest seed keeps its digits in both formats, and is a number in the JSON" {
+  with_farm(pq_model, usual_runs(6) + [a_run, Entry { ..b_run, seed: u64.max_value() }], () => {
+    expect run_command(seventh).stdout.contains("  b  seed 18446744073709551615  model m  run b7\n")
+    expect run_command("{seventh} --json").stdout
+      .contains(`"test":"b","seed":18446744073709551615,`)
   })
 }
 

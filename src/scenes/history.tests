@@ -215,7 +215,7 @@ fn random_runs(run_count: Int, reaching: [Int]) -> List<Entry> {
   var entries = List<Entry>()
   for at, reach_count in reaching {
     for index in 0..run_count {
-      seed = 100 * (at + 1) + index
+      seed = u64(100 * (at + 1) + index)
       counts = if index < reach_count { `"alu/carry": 1` } else { "" }
       entries.push(Entry { month: 1, day: at + 1, run: "r{seed}", name: "r", seed, counts })
     }

@@ -1,12 +1,52 @@
 // Scenes for the scores, and for the plan's weights and exemptions.
+import json
 import server/scenarios { Peers, run_command, write_file }
 import ../fake_farm { Entry, FakeFarm }
 import ../main { with_farm }
-import ./reading { expect_findings }
-import ./sample_farms { alu_model, earlier_run, later_run }
+import ./reading { expect_findings, score_rows }
+import ./sample_farms {
+  SampleModel, a_run, alu_model, earlier_run, later_run, pq_model, seventh, usual_runs,
+}
 
 with scenarios
 with Peers = FakeFarm {}
+
+test "--depth says how many levels of groups the text shows, and the JSON has them all" {
+  model = SampleModel { id: "m", points: `"w/x/y/p": "v1", "w/x/y/q": "v1", "w/z": "v1"` }
+  run = Entry { ..a_run, counts: `"w/x/y/p": 1, "w/z": 1` }
+  rows: List<Text> = ["(all) 75.00%", "w 75.00%", "w/x 50.00%", "w/x/y 50.00%"]
+  with_farm(model, [Entry { ..run, day: 6, run: "a6" }, run], () => {
+    (options, row_count) = each(("--depth 1", 2), ("", 3), ("--depth 3", 4))
+    result = run_command("{seventh} {options}")
+    expect result.exit_code == 0 and score_rows(result.stdout) == rows[..row_count]
+
+    groups = json.parse(run_command("{seventh} --depth 0 --json").stdout).at("groups").items()
+    expect groups.map(group => Text(group.at("path").text())) == ["", "w", "w/x", "w/x/y"]
+  })
+}
+
+test "an exempt point counts as reached if it was, and is otherwise left out of the score" {
+  model = SampleModel { ..pq_model, points: pq_model.points + `, "r": "v1", "s": "v1"` }
+  with_farm(model, usual_runs(6) + usual_runs(7), () => {
+    write_file(
+      "plan.json",
+      `
+        {"exemptions": [
+          {"path": "q", "until": "2027-01-07", "reason": "later"},
+          {"path": "r", "until": "2027-01-07", "reason": "later"}
+        ]}
+        `,
+    )
+    result = run_command("{seventh} --plan plan.json --json")
+    report = json.parse(result.stdout)
+    expect result.exit_code == 0 and report.at("night").at("score").json() == "66.67"
+    states = report.at("points")
+      .items()
+      .map(point => { "{point.at("name").text()} {point.at("state").text()}" })
+
+    expect states == ["p reached", "q reached", "r exempt", "s hole"]
+  })
+}
 
 test "the plan shapes the scores, and failed or retried attempts add nothing" {
   with_farm(() => {

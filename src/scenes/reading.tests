@@ -73,6 +73,12 @@ pub fn headings_over(report: Str, point: Str) -> List<Text> {
   headings
 }
 
+// Returns the group and the score of each row under "Scores".
+pub fn score_rows(report: Str) -> List<Text> {
+  section = report.cut_text("\nScores\n").1 else panic("every report has scores")
+  section.cut_text("\n\n").0.lines()[1..].map(row => row.words().list()[..2].join(" "))
+}
+
 pub fn expect_no_report(result: CommandResult, reason: Str) {
   expect result.exit_code == 4 and result.stdout == "" and result.stderr.contains(reason)
 }

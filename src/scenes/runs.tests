@@ -6,7 +6,9 @@ import ../fake_farm { Delivery, Entry, FakeFarm }
 import ../main { run_timed, with_farm }
 import ./generated_farms { Slot }
 import ./reading { counts_in, expect_findings, findings_in }
-import ./sample_farms { alu_model, earlier_run, later_run }
+import ./sample_farms {
+  a_run, alu_model, b_run, earlier_run, later_run, pq_model, seventh, usual_runs,
+}
 
 with scenarios
 with Peers = FakeFarm {}
@@ -51,6 +53,15 @@ test "each run that can't be counted is listed with the reason" {
         gpu  it hasn't been uploaded
         cut  it can't be read: must be JSON, but has a syntax error at byte 17
       """)
+  })
+}
+
+test "the JSON says why an upload that names another model is damaged" {
+  with_farm(pq_model, usual_runs(6) + [a_run, Entry { ..b_run, uploaded_model: "other" }], () => {
+    result = run_command("{seventh} --json")
+    expect result.exit_code == 3
+    expect json.parse(result.stdout).at("night").at("left_out").json()
+      == `[{"run":"b7","outcome":"damaged","damage":"it's for model other, not m"}]`
   })
 }
 

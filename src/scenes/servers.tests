@@ -2,7 +2,7 @@
 import json
 import server/scenarios { Peers, checkpoint, run_command, set_peer }
 import ../fake_farm { Entry, FakeFarm }
-import ../main { with_farm }
+import ../main { run_timed, with_farm }
 import ./reading { expect_findings, expect_no_report, lost_only_test }
 import ./sample_farms {
   Call, a_run, add_two_nights, b_run, html, pq_model, report_of_two_nights, seventh, usual_runs,
@@ -20,6 +20,46 @@ test "each token goes only to its own server" {
     expect to_scheduler.contains("Bearer for-scheduler")
       and not to_scheduler.contains("for-results")
     expect to_results.contains("Bearer for-results") and not to_results.contains("for-scheduler")
+  })
+}
+
+test "--jobs 0 is refused before any call is made" {
+  with_farm(pq_model, usual_runs(6) + usual_runs(7), () => {
+    since = checkpoint()
+    expect run_command("{seventh} --jobs 0").exit_code == 2 and since.outgoing_calls("").is_empty()
+  })
+}
+
+test "--jobs says how many calls are open at once" {
+  more_runs = List.filled_by(10, at => Entry { ..a_run, run: "r{at}" })
+  with_farm(pq_model, usual_runs(6) + usual_runs(7) + more_runs, () => {
+    for server in ["scheduler", "results"] { set_peer(server, :slow(100ms)) }
+    since = checkpoint()
+    expect run_command("{seventh} --jobs 3").exit_code == 0
+
+    starts_ms = since.outgoing_calls("").map(call => call.at)
+    open_counts = starts_ms.map(now => starts_ms.count(start => start <= now < start + 100))
+    expect open_counts.max() == 3
+  })
+}
+
+test "one row that breaks the API gives no report, and isn't waited out" {
+  (status, seed, checksum, exit_code) = each(
+    ("passed", 1, b_run.checksum(), 0),
+    ("cancelled", 1, b_run.checksum(), 4),
+    ("passed", -1, b_run.checksum(), 4),
+    ("passed", 1, b_run.checksum().upper_ascii(), 4),
+  )
+  runs = usual_runs(6) + [a_run, Entry { ..b_run, listed_checksums: [checksum] }]
+  with_farm(pq_model, runs, () => {
+    a_row = `{"run": "a7", "attempt": 1, "test": "a", "model": "m", "status": "passed"}`
+    b_row = `{"run": "b7", "attempt": 1, "test": "b", "model": "m", `
+      + "\"seed\": {seed}, \"status\": \"{status}\"}"
+    Peers.override("/nights/2027-01-07/attempts", 200, `{"items": [` + "{a_row}, {b_row}]}")
+
+    (result, took) = run_timed(seventh + each("", " --wait 2m"))
+    expect result.exit_code == exit_code and took < 1s
+    expect result.stdout.is_empty() == (exit_code == 4)
   })
 }
 

@@ -62,6 +62,16 @@ test "--wait waits for counts that are listed before they can be fetched" {
   })
 }
 
+test "--wait doesn't wait for a model, and its runs' counts aren't asked for" {
+  without_model = Entry { ..a_run, run: "c7", name: "c", model: "absent" }
+  with_farm(pq_model, usual_runs(6) + usual_runs(7) + [without_model], () => {
+    since = checkpoint()
+    (result, took) = run_timed("{seventh} --wait 2m")
+    expect result.exit_code == 3 and result.stdout.contains("  c7  c  without a model\n")
+    expect took < 1s and since.outgoing_calls("GET /runs/c7").is_empty()
+  })
+}
+
 test "--wait reports what there is when the time is up" {
   with_farm(() => {
     add_two_nights()
@@ -109,7 +119,7 @@ test "--wait gives up on no run early, ends on time, and downloads nothing twice
   })
 }
 
-// ## Retries
+// ## Retries, and uploads that are replaced
 
 test "--wait sees another run's retry while it waits for counts" {
   (status, count, lost) = each((Status.failed, 0, 1), (Status.passed, 5, 0))
@@ -143,6 +153,21 @@ test "--wait stops waiting for an attempt that has been retried" {
     expect result.exit_code == if status is :passed { 0 } else { 1 }
     expect result.stdout.contains("{lost_only_test} (1)\n  p  v1  a failed\n")
       == (status is :failed)
+  })
+}
+
+test "a damaged upload is downloaded again if the list gives it another checksum" {
+  cut_short = Entry { ..b_run, stray: copy `{"model":"m","cou`.bytes }
+  with_farm(pq_model, usual_runs(6) + [Entry { ..a_run, delivery: :vanished }, cut_short], () => {
+    since = checkpoint()
+    (result, _) = run_while("--wait 8s --json", () => {
+      pause(2s)
+      Peers.finish("a7")
+      Peers.replace(Entry { ..b_run, counts: `"q": 5` })
+    })
+
+    expect result.exit_code == 0 and counts_in(result).values() == [1, 5]
+    expect since.outgoing_calls("GET /runs/b7").size == 2
   })
 }
 
