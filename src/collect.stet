@@ -1,16 +1,17 @@
 // Gathers a night from the farm, and downloads only the counts that can be accepted.
 import tasks
 import time
-import ./arrivals { Arrivals, Source }
-import ./attempts { Attempt, Rows, are_last_attempts, are_rivals, has_each_run_once, last_attempts }
+import ./arrivals { Arrivals, Source, is_from }
+import ./attempts { Attempt, are_last_attempts }
 import ./cache { Cache }
-import ./catalog { Catalog, Hit, Model }
+import ./catalog { Catalog, Model }
 import ./counts { come_from, has_checksum, is_json_of, read_counts }
 import ./farm { Checksum, Farm, Unavailable, Upload, matches }
+import ./listings { Listing, heeds_rivals }
 import ./models { Models, are_numbers_of, is_missing, read_models }
 import ./nights { Download, Night, Run }
 import ./patience { Patience }
-import ./uploads { Uploads, has_only_checksum }
+import ./uploads { has_only_checksum }
 
 pub data Collector { farm: Farm, max_calls: Int, cache_folder: Path? }
 
@@ -29,11 +30,6 @@ pub spec fn were_all_served(models: Models) -> Bool {
 
 spec fn were_all_read(models: Models, known: Models) -> Bool {
   every id, numbering in models.numberings { was_read(id, numbering.model, known) }
-}
-
-spec fn heeds_rivals(run: Run, listed: [Attempt]) -> Bool {
-  are_rivals(run.rivals, run.attempt, listed)
-    and (run.rivals.is_empty() or run.attempt.status is not :passed or run.outcome is :damaged)
 }
 
 spec fn is_only_passed_row(attempt: Attempt, listed: [Attempt]) -> Bool {
@@ -58,25 +54,6 @@ spec fn has_points_of(catalog: Catalog, model: Model) -> Bool {
   every name, definition in model.points {
     any point in catalog.points { point.name == name and point.definition == definition }
   }
-}
-
-type Listing { latest: List<Attempt>, rows: Rows, uploads: Uploads }
-  claim has_each_run_once(@latest)
-
-fn Listing.awaits(self, attempt: Attempt) -> Bool {
-  match attempt.status {
-    :queued | :running => true
-    :passed =>
-      @rows.rivals_of(attempt).is_empty() and @uploads.state_of(attempt) is :absent | :partial
-    :failed => false
-  }
-}
-
-// Whether the hits come from this attempt's complete upload, read by this attempt's model.
-spec fn belong_to(hits: [Hit], attempt: Attempt, uploads: Uploads, models: Models) -> Bool {
-  models.numberings.get(attempt.model) is some(numbering)
-    and uploads.state_of(attempt) is :complete(checksum)
-    and come_from(hits, checksum, attempt.model, numbering.model, models.catalog)
 }
 
 // Gives unfinished runs and uploads time to finish, and the servers to recover.
@@ -187,9 +164,10 @@ pub fn Collector.night(
   claim were_all_read(arrivals.models, (old arrivals).models)
 
   spec known = arrivals.models
-  Listing { latest, rows, uploads } = @settled_listing(date, edit patience)
-  arrivals.switch_to(@models(latest, arrivals.models))
-  runs = @runs(latest, rows, uploads, edit arrivals, Cache.open(@cache_folder, date))
+  listing = @settled_listing(date, edit patience)
+  arrivals.switch_to(@models(listing.latest, arrivals.models))
+  @fetch_counts(listing, edit arrivals)
+  runs = listing.runs(arrivals)
   models = arrivals.models
 
   // This shows that each proof-only model is one that code could hold, as `any model` needs.
@@ -200,77 +178,19 @@ pub fn Collector.night(
   prove every _, numbering in models.numberings { has_points_of(models.catalog, numbering.model) }
   prove every run in runs {
     if run.outcome is :accepted {
-      adds_its_own_counts(run, uploads.listed, models.catalog, known)
+      adds_its_own_counts(run, listing.uploads.listed, models.catalog, known)
     }
   } by {
     prove if run.outcome is :accepted {
       models.numberings.get(run.attempt.model) is some(numbering)
-        and uploads.state_of(run.attempt) is :complete(checksum)
-        and has_only_checksum(uploads.listed, run.attempt.run, run.attempt.number, checksum)
+        and listing.uploads.state_of(run.attempt) is :complete(checksum)
+        and has_only_checksum(listing.uploads.listed, run.attempt.run, run.attempt.number, checksum)
         and was_read(run.attempt.model, numbering.model, known)
         and come_from(run.hits, checksum, run.attempt.model, numbering.model, models.catalog)
     }
   }
 
   nights.merge(date, models.catalog, models.point_numbers(), models.missing, runs)
-}
-
-fn Collector.runs(
-  self,
-  latest: [Attempt],
-  rows: Rows,
-  uploads: Uploads,
-  edit arrivals: Arrivals,
-  saved: Cache,
-) -> List<Run> {
-  claim identical(arrivals.models, (old arrivals).models)
-  claim if succeeds { Farm.counts never failed }
-  claim if succeeds { result.map(run => run.attempt) == latest }
-  claim if succeeds {
-    every run in result { heeds_rivals(run, rows.listed) }
-  }
-
-  claim if succeeds {
-    every run in result {
-      if run.outcome is :accepted { belong_to(run.hits, run.attempt, uploads, arrivals.models) }
-    }
-  }
-
-  fetches = tasks.map(latest, max_tasks: @max_calls, attempt => {
-    @fetch(attempt, rows.rivals_of(attempt), uploads, arrivals, saved)
-  })
-
-  prove every at, attempt in latest {
-    if fetches[at] is :done(:complete(hits)) { belong_to(hits, attempt, uploads, arrivals.models) }
-  }
-
-  prove every at, attempt in latest {
-    if fetches[at] is :done(download) and attempt.status is :passed {
-      rows.rivals_of(attempt).is_empty() or download is :damaged(_)
-    }
-  }
-
-  prove if fetches.all(fetch => fetch is :done(_)) { Farm.counts never failed }
-
-  for at, attempt in latest {
-    invariant identical(arrivals.models, (old arrivals).models)
-
-    if fetches[at] is :done(download)
-        and download is :complete(_) | :damaged(_)
-        and rows.rivals_of(attempt).is_empty()
-        and uploads.state_of(attempt) is :complete(checksum) {
-      arrivals.add(Source.of(attempt, checksum), download)
-    }
-  }
-
-  for fetch in fetches {
-    if fetch is :failed(outage) { fail outage }
-  }
-
-  List.filled_by(latest.size, at => {
-    :done(download) = fetches[at] else panic("a download is only canceled by one that failed")
-    Run.new(latest[at], rows.rivals_of(latest[at]), download)
-  })
 }
 
 fn Collector.settled_listing(self, date: time.Date, edit patience: Patience) -> Listing {
@@ -289,15 +209,8 @@ fn Collector.settled_listing(self, date: time.Date, edit patience: Patience) -> 
   }
 
   loop {
-    listed = @farm.attempts(date)
-    listing = Listing {
-      latest: last_attempts(listed),
-      rows: Rows.of(listed),
-      uploads: Uploads.of(@farm.uploads(date)),
-    }
-
-    is_settled = not listing.latest.any(attempt => listing.awaits(attempt))
-    if is_settled or not patience.wait_to_ask_again() { return listing }
+    listing = Listing.of(date, @farm.attempts(date), @farm.uploads(date))
+    if not listing.has_outstanding() or not patience.wait_to_ask_again() { return listing }
   }
 }
 
@@ -325,29 +238,56 @@ fn Collector.models(self, latest: [Attempt], known: Models) -> Models {
   read_models(ids, bodies, known)
 }
 
+// Adds the counts that the listing needs to the `arrivals`. If a call fails, those that came before
+// it are still kept.
+fn Collector.fetch_counts(self, listing: Listing, edit arrivals: Arrivals) {
+  claim identical(arrivals.models, (old arrivals).models)
+  claim if succeeds { Farm.counts never failed }
+
+  // Nothing is downloaded that couldn't be accepted, or that has arrived already.
+  claim before Farm.counts(_, run, number, checksum) {
+    any source: Source {
+      source.run == run
+        and source.number == number
+        and source.checksum == checksum
+        and listing.needs(source, old arrivals)
+    }
+  }
+
+  // All that's needed is asked for, and kept unless the server didn't have it.
+  claim if succeeds {
+    every source: Source {
+      if listing.needs(source, old arrivals) {
+        any Collector.download(_, asked, _, _) returned download {
+          asked == source and (download is :absent or arrivals.downloads.has(source))
+        }
+      }
+    }
+  }
+
+  saved = Cache.open(@cache_folder, listing.date)
+  needed = listing.needed_counts(arrivals)
+  fetches =
+    tasks.map(needed, max_tasks: @max_calls, source => { @fetch(source, arrivals.models, saved) })
+
+  for at, source in needed {
+    if fetches[at] is :done(download) and download is not :absent { arrivals.add(source, download) }
+  }
+
+  fail_unless_done(fetches)
+}
+
 // A download is `canceled` once another has failed.
 type Fetch = done(Download) | failed(Unavailable) | canceled
 
 // Returns a server's failure and doesn't fail with it, since `tasks.map` would then drop the
 // downloads that had arrived.
-fn Collector.fetch(
-  self,
-  attempt: Attempt,
-  rivals: [Attempt],
-  uploads: Uploads,
-  arrivals: Arrivals,
-  saved: Cache,
-) -> Fetch {
-  claim if succeeds and result is :done(_) { Farm.counts never failed }
-  claim if succeeds and result is :done(:complete(hits)) {
-    belong_to(hits, attempt, uploads, arrivals.models)
+fn Collector.fetch(self, source: Source, models: Models, saved: Cache) -> Fetch {
+  claim if succeeds and result is :done(download) {
+    Farm.counts never failed and is_from(download, source, models)
   }
 
-  claim if succeeds and result is :done(download) and attempt.status is :passed {
-    rivals.is_empty() or download is :damaged(_)
-  }
-
-  :done(@download(attempt, rivals, uploads, arrivals, saved) catch failure {
+  :done(@download(source, models, saved) catch failure {
     if tasks.is_canceled() { return :canceled }
     Unavailable(outage) = failure else fail failure
     tasks.cancel_siblings()
@@ -355,71 +295,46 @@ fn Collector.fetch(
   })
 }
 
-fn Collector.download(
-  self,
-  attempt: Attempt,
-  rivals: [Attempt],
-  uploads: Uploads,
-  arrivals: Arrivals,
-  saved: Cache,
-) -> Download {
-  claim if attempt.status is not :passed or not rivals.is_empty() { Farm.counts never called }
-  claim if succeeds and attempt.status is :passed and not rivals.is_empty() {
-    result is :damaged(_)
+fn fail_unless_done(fetches: [Fetch]) {
+  claim if succeeds { fetches.all(fetch => fetch is :done(_)) }
+
+  for fetch in fetches {
+    if fetch is :failed(outage) { fail outage }
   }
+
+  if fetches.has(:canceled) { panic("a download is only canceled by one that failed") }
+}
+
+fn Collector.download(self, source: Source, models: Models, saved: Cache) -> Download {
+  require models.numberings.has(source.model)
 
   claim if succeeds { Farm.counts never failed }
 
-  // An upload that has arrived isn't downloaded again.
-  claim if uploads.state_of(attempt) is :complete(checksum)
-      and arrivals.downloads.has(Source.of(attempt, checksum)) {
-    Farm.counts never called
-  }
+  // Counts are only taken if they match the checksum.
+  claim if succeeds { is_from(result, source, models) }
 
-  // Counts are only taken from this attempt's complete upload, and only if they match its checksum.
-  claim if succeeds and result is :complete(hits) {
-    belong_to(hits, attempt, uploads, arrivals.models)
-  }
-
-  // Counts that can be accepted are fetched unless they have arrived, and are read if they match.
-  claim if succeeds
-      and attempt.status is :passed
-      and rivals.is_empty()
-      and uploads.state_of(attempt) is :complete(checksum)
-      and arrivals.models.numberings.get(attempt.model) is some(numbering) {
+  // They're fetched unless they're in the cache, and are read if they match.
+  claim if succeeds and models.numberings.get(source.model) is some(numbering) {
     is_from_cache = any Cache.get(_, _) returned some(kept) {
-      result == read_counts(kept, attempt.model, numbering)
+      result == read_counts(kept, source.model, numbering)
     }
 
     is_from_cache
-      or arrivals.downloads.get(Source.of(attempt, checksum)) == result
-      or any Farm.counts(_, asked, _) returned answer {
-        asked == attempt and match answer {
+      or any Farm.counts(_, run, number, _) returned answer {
+        run == source.run and number == source.number and match answer {
           none => result is :absent
-          some(body) => not has_checksum(body, checksum)
-            or result == read_counts(body, attempt.model, numbering)
+          some(body) => not has_checksum(body, source.checksum)
+            or result == read_counts(body, source.model, numbering)
         }
       }
   }
 
-  if attempt.status is not :passed { return :absent }
-  if not rivals.is_empty() {
-    return :damaged("it's listed as passed with different tests, seeds or models")
-  }
+  Source { run, number, model, checksum } = source
+  numbering = models.numberings[model]
+  if saved.get(checksum) is some(kept) { return read_counts(kept, model, numbering) }
 
-  checksum = match uploads.state_of(attempt) {
-    :absent => return :absent
-    :partial => return :partial
-    :conflicting => return :damaged("it's listed with different checksums")
-    :complete(only) => only
-  }
-
-  numbering = arrivals.models.numberings.get(attempt.model) else return :no_model
-  if arrivals.downloads.get(Source.of(attempt, checksum)) is some(arrived) { return arrived }
-  if saved.get(checksum) is some(kept) { return read_counts(kept, attempt.model, numbering) }
-
-  body = @farm.counts(attempt, checksum) else return :absent
+  body = @farm.counts(run, number, checksum) else return :absent
   if not matches(body, checksum) { return :damaged("it doesn't match its checksum") }
   as_cleanup(() => saved.put(checksum, body))  // It has arrived, so a cancel mustn't lose it.
-  read_counts(body, attempt.model, numbering)
+  read_counts(body, model, numbering)
 }

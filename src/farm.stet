@@ -72,9 +72,9 @@ pub fn Farm.model(self, id: Str) -> List<u8>? {
 }
 
 // Returns none if the server doesn't have the counts.
-pub fn Farm.counts(self, attempt: Attempt, checksum: Checksum) -> List<u8>? {
-  ask_for("the counts of run {attempt.run} from the results server", () => {
-    body_if_present(@results, "/runs/{attempt.run}/attempts/{attempt.number}/counts", checksum)
+pub fn Farm.counts(self, run: Str, attempt: u32, checksum: Checksum) -> List<u8>? {
+  ask_for("the counts of run {run} from the results server", () => {
+    body_if_present(@results, "/runs/{run}/attempts/{attempt}/counts", checksum)
   })
 }
 

@@ -45,8 +45,8 @@ test "a list that's missing or malformed isn't taken for an empty one" {
 test "only a 404 means that counts aren't there" {
   var http = web.FakeHttp { replies: [web.reply(404), web.reply(403)] }
   with Http = edit http {
-    expect example_farm().counts(attempt, checksum()) is none
-    expect example_farm().counts(attempt, checksum()) fails Unavailable { .. }
+    expect example_farm().counts("r 1", 2, checksum()) is none
+    expect example_farm().counts("r 1", 2, checksum()) fails Unavailable { .. }
   }
 
   expect http.sent[0].url == "https://r.example/v1/runs/r%201/attempts/2/counts"
@@ -56,7 +56,7 @@ test "no other failure passes for counts or a model that aren't there" {
   status: u16 = each(400, 401, 408, 410, 429, 500, 502, 503, 504)
   reply = each(web.reply(status), :timed_out, :truncated(200, :ended_early), :not_sent(:denied))
   with Http = web.FakeHttp { replies: List.filled(10, reply) } {
-    expect example_farm().counts(attempt, checksum()) fails Unavailable { .. }
+    expect example_farm().counts("r 1", 2, checksum()) fails Unavailable { .. }
     expect example_farm().model("m") fails Unavailable { .. }
   }
 }
@@ -73,7 +73,7 @@ test "a dropped connection, a maintenance page or a 202 isn't taken for counts o
     web.reply(202),
   )
   with Http = web.FakeHttp { replies: List.filled(10, reply) } {
-    expect example_farm().counts(attempt, checksum()) fails Unavailable { .. }
+    expect example_farm().counts("r 1", 2, checksum()) fails Unavailable { .. }
     expect example_farm().model("m") fails Unavailable { .. }
   }
 }
@@ -100,7 +100,7 @@ test "whatever goes wrong, the body is the one that the server holds, or there's
   with Http = web.FakeHttp { replies } {
     farm = example_farm()
     body = (if each(true, false) {
-      farm.counts(attempt, checksum())
+      farm.counts("r 1", 2, checksum())
     } else {
       farm.model("m")
     }) catch _ {
@@ -121,7 +121,7 @@ test "a body or a list that's cut off anywhere is asked for again" {
     until_closed(list),
   ])
   with Http = web.FakeHttp { replies } {
-    expect example_farm().counts(attempt, checksum())?.utf8() == counts_json
+    expect example_farm().counts("r 1", 2, checksum())?.utf8() == counts_json
     expect example_farm().attempts(january(7)) == [attempt]
   }
 }
@@ -133,7 +133,7 @@ test "a bad file that arrives whole is passed on, to be listed as damaged" {
     (until_closed(`{"a": 1, "a": 2}`), `{"a": 1, "a": 2}`),
   )
   with Http = web.FakeHttp { replies: [reply] } {
-    expect example_farm().counts(attempt, checksum())?.utf8() == body
+    expect example_farm().counts("r 1", 2, checksum())?.utf8() == body
   }
 }
 
