@@ -1,4 +1,5 @@
-// Gathers a night from the farm, and downloads only the counts that can be accepted.
+// Gathers a night from the farm, and downloads only the counts that can be accepted. It asks
+// for each thing once, and leaves any waiting to waiting.stet.
 import tasks
 import time
 import ./arrivals { Arrivals, Source, is_from }
@@ -10,7 +11,6 @@ import ./farm { Checksum, Farm, Unavailable, Upload, matches }
 import ./listings { Listing, heeds_rivals }
 import ./models { Models, are_numbers_of, is_missing, read_models }
 import ./nights { Download, Night, Run }
-import ./patience { Patience }
 import ./uploads { has_only_checksum }
 
 pub data Collector { farm: Farm, max_calls: Int, cache_folder: Path? }
@@ -28,7 +28,7 @@ pub spec fn were_all_served(models: Models) -> Bool {
   every id, numbering in models.numberings { was_served(id, numbering.model) }
 }
 
-spec fn were_all_read(models: Models, known: Models) -> Bool {
+pub spec fn were_all_read(models: Models, known: Models) -> Bool {
   every id, numbering in models.numberings { was_read(id, numbering.model, known) }
 }
 
@@ -56,71 +56,53 @@ spec fn has_points_of(catalog: Catalog, model: Model) -> Bool {
   }
 }
 
-// Gives unfinished runs and uploads time to finish, and the servers to recover.
-pub fn Collector.awaited_night(
-  self,
-  date: time.Date,
-  edit patience: Patience,
-  edit arrivals: Arrivals,
-) -> Night {
-  // The night is that of the last round, and so follows the lists that were read last.
-  claim if succeeds {
-    result.date == date and last Collector.night returned latest and identical(latest, result)
-  }
+// Reads both of the night's lists.
+pub fn Collector.listing(self, date: time.Date) -> Listing {
+  // A server that's down never passes for a missing run or upload.
+  claim if succeeds { Farm.attempts never failed and Farm.uploads never failed }
 
-  // The models that it keeps for the next round are as the server gave them.
-  claim were_all_read(arrivals.models, (old arrivals).models)
-  claim before Collector.night(_, _, _, kept) { were_all_read(kept.models, (old arrivals).models) }
-
-  loop {
-    invariant were_all_read(arrivals.models, (old arrivals).models)
-
-    night = @night(date, edit patience, edit arrivals) catch Unavailable(outage) {
-      patience.wait_out(outage)
-      continue
-    }
-
-    // An upload can be listed before its counts can be fetched.
-    is_waiting = night.runs.any(run => run.outcome is :late)
-    if not is_waiting or not patience.wait_to_ask_again() { return night }
-  }
-}
-
-// Reads both lists until they leave nothing outstanding or the time is up, and then asks once
-// for whatever they name that isn't among the `arrivals`.
-pub fn Collector.night(
-  self,
-  date: time.Date,
-  edit patience: Patience,
-  edit arrivals: Arrivals,
-) -> Night {
-  // Its runs are the last attempts in the scheduler's latest list for this date.
   claim if succeeds {
     result.date == date
       and last Farm.attempts(_, night) returned listed
       and night == date
-      and are_last_attempts(result.runs.map(run => run.attempt), listed)
+      and result.rows.listed == listed
+  }
+
+  claim if succeeds {
+    last Farm.uploads(_, night) returned listed
+      and night == date
+      and result.uploads.listed == listed
+  }
+
+  Listing.of(date, @farm.attempts(date), @farm.uploads(date))
+}
+
+// Asks for whatever the lists name that isn't among the `arrivals`.
+pub fn Collector.night(self, listing: Listing, edit arrivals: Arrivals) -> Night {
+  // Its runs are the last attempts in the scheduler's list.
+  claim if succeeds {
+    result.date == listing.date
+      and are_last_attempts(result.runs.map(run => run.attempt), listing.rows.listed)
   }
 
   // Each run keeps the rows that disagree with it, and is damaged if they and it passed.
   claim if succeeds {
-    last Farm.attempts(_, _) returned listed
-      and every run in result.runs { heeds_rivals(run, listed) }
+    every run in result.runs { heeds_rivals(run, listing.rows.listed) }
   }
 
   // No row says that an accepted attempt passed with another test, seed or model.
   claim if succeeds {
-    last Farm.attempts(_, _) returned listed and every run in result.runs {
-      if run.outcome is :accepted { is_only_passed_row(run.attempt, listed) }
+    every run in result.runs {
+      if run.outcome is :accepted { is_only_passed_row(run.attempt, listing.rows.listed) }
     }
   }
 
   // An accepted run adds the counts of that very attempt's complete upload, each to the point that
   // its own model defines in this night's catalog.
   claim if succeeds {
-    last Farm.uploads(_, night) returned listed and night == date and every run in result.runs {
+    every run in result.runs {
       if run.outcome is :accepted {
-        adds_its_own_counts(run, listed, result.catalog, (old arrivals).models)
+        adds_its_own_counts(run, listing.uploads.listed, result.catalog, (old arrivals).models)
       }
     }
   }
@@ -151,20 +133,14 @@ pub fn Collector.night(
     }
   }
 
-  // A server that's down never passes for a missing run, upload or model.
-  claim if succeeds {
-    Farm.attempts never failed
-      and Farm.uploads never failed
-      and Farm.model never failed
-      and Farm.counts never failed
-  }
+  // A server that's down never passes for a missing upload or model.
+  claim if succeeds { Farm.model never failed and Farm.counts never failed }
 
   // The models that are kept for the next round are as the server gave them, even if this one
   // fails.
   claim were_all_read(arrivals.models, (old arrivals).models)
 
   spec known = arrivals.models
-  listing = @settled_listing(date, edit patience)
   arrivals.switch_to(@models(listing.latest, arrivals.models))
   @fetch_counts(listing, edit arrivals)
   runs = listing.runs(arrivals)
@@ -190,28 +166,7 @@ pub fn Collector.night(
     }
   }
 
-  nights.merge(date, models.catalog, models.point_numbers(), models.missing, runs)
-}
-
-fn Collector.settled_listing(self, date: time.Date, edit patience: Patience) -> Listing {
-  claim if succeeds { Farm.attempts never failed and Farm.uploads never failed }
-  claim if succeeds {
-    last Farm.attempts(_, night) returned listed
-      and night == date
-      and are_last_attempts(result.latest, listed)
-      and result.rows.listed == listed
-  }
-
-  claim if succeeds {
-    last Farm.uploads(_, night) returned listed
-      and night == date
-      and result.uploads.listed == listed
-  }
-
-  loop {
-    listing = Listing.of(date, @farm.attempts(date), @farm.uploads(date))
-    if not listing.has_outstanding() or not patience.wait_to_ask_again() { return listing }
-  }
+  nights.merge(listing.date, models.catalog, models.point_numbers(), models.missing, runs)
 }
 
 // This includes the models of runs that failed, since their points still have to be reached.

@@ -25,8 +25,8 @@ fn outcome_of(upload: [u8], has_length: Bool) -> Outcome {
 
   with Http = web.FakeHttp { replies } {
     collector = Collector { farm, max_calls: 1, cache_folder: none }
-    var patience = Patience.new(0s), arrivals = Arrivals.new()
-    collector.night(january(7), edit patience, edit arrivals).runs[0].outcome
+    var arrivals = Arrivals.new()
+    collector.night(collector.listing(january(7)), edit arrivals).runs[0].outcome
   }
 }
 

@@ -16,32 +16,42 @@ pub type History {
 }
   claim @nights.size >= 1 and @scores.size == @nights.size
 
-pub fn History.new(take earlier: Night, plan: Plan, was_asked_for: Bool) -> History {
-  claim result.nights.size == 1 and identical(result.nights[0], old earlier)
-  claim result.was_asked_for == was_asked_for
+pub fn History.new(take draft: Draft, was_asked_for: Bool) -> History {
+  proved require not draft.nights.is_empty()
 
-  score = scores.roll_up(earlier, plan)[0].score
-  History { nights: [earlier], scores: [score], was_asked_for }
-}
+  claim identical(result.nights, (old draft).nights) and result.was_asked_for == was_asked_for
 
-// Hits take most of a night's memory, and those on a point that's reached `now` can't bear on any
-// finding. So they're dropped, once the night has been scored.
-pub fn History.add_older(edit self, take night: Night, now: Night, plan: Plan) {
-  claim @nights.size == (old @nights).size + 1 and @was_asked_for == old @was_asked_for
-  claim every age, kept in old @nights { identical(@nights[age], kept) }
-  claim is_trimmed(@nights[@nights.size - 1], old night, now)
-
-  @scores.push(scores.roll_up(night, plan)[0].score)
-  @nights.push(trim(night, now))
-}
-
-// Leaves just the earlier night, which has all of its hits.
-pub fn History.forget_older(edit self) {
-  @nights.truncate(1)
-  @scores.truncate(1)
+  History { nights: draft.nights, scores: draft.scores, was_asked_for }
 }
 
 pub fn History.earlier(self) -> read Night { @nights[0] }
+
+// The nights of a history that have been read so far.
+pub type Draft { pub readonly nights: List<Night>, scores: List<Percent?> }
+  claim @scores.size == @nights.size
+
+pub fn Draft.new() -> Draft { Draft { nights: [], scores: [] } }
+
+// Hits take most of a night's memory, and an older night's hits on a point that's reached `now`
+// can't bear on any finding. So they're dropped, once the night has been scored.
+pub fn Draft.add(edit self, take night: Night, now: Night, plan: Plan) {
+  claim @nights.size == (old @nights).size + 1
+  claim every age, kept in old @nights { identical(@nights[age], kept) }
+  claim if @nights.size == 1 {
+    identical(@nights[0], old night)
+  } else {
+    is_trimmed(@nights[@nights.size - 1], old night, now)
+  }
+
+  @scores.push(scores.roll_up(night, plan)[0].score)
+  @nights.push(if @nights.is_empty() { night } else { trim(night, now) })
+}
+
+// Leaves at most the earlier night, which has all of its hits.
+pub fn Draft.forget_older(edit self) {
+  @nights.truncate(1)
+  @scores.truncate(1)
+}
 
 // The last night that reached a point, that night's age, and how many nights reached it.
 pub data Reach { last_night: time.Date, age: Size, night_count: Size }

@@ -8,16 +8,15 @@ import json
 import system
 import time
 import zone
-import ./arrivals { Arrivals }
-import ./collect { Collector, were_all_served }
+import ./collect { Collector }
 import ./farm
-import ./history { History }
+import ./history { Draft }
 import ./json_report
-import ./nights { Night, is_trimmed, reaches_all }
 import ./patience { Patience }
 import ./plans { Plan, PlanFile }
 import ./reports { Report, has_gap }
 import ./text_report
+import ./waiting { NoRuns, collect_nights, is_fresh, is_latest, was_collected, was_trimmed }
 
 // Merges a night's coverage counts, and reports what was lost since the night before.
 data Options {
@@ -80,73 +79,6 @@ fn read_plan(file: cli.File) -> PlanFile {
   }
 }
 
-// Returns the history of the `past_dates`, and the later night. The two are read together, since
-// the later night is read again after any wait.
-fn collect_nights(
-  collector: Collector,
-  date: time.Date,
-  past_dates: [time.Date],
-  plan: Plan,
-  was_asked_for: Bool,
-  edit patience: Patience,
-) -> (History, Night) {
-  claim if succeeds {
-    (history, now) = result
-    now.date == date
-      and not now.runs.is_empty()
-      and was_collected(now)
-      and is_latest(now)
-      and history.was_asked_for == was_asked_for
-      and history.nights.size == past_dates.size
-      and is_history_of(history, past_dates, now)
-  }
-
-  // A model that a night takes from an earlier round is one that the server gave under that id.
-  claim before Collector.night(_, _, _, arrivals) { were_all_served(arrivals.models) }
-
-  claim before History.new(_, used, _) { identical(used, plan) }
-  claim before History.add_older(_, _, _, used) { identical(used, plan) }
-
-  var later_arrivals = Arrivals.new(), past_arrivals = Arrivals.new()
-  var now = collector.awaited_night(date, edit patience, edit later_arrivals)
-  if patience.is_spent { later_arrivals = Arrivals.new() }  // Its models can take a lot of memory.
-
-  var so_far: History? = none
-  loop {
-    invariant were_all_served(later_arrivals.models) and were_all_served(past_arrivals.models)
-    invariant now.date == date and was_collected(now) and is_latest(now)
-    invariant if so_far is some(history) {
-      history.was_asked_for == was_asked_for and is_history_of(history, past_dates, now)
-    }
-
-    if now.runs.is_empty() { fail no_report("the scheduler has no runs for {date}") }
-    if so_far is some(history) and history.nights.size == past_dates.size { return (history, now) }
-
-    var no_patience = Patience.new(0s)  // A past night's runs and uploads aren't waited for.
-    next_date = past_dates[so_far.map(history => history.nights.size) else 0]
-    night = collector.night(
-      next_date,
-      edit no_patience,
-      edit past_arrivals,
-    ) catch farm.Unavailable(outage) {
-      patience.wait_out(outage)
-      again = collector.awaited_night(date, edit patience, edit later_arrivals)
-
-      // The older nights have no counts of the points that `now` reached.
-      if edit so_far is some(history) and not again.reaches_all_of(now) { history.forget_older() }
-      now = again
-      continue
-    }
-
-    past_arrivals = Arrivals.new()
-    if edit so_far is some(history) {
-      history.add_older(night, now, plan)
-    } else {
-      so_far = History.new(night, plan, was_asked_for)
-    }
-  }
-}
-
 // Report's own claims say which findings it has, and which of them are confirmed or chance.
 spec fn is_right_code(code: u8, report: Report) -> Bool {
   if any finding in report.findings { finding.is_confirmed and not finding.is_chance } {
@@ -184,31 +116,6 @@ spec fn sums_up_printed_report(code: u8) -> Bool {
   }
 }
 
-spec fn was_collected(night: Night) -> Bool {
-  any Collector.night returned collected { identical(collected, night) }
-}
-
-// It may have been trimmed for an earlier reading of the later night, if that reached no more.
-spec fn was_trimmed(night: Night, now: Night) -> Bool {
-  any Collector.night returned collected {
-    any Collector.night returned later {
-      is_trimmed(night, collected, later) and reaches_all(now, later)
-    }
-  }
-}
-
-spec fn is_latest(now: Night) -> Bool {
-  last Collector.awaited_night returned latest and identical(latest, now)
-}
-
-spec fn is_history_of(history: History, dates: [time.Date], now: Night) -> Bool {
-  history.nights.size <= dates.size
-    and was_collected(history.earlier())
-    and every age, night in history.nights {
-      night.date == dates[age] and (age == 0 or was_trimmed(night, now))
-    }
-}
-
 spec fn is_users_plan(plan: Plan, options: Options) -> Bool {
   if options.plan is none {
     plan.weights.is_empty() and plan.exemptions.is_empty() and plan.slow_tests.is_empty()
@@ -236,6 +143,8 @@ fn run(options: Options) -> Exit {
       and (options.since is none or options.since == history.earlier().date)
   }
 
+  claim before Collector.night(_, listing, _) { is_fresh(listing) }
+
   // The history has each of the dates that end with the earlier night.
   claim before Report.new(history, now, _) {
     history.was_asked_for == (options.history is not none)
@@ -248,10 +157,9 @@ fn run(options: Options) -> Exit {
 
   // The weights, the exemptions and the slow tests are just those of the user's plan.
   claim before Report.new(_, _, plan) { is_users_plan(plan, options) }
-  claim before History.new(_, plan, _) { is_users_plan(plan, options) }
-  claim before History.add_older(_, _, _, plan) { is_users_plan(plan, options) }
+  claim before Draft.add(_, _, _, plan) { is_users_plan(plan, options) }
 
-  var patience = Patience.new(options.wait)
+  patience = Patience.new(options.wait)
   date = options.night else day_before(today())
   since = options.since else day_before(date)
   if since >= date { fail bad_usage("--since has to be before {date}") }
@@ -265,16 +173,12 @@ fn run(options: Options) -> Exit {
     cache_folder: options.cache?.path(),
   }
 
+  has_history = options.history is not none
   (history, now) = collect_nights(
-    collector,
-    date,
-    past_dates,
-    plan,
-    options.history is not none,
-    edit patience,
+    collector, patience, date, past_dates, plan, has_history,
   ) catch e {
     match e {
-      Failure(failure) => fail failure
+      NoRuns(_) => fail no_report("the scheduler has no runs for {date}")
       farm.Unavailable(outage) => fail no_report(outage.message)
       io.Error(problem) => fail no_report("can't use the cache: {problem}")
     }

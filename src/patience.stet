@@ -13,17 +13,16 @@ pub fn Patience.new(wait: Duration) -> Patience {
   Patience { deadline: Clock.monotonic() + wait, is_spent: wait <= 0s }
 }
 
-// Returns false, and doesn't wait, if there's to be no more asking.
-pub fn Patience.wait_to_ask_again(edit self) -> Bool {
-  if @is_spent { return false }
+pub fn Patience.wait_to_ask_again(edit self) {
+  require not @is_spent
+
   left = max(@deadline - Clock.monotonic(), 0s)
   @is_spent = tasks.sleep(min(left, poll_interval)) is not :woke or left <= poll_interval
-  true
 }
 
 // Waits until it's time to ask again, or fails with the outage if that's no use.
 pub fn Patience.wait_out(edit self, outage: Unavailable) {
   if not outage.is_temporary or @is_spent or Clock.monotonic() >= @deadline { fail outage }
   Log.line("coverage: {system.unquoted_line(outage.message)}; will ask again")
-  _ = @wait_to_ask_again()
+  @wait_to_ask_again()
 }
