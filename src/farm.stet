@@ -11,6 +11,8 @@ import ./attempts { Attempt }
 
 const byte_order_mark = "\u{feff}"
 const temporary_statuses: List<u16> = [408, 429, 500, 502, 503, 504]
+const statuses_that_ask_to_wait: List<u16> = [429, 503]  // They often come with Retry-After.
+const insufficient_storage: u16 = 507
 
 pub data Farm { scheduler: web.Client, results: web.Client }
 
@@ -68,13 +70,15 @@ pub fn Farm.uploads(self, night: time.Date) -> List<Upload> {
 
 // Returns none if the server doesn't have the model.
 pub fn Farm.model(self, id: Str) -> List<u8>? {
-  ask_for("model {id} from the results server", () => body_if_present(@results, "/models/{id}"))
+  ask_for("model {id} from the results server", () => {
+    body_if_present(@results, "/models/{id}", :any_json)
+  })
 }
 
 // Returns none if the server doesn't have the counts.
 pub fn Farm.counts(self, run: Str, attempt: u32, checksum: Checksum) -> List<u8>? {
   ask_for("the counts of run {run} from the results server", () => {
-    body_if_present(@results, "/runs/{run}/attempts/{attempt}/counts", checksum)
+    body_if_present(@results, "/runs/{run}/attempts/{attempt}/counts", :upload(checksum))
   })
 }
 
@@ -91,7 +95,7 @@ fn ask_for<T: Owned>(wanted: Str, call: fn() -> T fails error.Error | TemporaryF
 
 // Fails unless the answer is the whole of what the server holds. The caller blames a bad body on
 // the run or the model, so a server's own trouble has to stop here.
-fn get(server: web.Client, path: Url, checksum: Checksum? = none) -> web.Response {
+fn get(server: web.Client, path: Url, expected: Expected) -> web.Response {
   call = web.Request {
     timeout: 60s,
     max_body: system.no_limit,
@@ -107,13 +111,11 @@ fn get(server: web.Client, path: Url, checksum: Checksum? = none) -> web.Respons
     retry_truncated: true,
   }
 
+  var flaw: Flaw? = none  // That of the latest try.
   outcome = web.with_retries(call, retry, () => {
     answer = server.send(path, call)
-    if answer is :response(got) and is_cut_off(got) and not is_upload(got.body, checksum) {
-      :truncated(200, :ended_early)
-    } else {
-      answer
-    }
+    flaw = if answer is :response(response) { flaw_in(response, expected) } else { none }
+    if flaw == :cut_off { :truncated(200, :ended_early) } else { answer }
   })
 
   may_pass = is_tried_again(outcome)
@@ -123,39 +125,53 @@ fn get(server: web.Client, path: Url, checksum: Checksum? = none) -> web.Respons
   }
 
   if response.status != 200 { fail error.other("it responded with {response.status}") }
-  if is_web_page(response.body) and not is_upload(response.body, checksum) {
-    fail error.other("it responded with a web page")
-  }
-
+  if flaw == :web_page { fail error.other("it responded with a web page") }
   response
 }
 
-// This has to agree with `web.with_retries`, which doesn't say why it gave up.
+// Whether `web.with_retries` gave up only because it had run out of tries or time. It doesn't say,
+// so this follows the rules that `stet doc web.Retry -v` gives, and a test checks that they agree.
 fn is_tried_again(outcome: web.SendResult) -> Bool {
   match outcome {
-    :response(response) => {
-      is_busy = response.status == 507 and web.retry_wait(outcome) > 0s
-      (temporary_statuses.has(response.status) or is_busy)
-        and response.header("x-should-retry") != "false"
-    }
+    // The server's own word beats any status.
+    :response(response) if response.header("x-should-retry") == "false" => false
+    // A server that's out of storage stays so, unless its Retry-After header says how long to wait.
+    :response(response) if response.status == insufficient_storage => web.retry_wait(outcome) > 0s
+    :response(response) => temporary_statuses.has(response.status)
+    // An answer that wasn't an error broke off.
     :truncated(status, _) if status < 400 => true
-    // Here a 429's or a 503's Retry-After can't be seen, so it's not tried again.
+    // An error's headers couldn't be read. If they may have asked for a wait, a new try could come
+    // too soon, so none is made.
     :truncated(status, _) | :too_large(status, _) =>
-      temporary_statuses.has(status) and status is not 429 | 503
+      temporary_statuses.has(status) and not statuses_that_ask_to_wait.has(status)
     :not_sent(reason) => not reason.is_lasting()
     :lost(_) | :timed_out => true
     :invalid(_) | :canceled(_) => false
   }
 }
 
-// Bytes that match the listed checksum are the upload, whatever they look like.
-fn is_upload(body: [u8], checksum: Checksum?) -> Bool {
-  checksum is some(listed) and matches(body, listed)
+type Expected = any_json | upload(Checksum)
+
+// What a body can show about a server that has answered 200.
+type Flaw = cut_off | web_page
+
+fn flaw_in(response: web.Response, expected: Expected) -> Flaw? {
+  if response.status != 200 { return none }
+  flaw: Flaw = if is_cut_off(response) {
+    :cut_off
+  } else if is_web_page(response.body) {
+    :web_page
+  } else {
+    return none
+  }
+
+  // Bytes that match the listed checksum are the upload, whatever they look like.
+  if expected is :upload(checksum) and matches(response.body, checksum) { none } else { flaw }
 }
 
 // A body with no length ends when the connection closes, so only its JSON shows that it's whole.
 fn is_cut_off(response: web.Response) -> Bool {
-  if response.status != 200 or not response.maybe_truncated { return false }
+  if not response.maybe_truncated { return false }
   _ = json.parse(response.body) catch e { return e.cause is :not_json }
   false
 }
@@ -168,8 +184,8 @@ fn is_web_page(body: [u8]) -> Bool {
 }
 
 // This looks at the status, since the cause :missing also covers 410, which isn't merely late.
-fn body_if_present(server: web.Client, path: Url, checksum: Checksum? = none) -> List<u8>? {
-  response = get(server, path, checksum) catch error.Error(e) {
+fn body_if_present(server: web.Client, path: Url, expected: Expected) -> List<u8>? {
+  response = get(server, path, expected) catch error.Error(e) {
     if e.code == "404" { return none }
     fail e
   }
@@ -180,7 +196,7 @@ fn body_if_present(server: web.Client, path: Url, checksum: Checksum? = none) ->
 fn all_pages<T: Json + Owned + Copy>(server: web.Client, path: Url) -> List<T> {
   var items = List<T>(), tokens = Set<Text>(), address = path
   loop {
-    page = get(server, address).parse_json<Page<T>>()
+    page = get(server, address, :any_json).parse_json<Page<T>>()
     items.append(page.items)
     token = page.next else return items
     if not tokens.add(token) { fail error.other("its pages go round in a circle") }
