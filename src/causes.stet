@@ -21,13 +21,13 @@ pub fn explain(traces: Traces, ages: [Size], past: [Night], now: Night) -> List<
   var explanations = List.filled(ages.size, Explanation { only_test: none, causes: [] })
   for age, of_night in List.filled_by(ages.size, at => at).group_by(at => ages[at]) {
     reached_by = traces.reached_by[age]
-    schedules = Schedules.of(past[age], now)
+    matches = Matches.of(past[age], now)
 
     // A run has the same fate for all the points that are in the same models.
     for models, group in of_night.group_by(at => traces.defined_by[at]) {
       var positions = Set<Size>()
       for at in group { positions.extend(reached_by[at]) }
-      fates = schedules.fates(positions.keys(), models)
+      fates = matches.fates(positions.keys(), mark_models(models, now))
       for at in group {
         explanations[at] = summarize(reached_by[at], past[age].runs, fates)
       }
@@ -50,108 +50,148 @@ fn summarize(positions: [Size], runs: [Run], fates: Map<Size, Fate>) -> Explanat
   Explanation { only_test: if all_tests.size == 1 { all_tests.key_at(0) } else { none }, causes }
 }
 
-// How many runs had each outcome, by the number of their model.
-type Tally = Map<(Size, Outcome), Int>
+// ## Matching an earlier run with later ones
 
-// Some of one test's later runs. They're counted once, since every lost point may ask about them.
-data Reruns { of_any_seed: Tally = Map(), by_seed: Map<u64?, Tally> = Map() }
+// What each earlier run is matched with. Only step 2 of the rule for causes in NOTES.md depends on
+// the point, so the others are worked out once, and not once for each lost point.
+type Matches { earlier: List<EarlierRun>, on_new_models: Map<Text, RerunsByModel> }
 
-fn Reruns.add(edit self, run: Run, model: Size) {
-  @of_any_seed.increment((model, run.outcome))
-  @by_seed.get_or_insert(run.attempt.seed, Map()).increment((model, run.outcome))
+// Each fate is none if that step finds no run.
+data EarlierRun {
+  test_name: Text,
+  seed: u64?,
+  on_same_model: Fate?,
+  on_missing_models: Fate?,
+  is_test_scheduled: Bool,
 }
 
-// A run is matched with the reruns that have its seed, or failing that, with all of them.
-fn Reruns.fate(self, seed: u64?, of_any_seed: Outcome, is_matched: fn(Size) -> Bool) -> Fate {
-  same_seed = if @by_seed.get(seed) is some(tally) {
-    usual_outcome(tally, is_matched)
-  } else {
-    none
-  }
-
-  match same_seed else of_any_seed {
-    :accepted => if same_seed is none { :passed_with_other_seeds } else { :passed_again }
-    outcome => :left_out(outcome)
-  }
-}
-
-// What was run on the two nights. A later model's number is its position in `models`.
-type Schedules {
-  earlier: List<Attempt>,
-  fixed_fates: List<Fate?>,          // For each earlier run, unless its fate depends on the point.
-  on_new_models: Map<Text, Reruns>,  // For each test, its runs on models that it hadn't run on.
-  models: Map<Text, Size>,
-  is_missing: List<Bool>,  // By model.
-}
-
-fn Schedules.of(before: Night, now: Night) -> Schedules {
-  earlier = before.runs.map(run => run.attempt)
-  ran_before: Set<(Text, Text)> = Set.of(earlier.map(attempt => (attempt.test_name, attempt.model)))
-  var on_same_model = Map<(Text, Text), Reruns>(), on_new_models = Map<Text, Reruns>()
-  var models = Map<Text, Size>()
-  for run in now.runs {
-    model = models.get_or_insert(run.attempt.model, models.size)
-    key: (Text, Text) = (run.attempt.test_name, run.attempt.model)
-    if ran_before.has(key) {
-      on_same_model.get_or_insert(key, Reruns {}).add(run, model)
-    } else {
-      on_new_models.get_or_insert(run.attempt.test_name, Reruns {}).add(run, model)
-    }
-  }
-
-  later_tests: Set<Text> = Set.of(now.runs.map(run => run.attempt.test_name))
-  fixed_fates = earlier.map(attempt => {
-    if on_same_model.get((attempt.test_name, attempt.model)) is some(reruns) {
-      of_any_seed = usual_outcome(reruns.of_any_seed, _ => true) else panic("it has a run")
-      return reruns.fate(attempt.seed, of_any_seed, _ => true)
-    }
-
-    if on_new_models.has(attempt.test_name) { return none }
-    if later_tests.has(attempt.test_name) { :ran_on_other_models } else { :not_scheduled }
-  })
-
-  missing = Set.of(now.missing_models.map(entry => entry.model))
-  is_missing = models.map((id, _) => missing.has(id))
-  Schedules { earlier, fixed_fates, on_new_models, models, is_missing }
-}
-
-// Returns the fates of the earlier runs at these positions, for a point that's now in `with_point`.
-fn Schedules.fates(self, positions: [Size], with_point: [Text]) -> Map<Size, Fate> {
-  var fates = Map<Size, Fate>(), moved = List<Size>()
+// Returns the fates of the earlier runs at these positions, for a point that's in the models that
+// `has_point` marks. This is the rule, step by step.
+fn Matches.fates(self, positions: [Size], has_point: [Bool]) -> Map<Size, Fate> {
+  var fates = Map<Size, Fate>(), usual_by_test = Map<Text, Outcome?>()
   for at in positions {
-    if @fixed_fates[at] is some(fate) { fates[at] = fate } else { moved.push(at) }
-  }
-
-  if moved.is_empty() { return fates }
-  var has_point = List.filled(@models.size, false)
-  for id in with_point { has_point[@models[id]] = true }
-
-  // Many blocks can have a test of one name, so a run on another model only counts if that may be
-  // the earlier one, rebuilt.
-  for test_name, group in moved.group_by(at => @earlier[at].test_name[..]) {
-    reruns = @on_new_models[test_name]
-    has_any = reruns.of_any_seed.any(((model, _), _) => has_point[model])
-    is_rebuilt = if has_any { has_point[..] } else { @is_missing[..] }
-    usual = usual_outcome(reruns.of_any_seed, model => is_rebuilt[model])
-    for at in group {
-      fates[at] = match usual {
-        some(outcome) => reruns.fate(@earlier[at].seed, outcome, model => is_rebuilt[model])
-        none => :ran_on_other_models
-      }
-    }
+    run = @earlier[at]
+    fates[at] = run.on_same_model
+      else @on_new_models_with_point(run, has_point, edit usual_by_test)
+      else run.on_missing_models
+      else if run.is_test_scheduled { :ran_on_other_models } else { :not_scheduled }
   }
 
   fates
 }
 
-// Returns the commonest outcome on the matched models, or none if they had no run. Any other
-// outcome wins a tie with `accepted`, since it's the one that somebody can act on.
-fn usual_outcome(tally: Tally, is_matched: fn(Size) -> Bool) -> Outcome? {
-  var counts = [0; Outcome.all.size]
-  for (model, outcome), count in tally {
-    if is_matched(model) { counts[Int(outcome)] += count }
+// Takes the commonest outcome of the matched runs that have the earlier one's seed, and that of all
+// the matched runs.
+table fate_from(of_same_seed: Outcome?, of_any_seed: Outcome?) -> Fate? {
+  some(:accepted) | _               => :passed_again
+  some(outcome)   | _               => :left_out(outcome)
+  none            | some(:accepted) => :passed_with_other_seeds
+  none            | some(outcome)   => :left_out(outcome)
+  none            | none            => none
+}
+
+fn Matches.of(before: Night, now: Night) -> Matches {
+  ran_before: Set<(Text, Text)> =
+    Set.of(before.runs.map(run => (run.attempt.test_name, run.attempt.model)))
+  var on_same_model = Map<(Text, Text), Reruns>()
+  var on_new_models = Map<Text, RerunsByModel>(), on_missing_models = Map<Text, Reruns>()
+  for run in now.runs {
+    Attempt { test_name, model, .. } = run.attempt
+    if ran_before.has((test_name, model)) {
+      on_same_model.get_or_insert((test_name, model), Reruns {}).add(run)
+    } else if now.models.position(model) is some(position) {
+      on_new_models.get_or_insert(test_name, RerunsByModel {}).add(run, position)
+    } else {
+      on_missing_models.get_or_insert(test_name, Reruns {}).add(run)
+    }
   }
 
+  later_tests: Set<Text> = Set.of(now.runs.map(run => run.attempt.test_name))
+  earlier = before.runs.map(run => {
+    Attempt { test_name, seed, model, .. } = run.attempt
+    EarlierRun {
+      test_name,
+      seed,
+      on_same_model: on_same_model.get((test_name, model))?.fate(seed),
+      on_missing_models: on_missing_models.get(test_name)?.fate(seed),
+      is_test_scheduled: later_tests.has(test_name),
+    }
+  })
+
+  Matches { earlier, on_new_models }
+}
+
+// Many blocks can have a test of one name, so a run on a new model only counts if that may be the
+// earlier one, rebuilt. `usual_by_test` remembers what's the same for all of a test's seeds.
+fn Matches.on_new_models_with_point(
+  self,
+  run: EarlierRun,
+  has_point: [Bool],
+  edit usual_by_test: Map<Text, Outcome?>,
+) -> Fate? {
+  reruns = try @on_new_models.get(run.test_name)
+  of_same_seed = if reruns.by_seed.get(run.seed) is some(counts) {
+    commonest_on(counts, has_point)
+  } else {
+    none
+  }
+
+  of_any_seed =
+    usual_by_test.get_or_insert_by(run.test_name, () => commonest_on(reruns.of_any_seed, has_point))
+  fate_from(of_same_seed, of_any_seed)
+}
+
+// Returns whether each of the night's `models` is among these, by its position.
+fn mark_models(ids: [Text], night: Night) -> List<Bool> {
+  var marks = List.filled(night.models.size, false)
+  for id in ids {
+    marks[night.models.position(id) else panic("the night has read it")] = true
+  }
+
+  marks
+}
+
+// ## Counting a test's later runs
+
+// How many runs had each outcome.
+type OutcomeCounts = [Int; Outcome.all.size]
+
+const no_runs: OutcomeCounts = [0; Outcome.all.size]
+
+// Any other outcome wins a tie with `accepted`, since it's the one that somebody can act on.
+fn commonest(counts: OutcomeCounts) -> Outcome? {
   usual = try Outcome.all.max_by(outcome => (counts[Int(outcome)], outcome is not :accepted))
   if counts[Int(usual)] > 0 { usual } else { none }
+}
+
+// Some of one test's later runs.
+data Reruns { of_any_seed: OutcomeCounts = no_runs, by_seed: Map<u64?, OutcomeCounts> = Map() }
+
+fn Reruns.add(edit self, run: Run) {
+  @of_any_seed[Int(run.outcome)] += 1
+  @by_seed.get_or_insert(run.attempt.seed, no_runs)[Int(run.outcome)] += 1
+}
+
+fn Reruns.fate(self, seed: u64?) -> Fate? {
+  fate_from(commonest(@by_seed.get(seed) else no_runs), commonest(@of_any_seed))
+}
+
+// How many runs had each outcome, by their model's position in the later night's `models`.
+type CountsByModel = Map<(Size, Outcome), Int>
+
+// Like Reruns, for runs of which a point matches only those on some models.
+data RerunsByModel { of_any_seed: CountsByModel = Map(), by_seed: Map<u64?, CountsByModel> = Map() }
+
+fn RerunsByModel.add(edit self, run: Run, model: Size) {
+  @of_any_seed.increment((model, run.outcome))
+  @by_seed.get_or_insert(run.attempt.seed, Map()).increment((model, run.outcome))
+}
+
+fn commonest_on(by_model: CountsByModel, has_point: [Bool]) -> Outcome? {
+  var counts = no_runs
+  for (model, outcome), count in by_model {
+    if has_point[model] { counts[Int(outcome)] += count }
+  }
+
+  commonest(counts)
 }
