@@ -65,31 +65,48 @@ pub fn Catalog.new() -> Catalog { Catalog { points: [], numbers: Map() } }
 
 pub fn Catalog.number_of(self, point: Point) -> Size? { @numbers.get(point) }
 
-pub fn Catalog.add_model(edit self, model: Model) -> Numbering {
-  claim identical(result.model, model) and result.fits(self)
-
-  // It adds no point but the model's.
-  claim every point in @points { (old @points).has(point) or defines(model, point) }
+// Whether the catalog is `before` with the model added, and the numbering is that model's.
+spec fn Catalog.has_gained(self, model: Model, numbering: Numbering, before: Catalog) -> Bool {
+  adds_no_other_point = every point in @points { before.points.has(point) or defines(model, point) }
 
   // The numbers that earlier models got keep their meaning.
-  claim every number, point in old @points { @points.get(number) == point }
+  keeps_numbers = every number, point in before.points { @points.get(number) == point }
 
-  var numbers = Map<Text, Size>()
-  for name, definition in model.points { numbers[name] = @add_point(Point { name, definition }) }
+  identical(numbering.model, model)
+    and numbering.fits(self)
+    and adds_no_other_point
+    and keeps_numbers
+}
+
+pub fn Catalog.add_model(edit self, model: Model) -> Numbering {
+  claim @has_gained(model, result, old self)
+
+  numbers = @add_points(model.points, definition => definition)
   Numbering { numbers, model: proof_only(model) }
 }
 
-// Adds a model that's already in another catalog.
+// Adds a model that's already in another catalog, which is the only place that has its definitions.
 pub fn Catalog.add_again(edit self, numbering: Numbering, other: Catalog) -> Numbering {
   proved require numbering.fits(other)
 
-  claim identical(result.model, numbering.model) and result.fits(self)
-  claim every point in @points { (old @points).has(point) or defines(numbering.model, point) }
-  claim every number, point in old @points { @points.get(number) == point }
+  claim @has_gained(numbering.model, result, old self)
 
-  var numbers = Map<Text, Size>()
-  for name, number in numbering.numbers { numbers[name] = @add_point(other.points[number]) }
+  numbers = @add_points(numbering.numbers, number => other.points[number].definition)
   Numbering { numbers, model: numbering.model }
+}
+
+// Adds a point for each name, and returns their numbers.
+fn Catalog.add_points<T>(
+  edit self,
+  by_name: Map<Text, T>,
+  definition_of: fn(T) -> Text,
+) -> Map<Text, Size> {
+  var numbers = Map<Text, Size>()
+  for name, value in by_name {
+    numbers[name] = @add_point(Point { name, definition: definition_of(value) })
+  }
+
+  numbers
 }
 
 fn Catalog.add_point(edit self, point: Point) -> Size {

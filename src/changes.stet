@@ -72,21 +72,7 @@ pub spec fn is_worse(before: Night, now: Night, plan: Plan, point: Point) -> Boo
 }
 
 pub fn compare(before: Night, now: Night, plan: Plan) -> List<Change> {
-  // No loss goes unreported.
-  claim every point in before.catalog.points {
-    if is_reached(before, point) and not is_reached(now, point) {
-      is_excused(plan, point.name, now.date)
-        or is_replaced(before, now, point)
-        or is_listed(result, point)
-    }
-  }
-
-  // Nobody is sent after a point that was reached or is exempt.
-  claim every change in result {
-    not is_reached(now, change.point) and not is_excused(plan, change.point.name, now.date)
-  }
-
-  // Every new hole is listed, and an old one never is.
+  // Every new hole and every loss is listed, and nothing else is.
   claim every point: Point {
     is_listed(result, point) == is_worse(before, now, plan, point)
   }

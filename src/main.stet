@@ -23,7 +23,7 @@ data Options {
   night: time.Date?,     // the date on which the night began (default: yesterday)
   since: time.Date?,     // the night to compare with (default: the one before)
   history: NightCount?,  // read N nights that end with that one, to find older losses and chance
-  plan: cli.File?,       // a JSON file of weights and exemptions
+  plan: cli.File?,       // a JSON file of weights, exemptions and slow tests
   depth: Size = 2,       // show the scores of N levels of groups
   as_json: Bool,         // print JSON, with every point's merged count
   wait: Duration = 0s,   // wait this long for runs, uploads and servers

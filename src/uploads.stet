@@ -12,21 +12,21 @@ spec fn is_listed(listed: [Upload], run: Str, number: u32) -> Bool {
   any upload in listed { upload.run == run and upload.attempt == number }
 }
 
-spec fn has_checksum(listed: [Upload], run: Str, number: u32, checksum: Checksum) -> Bool {
+spec fn is_listed_with(listed: [Upload], run: Str, number: u32, checksum: Checksum) -> Bool {
   any upload in listed {
     upload.run == run and upload.attempt == number and upload.sha256 == checksum
   }
 }
 
 pub spec fn has_only_checksum(listed: [Upload], run: Str, number: u32, only: Checksum) -> Bool {
-  has_checksum(listed, run, number, only) and every other: Checksum {
-    other == only or not has_checksum(listed, run, number, other)
+  is_listed_with(listed, run, number, only) and every other: Checksum {
+    other == only or not is_listed_with(listed, run, number, other)
   }
 }
 
 // A list that changes while it's read can show one upload twice. Nothing here depends on the order.
 spec fn describes(state: State, listed: [Upload], run: Str, number: u32) -> Bool {
-  is_finished = any checksum: Checksum { has_checksum(listed, run, number, checksum) }
+  is_finished = any checksum: Checksum { is_listed_with(listed, run, number, checksum) }
   match state {
     :absent => not is_listed(listed, run, number)
     :partial => is_listed(listed, run, number) and not is_finished

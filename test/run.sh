@@ -27,3 +27,4 @@ expect_text err --night
 
 expect_exit 0 "$PROGRAM" --help
 expect_text out usage
+expect_text out "weights, exemptions and slow tests"
