@@ -33,6 +33,10 @@ pub fn Arrivals.add(edit self, take source: Source, take download: Download) {
   proved require is_from(download, source, @models)
 
   claim identical(@models, old @models)
+  claim every other: Source {
+    @downloads.get(other)
+      == if other == old source { old download } else { (old @downloads).get(other) }
+  }
 
   @downloads[source] = download
 }

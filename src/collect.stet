@@ -225,7 +225,28 @@ fn Collector.fetch_counts(self, listing: Listing, edit arrivals: Arrivals) {
   fetches =
     tasks.map(needed, max_tasks: @max_calls, source => { @fetch(source, arrivals.models, saved) })
 
+  prove every at, source in needed {
+    if fetches[at] is :done(download) { is_from(download, source, arrivals.models) }
+  }
+
+  prove every at, source in needed {
+    if fetches[at] is :done(download) {
+      any Collector.download(_, asked, _, _) returned answer {
+        asked == source and answer == download
+      }
+    }
+  }
+
+  prove if fetches.all(fetch => fetch is :done(_)) { Farm.counts never failed }
+
   for at, source in needed {
+    invariant identical(arrivals.models, (old arrivals).models)
+    invariant every done in 0..at {
+      if fetches[done] is :done(download) {
+        download is :absent or arrivals.downloads.has(needed[done])
+      }
+    }
+
     if fetches[at] is :done(download) and download is not :absent { arrivals.add(source, download) }
   }
 
@@ -240,6 +261,12 @@ type Fetch = done(Download) | failed(Unavailable) | canceled
 fn Collector.fetch(self, source: Source, models: Models, saved: Cache) -> Fetch {
   claim if succeeds and result is :done(download) {
     Farm.counts never failed and is_from(download, source, models)
+  }
+
+  claim if succeeds and result is :done(download) {
+    any Collector.download(_, asked, _, _) returned answer {
+      asked == source and answer == download
+    }
   }
 
   :done(@download(source, models, saved) catch failure {

@@ -82,6 +82,8 @@ pub fn collect_nights(
     invariant is_later_night(now, date) and are_first_of(past.nights, past_dates, now)
 
     night = watch.next_past_night(past_dates, edit past, edit now)
+    prove is_later_night(now, date)
+    prove are_first_of(past.nights, past_dates, now)
     past.add(night, now, plan)
   }
 
@@ -96,7 +98,8 @@ fn Watch.later_night(edit self) -> Night {
   claim if succeeds {
     result.date == @date
       and not result.runs.is_empty()
-      and last Collector.night returned latest
+      and last Collector.night(_, listing, _) returned latest
+      and is_fresh(listing)
       and identical(latest, result)
   }
 
@@ -138,6 +141,18 @@ fn Watch.ask_once(edit self) -> Night? {
   if can_wait and night.runs.any(run => run.outcome is :late) { none } else { night }
 }
 
+// Whether `now` is the last reading of the later night, or is as it `was` if there's been none.
+spec fn is_up_to_date(now: Night, was: Night, date: time.Date) -> Bool {
+  is_later_night(now, date) or (Watch.later_night never called and identical(now, was))
+}
+
+// Whether `past` is what's left of a draft that was trimmed for an earlier reading of `now`.
+spec fn still_suits(past: Draft, now: Night, old_past: Draft, old_now: Night) -> Bool {
+  past.nights.size <= old_past.nights.size
+    and (past.nights.size <= 1 or reaches_all(now, old_now))
+    and every age, night in past.nights { identical(night, old_past.nights[age]) }
+}
+
 // Returns the first night that `past` lacks. An outage brings `now` up to date, and that can take
 // nights out of `past`.
 fn Watch.next_past_night(
@@ -148,8 +163,25 @@ fn Watch.next_past_night(
 ) -> Night {
   require past.nights.size < dates.size
 
+  claim if succeeds {
+    dates.get(past.nights.size) == result.date and was_collected(result)
+  }
+
+  claim if succeeds {
+    is_up_to_date(now, old now, @date) and still_suits(past, now, old past, old now)
+  }
+
+  claim were_all_read(@arrivals.models, (old @arrivals).models) and @date == old @date
+  claim before Collector.night(_, listing, kept) {
+    is_fresh(listing) and were_all_read(kept.models, (old @arrivals).models)
+  }
+
   var arrivals = Arrivals.new()
   loop {
+    invariant were_all_served(arrivals.models)
+    invariant were_all_read(@arrivals.models, (old @arrivals).models) and @date == old @date
+    invariant is_up_to_date(now, old now, @date) and still_suits(past, now, old past, old now)
+
     date = dates[past.nights.size]
     return @collector.night(@collector.listing(date), edit arrivals) catch Unavailable(outage) {
       @patience.wait_out(outage)
