@@ -2,43 +2,15 @@
 # Runs the built program, $PROGRAM, on nights that lost many points, and checks that how the farm's
 # models are named or divided doesn't double its processor time. The farms are smaller than real
 # ones unless you pass --full, as slow/bad_night.sh does.
-import datetime
-import hashlib
-import http.server
-import json
-import os
 import random
-import resource
-import subprocess
 import sys
-import threading
+
+from harness import NAMES, NIGHTS, run_program, serve, start_farm
 
 IS_FULL = sys.argv[1:] == ["--full"]
-NIGHTS = [str(datetime.date(2027, 1, 7) - datetime.timedelta(age)) for age in range(8)]
-NAMES = [f"block{i % 12}/unit{i % 120}/group{i % 2400}/bin{i}" for i in range(50_000)]
 
 rng = random.Random(1)
-bodies = {}
 too_slow = []
-
-
-class Farm(http.server.BaseHTTPRequestHandler):
-    protocol_version = "HTTP/1.1"
-    disable_nagle_algorithm = True
-
-    def do_GET(self):
-        self.send_response(200)
-        self.send_header("Content-Length", str(len(bodies[self.path])))
-        self.end_headers()
-        self.wfile.write(bodies[self.path])
-
-    def log_message(self, *_):
-        pass
-
-
-def serve(path, value):
-    bodies[path] = json.dumps(value).encode()
-    return hashlib.sha256(bodies[path]).hexdigest()
 
 
 def serve_model(model, names):
@@ -64,29 +36,18 @@ def serve_uploads(night, uploads):
     serve(f"/nights/{night}/uploads", {"items": items})
 
 
-def measure_once(exit_code, options):
-    url = f"http://127.0.0.1:{os.environ['PORT']}"
-    started = resource.getrusage(resource.RUSAGE_CHILDREN).ru_utime
-    result = subprocess.run(
-        [os.environ["PROGRAM"], "--night", NIGHTS[0], *options],
-        env={**os.environ, "SCHEDULER_URL": url, "RESULTS_URL": url},
-        stdout=subprocess.PIPE,
-        timeout=600,
-    )
-    assert result.returncode == exit_code, result.returncode
-    return resource.getrusage(resource.RUSAGE_CHILDREN).ru_utime - started, result.stdout
-
-
 def measure(exit_code, *options):
-    """Returns the processor time and the report. A short time is noisy, so it's the better of two."""
-    first = measure_once(exit_code, options)
-    return first if first[0] > 2 else min(first, measure_once(exit_code, options))
+    """A short time is noisy, so this returns the better of two."""
+    first = run_program(exit_code, *options)
+    if first.processor_seconds > 2:
+        return first
+    return min(first, run_program(exit_code, *options), key=lambda result: result.processor_seconds)
 
 
 def compare(title, plain, harder):
-    print(f"{title}: {harder[0]:.1f} s, against {plain[0]:.1f} s", flush=True)
-    assert harder[1] == plain[1], f"{title}: the reports differ"
-    if harder[0] > 2 * plain[0]:
+    print(f"{title}: {harder.processor_seconds:.1f} s, against {plain.processor_seconds:.1f} s", flush=True)
+    assert harder.output == plain.output, f"{title}: the reports differ"
+    if harder.processor_seconds > 2 * plain.processor_seconds:
         too_slow.append(title)
 
 
@@ -136,8 +97,7 @@ def divided_models():
     compare("models with half of the points", *results)
 
 
-server = http.server.ThreadingHTTPServer(("127.0.0.1", int(os.environ["PORT"])), Farm)
-threading.Thread(target=server.serve_forever, daemon=True).start()
+start_farm()
 rebuilt_models()
 divided_models()
 assert not too_slow, too_slow

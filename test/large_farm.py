@@ -3,20 +3,15 @@
 # answers that are worked out here. For another size, pass RUNS and POINTS_PER_RUN.
 import collections
 import fractions
-import hashlib
-import http.server
 import json
-import os
 import random
-import subprocess
 import sys
-import threading
-import time
+
+from harness import NAMES, NIGHTS, requested_paths, run_program, serve, start_farm
 
 RUNS, POINTS_PER_RUN = map(int, sys.argv[1:] or (3000, 200))
-BEFORE, NIGHT = "2027-01-06", "2027-01-07"
+NIGHT, BEFORE = NIGHTS[:2]
 PAGE_SIZE = 500
-NAMES = [f"block{i % 12}/unit{i % 120}/group{i % 2400}/bin{i}" for i in range(50_000)]
 MODELS = {
     "plain": {name: "v1" for name in NAMES},
     "wide": {name: "v2" if i % 7 == 0 else "v1" for i, name in enumerate(NAMES)},
@@ -25,14 +20,13 @@ WEIGHTS = {"block1": 5, "block2": 0, "block3/unit3": 9}
 EXEMPT = "block1/unit1"
 
 rng = random.Random(1)
-bodies = {f"/models/{name}": json.dumps({"points": MODELS[name]}).encode() for name in MODELS}
 
 
 def add_list(path, items):
     for start in range(0, len(items), PAGE_SIZE):
         end = start + PAGE_SIZE
         page = {"items": items[start:end], "next": str(end) if end < len(items) else None}
-        bodies[f"{path}?page={start}" if start else path] = json.dumps(page).encode()
+        serve(f"{path}?page={start}" if start else path, page)
 
 
 def add_night(night):
@@ -49,13 +43,11 @@ def add_night(night):
                 NAMES[int(len(NAMES) * rng.random() ** 3 * rng.random())]: rng.randrange(1, 1000)
                 for _ in range(POINTS_PER_RUN)
             }
-            body = json.dumps({"model": model, "counts": counts}).encode()
-            bodies[f"/runs/{run}/attempts/{number}/counts"] = body
+            checksum = serve(f"/runs/{run}/attempts/{number}/counts", {"model": model, "counts": counts})
             key = {"run": run, "attempt": number}
             attempts.append({**key, "test": test, "seed": index, "model": model, "status": status})
             if delivery != "late":
-                checksum = hashlib.sha256(body).hexdigest() if delivery == "complete" else None
-                uploads.append({**key, "sha256": checksum})
+                uploads.append({**key, "sha256": checksum if delivery == "complete" else None})
         if status == "passed" and delivery == "complete":
             accepted[run] = test, {(name, MODELS[model][name]): n for name, n in counts.items()}
         elif status == "passed":
@@ -67,38 +59,13 @@ def add_night(night):
     return accepted, missing
 
 
-class Farm(http.server.BaseHTTPRequestHandler):
-    protocol_version = "HTTP/1.1"
-    disable_nagle_algorithm = True
-    downloads = []
-
-    def do_GET(self):
-        if self.path.endswith("/counts"):
-            self.downloads.append(self.path)
-        self.send_response(200)
-        self.send_header("Content-Length", str(len(bodies[self.path])))
-        self.end_headers()
-        self.wfile.write(bodies[self.path])
-
-    def log_message(self, *_):
-        pass
-
-
-def run_program(**more_plan):
+def get_report(**more_plan):
     with open("plan.json", "w") as plan:
         exemptions = [{"path": EXEMPT, "until": NIGHT, "reason": "r"}]
         json.dump({"weights": WEIGHTS, "exemptions": exemptions, **more_plan}, plan)
-    url = f"http://127.0.0.1:{os.environ['PORT']}"
-    started = time.monotonic()
-    result = subprocess.run(
-        [os.environ["PROGRAM"], "--night", NIGHT, "--plan", "plan.json", "--cache", "kept", "--json"],
-        env={**os.environ, "SCHEDULER_URL": url, "RESULTS_URL": url},
-        stdout=subprocess.PIPE,
-        timeout=300,
-    )
-    print(f"the program took {time.monotonic() - started:.1f} s")
-    assert result.returncode == 1, result.returncode
-    return json.loads(result.stdout)
+    result = run_program(1, "--plan", "plan.json", "--cache", "kept", "--json")
+    print(f"the program took {result.seconds:.1f} s")
+    return json.loads(result.output)
 
 
 def exact_scores(path, points):
@@ -121,13 +88,14 @@ def point_of(entry):
     return entry["name"], entry["definition"]
 
 
+for model, points in MODELS.items():
+    serve(f"/models/{model}", {"points": points})
 (before, _), (now, missing) = add_night(BEFORE), add_night(NIGHT)
 
-server = http.server.ThreadingHTTPServer(("127.0.0.1", int(os.environ["PORT"])), Farm)
-threading.Thread(target=server.serve_forever, daemon=True).start()
-report = run_program()
-assert run_program() == report
-assert len(Farm.downloads) == len(before) + len(now)
+start_farm()
+report = get_report()
+assert get_report() == report
+assert sum(path.endswith("/counts") for path in requested_paths) == len(before) + len(now)
 
 totals = {point: 0 for model in MODELS.values() for point in model.items()}
 for _, counts in now.values():
@@ -159,7 +127,7 @@ assert report["night"]["score"] == float(round(score * 100, 2))
 print(f"{len(lost)} points were lost, and {len(report['short_set'])} of {len(now)} runs reach the rest")
 
 slow_tests = {f"test{i}" for i in range(0, RUNS // 5, 3)}
-spared = run_program(slow_tests=sorted(slow_tests))
+spared = get_report(slow_tests=sorted(slow_tests))
 assert {**spared, "short_set": report["short_set"]} == report
 
 chosen = [now[entry["run"]] for entry in spared["short_set"]]

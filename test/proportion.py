@@ -1,38 +1,14 @@
 #!/usr/bin/env python3
 # Makes one part of a farm large at a time, and checks that what the built program, $PROGRAM, then
 # costs stays in proportion. It compares processor time with a plain farm's, to suit any machine.
-import hashlib
-import http.server
 import json
-import os
-import resource
-import subprocess
-import threading
 
-BEFORE, NIGHT = "2027-01-06", "2027-01-07"
+from harness import NIGHTS, run_program, serve, start_farm
+
+NIGHT, BEFORE = NIGHTS[:2]
 NAMES = [f"top/block{i % 12}/unit{i % 120}/group{i % 2400}/bin{i:06}" for i in range(100_000)]
 STALE_NAMES = [name + "_old" for name in NAMES[::10]]
 POINTS = {name: "v1" for name in NAMES}
-bodies = {}
-
-
-class Farm(http.server.BaseHTTPRequestHandler):
-    protocol_version = "HTTP/1.1"
-    disable_nagle_algorithm = True
-
-    def do_GET(self):
-        self.send_response(200)
-        self.send_header("Content-Length", str(len(bodies[self.path])))
-        self.end_headers()
-        self.wfile.write(bodies[self.path])
-
-    def log_message(self, *_):
-        pass
-
-
-def serve(path, value):
-    bodies[path] = json.dumps(value).encode()
-    return hashlib.sha256(bodies[path]).hexdigest()
 
 
 def measure(plan={}, definitions={}):
@@ -49,24 +25,15 @@ def measure(plan={}, definitions={}):
     with open("plan.json", "w") as file:
         json.dump(plan, file)
 
-    url = f"http://127.0.0.1:{os.environ['PORT']}"
-    started = resource.getrusage(resource.RUSAGE_CHILDREN).ru_utime
-    result = subprocess.run(
-        [os.environ["PROGRAM"], "--night", NIGHT, "--plan", "plan.json"],
-        env={**os.environ, "SCHEDULER_URL": url, "RESULTS_URL": url},
-        stdout=subprocess.PIPE,
-        timeout=300,
-    )
-    assert result.returncode == 1, result.returncode
-    return resource.getrusage(resource.RUSAGE_CHILDREN).ru_utime - started, len(result.stdout)
+    result = run_program(1, "--plan", "plan.json")
+    return result.processor_seconds, len(result.output)
 
 
 def exemptions(paths, until):
     return {"exemptions": [{"path": path, "until": until, "reason": "r"} for path in paths]}
 
 
-server = http.server.ThreadingHTTPServer(("127.0.0.1", int(os.environ["PORT"])), Farm)
-threading.Thread(target=server.serve_forever, daemon=True).start()
+start_farm()
 plain_seconds, plain_size = measure()
 print(f"plain: {plain_seconds:.1f} s, {plain_size:,} bytes")
 
