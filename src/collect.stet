@@ -240,7 +240,6 @@ fn Collector.fetch_counts(self, listing: Listing, edit arrivals: Arrivals) {
   prove if fetches.all(fetch => fetch is :done(_)) { Farm.counts never failed }
 
   for at, source in needed {
-    invariant identical(arrivals.models, (old arrivals).models)
     invariant every done in 0..at {
       if fetches[done] is :done(download) {
         download is :absent or arrivals.downloads.has(needed[done])

@@ -67,11 +67,11 @@ pub fn collect_nights(
       and are_first_of(history.nights, past_dates, now)
   }
 
-  // A night follows the lists that were just read. A model that it takes from an earlier round is
-  // one that the server gave under that id.
-  claim before Collector.night(_, listing, arrivals) {
-    is_fresh(listing) and were_all_served(arrivals.models)
-  }
+  // A night follows the lists that were just read.
+  claim before Collector.night(_, listing, _) { is_fresh(listing) }
+
+  // A model that a night takes from an earlier round is one that the server gave under that id.
+  claim before Collector.night(_, _, arrivals) { were_all_served(arrivals.models) }
 
   claim before Draft.add(_, _, _, used) { identical(used, plan) }
 
@@ -81,9 +81,16 @@ pub fn collect_nights(
     invariant were_all_served(watch.arrivals.models) and watch.date == date
     invariant is_later_night(now, date) and are_first_of(past.nights, past_dates, now)
 
+    spec was = now
     night = watch.next_past_night(past_dates, edit past, edit now)
-    prove is_later_night(now, date)
-    prove are_first_of(past.nights, past_dates, now)
+
+    // The older nights that are left were trimmed for a reading that reached no more than this one.
+    prove every age in 1..past.nights.size { was_trimmed(past.nights[age], now) } by {
+      prove was_trimmed(past.nights[age], was) and reaches_all(now, was)
+      prove every other: Night { not reaches_all(was, other) or reaches_all(now, other) }
+    }
+
+    prove is_later_night(now, date) and are_first_of(past.nights, past_dates, now)
     past.add(night, now, plan)
   }
 
@@ -105,9 +112,7 @@ fn Watch.later_night(edit self) -> Night {
 
   // The models that it keeps for the next round are as the server gave them.
   claim were_all_read(@arrivals.models, (old @arrivals).models) and @date == old @date
-  claim before Collector.night(_, listing, kept) {
-    is_fresh(listing) and were_all_read(kept.models, (old @arrivals).models)
-  }
+  claim before Collector.night(_, _, kept) { were_all_read(kept.models, (old @arrivals).models) }
 
   loop {
     invariant were_all_read(@arrivals.models, (old @arrivals).models) and @date == old @date
@@ -132,6 +137,16 @@ fn Watch.later_night(edit self) -> Night {
 
 // One round for the later night. Returns none if something is outstanding and there's time left.
 fn Watch.ask_once(edit self) -> Night? {
+  claim if succeeds and result is some(night) {
+    night.date == @date
+      and last Collector.night(_, listing, _) returned latest
+      and is_fresh(listing)
+      and identical(latest, night)
+  }
+
+  claim were_all_read(@arrivals.models, (old @arrivals).models) and @date == old @date
+  claim before Collector.night(_, _, kept) { identical(kept.models, (old @arrivals).models) }
+
   can_wait = not @patience.is_spent
   listing = @collector.listing(@date)
   if can_wait and listing.has_outstanding() { return none }
@@ -172,9 +187,7 @@ fn Watch.next_past_night(
   }
 
   claim were_all_read(@arrivals.models, (old @arrivals).models) and @date == old @date
-  claim before Collector.night(_, listing, kept) {
-    is_fresh(listing) and were_all_read(kept.models, (old @arrivals).models)
-  }
+  claim before Collector.night(_, _, kept) { were_all_read(kept.models, (old @arrivals).models) }
 
   var arrivals = Arrivals.new()
   loop {
