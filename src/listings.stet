@@ -43,7 +43,8 @@ spec fn Listing.vouches_for(self, attempt: Attempt, source: Source, models: Mode
   attempt.status is :passed
     and @rows.rivals_of(attempt).is_empty()
     and @uploads.state_of(attempt) is :complete(checksum)
-    and source == Source.of(attempt, checksum)
+    and source
+      == Source { run: attempt.run, number: attempt.number, model: attempt.model, checksum }
     and models.numberings.has(attempt.model)
 }
 
