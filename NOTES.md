@@ -23,7 +23,6 @@
 - A model's id has to stand for the same definitions always, since an upload names only the id. If the farm changed a model in place, older counts would be read by the new definitions, and an unreached new point would pass for an old hole, with exit code 0.
 
 ### Runs and uploads
-- One row of a list that breaks the API, such as a negative seed or an upper-case checksum, means no report at all.
 - One bad count, or a name that isn't in the run's model, makes the whole upload damaged.
 - If one attempt is listed with two statuses, a result beats no result, and a failure beats a pass.
 - If its rows have one status and different tests, seeds or models, the first of them is the one that's shown, that adds its model's points to the night, and that a cause is taken from.
@@ -45,7 +44,6 @@
 - An older night's uploads may be downloaded again in one case, which is when a retry makes the later night lose a point while `--wait` sits out a failed call for the history. The nights before the earlier one kept no counts of that point, so they're read again, from the cache if there is one.
 
 ### Findings
-- A hole is new if it was reached on the earlier night, wasn't defined then, or was exempt then.
 - Every night is read from the servers each time and judged by the same plan, on its own date. So an expired exemption makes new holes, and one that's deleted from the plan doesn't.
 - A "test" is a name, however many of its seeds reached a point. A loss's causes and its "only test" come from the last night that reached it, though other tests may have reached it before that.
 - A cause is what became of a run that reached the point. That run is matched with the first of these that its test has on the later night:

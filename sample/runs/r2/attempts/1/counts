@@ -1,0 +1,1 @@
+{"model": "cpu", "counts": {"alu/add": 31, "alu/carry": 2}}

@@ -1,0 +1,1 @@
+{"model": "cpu", "counts": {"alu/add": 4}}
